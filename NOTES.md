@@ -1,0 +1,14 @@
+# Notes
+
+## Open questions
+- **What is "bigger"?** SPEC.md doesn't say. Here a region *holds* its resident pages (Rss and
+  hugetlb) and its pages in swap, and growth is the change in that. Address space that was only
+  reserved isn't growth.
+
+## Rules that must always hold
+1. The changes that I'm shown add up exactly to the change between the snapshots' totals.
+2. A region that only splits or merges shows no growth.
+3. Pages that come back from swap are never shown as newly acquired memory.
+4. A match that is a guess is marked as one.
+5. I never get a report from a damaged snapshot, or from snapshots of two different processes.
+6. Looking at my service doesn't disturb it, and a snapshot that I've saved is never overwritten.
