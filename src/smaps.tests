@@ -1,0 +1,74 @@
+const sample = """
+  55a223f33000-55a223f35000 r--p 00002000 fe:00 247026                     /srv/my app (deleted)
+  Size:                  8 kB
+  Rss:                   8 kB
+  Pss:                   2 kB
+  Swap:                  0 kB
+  SwapPss:               0 kB
+  THPeligible:           0
+  VmFlags: rd mr mw me
+  7f0000000000-7f0000400000 rw-p 00000000 00:00 0
+  Rss:                 100 kB
+  Shared_Hugetlb:        0 kB
+  Private_Hugetlb:    2048 kB
+  Swap:                 12 kB
+  SwapPss:               6 kB
+  VmFlags: rd wr mr mw me nr
+  ffffffffff600000-ffffffffff601000 --xp 00000000 00:00 0                  [vsyscall]
+  Rss:                   0 kB
+  Swap:                  0 kB
+  VmFlags: ex
+  """
+
+fn block(heading: Str, rss: Str = "4 kB") -> Text {
+  "{heading}\nRss: {rss}\nSwap: 0 kB\nVmFlags: rd\n"
+}
+
+test "reads a file, anonymous memory with huge pages, and the highest address" {
+  [file, anonymous, vsyscall] = parse(sample) else panic("expected three regions")
+  expect file == Region {
+    start: 0x55a223f33000,
+    end: 0x55a223f35000,
+    permissions: "r--p",
+    backing: :file("fe:00", 247026),
+    offset: 0x2000,
+    name: "/srv/my app (deleted)",
+    resident: 8,
+  }
+
+  expect anonymous.backing == :anonymous and anonymous.name == ""
+  expect (anonymous.resident, anonymous.swap) == (2148, 12)
+  expect vsyscall.start == 0xffffffffff600000 and vsyscall.size() == 4
+}
+
+test "a System V segment with id 0 isn't anonymous" {
+  expect parse(block("1000-2000 rw-s 0 00:01 0 /SYSV00000000"))[0].backing == :file("00:01", 0)
+}
+
+test "a file's name needn't be UTF-8" {
+  text = concat(["1000-2000 r--p 0 08:01 7 /a", [u8(0xff)], block("")])
+  expect parse(text)[0].name == "/a\u{fffd}"
+}
+
+test "says where the text is malformed, and how" {
+  heading = "1000-2000 rw-p 0 00:00 0"
+  expect parse("") fails Malformed { problem: :empty, .. }
+  expect parse("hello") fails Malformed { line_number: 1, problem: :bad_heading }
+  expect parse(block("2000-1000 rw-p 0 00:00 0")) fails Malformed { problem: :bad_heading, .. }
+  expect parse(block(heading, "-4 kB")) fails Malformed { line_number: 2, problem: :bad_count }
+  expect parse(block(heading, "8 kB")) fails Malformed { line_number: 1, problem: :impossible }
+  expect parse(block(heading).repeat(2)) fails Malformed { line_number: 5, problem: :overlapping }
+  expect parse("{heading}\nRss: 4 kB\n") fails Malformed { line_number: 1, problem: :incomplete }
+  expect parse("{heading}\nRss: 4 kB\nVmFlags:") fails Malformed { problem: :incomplete, .. }
+
+  // This is what /proc/PID/maps looks like. It has no counts.
+  expect parse("{heading}\n{heading}\n") fails Malformed { line_number: 1, problem: :incomplete }
+}
+
+test "damaged text is refused or read, and never crashes" (position: u16, new_byte: u8?) {
+  var text = copy sample.bytes
+  at = Int(position) % text.size
+  if new_byte is some(byte) { text[at] = byte } else { text.truncate(at) }
+  found = parse(text) catch _ { return }
+  expect regions.is_orderly(found)
+}
