@@ -2,22 +2,38 @@
 import cli
 import io
 import system
-import ./regions
-import ./smaps
+import ./procfs
+import ./snapshots { Pid }
 
-// Adds up the memory in a copy of /proc/PID/smaps.
-data Options { file: cli.File }
+// Shows where a process's memory grew, by comparing snapshots of its memory map.
+data Options { command: Command }
 
-Options is cli.Cli { file as "FILE" }
+type Command =
+  | snap(pid: Pid, file: cli.File)  // save a snapshot of a running process in a new file
+
+Options is cli.Cli { command as "COMMAND" }
+
+fn snap(pid: Pid, file: Path) {
+  // This morning's snapshot can't be taken again, so it's never replaced.
+  io.save_new(file, procfs.take_snapshot(pid).encode())
+}
+
+fn run(command: Command) {
+  match command {
+    :snap(pid, file) => snap(pid, file.path())
+  }
+}
 
 fn main() -> u8 {
   options = cli.read<Options>("memwent") catch e { return cli.report(e) }
-  text = io.read(options.file.path()) catch e { return io.report(1, "memwent: {e}") }
-  found = smaps.parse(text) catch e {
-    return io.report(1, "memwent: line {e.line_number}: {system.unquoted_line(e.problem.message)}")
+  run(options.command) catch failure {
+    reason = match failure {
+      procfs.Failure(e) => e.reason()
+      io.Error(e) => "{e}"
+    }
+
+    return io.report(1, "memwent: {system.unquoted_line(reason)}")
   }
 
-  total = regions.usage(found)
-  Console.print("{total.resident} KiB resident, {total.swap} KiB in swap")
   0
 }

@@ -1,9 +1,58 @@
-// These tests run the real main on a simulated machine.
-import server/scenarios { CommandResult, run_command }
+// These tests run the real main on a simulated machine, whose /proc is ordinary files.
+import server/scenarios { CommandResult, read_file_bytes, run_command, write_file }
 
-test "adds up a copy of smaps" with scenarios {
-  text = "1000-9000 rw-p 0 00:00 0\nRss: 8 kB\nSwap: 4 kB\nVmFlags: rd wr\n"
-  scenarios.run(main, autostart: false, files: [("smaps", text)], () => {
-    expect run_command("smaps") == CommandResult { stdout: "8 KiB resident, 4 KiB in swap\n" }
+fn stat(start_ticks: Int = 500, stack_address: Int = 9000) -> Text {
+  "42 (api) S{" 0".repeat(18)} {start_ticks} 0 0 0 4096 8192 {stack_address} 0 0\n"
+}
+
+fn heap(resident: Int, swap: Int = 0) -> Text {
+  "1000000-9000000 rw-p 0 00:00 0  [heap]\nRss: {resident} kB\nSwap: {swap} kB\nVmFlags: rd wr\n"
+}
+
+// Runs a scene on a machine where process 42 has 100 KiB of heap.
+fn with_service(scene: fn()) {
+  scenarios.run(main, autostart: false, () => {
+    write_file("/proc/sys/kernel/random/boot_id", "first-boot\n")
+    write_file("/proc/42/stat", stat())
+    write_file("/proc/42/smaps", heap(100))
+    scene()
+  })
+}
+
+fn saved(file: Str) -> snapshots.Snapshot {
+  snapshots.decode(read_file_bytes(file) else panic("{file} is missing"))
+}
+
+fn refusal(reason: Str) -> CommandResult {
+  CommandResult { exit_code: 1, stderr: "memwent: {reason}\n" }
+}
+
+test "snap saves a process's regions, and never replaces a file" with scenarios {
+  with_service(() => {
+    expect run_command("snap 42 a") == CommandResult {}
+    write_file("/proc/42/smaps", heap(200))
+    expect run_command("snap 42 a") == refusal(`"a": it already exists`)
+    expect saved("a").origin?.name == "api"
+    expect saved("a").regions.map(region => region.held()) == [100]
+  })
+}
+
+test "snap says why a process can't be read, and saves nothing" with scenarios {
+  with_service(() => {
+    expect run_command("snap 43 a") == refusal("there's no process 43")
+    expect run_command("snap 0 a").exit_code == 2
+
+    write_file("/proc/42/smaps", "")
+    expect run_command("snap 42 a")
+      == refusal("process 42 has no memory: it has exited, or is a kernel thread")
+    expect read_file_bytes("a") is none
+  })
+}
+
+test "of two snaps to one file at once, one is refused" with scenarios {
+  with_service(() => {
+    runs = [scenarios.start_command("snap 42 a"), scenarios.start_command("snap 42 a")]
+    expect runs.map(process => process.wait_for_exit(1m) else -1).sorted() == [0, 1]
+    expect saved("a").regions.size == 1
   })
 }

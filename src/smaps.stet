@@ -12,6 +12,8 @@ pub table Problem | message: Str {
 
 pub data Malformed { line_number: Int, problem: Problem }
 
+pub fn Malformed.reason(self) -> Text { "line {@line_number}: {@problem.message}" }
+
 // A region whose lines are still being read.
 type Draft {
   line_number: Int,

@@ -1,0 +1,106 @@
+// Takes snapshots of a running process. It only reads /proc, so the process is never stopped, and
+// none of its pages is touched.
+import io
+import ./smaps
+import ./snapshots { Identity, Origin, Pid, Snapshot }
+
+pub type Cause = gone | no_memory | denied | unsettled | unreadable(Text)
+
+pub data Failure { pid: Pid, cause: Cause }
+
+pub fn Failure.reason(self) -> Text {
+  match @cause {
+    :gone => "there's no process {@pid}"
+    :no_memory => "process {@pid} has no memory: it has exited, or is a kernel thread"
+    :denied => "process {@pid} can only be read by its own user, or by root"
+    :unsettled => "the regions of process {@pid} kept changing while they were read"
+    :unreadable(why) => "process {@pid} can't be read: {why}"
+  }
+}
+
+// The kernel writes smaps a few regions at a time, while the process runs. A read that comes out
+// inconsistent is made again.
+const attempts = 10
+
+pub fn take_snapshot(pid: Pid) -> Snapshot {
+  for _ in 0..attempts {
+    earlier = read_origin(pid)
+    text = read(pid, "/proc/{pid}/smaps")
+
+    // If the process exits or runs another program meanwhile, smaps just ends early.
+    origin = read_origin(pid)
+    if origin.identity != earlier.identity { continue }
+
+    found = smaps.parse(text) catch e {
+      match e.problem {
+        :overlapping => continue
+        :empty => fail Failure { pid, cause: :no_memory }
+        else => fail Failure { pid, cause: :unreadable(e.reason()) }
+      }
+    }
+
+    return Snapshot { origin, regions: found }
+  }
+
+  fail Failure { pid, cause: :unsettled }
+}
+
+fn read_origin(pid: Pid) -> Origin {
+  stat = read(pid, "/proc/{pid}/stat").utf8_lossy()
+  boot_id = io.read_text("/proc/sys/kernel/random/boot_id") catch e {
+    fail Failure { pid, cause: :unreadable("{e}") }
+  }
+
+  parse_stat(stat, pid, boot_id.trim(), Clock.now())
+    else fail Failure { pid, cause: :unreadable("its stat file is malformed") }
+}
+
+// The name is in parentheses, and may have spaces and parentheses of its own.
+fn parse_stat(stat: Str, pid: Pid, boot_id: Str, taken: Moment) -> Origin? {
+  (head, some(tail)) = stat.cut_last(')') else return none
+  (_, some(name)) = head.cut('(') else return none
+  fields = tail.words().list()
+  identity = Identity {
+    pid,
+    boot_id,
+    start_ticks: try stat_field(fields, 22),
+    code_address: try stat_field(fields, 26),
+    stack_address: try stat_field(fields, 28),
+  }
+
+  Origin { identity, name, taken }
+}
+
+// proc(5) numbers the fields from 1, and the first one after the name is 3.
+fn stat_field(fields: [Str], number: Int) -> u64? { (try fields.get(number - 3)).to_u64() }
+
+fn read(pid: Pid, path: Path) -> List<u8> {
+  io.read(path) catch e {
+    cause: Cause = match e.reason {
+      :missing => :gone
+      :denied => :denied
+      // A process that ends while its file is open gives an error that has no name here.
+      else => if io.exists("/proc/{pid}/stat") catch _ { true } {
+        :unreadable("{e}")
+      } else {
+        :gone
+      }
+    }
+
+    fail Failure { pid, cause }
+  }
+}
+
+test "a process's name may look like the fields after it" {
+  stat = "7 (a) R 1 (b) S 1 7 7 0 -1 4194304 1 0 0 0 0 0 0 0 20 0 1 0 4783 3133440 387 "
+    + "18446744073709551615 94314537197568 94314537217449 140731092556160 0 0\n"
+  origin = parse_stat(stat, 7, "boot", Moment.epoch()) else panic("expected it to parse")
+  expect origin.name == "a) R 1 (b"
+  expect origin.identity == Identity {
+    pid: 7,
+    boot_id: "boot",
+    start_ticks: 4783,
+    code_address: 94314537197568,
+    stack_address: 140731092556160,
+  }
+}

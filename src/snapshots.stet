@@ -1,0 +1,39 @@
+// A process's regions at one moment, and the file that keeps them.
+import json { Json }
+import ./regions { Region, is_orderly }
+import ./smaps
+
+pub type Pid = Int where 1 <= it < 1 << 31
+
+// Tells an address space from every other. A pid is used again after its process ends, and a
+// process gets a new address space when it runs another program.
+pub data Identity {
+  pid: Pid,
+  boot_id: Text,
+  start_ticks: u64,  // When the process started, counted from the boot.
+  code_address: u64,
+  stack_address: u64,
+}
+
+pub data Origin { identity: Identity, name: Text, taken: Moment }
+
+pub data Snapshot {
+  origin: Origin?,  // A plain copy of smaps doesn't say whose it is.
+  regions: List<Region>,
+} where is_orderly(regions), "the regions overlap, or are out of order"
+
+pub Snapshot is Json { is_saved = true }
+
+pub data Damaged { reason: Text }
+
+pub fn Snapshot.encode(self) -> Text { json.encode(self) + "\n" }
+
+// Reads a saved snapshot, or a plain copy of /proc/PID/smaps.
+pub fn decode(contents: [u8]) -> Snapshot {
+  if contents.starts_with("\{") {
+    return json.decode_saved<Snapshot>(contents) catch e { fail Damaged { reason: "{e}" } }
+  }
+
+  found = smaps.parse(contents) catch e { fail Damaged { reason: e.reason() } }
+  Snapshot { origin: none, regions: found }
+}

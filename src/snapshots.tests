@@ -1,0 +1,47 @@
+const identity = Identity {
+  pid: 7,
+  boot_id: "b",
+  start_ticks: 1,
+  code_address: 2,
+  stack_address: 3,
+}
+
+fn sample() -> Snapshot {
+  Snapshot {
+    origin: Origin { identity, name: "api", taken: Moment.epoch() },
+    regions: [
+      Region {
+        start: 4096,
+        end: 8192,
+        permissions: "r--p",
+        backing: :file("08:01", 9),
+        name: "/a",
+      },
+      Region { start: 8192, end: 0xffffffffff601000, permissions: "rw-p", resident: 8, swap: 4 },
+    ],
+  }
+}
+
+test "a saved snapshot reads back" { expect decode(sample().encode().bytes) == sample() }
+
+test "a saved snapshot that's cut short anywhere is refused" {
+  saved = sample().encode().trim_end()
+  for size in 0..saved.size { expect decode(saved.bytes[..size]) fails Damaged { .. } }
+}
+
+test "a saved snapshot with impossible regions is refused" {
+  (right, wrong) = each(
+    (`"start":8192`, `"start":4096`),
+    (`"end":8192`, `"end":4096`),
+    (`"resident":0`, `"resident":8`),
+    (`"swap":4`, `"swap":-4`),
+    (`"swap":4`, `"swab":4`),
+  )
+
+  expect decode(sample().encode().replace(right, wrong).bytes) fails Damaged { .. }
+}
+
+test "a plain copy of smaps is a snapshot with no origin" {
+  snapshot = decode("1000-9000 rw-p 0 00:00 0\nRss: 8 kB\nSwap: 4 kB\nVmFlags: rd wr\n")
+  expect snapshot.origin is none and regions.usage(snapshot.regions).held() == 12
+}
