@@ -1,0 +1,86 @@
+// Matches the regions of two snapshots by address and backing file.
+//
+// The kernel only counts pages by region, so the counts of a region that split or merged can't be
+// compared one to one. Instead, all the regions that share addresses form one lineage, which is
+// compared as a whole.
+import ./regions { Backing, Region }
+
+// Two regions with one placement have the same contents at any address that they share. Names and
+// permissions are left out, since a part of a region can change either and keep its pages.
+pub data Placement { backing: Backing, base: u64 }
+
+pub fn placement_of(region: Region) -> Placement {
+  // The base is where the file's first byte would be, which may be below address 0.
+  base = if region.backing is :anonymous { 0 } else { region.start -% region.offset }
+  Placement { backing: region.backing, base }
+}
+
+// Regions of both snapshots that are joined by overlaps. Each list is in address order, and one of
+// them is empty if the region is new or gone.
+pub type Lineage {
+  pub readonly placement: Placement,
+  pub readonly start: u64,
+  pub readonly end: u64,
+  pub readonly before: List<Region> = [],
+  pub readonly after: List<Region> = [],
+}
+
+type Sighting { region: Region, is_before: Bool }
+
+fn Lineage.of(sighting: Sighting) -> Lineage {
+  region = sighting.region
+  var lineage = Lineage { placement: placement_of(region), start: region.start, end: region.end }
+  lineage.add(sighting)
+  lineage
+}
+
+fn Lineage.add(edit self, sighting: Sighting) {
+  @end = max(@end, sighting.region.end)
+  if sighting.is_before { @before.push(sighting.region) } else { @after.push(sighting.region) }
+}
+
+// Puts each region in one lineage. The lineages are in the order of their first addresses.
+pub fn match_in_place(before: [Region], after: [Region]) -> List<Lineage> {
+  var sightings = before.map(region => Sighting { region, is_before: true })
+    + after.map(region => Sighting { region, is_before: false })
+  sightings.sort_by(sighting => sighting.region.start)
+
+  // A file can be mapped over the middle of a region, so each placement has its own open lineage.
+  var lineages = List<Lineage>(), latest = Map<Placement, Size>()
+  for sighting in sightings {
+    placement = placement_of(sighting.region)
+    if latest.get(placement) is some(at) and sighting.region.start < lineages[at].end {
+      lineages[at].add(sighting)
+    } else {
+      latest[placement] = lineages.size
+      lineages.push(Lineage.of(sighting))
+    }
+  }
+
+  lineages
+}
+
+// Addresses that one snapshot has and the other doesn't.
+pub data Extent { start: u64, size: Int }
+
+// The address space that the lineage took on. If it's in pieces, `start` is that of the first.
+pub fn Lineage.gained(self) -> Extent? { uncovered(@after, @before) }
+
+pub fn Lineage.vacated(self) -> Extent? { uncovered(@before, @after) }
+
+fn uncovered(these: [Region], cover: [Region]) -> Extent? {
+  var gaps = List<(u64, u64)>()
+  for region in these {
+    var from = region.start
+    for other in cover[cover.partition_point(other => other.end <= region.start)..] {
+      if other.start >= region.end { break }
+      if from < other.start { gaps.push((from, other.start)) }
+      from = other.end
+    }
+
+    if from < region.end { gaps.push((from, region.end)) }
+  }
+
+  (start, _) = try gaps.first()
+  Extent { start, size: gaps.sum(((from, to)) => Int((to - from) / 1024)) }
+}
