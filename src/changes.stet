@@ -1,8 +1,16 @@
 // Works out what happened to the memory of each lineage.
 import ./lineages { Lineage }
 import ./regions { Region, Usage }
+import ./roles { Role }
 
-pub data Change { lineage: Lineage, was: Usage, now: Usage }
+pub data Change {
+  lineage: Lineage,
+  main: Region,  // The lineage's region that holds the most, which stands for it.
+  role: Role,    // The role of `main`.
+  has_mixed_roles: Bool,
+  was: Usage,
+  now: Usage,
+}
 
 pub fn Change.resident_change(self) -> Int { @now.resident - @was.resident }
 
@@ -20,9 +28,22 @@ pub fn Change.out_to_swap(self) -> Int { max(min(-@resident_change(), @swap_chan
 
 // Accounts for every region of both snapshots.
 pub fn between(before: [Region], after: [Region]) -> List<Change> {
-  lineages.match_in_place(before, after).map(lineage => Change {
+  lineages.match_in_place(before, after).map(lineage => change_in(lineage, before, after))
+}
+
+fn change_in(lineage: Lineage, before: [Region], after: [Region]) -> Change {
+  // The later regions come first, so that they win a tie.
+  members = lineage.after.map(region => (region, roles.role_of(region, after)))
+    + lineage.before.map(region => (region, roles.role_of(region, before)))
+  (main, role) =
+    members.min_by(((region, _)) => -region.held()) else panic("a lineage has a region")
+
+  Change {
     lineage,
+    main,
+    role,
+    has_mixed_roles: members.any(((_, other)) => other != role),
     was: regions.usage(lineage.before),
     now: regions.usage(lineage.after),
-  })
+  }
 }

@@ -1,4 +1,4 @@
-import ./samples { anonymous }
+import ./samples { anonymous, named }
 import ./simulated { Range, Space, Step }
 
 // The changes that are found after the steps, and the space that knows the truth.
@@ -58,4 +58,9 @@ test "growth and swap are told apart in one region that had 200 resident and 100
   expect figures(resident: 120, swap: 180) == (0, 0, 80)
   expect figures(resident: 200, swap: 160) == (60, 0, 0)  // New pages can be in swap already.
   expect figures(resident: 200, swap: 0) == (-100, 0, 0)  // Freeing swap brings nothing back.
+}
+
+test "a lineage takes the role of the region that holds the most" {
+  change = between([anonymous(0, 100, 8)], [anonymous(0, 20, 8), named("[heap]", 20, 100, 60)])[0]
+  expect change.role == :heap and change.has_mixed_roles
 }

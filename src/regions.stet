@@ -11,8 +11,9 @@ pub data Region {
   end: u64,           // The first address after the region.
   permissions: Text,  // As in "rw-p".
   backing: Backing = :anonymous,
-  offset: u64 = 0,  // Where `start` is in the file.
-  name: Text = "",  // A path, a label such as "[heap]", or nothing.
+  offset: u64 = 0,              // Where `start` is in the file.
+  name: Text = "",              // A path, a label such as "[heap]", or nothing.
+  is_unreserved: Bool = false,  // It was mapped with MAP_NORESERVE.
   resident: Kib = 0,
   swap: Kib = 0,
 } where is_possible(start, end, resident, swap), "a region holds more memory than it has room for"

@@ -33,7 +33,8 @@ pub fn parse(text: [u8]) -> List<Region> {
 
     if edit open is some(draft) {
       // The kernel prints VmFlags last, so a region without it was cut short.
-      if line.starts_with("VmFlags:") {
+      if line.strip_prefix("VmFlags:") is some(flags) {
+        draft.heading.is_unreserved = flags.words().has("nr")
         add(edit found, draft)
         open = none
       } else {

@@ -37,6 +37,7 @@ test "reads a file, anonymous memory with huge pages, and the highest address" {
   }
 
   expect anonymous.backing == :anonymous and anonymous.name == ""
+  expect anonymous.is_unreserved
   expect (anonymous.resident, anonymous.swap) == (2148, 12)
   expect vsyscall.start == 0xffffffffff600000 and vsyscall.size() == 4
 }

@@ -1,0 +1,87 @@
+// Works out what a region is for, from its name, or else from its shape and its neighbors.
+import ./regions { Region }
+
+pub type Role =
+  | heap
+  | arena  // Where glibc's malloc keeps the heaps of other threads.
+  | main_stack
+  | thread_stack
+  | anonymous(label: Text)  // The label is empty unless the process gave one.
+  | file(path: Text)
+  | shared(name: Text)
+  | kernel
+
+// Whether memory in this role stays at its address. Any other may be moved by mremap.
+pub fn Role.is_pinned(self) -> Bool { self is :heap | :arena | :main_stack | :kernel }
+
+// `map` is the whole snapshot that the region is in.
+pub fn role_of(region: Region, map: [Region]) -> Role {
+  name = region.name.trim_suffix(" (deleted)")
+  if region.backing is not :anonymous { return role_of_file(region, name) }
+  if name == "[heap]" { return :heap }
+  if name == "[stack]" { return :main_stack }
+  if name.strip_prefix("[anon:") is some(label) { return :anonymous(label.trim_suffix("]")) }
+  if not name.is_empty() { return :kernel }
+
+  at = map.partition_point(other => other.start < region.start)
+  if is_arena(map, at) or is_arena_reserve(map, at) { return :arena }
+  if is_thread_stack(map, at) or is_thread_stack(map, at + 1) { return :thread_stack }
+  :anonymous("")
+}
+
+// The kernel gives some memory a file that isn't on any disk.
+fn role_of_file(region: Region, name: Str) -> Role {
+  if name == "/dev/zero" or name == "/anon_hugepage" {
+    return if region.permissions.ends_with("s") { :shared(name) } else { :anonymous(name) }
+  }
+
+  is_in_memory =
+    ["/dev/shm/", "/memfd:", "/SYSV", "[anon_shmem:"].any(prefix => name.starts_with(prefix))
+
+  if is_in_memory { :shared(name) } else { :file(name) }
+}
+
+const arena_bytes: u64 = 64 << 20
+
+// An arena is made of aligned blocks that are mapped with MAP_NORESERVE. Full blocks may have
+// merged, and the unused end of the last one has no permissions.
+fn is_arena(map: [Region], at: Int) -> Bool {
+  region = map.get(at) else return false
+  if not (is_unnamed(region, "rw-p") and region.is_unreserved) { return false }
+  if region.start % arena_bytes != 0 { return false }
+  region.end % arena_bytes == 0 or follows(map, at + 1) and is_block_end(map[at + 1])
+}
+
+fn is_block_end(region: Region) -> Bool {
+  is_unnamed(region, "---p")
+    and region.end % arena_bytes == 0
+    and region.end - region.start < arena_bytes
+}
+
+fn is_arena_reserve(map: [Region], at: Int) -> Bool {
+  follows(map, at) and is_block_end(map[at]) and is_arena(map, at - 1)
+}
+
+const max_guard_kib = 64
+
+// A thread's stack is just above a small guard. Its size is a power of two, which in some runtimes
+// includes the guard.
+fn is_thread_stack(map: [Region], at: Int) -> Bool {
+  if not follows(map, at) or is_arena_reserve(map, at - 1) { return false }
+  (guard, stack) = (map[at - 1], map[at])
+  is_unnamed(guard, "---p")
+    and guard.size() <= max_guard_kib
+    and is_unnamed(stack, "rw-p")
+    and (is_stack_size(stack.size()) or is_stack_size(stack.size() + guard.size()))
+}
+
+fn is_stack_size(kib: Int) -> Bool { 128 <= kib <= 32 * 1024 and (kib & (kib - 1)) == 0 }
+
+fn is_unnamed(region: Region, permissions: Str) -> Bool {
+  region.backing is :anonymous and region.name.is_empty() and region.permissions == permissions
+}
+
+// Whether there's a region at this position that starts where the one before it ends.
+fn follows(map: [Region], at: Int) -> Bool {
+  0 < at < map.size and map[at - 1].end == map[at].start
+}
