@@ -3,13 +3,47 @@ import ./lineages { Lineage }
 import ./regions { Region, Usage }
 import ./roles { Role }
 
+// Why memory is thought to have moved.
+pub table Evidence | description: Str {
+  same_file        | "it's the same part of the same file"
+  twin_nearby      | "it has the same size, amount held and neighbors"
+  twin             | "it has the same size and amount held"
+  neighbors        | "its size fits, and it has the same neighbors"
+  only_fit         | "it's the only region whose size fits"
+}
+
+pub data Move { from: u64, to: u64, amount: Usage, evidence: Evidence, has_rivals: Bool }
+
+// Anonymous memory that moved looks just like some that was freed and allocated again.
+pub fn Move.is_guess(self) -> Bool { @has_rivals or @evidence is not :same_file }
+
 pub data Change {
   lineage: Lineage,
   main: Region,  // The lineage's region that holds the most, which stands for it.
   role: Role,    // The role of `main`.
   has_mixed_roles: Bool,
-  was: Usage,
+  was: Usage,  // What it held before, counting what has moved in and not what has moved out.
   now: Usage,
+  moved_in: List<Move> = [],
+  moved_out: List<Move> = [],
+}
+
+// `before` and `after` are the whole snapshots.
+pub fn Change.new(lineage: Lineage, before: [Region], after: [Region]) -> Change {
+  // The later regions come first, so that they win a tie.
+  members = lineage.after.map(region => (region, roles.role_of(region, after)))
+    + lineage.before.map(region => (region, roles.role_of(region, before)))
+  (main, role) =
+    members.min_by(((region, _)) => -region.held()) else panic("a lineage has a region")
+
+  Change {
+    lineage,
+    main,
+    role,
+    has_mixed_roles: members.any(((_, other)) => other != role),
+    was: regions.usage(lineage.before),
+    now: regions.usage(lineage.after),
+  }
 }
 
 pub fn Change.resident_change(self) -> Int { @now.resident - @was.resident }
@@ -26,24 +60,47 @@ pub fn Change.back_from_swap(self) -> Int { max(min(@resident_change(), -@swap_c
 
 pub fn Change.out_to_swap(self) -> Int { max(min(-@resident_change(), @swap_change()), 0) }
 
-// Accounts for every region of both snapshots.
-pub fn between(before: [Region], after: [Region]) -> List<Change> {
-  lineages.match_in_place(before, after).map(lineage => change_in(lineage, before, after))
+pub fn Change.can_move(self) -> Bool { @has_mixed_roles or not @role.is_pinned() }
+
+pub fn Change.has_moved(self) -> Bool { not (@moved_in.is_empty() and @moved_out.is_empty()) }
+
+// Treats what one lineage lost as having moved to another, as far as that one has grown.
+pub fn transfer(
+  edit found: List<Change>,
+  from: Size,
+  to: Size,
+  evidence: Evidence,
+  has_rivals: Bool,
+) {
+  amount = movable(found[from], found[to])
+  if amount.held() == 0 { return }
+
+  move = Move {
+    from: found[from].lineage.vacated()?.start else found[from].lineage.start,
+    to: found[to].lineage.gained()?.start else found[to].lineage.start,
+    amount,
+    evidence,
+    has_rivals,
+  }
+
+  found[from].give(move)
+  found[to].receive(move)
 }
 
-fn change_in(lineage: Lineage, before: [Region], after: [Region]) -> Change {
-  // The later regions come first, so that they win a tie.
-  members = lineage.after.map(region => (region, roles.role_of(region, after)))
-    + lineage.before.map(region => (region, roles.role_of(region, before)))
-  (main, role) =
-    members.min_by(((region, _)) => -region.held()) else panic("a lineage has a region")
+fn movable(source: Change, target: Change) -> Usage {
+  total = max(min(-source.growth(), target.growth()), 0)
+  swap = min(max(-source.swap_change(), 0), total)
+  Usage { resident: total - swap, swap }
+}
 
-  Change {
-    lineage,
-    main,
-    role,
-    has_mixed_roles: members.any(((_, other)) => other != role),
-    was: regions.usage(lineage.before),
-    now: regions.usage(lineage.after),
-  }
+fn Change.give(edit self, move: Move) {
+  @was.resident -= move.amount.resident
+  @was.swap -= move.amount.swap
+  @moved_out.push(move)
+}
+
+fn Change.receive(edit self, move: Move) {
+  @was.resident += move.amount.resident
+  @was.swap += move.amount.swap
+  @moved_in.push(move)
 }

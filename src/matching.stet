@@ -1,0 +1,12 @@
+// Follows every region from one snapshot to the next.
+import ./changes { Change }
+import ./lineages
+import ./moves
+import ./regions { Region }
+
+// Accounts for every region of both snapshots.
+pub fn between(before: [Region], after: [Region]) -> List<Change> {
+  var found = lineages.match_in_place(before, after).map(lineage => Change(lineage, before, after))
+  moves.follow(edit found)
+  found
+}

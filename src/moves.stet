@@ -1,0 +1,121 @@
+// Finds regions that moved, by pairing address space that was vacated with some that was gained.
+//
+// This module only proposes pairs. `changes.transfer` decides how much memory goes with each, so a
+// bad guess can't upset the totals.
+import ./changes { Change, Evidence }
+import ./lineages { Extent }
+import ./regions { Backing }
+
+// realloc often moves a region because it has to grow. Past this factor, what it brought along
+// hardly matters, and it's treated as new.
+const max_growth_factor = 8
+
+// One end of a possible move.
+data Candidate {
+  at: Size,  // The position of its change.
+  extent: Extent,
+  amount: Int,  // The memory that was lost or gained there.
+  gap: Int,     // Ends in the same gap have the same surviving neighbors.
+}
+
+// What the two ends of a move must have in common.
+data Likeness {
+  backing: Backing,
+  label: Text = "",
+  permissions: Text,
+  file_offset: u64? = none,
+  size_and_amount: (Int, Int)? = none,
+  gap: Int? = none,
+}
+
+data Ends { departures: List<Candidate> = [], arrivals: List<Candidate> = [] }
+
+const strongest_first: [Evidence] = [:same_file, :twin_nearby, :twin, :neighbors, :only_fit]
+
+pub fn follow(edit found: List<Change>) {
+  survivors = surviving_addresses(found)
+  for evidence in strongest_first {
+    for _, ends in take group_ends(found, survivors, evidence) {
+      for (departure, arrival, has_rivals) in pair_up(ends, evidence) {
+        changes.transfer(edit found, departure.at, arrival.at, evidence, has_rivals)
+      }
+    }
+  }
+}
+
+// An address for each lineage that's in both snapshots, in order.
+fn surviving_addresses(found: [Change]) -> List<u64> {
+  found
+    .filter_map(change => {
+      max((try change.lineage.before.first()).start, (try change.lineage.after.first()).start)
+    })
+    .sorted()
+}
+
+// Groups the ends that aren't paired yet by what this kind of evidence compares.
+fn group_ends(found: [Change], survivors: [u64], evidence: Evidence) -> Map<Likeness, Ends> {
+  var groups = Map<Likeness, Ends>()
+  for at, change in found {
+    is_file = change.lineage.placement.backing is not :anonymous
+    if is_file != (evidence is :same_file) { continue }
+    if change.growth() == 0 or not change.can_move() or change.has_moved() { continue }
+
+    is_arrival = change.growth() > 0
+    extent =
+      (if is_arrival { change.lineage.gained() } else { change.lineage.vacated() }) else continue
+    gap = survivors.partition_point(address => address < extent.start)
+    candidate = Candidate { at, extent, amount: change.growth().abs(), gap }
+    edit ends = groups.get_or_insert(likeness(change, candidate, evidence), Ends {})
+    if is_arrival { ends.arrivals.push(candidate) } else { ends.departures.push(candidate) }
+  }
+
+  groups
+}
+
+fn likeness(change: Change, candidate: Candidate, evidence: Evidence) -> Likeness {
+  placement = change.lineage.placement
+  basics = Likeness { backing: placement.backing, permissions: change.main.permissions }
+  if evidence is :same_file {
+    return Likeness { ..basics, file_offset: candidate.extent.start -% placement.base }
+  }
+
+  size_and_amount = (candidate.extent.size, candidate.amount)
+  Likeness {
+    ..basics,
+    label: change.main.name,
+    size_and_amount: if evidence is :twin_nearby | :twin { size_and_amount } else { none },
+    gap: if evidence is :twin_nearby | :neighbors { candidate.gap } else { none },
+  }
+}
+
+// Pairs each departure with the smallest arrival that has room for it, and says whether either had
+// another to choose from.
+fn pair_up(ends: Ends, evidence: Evidence) -> List<(Candidate, Candidate, Bool)> {
+  departures = ends.departures.sorted_by(candidate => candidate.extent.size)
+  arrivals = ends.arrivals.sorted_by(candidate => candidate.extent.size)
+  var pairs = List<(Candidate, Candidate, Bool)>(), next = 0
+  for departure in departures {
+    size = departure.extent.size
+    while next < arrivals.size and arrivals[next].extent.size < size { next += 1 }
+    arrival = arrivals.get(next) else break
+    new_size = arrival.extent.size
+    if new_size > size * max_growth_factor { continue }
+
+    // Anonymous pages go with their region, while a file's may have been dropped.
+    if arrival.amount < departure.amount and evidence is not :same_file { continue }
+
+    has_rivals = count_sized(arrivals, size, size * max_growth_factor) > 1
+      or count_sized(departures, new_size.ceil_div(max_growth_factor), new_size) > 1
+    if has_rivals and evidence is :only_fit { continue }
+
+    pairs.push((departure, arrival, has_rivals))
+    next += 1
+  }
+
+  pairs
+}
+
+fn count_sized(sorted: [Candidate], smallest: Int, largest: Int) -> Int {
+  sorted.partition_point(candidate => candidate.extent.size <= largest)
+    - sorted.partition_point(candidate => candidate.extent.size < smallest)
+}

@@ -1,0 +1,67 @@
+import ./matching
+import ./regions { Region }
+import ./samples { anonymous, file, guard, named }
+
+// For each move: where it came from and went to, in KiB, why, and the growth that's left there.
+fn moves(before: [Region], after: [Region]) -> List<(Int, Int, Evidence, Int)> {
+  matching.between(before, after).flat_map(change => {
+    change.moved_in.map(
+      move => (Int(move.from / 1024), Int(move.to / 1024), move.evidence, change.growth())
+    )
+  })
+}
+
+fn guesses(before: [Region], after: [Region]) -> List<Bool> {
+  matching.between(before, after).flat_map(change => change.moved_in.map(move => move.is_guess()))
+}
+
+const library = file(9, 5000, 5100, 20)
+
+test "a file is followed to another address for certain, unless it's mapped there twice" {
+  before = [file(1, 100, 200, 40), file(2, 200, 300, 40)]
+  expect moves(before, [file(1, 700, 900, 48)]) == [(100, 700, :same_file, 8)]
+  expect guesses(before, [file(1, 700, 800, 12)]) == [false]
+  expect guesses(before, [file(1, 700, 800, 40), file(1, 800, 900, 40)]) == [true]
+  expect moves(before, [file(1, 700, 800, 40, offset: 100)]) == []
+}
+
+test "an anonymous region is followed by its size, which is always a guess" {
+  before = [anonymous(100, 200, 40, swap: 20), library]
+  after = [library, anonymous(6000, 6100, 60)]
+  expect moves(before, after) == [(100, 6000, :twin, 0)]
+  expect guesses(before, after) == [true]
+  expect matching.between(before, after).map(change => change.back_from_swap()) == [0, 0, 20]
+}
+
+test "neighbors choose between twins" {
+  before = [library, anonymous(6000, 6100, 40)]
+  after = [anonymous(100, 200, 40), library, anonymous(7000, 7100, 40)]
+  expect moves(before, after) == [(6000, 7000, :twin_nearby, 0)]
+}
+
+test "a region that moved as it grew is followed by its neighbors, or as the only fit" {
+  before = [library, anonymous(6000, 6100, 100)]
+  (far, near) = (anonymous(100, 300, 200), anonymous(7000, 7400, 400))
+  expect moves(before, [far, library, near]) == [(6000, 7000, :neighbors, 300)]
+  expect moves(before, [far, library]) == [(6000, 100, :only_fit, 100)]
+  expect moves(before, [far, anonymous(400, 600, 200), library]) == []
+}
+
+test "a part of a merged region can move" {
+  after = [anonymous(100, 300, 200), anonymous(1100, 1112, 12)]
+  expect moves([anonymous(1000, 1112, 112)], after) == [(1000, 100, :neighbors, 100)]
+}
+
+test "unlike regions aren't paired" {
+  other = each(
+    anonymous(1000, 1060, 60),   // Too small.
+    anonymous(1000, 1804, 804),  // Too large.
+    anonymous(1000, 1100, 20),   // It doesn't have the pages.
+    Region { ..guard(1000, 1100), resident: 40 },
+    named("[anon:cache]", 1000, 1100, 40),
+    named("[heap]", 1000, 1100, 40),
+    file(1, 1000, 1100, 40),
+  )
+
+  expect moves([anonymous(100, 200, 40)], [other]) == []
+}
