@@ -4,6 +4,10 @@
 - **What is "bigger"?** SPEC.md doesn't say. Here a region *holds* its resident pages (Rss and
   hugetlb) and its pages in swap, and growth is the change in that. Address space that was only
   reserved isn't growth.
+- **What if swapped pages vanish from one region while another grows?** They were freed, or they
+  moved and came back, and smaps doesn't say which. Since SPEC.md says "never", that much of the
+  growth is counted as back from swap, and listed as a guess. So real growth can be understated in
+  one region, by what another region is then not shown to have freed. The total is unaffected.
 
 ## Rules that must always hold
 1. The changes that I'm shown add up exactly to the change between the snapshots' totals.

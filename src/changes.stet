@@ -10,6 +10,7 @@ pub table Evidence | description: Str {
   twin             | "it has the same size and amount held"
   neighbors        | "its size fits, and it has the same neighbors"
   only_fit         | "it's the only region whose size fits"
+  stray_swap       | "swapped pages vanished there, and may have come back here"
 }
 
 pub data Move { from: u64, to: u64, amount: Usage, evidence: Evidence, has_rivals: Bool }
@@ -60,6 +61,9 @@ pub fn Change.back_from_swap(self) -> Int { max(min(@resident_change(), -@swap_c
 
 pub fn Change.out_to_swap(self) -> Int { max(min(-@resident_change(), @swap_change()), 0) }
 
+// How much of what the lineage lost may have been in swap.
+pub fn Change.stray_swap(self) -> Int { max(min(-@growth(), @was.swap), 0) }
+
 pub fn Change.can_move(self) -> Bool { @has_mixed_roles or not @role.is_pinned() }
 
 pub fn Change.has_moved(self) -> Bool { not (@moved_in.is_empty() and @moved_out.is_empty()) }
@@ -72,7 +76,7 @@ pub fn transfer(
   evidence: Evidence,
   has_rivals: Bool,
 ) {
-  amount = movable(found[from], found[to])
+  amount = movable(found[from], found[to], evidence)
   if amount.held() == 0 { return }
 
   move = Move {
@@ -87,7 +91,11 @@ pub fn transfer(
   found[to].receive(move)
 }
 
-fn movable(source: Change, target: Change) -> Usage {
+fn movable(source: Change, target: Change, evidence: Evidence) -> Usage {
+  if evidence is :stray_swap {
+    return Usage { swap: max(min(source.stray_swap(), target.growth()), 0) }
+  }
+
   total = max(min(-source.growth(), target.growth()), 0)
   swap = min(max(-source.swap_change(), 0), total)
   Usage { resident: total - swap, swap }

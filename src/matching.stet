@@ -3,10 +3,12 @@ import ./changes { Change }
 import ./lineages
 import ./moves
 import ./regions { Region }
+import ./stray_swap
 
 // Accounts for every region of both snapshots.
 pub fn between(before: [Region], after: [Region]) -> List<Change> {
   var found = lineages.match_in_place(before, after).map(lineage => Change(lineage, before, after))
   moves.follow(edit found)
+  stray_swap.trace(edit found)
   found
 }

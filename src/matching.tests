@@ -46,6 +46,38 @@ test "with no moves, only pages that were acquired are growth" (
   expect reported_as_new(changes) <= space.acquired()
 }
 
+// Resident pages that move unnoticed may be taken for new ones, but swapped pages never are.
+test "whatever moves, pages that were in swap aren't growth" (
+  history: List<Step>,
+  steps: List<Step>,
+) {
+  (changes, space) = outcome(history, steps)
+  expect reported_as_new(changes) <= space.acquired() + space.moved_from_resident()
+}
+
+test "a swapped process that's shuffled and brought back shows no growth anywhere" (
+  history: List<Step>,
+  moves: List<(Range, simulated.Place)>,
+) {
+  everywhere = [0, 12, 24].map(first => Range { first, length: 12 })
+  (changes, _) = outcome(
+    history + everywhere.map(range => Step.swap_out(range)),
+    moves.map(((range, to)) => Step.remap(range, to))
+      + everywhere.map(range => Step.swap_in(range)),
+  )
+
+  expect reported_as_new(changes) == 0
+}
+
+test "swap that vanishes is set against growth in other anonymous memory, but not the heap's" {
+  before = [named("[heap]", 0, 100, 20), anonymous(200, 300, 0, swap: 60)]
+  after = [named("[heap]", 0, 100, 80), anonymous(1000, 9000, 5000)]
+  [heap, gone, new] = between(before, after) else panic("expected three lineages")
+  expect (heap.growth(), gone.growth(), new.growth()) == (60, 0, 4940)
+  expect new.back_from_swap() == 60
+  expect new.moved_in.map(move => (move.evidence, move.is_guess())) == [(:stray_swap, true)]
+}
+
 // Returns the growth, and what came back from swap and went out to it.
 fn figures(resident: Int, swap: Int) -> (Int, Int, Int) {
   change = between([anonymous(0, 1000, 200, 100)], [anonymous(0, 1000, resident, swap)])[0]
