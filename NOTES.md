@@ -16,3 +16,9 @@
 4. A match that is a guess is marked as one.
 5. I never get a report from a damaged snapshot, or from snapshots of two different processes.
 6. Looking at my service doesn't disturb it, and a snapshot that I've saved is never overwritten.
+
+## Other rules
+- A new anonymous region that the kernel merged into an old neighbor counts as new if at least as
+  much of the growth fits in the new addresses as in the unused part of the old ones.
+- An anonymous move is only considered if the permissions and the label stay the same, and the region
+  is one to eight times its old size. The heap, malloc's arenas and the main stack never move.

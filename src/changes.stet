@@ -18,6 +18,9 @@ pub data Move { from: u64, to: u64, amount: Usage, evidence: Evidence, has_rival
 // Anonymous memory that moved looks just like some that was freed and allocated again.
 pub fn Move.is_guess(self) -> Bool { @has_rivals or @evidence is not :same_file }
 
+// Whether a region was traced from one end to the other, and not just an amount of swap.
+pub fn Move.is_followed(self) -> Bool { @evidence is not :stray_swap }
+
 pub data Change {
   lineage: Lineage,
   main: Region,  // The lineage's region that holds the most, which stands for it.
