@@ -14,6 +14,14 @@ pub type Role =
 // Whether memory in this role stays at its address. Any other may be moved by mremap.
 pub fn Role.is_pinned(self) -> Bool { self is :heap | :arena | :main_stack | :kernel }
 
+// The path or the label, for the roles that have one.
+pub fn Role.given_name(self) -> Text? {
+  match self {
+    :anonymous("") | :heap | :arena | :main_stack | :thread_stack | :kernel => none
+    :anonymous(name) | :file(name) | :shared(name) => name
+  }
+}
+
 // `map` is the whole snapshot that the region is in.
 pub fn role_of(region: Region, map: [Region]) -> Role {
   name = region.name.trim_suffix(" (deleted)")

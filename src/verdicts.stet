@@ -88,6 +88,8 @@ pub fn doubts_about(change: Change) -> List<Doubt> {
   })
 }
 
+pub fn is_uncertain(change: Change) -> Bool { not doubts_about(change).is_empty() }
+
 // A file is known by its inode, but only addresses tie anonymous regions together.
 fn has_no_common_end(change: Change) -> Bool {
   (before, after) = (change.lineage.before, change.lineage.after)

@@ -1,0 +1,82 @@
+// Gathers like changes into families, and ranks them by growth.
+import ./changes { Change }
+import ./verdicts { Cause }
+
+pub data Family {
+  cause: Cause,
+  name: Text,
+  members: List<Change>,  // The one that grew most is first.
+}
+
+pub fn Family.growth(self) -> Int { @members.sum(change => change.growth()) }
+
+pub fn Family.resident_change(self) -> Int { @members.sum(change => change.resident_change()) }
+
+pub fn Family.swap_change(self) -> Int { @members.sum(change => change.swap_change()) }
+
+pub fn Family.is_uncertain(self) -> Bool { @members.any(change => verdicts.is_uncertain(change)) }
+
+// Puts each change in one family. The family that grew most is first.
+pub fn rank(found: [Change]) -> List<Family> {
+  var groups = Map<(Cause, Text), List<Change>>()
+  for change in found {
+    groups.get_or_insert((verdicts.cause_of(change), kin_of(change)), []).push(change)
+  }
+
+  var ranked = List<Family>()
+  for (cause, kin), members in groups {
+    ranked.push(Family {
+      cause,
+      name: name_of(kin, members),
+      members: members.sorted_by(change => -change.growth()),
+    })
+  }
+
+  ranked.sort_by(family => -family.growth())
+  ranked
+}
+
+// What the members of a family have in common.
+fn kin_of(change: Change) -> Text {
+  match change.role {
+    :heap => "main heap"
+    :arena => "malloc arenas"
+    :main_stack => "main stack"
+    :thread_stack => "thread stacks"
+    :kernel => "vdso and the like"
+    :file(path) | :shared(path) => without_numbers(path)
+    :anonymous("") => "{change.main.permissions}, {size_class(change.main.size())}"
+    :anonymous(label) => without_numbers(label)
+  }
+}
+
+// A pattern is only worth showing if it stands for several names.
+fn name_of(kin: Str, members: [Change]) -> Text {
+  names = members.filter_map(change => change.role.given_name())
+  if names.first() is some(first) and names.all(name => name == first) { first } else { kin }
+}
+
+table size_class(kib: Int) -> Str {
+  ..1024        => "under 1 MiB each"
+  1024..16384   => "1 to 16 MiB each"
+  16384..262144 => "16 to 256 MiB each"
+  else          => "256 MiB or more each"
+}
+
+// Replaces each number in the last part of a path with #, since a store's segments or a set of logs
+// usually differ only in that.
+fn without_numbers(path: Str) -> Text {
+  name_start = if path.find_last('/') is some(slash) { slash + 1 } else { 0 }
+  var pattern = copy path[..name_start], is_in_number = false
+  for char in path[name_start..].chars {
+    if not char.is_digit() {
+      pattern.push_char(char)
+    } else if not is_in_number {
+      pattern.push('#')
+    }
+
+    is_in_number = char.is_digit()
+  }
+
+  pattern
+}

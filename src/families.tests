@@ -1,0 +1,36 @@
+import ./matching
+import ./regions { Region }
+import ./samples { anonymous, file, named }
+
+fn ranking(before: [Region], after: [Region]) -> List<(Cause, Text, Int)> {
+  rank(matching.between(before, after)).map(family => (family.cause, family.name, family.growth()))
+}
+
+test "many small regions can outrank one large one" {
+  small = List.filled_by(30, at => anonymous(10_000 + at * 200, 10_100 + at * 200, 100))
+  before = [named("[heap]", 0, 4000, 2000)]
+  after = [named("[heap]", 0, 4000, 1500), anonymous(5000, 7000, 2000)] + small
+  expect ranking(before, after) == [
+    (:new_anonymous, "rw-p, under 1 MiB each", 3000),
+    (:new_anonymous, "rw-p, 1 to 16 MiB each", 2000),
+    (:heap, "main heap", -500),
+  ]
+}
+
+test "files whose names differ only in numbers are one family" {
+  expect ranking([], [file(7, 0, 100, 40)]) == [(:mapped_files, "/data/part-7.db", 40)]
+  expect ranking([file(6, 200, 300, 12)], [file(7, 0, 100, 40), file(18, 100, 200, 8)])
+    == [(:mapped_files, "/data/part-#.db", 36)]
+  expect without_numbers("/v2/é01-2") == "/v2/é#-#"
+}
+
+test "a process's own labels make families" {
+  expect ranking([], [named("[anon:pool 1]", 0, 100, 40), named("[anon:pool 2]", 100, 200, 8)])
+    == [(:new_anonymous, "pool #", 48)]
+}
+
+test "a family's members are ranked too" {
+  [family] = rank(matching.between([], [anonymous(0, 100, 4), anonymous(200, 300, 80)]))
+    else panic("expected one family")
+  expect family.members.map(change => change.growth()) == [80, 4]
+}
