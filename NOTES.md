@@ -22,3 +22,7 @@
   much of the growth fits in the new addresses as in the unused part of the old ones.
 - An anonymous move is only considered if the permissions and the label stay the same, and the region
   is one to eight times its old size. The heap, malloc's arenas and the main stack never move.
+- Snapshots of different processes are refused, and so are two from either side of an exec. A plain
+  copy of smaps doesn't name its process, so it's accepted, and the report says that.
+- Files whose names differ only in numbers are one family. Unlabeled anonymous regions form families
+  by cause, permissions and size.

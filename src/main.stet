@@ -2,16 +2,38 @@
 import cli
 import io
 import system
+import ./comparisons
 import ./procfs
-import ./snapshots { Pid }
+import ./report
+import ./snapshots { Pid, Snapshot }
 
 // Shows where a process's memory grew, by comparing snapshots of its memory map.
 data Options { command: Command }
 
 type Command =
   | snap(pid: Pid, file: cli.File)  // save a snapshot of a running process in a new file
+  | diff(before: cli.File, after: cli.File, Output)  // compare snapshots, or plain copies of smaps
+
+data Output {
+  top: Top = 10,  // list this many families and uncertain matches
+}
+
+type Top = Size where it > 0, "must be at least 1"
 
 Options is cli.Cli { command as "COMMAND" }
+Output is cli.Cli { top as "-n --top N" }
+
+data BadFile { path: Text, reason: Text }
+
+fn load(file: Path) -> Snapshot {
+  snapshots.decode(io.read(file)) catch snapshots.Damaged(e) {
+    fail BadFile { path: "{file}", reason: e.reason }
+  }
+}
+
+fn print_report(before: Snapshot, after: Snapshot, output: Output) {
+  io.write_stdout(report.text(comparisons.compare(before, after), output.top))
+}
 
 fn snap(pid: Pid, file: Path) {
   // This morning's snapshot can't be taken again, so it's never replaced.
@@ -21,6 +43,7 @@ fn snap(pid: Pid, file: Path) {
 fn run(command: Command) {
   match command {
     :snap(pid, file) => snap(pid, file.path())
+    :diff(before, after, output) => print_report(load(before.path()), load(after.path()), output)
   }
 }
 
@@ -29,6 +52,8 @@ fn main() -> u8 {
   run(options.command) catch failure {
     reason = match failure {
       procfs.Failure(e) => e.reason()
+      BadFile(e) => "{e.path} isn't a whole snapshot: {e.reason}"
+      comparisons.Mismatch(e) => copy e.reason
       io.Error(e) => "{e}"
     }
 

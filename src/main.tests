@@ -56,3 +56,50 @@ test "of two snaps to one file at once, one is refused" with scenarios {
     expect saved("a").regions.size == 1
   })
 }
+
+test "diff compares snapshots, and plain copies of smaps" with scenarios {
+  with_service(() => {
+    _ = run_command("snap 42 a")
+    scenarios.wait(1m)
+    write_file("/proc/42/smaps", heap(3000, swap: 172))
+    _ = run_command("snap 42 b")
+    write_file("copy", heap(60))
+
+    report = run_command("diff a b").stdout
+    expect report.starts_with("api (pid 42), from ") and report.contains("It grew by 3.0 MiB.\n")
+    expect run_command("diff b a").stdout.contains("the later snapshot was given first")
+    expect run_command("diff a copy").stdout.contains("wasn't checked.\nIt shrank by 40 KiB.\n")
+    expect run_command("diff a b --top 0").exit_code == 2
+  })
+}
+
+test "diff refuses snapshots of different address spaces" with scenarios {
+  other_process = "the snapshots are of different processes"
+  (path, contents, reason) = each(
+    ("/proc/42/stat", stat(start_ticks: 501), other_process),
+    ("/proc/sys/kernel/random/boot_id", copy "second-boot\n", other_process),
+    (
+      "/proc/42/stat",
+      stat(stack_address: 7000),
+      "the process started another program between the snapshots",
+    ),
+  )
+
+  with_service(() => {
+    _ = run_command("snap 42 a")
+    write_file(path, contents)
+    _ = run_command("snap 42 b")
+    expect run_command("diff a b") == refusal(reason)
+  })
+}
+
+test "diff refuses a file that's missing or damaged" with scenarios {
+  with_service(() => {
+    _ = run_command("snap 42 a")
+    write_file("cut", heap(100).first_bytes(50))
+    expect run_command("diff a b") == refusal(`"b": no such file or folder`)
+    expect run_command("diff cut a") == refusal(
+      "cut isn't a whole snapshot: line 1: this region's Rss, Swap or VmFlags line is missing"
+    )
+  })
+}

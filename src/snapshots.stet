@@ -15,6 +15,10 @@ pub data Identity {
   stack_address: u64,
 }
 
+pub fn Identity.is_same_process(self, other: Identity) -> Bool {
+  (@pid, @boot_id, @start_ticks) == (other.pid, other.boot_id, other.start_ticks)
+}
+
 pub data Origin { identity: Identity, name: Text, taken: Moment }
 
 pub data Snapshot {

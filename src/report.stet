@@ -1,0 +1,195 @@
+// The report as text. Whatever a table leaves out is summed in a row, so each adds up to its total.
+import printf
+import unicode
+import ./changes { Change, Move }
+import ./comparisons { Comparison }
+import ./families { Family }
+import ./formats { address, rounded, signed }
+import ./verdicts { Cause, Story }
+
+const members_shown = 3
+
+// `top` limits how many families, and how many uncertain matches, are listed.
+pub fn text(comparison: Comparison, top: Size) -> Text {
+  sections: List<Text> = [
+    headline(comparison),
+    totals(comparison),
+    causes(comparison),
+    ranking(comparison.families, top),
+    uncertain_matches(comparison, top),
+    stories(comparison),
+  ]
+
+  sections.filter(section => not section.is_empty()).join("\n")
+}
+
+fn headline(comparison: Comparison) -> Text {
+  var lines = ""
+  if comparison.from is some(from) and comparison.to is some(to) {
+    lines.add("{printf.replace_control_chars(to.name)} (pid {to.identity.pid}), ")
+    lines.add("from {formats.moment(from.taken)} to {formats.moment(to.taken)}\n")
+    if to.taken < from.taken { lines.add("Careful: the later snapshot was given first.\n") }
+  } else {
+    lines.add("A plain copy of smaps doesn't name its process, so that wasn't checked.\n")
+  }
+
+  growth = comparison.growth()
+  lines.add(match growth.sign() {
+    1 => "It grew by {rounded(growth)}."
+    0 => "Its total didn't change."
+    else => "It shrank by {rounded(-growth)}."
+  })
+
+  back = comparison.total(change => change.back_from_swap())
+  out = comparison.total(change => change.out_to_swap())
+  if back > 0 {
+    lines.add(" {rounded(back)} came back from swap, which isn't growth.")
+  }
+
+  if out > 0 {
+    lines.add(" {rounded(out)} went out to swap, and is still held.")
+  }
+
+  lines + "\n"
+}
+
+fn totals(comparison: Comparison) -> Text {
+  (before, after) = (comparison.before, comparison.after)
+  rows: List<List<Text>> = [
+    ["KiB", "Before", "After", "Change"],
+    total_row("Resident", before.resident, after.resident),
+    total_row("In swap", before.swap, after.swap),
+    total_row("Total", before.held(), after.held()),
+  ]
+
+  unicode.format_table(rows, [:left, :right, :right, :right])
+}
+
+fn total_row(title: Str, before: Int, after: Int) -> List<Text> {
+  [title, before.with_commas(), after.with_commas(), signed(after - before)]
+}
+
+fn causes(comparison: Comparison) -> Text {
+  var rows: List<List<Text>> = [["Cause", "Growth", "Resident", "In swap", "Back from swap"]]
+  for cause in Cause.all {
+    cells = cause_cells(figure => comparison.total_for(cause, change => figure.of(change)))
+    if cells.any(cell => cell != "0") { rows.push([copy cause.title] + cells) }
+  }
+
+  rows.push(["Total"] + cause_cells(figure => comparison.total(change => figure.of(change))))
+  unicode.format_table(rows, [:left, :right, :right, :right, :right])
+}
+
+type Figure = growth | resident | swap | back_from_swap
+
+fn Figure.of(self, change: Change) -> Int {
+  match self {
+    :growth => change.growth()
+    :resident => change.resident_change()
+    :swap => change.swap_change()
+    :back_from_swap => change.back_from_swap()
+  }
+}
+
+fn cause_cells(total: fn(Figure) -> Int) -> List<Text> {
+  Figure.all.map(figure => {
+    if figure is :back_from_swap { total(figure).with_commas() } else { signed(total(figure)) }
+  })
+}
+
+fn ranking(ranked: [Family], top: Size) -> Text {
+  growing = ranked.count(family => family.growth() > 0)
+  shown = min(growing, top)
+  var rows: List<List<Text>> = [["Growth", "", "Growing families"]]
+  for at, family in ranked[..shown] {
+    title = "{at + 1}. {family.cause.title}: {printf.replace_control_chars(family.name)}"
+    rows.push([signed(family.growth()), mark(family.is_uncertain()), title])
+    rows.append(member_rows(family))
+  }
+
+  add_rest(edit rows, ranked[shown..growing], "more that grew")
+  add_rest(edit rows, ranked[growing..].filter(family => family.growth() < 0), "that shrank")
+  rows.push([signed(ranked.sum(family => family.growth())), "", "Total"])
+  unicode.format_table(rows, [:right, :left, :left])
+}
+
+fn add_rest(edit rows: List<List<Text>>, rest: [Family], what: Str) {
+  if rest.is_empty() { return }
+  is_uncertain = rest.any(family => family.is_uncertain())
+  rows.push([signed(rest.sum(family => family.growth())), mark(is_uncertain), "{rest.size} {what}"])
+}
+
+fn member_rows(family: Family) -> List<List<Text>> {
+  changed = family.members.filter(change => change.growth() != 0)
+  shown = changed.first_items(members_shown)
+  var rows = shown.map(change => {
+    var line = "{signed(change.growth())} at {span(change)}, {verdicts.story_of(change).phrase}"
+    if change.role.given_name() is some(name) and name != family.name {
+      line.add(", {printf.replace_control_chars(name)}")
+    }
+
+    member_row(verdicts.is_uncertain(change), line)
+  })
+
+  rest = changed[shown.size..]
+  if not rest.is_empty() {
+    line = "{signed(rest.sum(change => change.growth()))} in {rest.size.with_commas()} more"
+    rows.push(member_row(rest.any(change => verdicts.is_uncertain(change)), line))
+  }
+
+  rows
+}
+
+fn member_row(is_uncertain: Bool, line: Str) -> List<Text> {
+  ["", mark(is_uncertain), "     {line}"]
+}
+
+fn mark(is_uncertain: Bool) -> Text {
+  if is_uncertain { "?" } else { "" }
+}
+
+fn span(change: Change) -> Text {
+  "{address(change.lineage.start)}-{address(change.lineage.end)}"
+}
+
+// Lists the doubts, beginning with those that put the most memory at stake.
+fn uncertain_matches(comparison: Comparison, top: Size) -> Text {
+  var doubts = List<(Int, Text)>()
+  for family in comparison.families {
+    for change in family.members {
+      for move in change.moved_in {
+        if move.is_guess() { doubts.push((move.amount.held(), describe(move))) }
+      }
+
+      for doubt in verdicts.doubts_about(change) {
+        if doubt is :guessed_move { continue }
+        doubts.push((change.growth().abs(), "{span(change)}: {doubt.description}"))
+      }
+    }
+  }
+
+  if doubts.is_empty() { return "" }
+  doubts.sort_by(((at_stake, _)) => -at_stake)
+  var rows: List<List<Text>> = [["At stake", "", "Uncertain matches"]]
+  for (at_stake, line) in doubts.first_items(top) { rows.push([at_stake.with_commas(), "?", line]) }
+  if doubts.size > top {
+    at_stake = doubts[top..].sum(((kib, _)) => kib)
+    rows.push([at_stake.with_commas(), "?", "{(doubts.size - top).with_commas()} more"])
+  }
+
+  unicode.format_table(rows, [:right, :left, :left])
+}
+
+fn describe(move: Move) -> Text {
+  rivals = if move.has_rivals and move.is_followed() { ", but others fit too" } else { "" }
+  "{address(move.from)} to {address(move.to)}: {move.evidence.description}{rivals}"
+}
+
+fn stories(comparison: Comparison) -> Text {
+  counts = Story.all.filter(story => story is not :moved_away).filter_map(story => {
+    count = comparison.total(change => if verdicts.story_of(change) == story { 1 } else { 0 })
+    if count > 0 { "{count.with_commas()} {story.phrase}" } else { none }
+  })
+
+  "Regions: {counts.join(", ")}.\n"
+}

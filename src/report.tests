@@ -1,0 +1,123 @@
+import ./regions { Region }
+import ./samples { anonymous, file, guard, named }
+import ./simulated { Space, Step }
+import ./snapshots { Snapshot }
+
+fn report_on(before: [Region], after: [Region], top: Size = 10) -> Text {
+  text(
+    comparisons.compare(
+      Snapshot { origin: none, regions: before },
+      Snapshot { origin: none, regions: after },
+    ),
+    top,
+  )
+}
+
+test "a report with a little of everything" {
+  before = [
+    named("[heap]", 4096, 8192, 1000, swap: 2000),
+    anonymous(10_240, 11_264, 1024),
+    file(1, 16_384, 20_480, 100),
+    anonymous(32_768, 36_864, 500),
+    file(9, 40_960, 41_984, 64),
+  ]
+
+  after = [
+    named("[heap]", 4096, 10_240, 5500, swap: 500),
+    anonymous(12_288, 14_336, 2048),
+    file(1, 16_384, 20_480, 400),
+    file(2, 20_480, 24_576, 200),
+    anonymous(32_768, 33_792, 500),
+    guard(33_792, 36_864),
+    anonymous(65_536, 131_072, 60_000),
+  ]
+
+  expect report_on(before, after) == """
+    A plain copy of smaps doesn't name its process, so that wasn't checked.
+    It grew by 62.9 MiB. 1.5 MiB came back from swap, which isn't growth.
+
+    KiB       Before   After   Change
+    Resident   2,688  68,648  +65,960
+    In swap    2,000     500   -1,500
+    Total      4,688  69,148  +64,460
+
+    Cause                        Growth  Resident  In swap  Back from swap
+    Heap                         +3,000    +4,500   -1,500           1,500
+    New anonymous regions       +60,000   +60,000        0               0
+    Existing anonymous regions   +1,024    +1,024        0               0
+    Mapped files                   +436      +436        0               0
+    Total                       +64,460   +65,960   -1,500           1,500
+
+     Growth     Growing families
+    +60,000     1. New anonymous regions: rw-p, 16 to 256 MiB each
+                     +60,000 at 04000000-08000000, new
+     +3,000     2. Heap: main heap
+                     +3,000 at 00400000-00a00000, extended
+     +1,024  ?  3. Existing anonymous regions: rw-p, 1 to 16 MiB each
+             ?       +1,024 at 00c00000-00e00000, moved
+       +436     4. Mapped files: /data/part-#.db
+                     +300 at 01000000-01400000, in place, /data/part-1.db
+                     +200 at 01400000-01800000, new, /data/part-2.db
+                     -64 at 02800000-02900000, gone, /data/part-9.db
+    +64,460     Total
+
+    At stake     Uncertain matches
+       1,024  ?  00a00000 to 00c00000: its size fits, and it has the same neighbors
+
+    Regions: 1 in place, 1 extended, 1 split, 1 moved, 2 new, 1 gone.
+
+    """
+}
+
+// The numbers in one column of a table, counted from the right, with the total last.
+fn column(table_text: Str, from_right: Size) -> List<Int> {
+  table_text.lines()[1..].map(line => number(line.words().list().reversed()[from_right]))
+}
+
+fn number(word: Str) -> Int {
+  word.replace(",", "").to_int() else panic("{word} isn't a number")
+}
+
+fn adds_up_to(figures: [Int], total: Int) -> Bool {
+  figures.last() == total and figures[..figures.size - 1].sum() == total
+}
+
+type Few = Int where 1 <= it <= 3
+
+test "the printed figures add up, however few families are shown" (
+  history: List<Step>,
+  steps: List<Step>,
+  top: Few,
+) {
+  start = Space.new(history)
+  var end = copy start
+  end.run(steps)
+  (resident, swap) = (end.resident() - start.resident(), end.swap() - start.swap())
+  report = report_on(start.regions(), end.regions(), top)
+  sections = report.split_text("\n\n")
+
+  expect column(sections[1], 0) == [resident, swap, resident + swap]
+  expect adds_up_to(column(sections[2], 3), resident + swap)
+  expect adds_up_to(column(sections[2], 2), resident)
+  expect adds_up_to(column(sections[2], 1), swap)
+
+  // Each family's row is followed by rows for its members, which are indented past the marks.
+  var family_figures = List<Int>(), unexplained = 0
+  for line in sections[3].lines()[1..] {
+    words = line.words().filter(word => word != "?")
+    if words[1] is "at" | "in" {
+      unexplained -= number(words[0])
+    } else {
+      expect unexplained == 0
+      family_figures.push(number(words[0]))
+      if words[1].ends_with(".") { unexplained = number(words[0]) }
+    }
+  }
+
+  expect adds_up_to(family_figures, resident + swap)
+}
+
+test "a file's name can't control the terminal" {
+  report = report_on([], [Region { ..file(1, 0, 100, 40), name: "/tmp/\u{1b}[2J" }])
+  expect report.contains("/tmp/\u{fffd}[2J") and not report.contains("\u{1b}")
+}
