@@ -3,6 +3,7 @@ import cli
 import io
 import system
 import ./comparisons
+import ./export
 import ./procfs
 import ./report
 import ./snapshots { Pid, Snapshot }
@@ -16,6 +17,7 @@ type Command =
 
 data Output {
   top: Top = 10,  // list this many families and uncertain matches
+  json: Bool,     // print everything, as JSON
 }
 
 type Top = Size where it > 0, "must be at least 1"
@@ -32,7 +34,10 @@ fn load(file: Path) -> Snapshot {
 }
 
 fn print_report(before: Snapshot, after: Snapshot, output: Output) {
-  io.write_stdout(report.text(comparisons.compare(before, after), output.top))
+  comparison = comparisons.compare(before, after)
+  io.write_stdout(
+    if output.json { export.text(comparison) } else { report.text(comparison, output.top) }
+  )
 }
 
 fn snap(pid: Pid, file: Path) {

@@ -69,6 +69,7 @@ test "diff compares snapshots, and plain copies of smaps" with scenarios {
     expect report.starts_with("api (pid 42), from ") and report.contains("It grew by 3.0 MiB.\n")
     expect run_command("diff b a").stdout.contains("the later snapshot was given first")
     expect run_command("diff a copy").stdout.contains("wasn't checked.\nIt shrank by 40 KiB.\n")
+    expect run_command("diff a b --json").stdout.contains(`"growth":3072,`)
     expect run_command("diff a b --top 0").exit_code == 2
   })
 }

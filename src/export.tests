@@ -1,0 +1,50 @@
+import ./samples { anonymous }
+import ./simulated { Space, Step }
+import ./snapshots { Snapshot }
+
+fn exported(before: [Region], after: [Region]) -> Text {
+  text(
+    comparisons.compare(
+      Snapshot { origin: none, regions: before },
+      Snapshot { origin: none, regions: after },
+    )
+  )
+}
+
+test "a region that moved and came back from swap" {
+  report = json.parse(exported([anonymous(4, 104, 10, swap: 30)], [anonymous(1024, 1224, 50)]))
+  expect report.at("families").item(0).json()
+    == `{"cause":"old_anonymous","name":"rw-p, under 1 MiB each","growth":10,"members":[{`
+      + `"story":"moved","growth":10,"resident_change":40,"swap_change":-30,"back_from_swap":30,`
+      + `"doubts":["guessed_move"],"before":[],"after":[{"start":"00100000","end":"00132000",`
+      + `"permissions":"rw-p","name":"","resident":50,"swap":0}],"moved_in":[{"from":"00001000",`
+      + `"to":"00100000","amount":{"resident":10,"swap":30},"evidence":"neighbors","is_guess":true}],`
+      + `"moved_out":[]}]}`
+}
+
+fn held(listed: [RegionJson]) -> Int { listed.sum(region => region.resident + region.swap) }
+
+fn moved(listed: [MoveJson]) -> Int { listed.sum(move => move.amount.held()) }
+
+test "every region is listed once, and a reader can check each figure from them" (
+  history: List<Step>,
+  steps: List<Step>,
+) {
+  start = Space.new(history)
+  var end = copy start
+  end.run(steps)
+  report = json.decode<ReportJson>(exported(start.regions(), end.regions()))
+  members = report.families.flat_map(family => copy family.members)
+
+  expect members.flat_map(member => member.before.map(region => region.start)).sorted()
+    == start.regions().map(region => region.start.hex(8))
+  expect members.flat_map(member => member.after.map(region => region.start)).sorted()
+    == end.regions().map(region => region.start.hex(8))
+  expect report.growth == end.resident() + end.swap() - start.resident() - start.swap()
+  expect report.growth == report.families.sum(family => family.growth)
+  expect report.families.map(family => -family.growth).is_sorted()
+  for member in members {
+    expect member.growth
+      == held(member.after) - held(member.before) - moved(member.moved_in) + moved(member.moved_out)
+  }
+}
