@@ -8,7 +8,11 @@ import ./formats { address }
 import ./regions { Region, Usage }
 import ./verdicts { Cause, Doubt, Story }
 
+// Whether a report is on one interval of a series, or on all of it.
+pub type Scope = interval | whole
+
 data ReportJson {
+  scope: Scope,
   pid: Int?,
   from: Moment?,
   to: Moment?,
@@ -39,8 +43,9 @@ data RegionJson { start: Text, end: Text, permissions: Text, name: Text, residen
 
 data MoveJson { from: Text, to: Text, amount: Usage, evidence: Evidence, is_guess: Bool }
 
-pub fn text(comparison: Comparison) -> Text {
-  whole = ReportJson {
+pub fn text(comparison: Comparison, scope: Scope) -> Text {
+  report = ReportJson {
+    scope,
     pid: comparison.to?.identity.pid,
     from: comparison.from?.taken,
     to: comparison.to?.taken,
@@ -50,7 +55,7 @@ pub fn text(comparison: Comparison) -> Text {
     families: comparison.families.map(family_json),
   }
 
-  json.encode(whole) + "\n"
+  json.encode(report) + "\n"
 }
 
 fn family_json(family: Family) -> FamilyJson {

@@ -3,12 +3,11 @@ import ./simulated { Space, Step }
 import ./snapshots { Snapshot }
 
 fn exported(before: [Region], after: [Region]) -> Text {
-  text(
-    comparisons.compare(
-      Snapshot { origin: none, regions: before },
-      Snapshot { origin: none, regions: after },
-    )
+  comparison = comparisons.compare(
+    Snapshot { origin: none, regions: before },
+    Snapshot { origin: none, regions: after },
   )
+  text(comparison, :whole)
 }
 
 test "a region that moved and came back from swap" {

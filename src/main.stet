@@ -3,9 +3,8 @@ import cli
 import io
 import system
 import ./comparisons
-import ./export
 import ./procfs
-import ./report
+import ./series { Series, Style }
 import ./snapshots { Pid, Snapshot }
 
 // Shows where a process's memory grew, by comparing snapshots of its memory map.
@@ -13,7 +12,9 @@ data Options { command: Command }
 
 type Command =
   | snap(pid: Pid, file: cli.File)  // save a snapshot of a running process in a new file
-  | diff(before: cli.File, after: cli.File, Output)  // compare snapshots, or plain copies of smaps
+  | diff(files: Files, Output)      // compare snapshots or plain copies of smaps, oldest first
+
+type Files = List<cli.File> where it.size >= 2, "needs at least two snapshots"
 
 data Output {
   top: Top = 10,  // list this many families and uncertain matches
@@ -33,11 +34,14 @@ fn load(file: Path) -> Snapshot {
   }
 }
 
-fn print_report(before: Snapshot, after: Snapshot, output: Output) {
-  comparison = comparisons.compare(before, after)
-  io.write_stdout(
-    if output.json { export.text(comparison) } else { report.text(comparison, output.top) }
-  )
+fn Output.style(self) -> Style {
+  if @json { :json } else { :text(@top) }
+}
+
+fn diff(files: Files, style: Style) {
+  var shown = Series(load(files[0].path()), style, shows_intervals: files.size > 2)
+  for file in files[1..] { shown.add(load(file.path())) }
+  shown.finish()
 }
 
 fn snap(pid: Pid, file: Path) {
@@ -48,7 +52,7 @@ fn snap(pid: Pid, file: Path) {
 fn run(command: Command) {
   match command {
     :snap(pid, file) => snap(pid, file.path())
-    :diff(before, after, output) => print_report(load(before.path()), load(after.path()), output)
+    :diff(files, output) => diff(files, output.style())
   }
 }
 

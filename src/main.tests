@@ -104,3 +104,23 @@ test "diff refuses a file that's missing or damaged" with scenarios {
     )
   })
 }
+
+test "diff shows each interval of a series, and then the whole" with scenarios {
+  with_service(() => {
+    write_file("a", heap(100, swap: 50))
+    write_file("b", heap(1300, swap: 50))
+    write_file("c", heap(1330))
+    lines = run_command("diff a b c").stdout.lines().map(line => copy line)
+    expect lines[..4] == [
+      "Until                 Growth in KiB  Back from swap  Grew most",
+      "unknown                      +1,200               0  +1,200 Heap: main heap",
+      "unknown                         -20              30",
+      "",
+    ]
+    expect lines[5].starts_with("It grew by 1.2 MiB.")
+
+    expect run_command("diff a b c --json").stdout.lines().map(line => copy line.cut(',').0)
+      == [`{"scope":"interval"`, `{"scope":"interval"`, `{"scope":"whole"`]
+    expect run_command("diff a").exit_code == 2
+  })
+}

@@ -65,8 +65,8 @@ fn totals(comparison: Comparison) -> Text {
   unicode.format_table(rows, [:left, :right, :right, :right])
 }
 
-fn total_row(title: Str, before: Int, after: Int) -> List<Text> {
-  [title, before.with_commas(), after.with_commas(), signed(after - before)]
+fn total_row(label: Str, before: Int, after: Int) -> List<Text> {
+  [label, before.with_commas(), after.with_commas(), signed(after - before)]
 }
 
 fn causes(comparison: Comparison) -> Text {
@@ -102,8 +102,7 @@ fn ranking(ranked: [Family], top: Size) -> Text {
   shown = min(growing, top)
   var rows: List<List<Text>> = [["Growth", "", "Growing families"]]
   for at, family in ranked[..shown] {
-    title = "{at + 1}. {family.cause.title}: {printf.replace_control_chars(family.name)}"
-    rows.push([signed(family.growth()), mark(family.is_uncertain()), title])
+    rows.push([signed(family.growth()), mark(family.is_uncertain()), "{at + 1}. {title(family)}"])
     rows.append(member_rows(family))
   }
 
@@ -111,6 +110,10 @@ fn ranking(ranked: [Family], top: Size) -> Text {
   add_rest(edit rows, ranked[growing..].filter(family => family.growth() < 0), "that shrank")
   rows.push([signed(ranked.sum(family => family.growth())), "", "Total"])
   unicode.format_table(rows, [:right, :left, :left])
+}
+
+fn title(family: Family) -> Text {
+  "{family.cause.title}: {printf.replace_control_chars(family.name)}"
 }
 
 fn add_rest(edit rows: List<List<Text>>, rest: [Family], what: Str) {
@@ -192,4 +195,28 @@ fn stories(comparison: Comparison) -> Text {
   })
 
   "Regions: {counts.join(", ")}.\n"
+}
+
+pub fn interval_heading() -> Text {
+  interval_row("Until", "Growth in KiB", "Back from swap", "Grew most")
+}
+
+// One line on one interval of a series.
+pub fn interval(comparison: Comparison) -> Text {
+  var leader = ""
+  if comparison.families.first() is some(family) and family.growth() > 0 {
+    leader = "{signed(family.growth())} {title(family)} {mark(family.is_uncertain())}"
+  }
+
+  interval_row(
+    comparison.to.map(origin => formats.moment(origin.taken)) else "unknown",
+    signed(comparison.growth()),
+    comparison.total(change => change.back_from_swap()).with_commas(),
+    leader,
+  )
+}
+
+// The widths are fixed, since each row is printed before the next is known.
+fn interval_row(until: Str, growth: Str, back: Str, leader: Str) -> Text {
+  "{until.pad_end(20)}  {growth.pad_start(13)}  {back.pad_start(14)}  {leader}".trim_end() + "\n"
 }
