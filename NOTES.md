@@ -26,3 +26,5 @@
   copy of smaps doesn't name its process, so it's accepted, and the report says that.
 - Files whose names differ only in numbers are one family. Unlabeled anonymous regions form families
   by cause, permissions and size.
+- If a watched process ends, `watch` prints the report up to its last snapshot, says why it stopped,
+  and exits with 1.

@@ -4,15 +4,19 @@ import io
 import system
 import ./comparisons
 import ./procfs
+import ./report { Top }
 import ./series { Series, Style }
 import ./snapshots { Pid, Snapshot }
+import ./watch
 
 // Shows where a process's memory grew, by comparing snapshots of its memory map.
 data Options { command: Command }
 
 type Command =
   | snap(pid: Pid, file: cli.File)  // save a snapshot of a running process in a new file
-  | diff(files: Files, Output)      // compare snapshots or plain copies of smaps, oldest first
+  | diff(files: Files, Output)  // compare snapshots or plain copies of smaps, oldest first
+  | since(file: cli.File, Output)  // compare a snapshot with its process as it is now
+  | watch(pid: Pid, Watch)  // take snapshots until Ctrl-C or the process's end, and compare them
 
 type Files = List<cli.File> where it.size >= 2, "needs at least two snapshots"
 
@@ -21,26 +25,44 @@ data Output {
   json: Bool,     // print everything, as JSON
 }
 
-type Top = Size where it > 0, "must be at least 1"
+data Watch {
+  every: Interval = 10s,  // wait this long between snapshots
+  count: Count?,          // stop after this many intervals
+  top: Top = 10,          // list this many families and uncertain matches
+  json: Bool,             // print everything, as JSON
+}
+
+type Count = Int where it >= 1
+type Interval = Duration where it > 0s, "must be more than 0"
 
 Options is cli.Cli { command as "COMMAND" }
 Output is cli.Cli { top as "-n --top N" }
+Watch is cli.Cli { top as "-n --top N" }
 
 data BadFile { path: Text, reason: Text }
 
 fn load(file: Path) -> Snapshot {
   snapshots.decode(io.read(file)) catch snapshots.Damaged(e) {
-    fail BadFile { path: "{file}", reason: e.reason }
+    fail BadFile { path: "{file}", reason: "isn't a whole snapshot: {e.reason}" }
   }
 }
 
-fn Output.style(self) -> Style {
-  if @json { :json } else { :text(@top) }
+fn style_of(top: Top, json: Bool) -> Style {
+  if json { :json } else { :text(top) }
 }
 
 fn diff(files: Files, style: Style) {
   var shown = Series(load(files[0].path()), style, shows_intervals: files.size > 2)
   for file in files[1..] { shown.add(load(file.path())) }
+  shown.finish()
+}
+
+fn since(file: Path, style: Style) {
+  earlier = load(file)
+  pid = earlier.origin?.identity.pid
+    else fail BadFile { path: "{file}", reason: "is a plain copy of smaps, which has no pid" }
+  var shown = Series(earlier, style, shows_intervals: false)
+  shown.add(procfs.take_snapshot(pid))
   shown.finish()
 }
 
@@ -52,7 +74,9 @@ fn snap(pid: Pid, file: Path) {
 fn run(command: Command) {
   match command {
     :snap(pid, file) => snap(pid, file.path())
-    :diff(files, output) => diff(files, output.style())
+    :diff(files, output) => diff(files, style_of(output.top, output.json))
+    :since(file, output) => since(file.path(), style_of(output.top, output.json))
+    :watch(pid, how) => watch.watch(pid, how.every, how.count, style_of(how.top, how.json))
   }
 }
 
@@ -61,7 +85,7 @@ fn main() -> u8 {
   run(options.command) catch failure {
     reason = match failure {
       procfs.Failure(e) => e.reason()
-      BadFile(e) => "{e.path} isn't a whole snapshot: {e.reason}"
+      BadFile(e) => "{e.path} {e.reason}"
       comparisons.Mismatch(e) => copy e.reason
       io.Error(e) => "{e}"
     }

@@ -9,8 +9,10 @@ import ./verdicts { Cause, Story }
 
 const members_shown = 3
 
-// `top` limits how many families, and how many uncertain matches, are listed.
-pub fn text(comparison: Comparison, top: Size) -> Text {
+// How many families, and how many uncertain matches, are listed.
+pub type Top = Int where it >= 1
+
+pub fn text(comparison: Comparison, top: Top) -> Text {
   sections: List<Text> = [
     headline(comparison),
     totals(comparison),
@@ -97,7 +99,7 @@ fn cause_cells(total: fn(Figure) -> Int) -> List<Text> {
   })
 }
 
-fn ranking(ranked: [Family], top: Size) -> Text {
+fn ranking(ranked: [Family], top: Top) -> Text {
   growing = ranked.count(family => family.growth() > 0)
   shown = min(growing, top)
   var rows: List<List<Text>> = [["Growth", "", "Growing families"]]
@@ -156,7 +158,7 @@ fn span(change: Change) -> Text {
 }
 
 // Lists the doubts, beginning with those that put the most memory at stake.
-fn uncertain_matches(comparison: Comparison, top: Size) -> Text {
+fn uncertain_matches(comparison: Comparison, top: Top) -> Text {
   var doubts = List<(Int, Text)>()
   for family in comparison.families {
     for change in family.members {

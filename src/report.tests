@@ -3,7 +3,7 @@ import ./samples { anonymous, file, guard, named }
 import ./simulated { Space, Step }
 import ./snapshots { Snapshot }
 
-fn report_on(before: [Region], after: [Region], top: Size = 10) -> Text {
+fn report_on(before: [Region], after: [Region], top: Top = 10) -> Text {
   text(
     comparisons.compare(
       Snapshot { origin: none, regions: before },

@@ -2,10 +2,10 @@
 import io
 import ./comparisons { Comparison }
 import ./export
-import ./report
+import ./report { Top }
 import ./snapshots { Snapshot }
 
-pub type Style = text(top: Size) | json
+pub type Style = text(top: Top) | json
 
 // However long it runs, it keeps only two snapshots.
 pub type Series { style: Style, shows_intervals: Bool, first: Snapshot, latest: Snapshot? = none }
@@ -27,19 +27,24 @@ pub fn Series.add(edit self, take next: Snapshot) {
 }
 
 fn Series.print_interval(self, interval: Comparison, is_first: Bool) {
-  io.write_stdout(match @style {
-    :text(_) =>
-      (if is_first { report.interval_heading().bytes } else { "" }) + report.interval(interval)
-    :json => export.text(interval, :interval)
-  })
+  match @style {
+    :text(_) => {
+      if is_first { io.write_stdout(report.interval_heading()) }
+      io.write_stdout(report.interval(interval))
+    }
+    :json => io.write_stdout(export.text(interval, :interval))
+  }
 }
 
 // With only one snapshot, there's nothing to print.
 pub fn Series.finish(self) {
   last = @latest else return
   whole = comparisons.compare(@first, last)
-  io.write_stdout(match @style {
-    :text(top) => (if @shows_intervals { "\n" } else { "" }) + report.text(whole, top)
-    :json => export.text(whole, :whole)
-  })
+  match @style {
+    :text(top) => {
+      if @shows_intervals { io.write_stdout("\n") }
+      io.write_stdout(report.text(whole, top))
+    }
+    :json => io.write_stdout(export.text(whole, :whole))
+  }
 }
