@@ -1,0 +1,166 @@
+#!/usr/bin/env python3
+"""Tries the built program on a real process, whose memory is changed in known ways."""
+import json
+import os
+import re
+import shutil
+import signal
+import subprocess
+import sys
+
+PROGRAM = os.environ["PROGRAM"]
+MIB = 1 << 20
+BASE = 0x2000000000  # Nothing else is mapped near here.
+
+
+def run(*arguments, code=0):
+    result = subprocess.run([PROGRAM, *map(str, arguments)], capture_output=True, text=True)
+    assert result.returncode == code, (arguments, result.returncode, result.stderr)
+    return result.stdout if code == 0 else result.stderr
+
+
+def place(number):
+    return BASE + number * 256 * MIB
+
+
+class Subject:
+    def __init__(self):
+        self.process = subprocess.Popen("./subject", stdin=subprocess.PIPE, stdout=subprocess.PIPE, text=True)
+        self.pid = self.process.pid
+        self.do("brk")  # Its answer shows that the process has started.
+
+    def __enter__(self):
+        return self
+
+    def __exit__(self, *_):
+        self.process.kill()
+        self.process.wait()
+
+    def send(self, verb, at=0, length=0, to=0, new_length=0):
+        print(verb, at, length, to, new_length, file=self.process.stdin, flush=True)
+
+    def do(self, *command):
+        self.send(*command)
+        answer = int(self.process.stdout.readline())
+        assert answer != -1, command
+        return answer
+
+    def fill(self, verb, at, length):
+        self.do(verb, at, length)
+        self.do("touch", at, length)
+
+    def snap(self):
+        name = f"{self.pid}.json"
+        run("snap", self.pid, name)
+        return name
+
+    def kernel_total(self):
+        with open(f"/proc/{self.pid}/smaps_rollup") as rollup:
+            return sum(map(int, re.findall(r"^(?:Rss|Swap): +(\d+)", rollup.read(), re.M)))
+
+
+def verdict(report, address):
+    """The cause, story, growth in MiB and doubts of the region that starts at an address now."""
+    [found] = [
+        (family["cause"], member["story"], member["growth"] / 1024, member["doubts"])
+        for family in report["families"]
+        for member in family["members"]
+        if any(int(region["start"], 16) == address for region in member["after"])
+    ]
+    return found
+
+
+def growth(report, name):
+    return sum(family["growth"] for family in report["families"] if family["name"] == name) / 1024
+
+
+def each_kind_of_change():
+    splitting, merging, moving, filling, new, shared, file, moved = map(place, range(8))
+    with open("data", "wb") as data:
+        data.truncate(3 * MIB)
+
+    with Subject() as subject:
+        subject.fill("map", splitting, 8 * MIB)
+        subject.fill("map", merging, 6 * MIB)
+        subject.do("freeze", merging + MIB, MIB)
+        subject.fill("map", moving, 10 * MIB)
+        subject.do("map", filling, 16 * MIB)
+        first, total_before = subject.snap(), subject.kernel_total()
+
+        subject.do("freeze", splitting + MIB, 2 * MIB)
+        subject.do("thaw", merging + MIB, MIB)
+        subject.do("move", moving, 10 * MIB, moved, 11 * MIB)
+        subject.do("touch", moved, 11 * MIB)
+        subject.do("touch", filling, 5 * MIB)
+        subject.fill("map", new, 100 * MIB)
+        subject.fill("share", shared, 2 * MIB)
+        subject.fill("file", file, 3 * MIB)
+        subject.do("touch", subject.do("brk", 0, 20 * MIB), 20 * MIB)
+        subject.do("thread", 0, 7 * MIB)
+
+        report = json.loads(run("since", first, "--json"))
+        assert report["growth"] == subject.kernel_total() - total_before
+        assert report["growth"] == sum(m["growth"] for f in report["families"] for m in f["members"])
+        assert verdict(report, splitting) == ("old_anonymous", "split", 0, [])
+        assert verdict(report, merging) == ("old_anonymous", "merged", 0, [])
+        assert verdict(report, moved) == ("old_anonymous", "moved", 1, ["guessed_move"])
+        assert verdict(report, filling) == ("old_anonymous", "in_place", 5, [])
+        assert verdict(report, new) == ("new_anonymous", "new", 100, [])
+        assert verdict(report, shared) == ("shared_memory", "new", 2, [])
+        assert verdict(report, file) == ("mapped_files", "new", 3, [])
+
+        # malloc has some overhead of its own.
+        assert 20 <= growth(report, "main heap") < 20.1
+        assert 7 <= growth(report, "malloc arenas") < 7.1
+        assert growth(report, "thread stacks") > 0
+        assert re.search(r"\+102,400 +1\. New anonymous regions", run("since", first))
+
+
+def regions_that_split_and_merge_while_they_are_read():
+    with Subject() as subject:
+        subject.fill("map", BASE, 4 * MIB)
+        subject.do("churn", BASE, 4 * MIB)
+        output = run("watch", subject.pid, "--every", "1ms", "--count", 40, "--json")
+        for line in output.splitlines():
+            for family in json.loads(line)["families"]:
+                for member in family["members"]:
+                    if any(BASE <= int(region["start"], 16) < place(1) for region in member["after"]):
+                        assert member["growth"] == 0, member
+
+
+def processes_that_end_or_exec():
+    with Subject() as subject:
+        first = subject.snap()
+        subject.send("exec")
+        while not os.readlink(f"/proc/{subject.pid}/exe").endswith("cat"):
+            pass
+        print("hello", file=subject.process.stdin, flush=True)
+        subject.process.stdout.readline()  # Now cat is fully loaded.
+        assert "started another program" in run("since", first, code=1)
+
+        subject.process.kill()
+        os.waitid(os.P_PID, subject.pid, os.WEXITED | os.WNOWAIT)  # This leaves a zombie.
+        assert "has no memory" in run("since", first, code=1)
+    assert "there's no process" in run("since", first, code=1)
+
+
+def watch_reports_at_ctrl_c():
+    with Subject() as subject:
+        watch = subprocess.Popen([PROGRAM, "watch", str(subject.pid), "--every", "50ms"], stdout=subprocess.PIPE, text=True)
+        assert watch.stdout.readline().startswith("Until")
+        subject.fill("map", BASE, 12 * MIB)
+        watch.send_signal(signal.SIGINT)
+        assert re.search(r"\+12,288 +1\. New anonymous regions", watch.stdout.read())
+        assert watch.wait() == 0
+
+
+if not shutil.which("cc"):
+    with open(os.environ["SKIP_FILE"], "w") as skip:
+        skip.write("there's no C compiler to build the subject with")
+    sys.exit()
+
+subprocess.run(["cc", "-pthread", "-o", "subject", os.path.join(os.path.dirname(__file__), "subject.c")], check=True)
+each_kind_of_change()
+regions_that_split_and_merge_while_they_are_read()
+processes_that_end_or_exec()
+watch_reports_at_ctrl_c()
