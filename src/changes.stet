@@ -1,5 +1,5 @@
 // Works out what happened to the memory of each lineage.
-import ./lineages { Lineage }
+import ./lineages { Extent, Lineage }
 import ./regions { Region, Usage }
 import ./roles { Role }
 
@@ -23,6 +23,8 @@ pub fn Move.is_followed(self) -> Bool { @evidence is not :stray_swap }
 
 pub data Change {
   lineage: Lineage,
+  gained: Extent?,  // Kept, since a large lineage may take part in many moves.
+  vacated: Extent?,
   main: Region,  // The lineage's region that holds the most, which stands for it.
   role: Role,    // The role of `main`.
   has_mixed_roles: Bool,
@@ -42,6 +44,8 @@ pub fn Change.new(lineage: Lineage, before: [Region], after: [Region]) -> Change
 
   Change {
     lineage,
+    gained: lineage.gained(),
+    vacated: lineage.vacated(),
     main,
     role,
     has_mixed_roles: members.any(((_, other)) => other != role),
@@ -83,8 +87,8 @@ pub fn transfer(
   if amount.held() == 0 { return }
 
   move = Move {
-    from: found[from].lineage.vacated()?.start else found[from].lineage.start,
-    to: found[to].lineage.gained()?.start else found[to].lineage.start,
+    from: found[from].vacated?.start else found[from].lineage.start,
+    to: found[to].gained?.start else found[to].lineage.start,
     amount,
     evidence,
     has_rivals,

@@ -61,8 +61,7 @@ fn group_ends(found: [Change], survivors: [u64], evidence: Evidence) -> Map<Like
     if change.growth() == 0 or not change.can_move() or change.has_moved() { continue }
 
     is_arrival = change.growth() > 0
-    extent =
-      (if is_arrival { change.lineage.gained() } else { change.lineage.vacated() }) else continue
+    extent = (if is_arrival { change.gained } else { change.vacated }) else continue
     gap = survivors.partition_point(address => address < extent.start)
     candidate = Candidate { at, extent, amount: change.growth().abs(), gap }
     edit ends = groups.get_or_insert(likeness(change, candidate, evidence), Ends {})

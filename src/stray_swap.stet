@@ -16,12 +16,11 @@ pub fn trace(edit found: List<Change>) {
 
   for _, group in groups {
     // A move can land on old addresses, but it's likelier where address space came or went.
-    sources = group
-      .filter(at => found[at].stray_swap() > 0)
-      .sorted_by(at => found[at].lineage.vacated() is none)
+    sources =
+      group.filter(at => found[at].stray_swap() > 0).sorted_by(at => found[at].vacated is none)
     var targets = group
       .filter(at => found[at].growth() > 0)
-      .sorted_by(at => (found[at].lineage.gained() is not none, found[at].growth()))
+      .sorted_by(at => (found[at].gained is not none, found[at].growth()))
 
     for source in sources {
       while found[source].stray_swap() > 0 and targets.last() is some(target) {

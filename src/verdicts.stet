@@ -36,7 +36,7 @@ fn is_mostly_new(change: Change) -> Bool {
 
 // The most of the growth that could be at new addresses, and the most at old ones.
 fn room_for_growth(change: Change) -> (Int, Int) {
-  gained = change.lineage.gained()?.size else 0
+  gained = change.gained?.size else 0
   unused = change.lineage.before.sum(region => region.size() - region.held())
   (min(change.growth(), gained), min(change.growth(), unused))
 }
@@ -64,7 +64,7 @@ pub fn story_of(change: Change) -> Story {
   if before == 1 and after > 1 { return :split }
   if before > 1 and after == 1 { return :merged }
 
-  match (lineage.gained(), lineage.vacated()) {
+  match (change.gained, change.vacated) {
     (some(_), none) => :extended
     (none, some(_)) => :trimmed
     (none, none) if before == 1 => :in_place

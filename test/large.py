@@ -1,0 +1,64 @@
+#!/usr/bin/env python3
+"""Compares maps with as many regions as Linux allows by default, in shapes that could be slow."""
+import json
+import os
+import random
+import subprocess
+import sys
+import time
+
+COUNT = int(sys.argv[1]) if len(sys.argv) > 1 else 65530
+HALF = COUNT // 2
+FAR = 1 << 36  # Addresses and amounts are in KiB.
+random.seed(1)
+
+
+def row(count, start, step, size, resident, swap=0):
+    return [(start + i * step, size, resident, swap, 0) for i in range(count)]
+
+
+def scattered(start):
+    sizes = [4 * random.randint(1, 64) for _ in range(COUNT)]
+    return [
+        (start + i * 512, size, random.randint(0, size // 2), random.randint(0, size // 2), random.choice([0, i + 1]))
+        for i, size in enumerate(sizes)
+    ]
+
+
+SHAPES = {
+    "every region moves": (row(COUNT, 4, 16, 8, 4, 4), row(COUNT, FAR, 16, 8, 8)),
+    "one chain of overlaps": (row(COUNT, 4, 16, 12, 4), row(COUNT, 12, 16, 12, 8)),
+    "one lineage's swap is scattered": (
+        row(HALF, 4, 8, 8, 0, 8),
+        row(1, 4, 0, HALF * 8, 0) + row(HALF, FAR, 16, 8, 8),
+    ),
+    "scattered swap is gathered": (
+        row(1, 4, 0, HALF * 8, 0) + row(HALF, FAR, 16, 8, 0, 8),
+        row(HALF, 4, 8, 8, 8),
+    ),
+    "random": (scattered(4), scattered(132)),
+}
+
+
+def write(name, regions):
+    with open(name, "w") as file:
+        for start, size, resident, swap, inode in regions:
+            backing = f"08:01 {inode} /data/{inode:x}" if inode else "00:00 0"
+            file.write(f"{start * 1024:x}-{(start + size) * 1024:x} rw-p 0 {backing}\n")
+            file.write(f"Rss: {resident} kB\nSwap: {swap} kB\nVmFlags: rd wr\n")
+    return sum(resident + swap for _, _, resident, swap, _ in regions)
+
+
+for title, (before, after) in SHAPES.items():
+    growth = write("after", after) - write("before", before)
+    command = [os.environ["PROGRAM"], "diff", "before", "after"]
+    began = time.monotonic()
+    text = subprocess.check_output(command, text=True, timeout=60)
+    print(f"{title}: {time.monotonic() - began:.1f} s")
+    assert [f"{growth:+,}" if growth else "0", "Total"] in map(str.split, text.splitlines()), text
+
+    report = json.loads(subprocess.check_output(command + ["--json"], timeout=60))
+    members = [member for family in report["families"] for member in family["members"]]
+    assert sum(member["growth"] for member in members) == growth, title
+    if growth == 0:
+        assert all(member["growth"] == 0 for member in members), title
