@@ -21,21 +21,33 @@ pub fn Move.is_guess(self) -> Bool { @has_rivals or @evidence is not :same_file 
 // Whether a region was traced from one end to the other, and not just an amount of swap.
 pub fn Move.is_followed(self) -> Bool { @evidence is not :stray_swap }
 
-pub data Change {
-  lineage: Lineage,
-  gained: Extent?,  // Kept, since a large lineage may take part in many moves.
-  vacated: Extent?,
-  main: Region,  // The lineage's region that holds the most, which stands for it.
-  role: Role,    // The role of `main`.
-  has_mixed_roles: Bool,
-  was: Usage,  // What it held before, counting what has moved in and not what has moved out.
-  now: Usage,
-  moved_in: List<Move> = [],
-  moved_out: List<Move> = [],
+pub type Change {
+  pub readonly lineage: Lineage,
+  pub readonly gained: Extent?,  // Kept, since a large lineage may take part in many moves.
+  pub readonly vacated: Extent?,
+  pub readonly main: Region,  // The lineage's region that holds the most, which stands for it.
+  pub readonly role: Role,    // The role of `main`.
+  pub readonly has_mixed_roles: Bool,
+  // What it held before, counting what has moved in and not what has moved out.
+  pub readonly was: Usage,
+  pub readonly now: Usage,
+  pub readonly moved_in: List<Move> = [],
+  pub readonly moved_out: List<Move> = [],
 }
+  // Following moves can only explain a difference away. It can't make one, or add to it.
+  claim 0 <= @exact_growth() <= @lineage.difference()
+    or @lineage.difference() <= @exact_growth() <= 0
+
+pub spec fn Change.exact_growth(self) -> Int {
+  @now.resident + @now.swap - @was.resident - @was.swap
+}
+
+pub spec fn total_growth(found: [Change]) -> Int { found.sum(change => change.exact_growth()) }
 
 // `before` and `after` are the whole snapshots.
 pub fn Change.new(lineage: Lineage, before: [Region], after: [Region]) -> Change {
+  claim result.exact_growth() == lineage.difference()
+
   // The later regions come first, so that they win a tie.
   members = lineage.after.map(region => (region, roles.role_of(region, after)))
     + lineage.before.map(region => (region, roles.role_of(region, before)))
@@ -60,7 +72,11 @@ pub fn Change.swap_change(self) -> Int { @now.swap - @was.swap }
 
 // The memory that was newly acquired, or released if it's negative. A page that comes back from
 // swap adds to one count what it takes from the other, so it isn't growth.
-pub fn Change.growth(self) -> Int { @now.held() - @was.held() }
+pub fn Change.growth(self) -> Int {
+  claim result == @exact_growth()
+
+  @now.held() - @was.held()
+}
 
 // The part of a rise in resident memory that a fall in swap explains. If swap just falls, those
 // pages were released.
@@ -83,6 +99,8 @@ pub fn transfer(
   evidence: Evidence,
   has_rivals: Bool,
 ) {
+  claim total_growth(found) == total_growth(old found)
+
   amount = movable(found[from], found[to], evidence)
   if amount.held() == 0 { return }
 
@@ -109,12 +127,16 @@ fn movable(source: Change, target: Change, evidence: Evidence) -> Usage {
 }
 
 fn Change.give(edit self, move: Move) {
+  proved require 0 <= move.amount.resident + move.amount.swap <= -@exact_growth()
+
   @was.resident -= move.amount.resident
   @was.swap -= move.amount.swap
   @moved_out.push(move)
 }
 
 fn Change.receive(edit self, move: Move) {
+  proved require 0 <= move.amount.resident + move.amount.swap <= @exact_growth()
+
   @was.resident += move.amount.resident
   @was.swap += move.amount.swap
   @moved_in.push(move)

@@ -1,8 +1,8 @@
 // All that a report says about two snapshots.
-import ./changes { Change }
+import ./changes { Change, total_growth }
 import ./families { Family }
 import ./matching
-import ./regions { Usage }
+import ./regions { Usage, total_held }
 import ./snapshots { Origin, Snapshot }
 import ./verdicts { Cause }
 
@@ -21,6 +21,20 @@ pub table Mismatch | reason: Str {
 
 // Addresses mean nothing from one address space to another, so those are refused.
 pub fn compare(before: Snapshot, after: Snapshot) -> Comparison {
+  // The changes add up exactly to the change in the totals, and those are the snapshots' own.
+  claim if succeeds {
+    result.families.sum(family => total_growth(family.members))
+      == total_held(after.regions) - total_held(before.regions)
+  }
+
+  claim if succeeds {
+    result.before.resident + result.before.swap == total_held(before.regions)
+      and result.after.resident + result.after.swap == total_held(after.regions)
+  }
+
+  // Only snapshots of different address spaces are refused, and those always are.
+  claim fails == (before.origin is some(a) and after.origin is some(b) and a.identity != b.identity)
+
   if before.origin is some(from) and after.origin is some(to) and from.identity != to.identity {
     is_same_process = from.identity.is_same_process(to.identity)
     fail if is_same_process { Mismatch.other_program } else { Mismatch.other_process }

@@ -1,5 +1,5 @@
 // Gathers like changes into families, and ranks them by growth.
-import ./changes { Change }
+import ./changes { Change, total_growth }
 import ./verdicts { Cause }
 
 pub data Family {
@@ -8,30 +8,39 @@ pub data Family {
   members: List<Change>,  // The one that grew most is first.
 }
 
-pub fn Family.growth(self) -> Int { @members.sum(change => change.growth()) }
+fn Family.new(cause: Cause, kin: Str, members: [Change]) -> Family {
+  claim total_growth(result.members) == total_growth(members)
 
-pub fn Family.resident_change(self) -> Int { @members.sum(change => change.resident_change()) }
+  Family {
+    cause,
+    name: name_of(kin, members),
+    members: members.sorted_by(change => -change.growth()),
+  }
+}
 
-pub fn Family.swap_change(self) -> Int { @members.sum(change => change.swap_change()) }
+pub fn Family.growth(self) -> Int {
+  claim result == total_growth(@members)
+
+  @members.sum(change => change.growth())
+}
 
 pub fn Family.is_uncertain(self) -> Bool { @members.any(change => verdicts.is_uncertain(change)) }
 
 // Puts each change in one family. The family that grew most is first.
 pub fn rank(found: [Change]) -> List<Family> {
+  claim result.sum(family => total_growth(family.members)) == total_growth(found)
+  claim every at in 1..result.size {
+    total_growth(result[at - 1].members) >= total_growth(result[at].members)
+  }
+
   var groups = Map<(Cause, Text), List<Change>>()
-  for change in found {
+  for done, change in found {
+    invariant groups.values().sum(members => total_growth(members)) == total_growth(found[..done])
+
     groups.get_or_insert((verdicts.cause_of(change), kin_of(change)), []).push(change)
   }
 
-  var ranked = List<Family>()
-  for (cause, kin), members in groups {
-    ranked.push(Family {
-      cause,
-      name: name_of(kin, members),
-      members: members.sorted_by(change => -change.growth()),
-    })
-  }
-
+  var ranked = groups.map(((cause, kin), members) => Family(cause, kin, members))
   ranked.sort_by(family => -family.growth())
   ranked
 }

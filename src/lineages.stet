@@ -3,7 +3,7 @@
 // The kernel only counts pages by region, so the counts of a region that split or merged can't be
 // compared one to one. Instead, all the regions that share addresses form one lineage, which is
 // compared as a whole.
-import ./regions { Backing, Region }
+import ./regions { Backing, Region, total_held }
 
 // Two regions with one placement have the same contents at any address that they share. Names and
 // permissions are left out, since a part of a region can change either and keep its pages.
@@ -25,7 +25,14 @@ pub type Lineage {
   pub readonly after: List<Region> = [],
 }
 
+// How much more the lineage's regions hold than they did, resident or in swap.
+pub spec fn Lineage.difference(self) -> Int { total_held(@after) - total_held(@before) }
+
 type Sighting { region: Region, is_before: Bool }
+
+spec fn Sighting.difference(self) -> Int {
+  if @is_before { -(@region.resident + @region.swap) } else { @region.resident + @region.swap }
+}
 
 fn Lineage.of(sighting: Sighting) -> Lineage {
   region = sighting.region
@@ -39,15 +46,36 @@ fn Lineage.add(edit self, sighting: Sighting) {
   if sighting.is_before { @before.push(sighting.region) } else { @after.push(sighting.region) }
 }
 
+fn in_address_order(before: [Region], after: [Region]) -> List<Sighting> {
+  claim result.sum(seen => seen.difference()) == total_held(after) - total_held(before)
+  claim every i in 0..result.size {
+    every j in i..result.size { result[i].region.start <= result[j].region.start }
+  }
+
+  earlier = sightings_of(before, is_before: true)
+  later = sightings_of(after, is_before: false)
+  (earlier + later).sorted_by(sighting => sighting.region.start)
+}
+
+fn sightings_of(map: [Region], is_before: Bool) -> List<Sighting> {
+  claim result.sum(seen => seen.difference())
+    == if is_before { -total_held(map) } else { total_held(map) }
+
+  map.map(region => Sighting { region, is_before })
+}
+
 // Puts each region in one lineage. The lineages are in the order of their first addresses.
 pub fn match_in_place(before: [Region], after: [Region]) -> List<Lineage> {
-  var sightings = before.map(region => Sighting { region, is_before: true })
-    + after.map(region => Sighting { region, is_before: false })
-  sightings.sort_by(sighting => sighting.region.start)
+  claim result.sum(lineage => lineage.difference()) == total_held(after) - total_held(before)
+
+  sightings = in_address_order(before, after)
 
   // A file can be mapped over the middle of a region, so each placement has its own open lineage.
   var lineages = List<Lineage>(), latest = Map<Placement, Size>()
-  for sighting in sightings {
+  for done, sighting in sightings {
+    invariant lineages.sum(lineage => lineage.difference())
+      == sightings[..done].sum(seen => seen.difference())
+
     placement = placement_of(sighting.region)
     if latest.get(placement) is some(at) and sighting.region.start < lineages[at].end {
       lineages[at].add(sighting)

@@ -7,6 +7,8 @@ import ./stray_swap
 
 // Accounts for every region of both snapshots.
 pub fn between(before: [Region], after: [Region]) -> List<Change> {
+  claim changes.total_growth(result) == regions.total_held(after) - regions.total_held(before)
+
   var found = lineages.match_in_place(before, after).map(lineage => Change(lineage, before, after))
   moves.follow(edit found)
   stray_swap.trace(edit found)

@@ -33,6 +33,8 @@ data Ends { departures: List<Candidate> = [], arrivals: List<Candidate> = [] }
 const strongest_first: [Evidence] = [:same_file, :twin_nearby, :twin, :neighbors, :only_fit]
 
 pub fn follow(edit found: List<Change>) {
+  claim changes.total_growth(found) == changes.total_growth(old found)
+
   survivors = surviving_addresses(found)
   for evidence in strongest_first {
     for _, ends in take group_ends(found, survivors, evidence) {

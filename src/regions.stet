@@ -41,7 +41,15 @@ pub data Usage { resident: Int = 0, swap: Int = 0 }
 
 pub fn Usage.held(self) -> Int { @resident + @swap }
 
+pub spec fn total_resident(regions: [Region]) -> Int { regions.sum(region => region.resident) }
+
+pub spec fn total_swap(regions: [Region]) -> Int { regions.sum(region => region.swap) }
+
+pub spec fn total_held(regions: [Region]) -> Int { total_resident(regions) + total_swap(regions) }
+
 pub fn usage(regions: [Region]) -> Usage {
+  claim result.resident == total_resident(regions) and result.swap == total_swap(regions)
+
   Usage {
     resident: regions.sum(region => Int(region.resident)),
     swap: regions.sum(region => Int(region.swap)),

@@ -6,6 +6,8 @@ import ./changes { Change }
 import ./regions { Backing }
 
 pub fn trace(edit found: List<Change>) {
+  claim changes.total_growth(found) == changes.total_growth(old found)
+
   // Pages can't move from one file to another.
   var groups = Map<Backing, List<Size>>()
   for at, change in found {
