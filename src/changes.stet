@@ -44,9 +44,13 @@ pub spec fn Change.exact_growth(self) -> Int {
 
 pub spec fn total_growth(found: [Change]) -> Int { found.sum(change => change.exact_growth()) }
 
+pub spec fn has_same_lineages(these: [Change], those: [Change]) -> Bool {
+  these.size == those.size and every at in 0..these.size { these[at].lineage == those[at].lineage }
+}
+
 // `before` and `after` are the whole snapshots.
 pub fn Change.new(lineage: Lineage, before: [Region], after: [Region]) -> Change {
-  claim result.exact_growth() == lineage.difference()
+  claim result.exact_growth() == lineage.difference() and result.lineage == lineage
 
   // The later regions come first, so that they win a tie.
   members = lineage.after.map(region => (region, roles.role_of(region, after)))
@@ -99,7 +103,7 @@ pub fn transfer(
   evidence: Evidence,
   has_rivals: Bool,
 ) {
-  claim total_growth(found) == total_growth(old found)
+  claim total_growth(found) == total_growth(old found) and has_same_lineages(found, old found)
 
   amount = movable(found[from], found[to], evidence)
   if amount.held() == 0 { return }
@@ -140,4 +144,29 @@ fn Change.receive(edit self, move: Move) {
   @was.resident += move.amount.resident
   @was.swap += move.amount.swap
   @moved_in.push(move)
+}
+
+// Regions that hold as much together as they did show no growth, however they were split or merged.
+pub proof fn regrouping_is_not_growth(change: Change) {
+  require regions.total_held(change.lineage.after) == regions.total_held(change.lineage.before)
+
+  claim change.exact_growth() == 0
+}
+
+// If a lineage's swap fell by `returned`, that much of any rise in its resident memory isn't
+// growth.
+pub proof fn returning_pages_are_not_growth(change: Change, returned: Size) {
+  require regions.total_swap(change.lineage.after)
+    == regions.total_swap(change.lineage.before) - returned
+
+  spec rise =
+    regions.total_resident(change.lineage.after) - regions.total_resident(change.lineage.before)
+  claim change.exact_growth() <= max(rise - returned, 0)
+}
+
+// No page is shown both as growth and as back from swap.
+pub proof fn nothing_is_counted_twice(change: Change) {
+  claim if change.back_from_swap() > 0 {
+    max(change.growth(), 0) + change.back_from_swap() == change.resident_change()
+  }
 }

@@ -24,6 +24,17 @@ pub type Lineage {
   pub readonly before: List<Region> = [],
   pub readonly after: List<Region> = [],
 }
+  claim every region in @before { lies_within(region, @placement, @start, @end) }
+  claim every region in @after { lies_within(region, @placement, @start, @end) }
+
+spec fn lies_within(region: Region, placement: Placement, start: u64, end: u64) -> Bool {
+  placement_of(region) == placement and start <= region.start and region.end <= end
+}
+
+// Whether the lineages have no address in common, or else have different things behind it.
+pub spec fn are_apart(lower: Lineage, higher: Lineage) -> Bool {
+  lower.placement != higher.placement or lower.end <= higher.start
+}
 
 // How much more the lineage's regions hold than they did, resident or in swap.
 pub spec fn Lineage.difference(self) -> Int { total_held(@after) - total_held(@before) }
@@ -42,6 +53,8 @@ fn Lineage.of(sighting: Sighting) -> Lineage {
 }
 
 fn Lineage.add(edit self, sighting: Sighting) {
+  proved require placement_of(sighting.region) == @placement and @start <= sighting.region.start
+
   @end = max(@end, sighting.region.end)
   if sighting.is_before { @before.push(sighting.region) } else { @after.push(sighting.region) }
 }
@@ -68,6 +81,11 @@ fn sightings_of(map: [Region], is_before: Bool) -> List<Sighting> {
 pub fn match_in_place(before: [Region], after: [Region]) -> List<Lineage> {
   claim result.sum(lineage => lineage.difference()) == total_held(after) - total_held(before)
 
+  // So the parts of a split or a merge are never compared separately.
+  claim every j in 0..result.size {
+    every i in 0..j { are_apart(result[i], result[j]) }
+  }
+
   sightings = in_address_order(before, after)
 
   // A file can be mapped over the middle of a region, so each placement has its own open lineage.
@@ -75,6 +93,21 @@ pub fn match_in_place(before: [Region], after: [Region]) -> List<Lineage> {
   for done, sighting in sightings {
     invariant lineages.sum(lineage => lineage.difference())
       == sightings[..done].sum(seen => seen.difference())
+    invariant every j in 0..lineages.size {
+      every i in 0..j { are_apart(lineages[i], lineages[j]) }
+    }
+
+    invariant every lineage in lineages {
+      done > 0 and lineage.start <= sightings[done - 1].region.start
+    }
+
+    invariant every i in 0..lineages.size {
+      latest.get(lineages[i].placement) is some(at) and i <= at
+    }
+
+    invariant every placement, at in latest {
+      at < lineages.size and lineages[at].placement == placement
+    }
 
     placement = placement_of(sighting.region)
     if latest.get(placement) is some(at) and sighting.region.start < lineages[at].end {
@@ -111,4 +144,21 @@ fn uncovered(these: [Region], cover: [Region]) -> Extent? {
 
   (start, _) = try gaps.first()
   Extent { start, size: gaps.sum(((from, to)) => Int((to - from) / 1024)) }
+}
+
+// Two regions that share an address, with the same thing behind it, are never in different
+// lineages.
+pub proof fn overlapping_regions_stay_together(
+  lower: Lineage,
+  higher: Lineage,
+  a: Region,
+  b: Region,
+) {
+  require are_apart(lower, higher)
+  require lower.before.has(a) or lower.after.has(a)
+  require higher.before.has(b) or higher.after.has(b)
+  require a.backing == b.backing
+  require a.backing is :anonymous or a.start - a.offset == b.start - b.offset
+
+  claim a.end <= b.start
 }

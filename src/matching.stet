@@ -8,6 +8,9 @@ import ./stray_swap
 // Accounts for every region of both snapshots.
 pub fn between(before: [Region], after: [Region]) -> List<Change> {
   claim changes.total_growth(result) == regions.total_held(after) - regions.total_held(before)
+  claim every j in 0..result.size {
+    every i in 0..j { lineages.are_apart(result[i].lineage, result[j].lineage) }
+  }
 
   var found = lineages.match_in_place(before, after).map(lineage => Change(lineage, before, after))
   moves.follow(edit found)

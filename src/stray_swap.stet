@@ -7,6 +7,7 @@ import ./regions { Backing }
 
 pub fn trace(edit found: List<Change>) {
   claim changes.total_growth(found) == changes.total_growth(old found)
+  claim changes.has_same_lineages(found, old found)
 
   // Pages can't move from one file to another.
   var groups = Map<Backing, List<Size>>()
