@@ -9,6 +9,10 @@ import ./series { Series, Style }
 import ./snapshots { Pid, Snapshot }
 import ./watch
 
+// All that it ever writes is a file with a new name, and it never signals or starts a process.
+claim never uses files except [files.read, io.save_new]
+claim never uses programs
+
 // Shows where a process's memory grew, by comparing snapshots of its memory map.
 data Options { command: Command }
 

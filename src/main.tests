@@ -57,6 +57,10 @@ test "of two snaps to one file at once, one is refused" with scenarios {
   })
 }
 
+test "whatever fails, snap leaves a whole snapshot or none" with scenarios {
+  with_service(() => scenarios.check_all_or_nothing("snap 42 a", reads: ["diff a a -n 1"]))
+}
+
 test "diff compares snapshots, and plain copies of smaps" with scenarios {
   with_service(() => {
     _ = run_command("snap 42 a")
