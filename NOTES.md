@@ -20,8 +20,9 @@
 ## Other rules
 - A new anonymous region that the kernel merged into an old neighbor counts as new if at least as
   much of the growth fits in the new addresses as in the unused part of the old ones.
-- An anonymous move is only considered if the permissions and the label stay the same, and the region
-  is one to eight times its old size. The heap, malloc's arenas and the main stack never move.
+- An anonymous move is only considered if the permissions and the label stay the same, and the
+  region is one to eight times its old size. The heap, the main stack and malloc's arenas aren't
+  taken to move, but vanished swap is set against an arena that's new.
 - Snapshots of different processes are refused, and so are two from either side of an exec. A plain
   copy of smaps doesn't name its process, so it's accepted, and the report says that.
 - Files whose names differ only in numbers are one family. Unlabeled anonymous regions form families

@@ -78,6 +78,13 @@ test "swap that vanishes is set against growth in other anonymous memory, but no
   expect new.moved_in.map(move => (move.evidence, move.is_guess())) == [(:stray_swap, true)]
 }
 
+test "swapped pages aren't growth when their region moves to where it looks like an arena" {
+  before = Region { ..anonymous(4, 65_540, 0, swap: 600), is_unreserved: true }
+  after = Region { ..anonymous(131_072, 196_608, 600), is_unreserved: true }
+  changes = between([before], [after])
+  expect changes[1].role == :arena and reported_as_new(changes) == 0
+}
+
 // Returns the growth, and what came back from swap and went out to it.
 fn figures(resident: Int, swap: Int) -> (Int, Int, Int) {
   change = between([anonymous(0, 1000, 200, 100)], [anonymous(0, 1000, resident, swap)])[0]

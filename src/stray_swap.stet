@@ -12,7 +12,7 @@ pub fn trace(edit found: List<Change>) {
   // Pages can't move from one file to another.
   var groups = Map<Backing, List<Size>>()
   for at, change in found {
-    if change.can_move() {
+    if is_suspect(change) {
       groups.get_or_insert(change.lineage.placement.backing, []).push(at)
     }
   }
@@ -32,4 +32,10 @@ pub fn trace(edit found: List<Change>) {
       }
     }
   }
+}
+
+// An arena is only known by its shape, so one that came or went may be a region that moved.
+fn is_suspect(change: Change) -> Bool {
+  came_or_went = change.lineage.before.is_empty() or change.lineage.after.is_empty()
+  change.can_move() or (change.role is :arena and came_or_went)
 }
