@@ -14,7 +14,8 @@
 2. A region that only splits or merges shows no growth.
 3. Pages that come back from swap are never shown as newly acquired memory.
 4. A match that is a guess is marked as one.
-5. I never get a report from a damaged snapshot, or from snapshots of two different processes.
+5. I never get a report from a damaged snapshot, or from snapshots of two different processes. (A
+   plain copy of smaps has no pid and no end mark, so it can only be checked in part.)
 6. Looking at my service doesn't disturb it, and a snapshot that I've saved is never overwritten.
 
 ## Other rules
