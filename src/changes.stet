@@ -38,11 +38,26 @@ pub type Change {
   claim 0 <= @exact_growth() <= @lineage.difference()
     or @lineage.difference() <= @exact_growth() <= 0
 
+  // It's never said to have lost more swapped pages to others than its swap count fell by.
+  claim swap_moved(@moved_out) <= @lineage.swap_fall()
+
+  // If it shrank, the fall that's left is what hasn't gone to others already.
+  claim if @lineage.difference() < 0 {
+    @swap_fall() + swap_moved(@moved_out) == @lineage.swap_fall()
+  }
+
+spec fn swap_moved(moves: [Move]) -> Int { moves.sum(move => move.amount.swap) }
+
 pub spec fn Change.exact_growth(self) -> Int {
   @now.resident + @now.swap - @was.resident - @was.swap
 }
 
 pub spec fn total_growth(found: [Change]) -> Int { found.sum(change => change.exact_growth()) }
+
+// The fall in swap that's left to it once moves are counted. Only this can have come back.
+pub spec fn Change.swap_fall(self) -> Int { max(@was.swap - @now.swap, 0) }
+
+pub spec fn total_swap_fall(found: [Change]) -> Int { found.sum(change => change.swap_fall()) }
 
 pub spec fn has_same_lineages(these: [Change], those: [Change]) -> Bool {
   these.size == those.size and every at in 0..these.size { these[at].lineage == those[at].lineage }
@@ -51,6 +66,7 @@ pub spec fn has_same_lineages(these: [Change], those: [Change]) -> Bool {
 // `before` and `after` are the whole snapshots.
 pub fn Change.new(lineage: Lineage, before: [Region], after: [Region]) -> Change {
   claim result.exact_growth() == lineage.difference() and result.lineage == lineage
+  claim result.swap_fall() == lineage.swap_fall()
 
   // The later regions come first, so that they win a tie.
   members = lineage.after.map(region => (region, roles.role_of(region, after)))
@@ -84,7 +100,11 @@ pub fn Change.growth(self) -> Int {
 
 // The part of a rise in resident memory that a fall in swap explains. If swap just falls, those
 // pages were released.
-pub fn Change.back_from_swap(self) -> Int { max(min(@resident_change(), -@swap_change()), 0) }
+pub fn Change.back_from_swap(self) -> Int {
+  claim 0 <= result <= @swap_fall()
+
+  max(min(@resident_change(), -@swap_change()), 0)
+}
 
 pub fn Change.out_to_swap(self) -> Int { max(min(-@resident_change(), @swap_change()), 0) }
 
@@ -104,6 +124,7 @@ pub fn transfer(
   has_rivals: Bool,
 ) {
   claim total_growth(found) == total_growth(old found) and has_same_lineages(found, old found)
+  claim total_swap_fall(found) <= total_swap_fall(old found)
 
   amount = movable(found[from], found[to], evidence)
   if amount.held() == 0 { return }
@@ -132,6 +153,7 @@ fn movable(source: Change, target: Change, evidence: Evidence) -> Usage {
 
 fn Change.give(edit self, move: Move) {
   proved require 0 <= move.amount.resident + move.amount.swap <= -@exact_growth()
+  proved require move.amount.resident >= 0 and 0 <= move.amount.swap <= @swap_fall()
 
   @was.resident -= move.amount.resident
   @was.swap -= move.amount.swap
@@ -140,6 +162,7 @@ fn Change.give(edit self, move: Move) {
 
 fn Change.receive(edit self, move: Move) {
   proved require 0 <= move.amount.resident + move.amount.swap <= @exact_growth()
+  proved require move.amount.resident >= 0 and move.amount.swap >= 0
 
   @was.resident += move.amount.resident
   @was.swap += move.amount.swap

@@ -1,3 +1,4 @@
+import ./regions { Region }
 import ./samples { anonymous }
 import ./simulated { Space, Step }
 import ./snapshots { Snapshot }
@@ -46,4 +47,41 @@ test "every region is listed once, and a reader can check each figure from them"
     expect member.growth
       == held(member.after) - held(member.before) - moved(member.moved_in) + moved(member.moved_out)
   }
+}
+
+type Pages = Int where 0 <= it <= 4
+data Counts { resident: Pages, swap: Pages }
+
+// Lays out regions of one size side by side, with a hole for each none.
+fn row(slots: [Counts?], size: Int) -> List<Region> {
+  var found = List<Region>()
+  for at, slot in slots {
+    counts = slot else continue
+    found.push(anonymous(at * size, (at + 1) * size, counts.resident * 4, counts.swap * 4))
+  }
+
+  found
+}
+
+fn swap_fall(member: MemberJson) -> Int {
+  max(member.before.sum(region => region.swap) - member.after.sum(region => region.swap), 0)
+}
+
+// The two sizes differ, so that regions also split, merge, shift and seem to move.
+test "swap is set against growth just as far as a region's swap count and total both fell" (
+  before: List<Counts?>,
+  after: List<Counts?>,
+) {
+  report = json.decode<ReportJson>(exported(row(before, size: 32), row(after, size: 48)))
+  members = report.families.flat_map(family => copy family.members)
+  is_growth_left = members.any(member => member.growth > 0)
+  for member in members {
+    vanished = min(swap_fall(member), max(held(member.before) - held(member.after), 0))
+    lost_to_others = member.moved_out.sum(move => move.amount.swap)
+    expect lost_to_others <= vanished
+    if is_growth_left { expect lost_to_others == vanished }
+    expect member.moved_out.all(move => move.is_guess)
+  }
+
+  expect members.sum(member => member.back_from_swap) <= members.sum(swap_fall)
 }

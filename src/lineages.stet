@@ -3,7 +3,7 @@
 // The kernel only counts pages by region, so the counts of a region that split or merged can't be
 // compared one to one. Instead, all the regions that share addresses form one lineage, which is
 // compared as a whole.
-import ./regions { Backing, Region, total_held }
+import ./regions { Backing, Region, total_held, total_swap }
 
 // Two regions with one placement have the same contents at any address that they share. Names and
 // permissions are left out, since a part of a region can change either and keep its pages.
@@ -38,6 +38,9 @@ pub spec fn are_apart(lower: Lineage, higher: Lineage) -> Bool {
 
 // How much more the lineage's regions hold than they did, resident or in swap.
 pub spec fn Lineage.difference(self) -> Int { total_held(@after) - total_held(@before) }
+
+// How far the swap count of the lineage's regions fell, which is 0 if it rose.
+pub spec fn Lineage.swap_fall(self) -> Int { max(total_swap(@before) - total_swap(@after), 0) }
 
 type Sighting { region: Region, is_before: Bool }
 

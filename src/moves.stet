@@ -35,6 +35,7 @@ const strongest_first: [Evidence] = [:same_file, :twin_nearby, :twin, :neighbors
 pub fn follow(edit found: List<Change>) {
   claim changes.total_growth(found) == changes.total_growth(old found)
   claim changes.has_same_lineages(found, old found)
+  claim changes.total_swap_fall(found) <= changes.total_swap_fall(old found)
 
   survivors = surviving_addresses(found)
   for evidence in strongest_first {

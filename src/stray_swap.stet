@@ -8,6 +8,7 @@ import ./regions { Backing }
 pub fn trace(edit found: List<Change>) {
   claim changes.total_growth(found) == changes.total_growth(old found)
   claim changes.has_same_lineages(found, old found)
+  claim changes.total_swap_fall(found) <= changes.total_swap_fall(old found)
 
   // Pages can't move from one file to another.
   var groups = Map<Backing, List<Size>>()
