@@ -108,8 +108,9 @@ pub fn Change.back_from_swap(self) -> Int {
 
 pub fn Change.out_to_swap(self) -> Int { max(min(-@resident_change(), @swap_change()), 0) }
 
-// How much of what the lineage lost may have been in swap.
-pub fn Change.stray_swap(self) -> Int { max(min(-@growth(), @was.swap), 0) }
+// Swapped pages have vanished as far as the swap count and the total both fell. What has moved out
+// is in neither figure, so it doesn't count again.
+pub fn Change.stray_swap(self) -> Int { max(min(-@growth(), -@swap_change()), 0) }
 
 pub fn Change.can_move(self) -> Bool { @has_mixed_roles or not @role.is_pinned() }
 

@@ -1,4 +1,4 @@
-import ./samples { anonymous, named }
+import ./samples { anonymous, file, named }
 import ./simulated { Range, Space, Step }
 
 // The changes that are found after the steps, and the space that knows the truth.
@@ -46,13 +46,69 @@ test "with no moves, only pages that were acquired are growth" (
   expect reported_as_new(changes) <= space.acquired()
 }
 
-// Resident pages that move unnoticed may be taken for new ones, but swapped pages never are.
+// What counts can't show: swapped pages that left a lineage while others in it went out to swap.
+fn hidden(changes: [Change], space: Space) -> Int {
+  changes.sum(change => space.hidden_by_swap_out(change.lineage.before, change.lineage.after))
+}
+
+// Resident pages that move unnoticed may be taken for new ones, but swapped pages only if hidden.
+fn expect_swapped_pages_are_not_growth(history: [Step], steps: [Step]) {
+  (changes, space) = outcome(history, steps)
+  expect reported_as_new(changes)
+    <= space.acquired() + space.moved_from_resident() + hidden(changes, space)
+}
+
 test "whatever moves, pages that were in swap aren't growth" (
   history: List<Step>,
   steps: List<Step>,
 ) {
-  (changes, space) = outcome(history, steps)
-  expect reported_as_new(changes) <= space.acquired() + space.moved_from_resident()
+  expect_swapped_pages_are_not_growth(history, steps)
+}
+
+// Drawn steps seldom have both a move and a swap-out that matter, so each of these rounds has both.
+test "nor are they when pages are swapped out and released around each move" (
+  history: List<Step>,
+  rounds: List<(Range, Range, Range, simulated.Place)>,
+) {
+  expect_swapped_pages_are_not_growth(history, rounds.flat_map(((out, released, moved, to)) => {
+    [Step.swap_out(out), Step.discard(released), Step.remap(moved, to)]
+  }))
+}
+
+// Pages 7 to 9 of the first region start in swap, and here they come back in another region.
+// Returns what's reported as new, as back from swap, and what's hidden.
+fn after_return_elsewhere(others: [Step]) -> (Int, Int, Int) {
+  history = [Step.map(Range { first: 26, length: 5 }, :memory)]
+  departure: List<Step> = [
+    :remap(Range { first: 7, length: 3 }, to: 27),
+    :swap_in(Range { first: 27, length: 3 }),
+  ]
+  (changes, space) = outcome(history, departure + others)
+  (reported_as_new(changes), changes.sum(change => change.back_from_swap()), hidden(changes, space))
+}
+
+test "if swapped pages leave a region while others in it go out to swap, the net fall counts" {
+  expect after_return_elsewhere([]) == (0, 12, 0)
+  expect after_return_elsewhere([:swap_out(Range { first: 2, length: 1 })]) == (4, 8, 4)
+  expect after_return_elsewhere([:swap_out(Range { first: 2, length: 5 })]) == (12, 0, 12)
+
+  // Neither a release there nor a swap-out in another region hides anything.
+  expect after_return_elsewhere([:discard(Range { first: 2, length: 5 })]) == (0, 12, 0)
+  expect after_return_elsewhere([:swap_out(Range { first: 21, length: 1 })]) == (0, 12, 0)
+}
+
+test "swap that was followed to another region doesn't vanish again" {
+  mapped = Region { ..file(1, 0, 400, 200), swap: 100 }
+  after = [
+    Region { ..mapped, end: 200 * 1024, resident: 40, swap: 20 },
+    file(1, 1000, 1200, 60, offset: 200),
+    file(1, 2000, 2400, 400, offset: 800),
+  ]
+
+  [source, _, leak] = between([mapped], after) else panic("expected three lineages")
+  expect source.moved_out.map(move => (move.evidence, move.amount.swap))
+    == [(:same_file, 60), (:stray_swap, 20)]
+  expect (source.growth(), leak.growth()) == (-160, 380)
 }
 
 test "a swapped process that's shuffled and brought back shows no growth anywhere" (

@@ -31,6 +31,7 @@ type Page {
   state: State = :absent,
   was_resident: Bool = false,  // As of the latest `mark`.
   was_swapped: Bool = false,
+  was_at: Int = 0,
   has_moved: Bool = false,
 }
 
@@ -55,10 +56,11 @@ pub fn Space.new(steps: [Step]) -> Space {
 }
 
 fn Space.mark(edit self) {
-  for edit slot in @pages {
-    if edit slot is some(page) {
+  for at in 0..page_count {
+    if edit @pages[at] is some(page) {
       page.was_resident = page.state is :resident
       page.was_swapped = page.state is :swapped
+      page.was_at = at
       page.has_moved = false
     }
   }
@@ -125,11 +127,13 @@ pub fn Space.regions(self) -> List<Region> {
   found
 }
 
+fn address_of(at: Int) -> u64 { u64(at + 1) * 4096 }
+
 fn Page.region(self, at: Int) -> Region {
   is_file = @source is not :memory
   Region {
-    start: u64(at + 1) * 4096,
-    end: u64(at + 2) * 4096,
+    start: address_of(at),
+    end: address_of(at + 1),
     permissions: if @is_writable { "rw-p" } else { "r--p" },
     backing: if is_file { :file("08:01", u64(Int(@source))) } else { :anonymous },
     offset: if is_file { u64(@file_page) * 4096 } else { 0 },
@@ -162,3 +166,21 @@ pub fn Space.returned(self) -> Int { @kib(page => page.was_swapped and page.stat
 
 // The pages that were resident at the start, and have been given another address since.
 pub fn Space.moved_from_resident(self) -> Int { @kib(page => page.was_resident and page.has_moved) }
+
+// The swapped pages that moved out of some regions, as far as others there took their place in the
+// swap count by going out to swap. `before` and `after` are those regions at the start and now.
+pub fn Space.hidden_by_swap_out(self, before: [Region], after: [Region]) -> Int {
+  var left = 0, went_out = 0
+  for at, slot in @pages {
+    page = slot else continue
+    if not covers(before, page.was_at) { continue }
+    if page.was_swapped and not covers(after, at) { left += page_kib }
+    if page.was_resident and page.state is :swapped and not page.has_moved { went_out += page_kib }
+  }
+
+  min(left, went_out)
+}
+
+fn covers(regions: [Region], at: Int) -> Bool {
+  regions.any(region => region.start <= address_of(at) < region.end)
+}
