@@ -59,6 +59,13 @@ failure, and 2 for a wrong command line.
   together, and are listed and counted as one.
 - **?** marks a guess. Every anonymous move is one, since it looks just like a free and an
   allocation.
+- Swapped pages have *vanished* from a region as far as its swap count and its total both fell, less
+  any that were followed to another region. They were freed, or they moved, and smaps doesn't say
+  which. So they're set against growth elsewhere, and marked as a guess. If they were really freed,
+  that understates the other region's growth, but not the total.
+- Counts can't show swapped pages leaving a region while others in it go out to swap between the
+  same two snapshots. Only the net fall in its swap count is seen, so the rest of the pages that
+  left may be shown as growth where they arrive. Snapshots that are closer together make that rarer.
 - glibc's arenas (under Heap) and threads' stacks are known by their shape and neighbors.
 - The kernel gives counts for each region, and not for each page. So if one region frees swapped
   pages and acquires as many new ones, that looks like a return from swap. Pages of files and shared
@@ -74,6 +81,9 @@ For any two snapshots:
   move can add to their growth.
 - If their swap fell, that much of any rise in their resident memory isn't growth. No page is
   counted both as growth and as back from swap.
+- No region is said to have lost more swapped pages to others than its swap count fell by, where
+  regions that are compared together count as one.
+- Matching finds no more back from swap than the swap counts fell by, and so none if no count fell.
 - Snapshots are refused exactly when both name their address spaces, and those differ.
 
 The compiler also checks that the only thing it writes is a file with a new name, and that it never
@@ -81,9 +91,10 @@ signals or starts a process.
 
 ## What's only tested
 
-- That swapped pages aren't growth when their region has *moved* too, and that every region is
-  listed once. These are tested against an address space that's simulated page by page. **No test
-  uses real swap.**
+- That swapped pages aren't growth when their region has *moved* too, apart from those that a net
+  fall hides, as above, and that every region is listed once. These are tested against an address
+  space that's simulated page by page. **No test uses real swap.**
+- That all the swap that vanished is set against growth, while there's any left to set it against.
 - Reading /proc and snapshots, finding moves, choosing causes and families, marking guesses, and
   printing, including that the printed tables add up.
 - test/live.py changes a real process in known ways, and checks the report against those and the
