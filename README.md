@@ -61,8 +61,8 @@ failure, and 2 for a wrong command line.
   allocation.
 - Swapped pages have *vanished* from a region as far as its swap count and its total both fell, less
   any that were followed to another region. They were freed, or they moved, and smaps doesn't say
-  which. So they're set against growth elsewhere, and marked as a guess. If they were really freed,
-  that understates the other region's growth, but not the total.
+  which. So they're set against growth wherever they could have moved to, and marked as a guess. If
+  they were really freed, that understates the other region's growth, but not the total.
 - Counts can't show swapped pages leaving a region while others in it go out to swap between the
   same two snapshots. Only the net fall in its swap count is seen, so the rest of the pages that
   left may be shown as growth where they arrive. Snapshots that are closer together make that rarer.
@@ -94,7 +94,7 @@ signals or starts a process.
 - That swapped pages aren't growth when their region has *moved* too, apart from those that a net
   fall hides, as above, and that every region is listed once. These are tested against an address
   space that's simulated page by page. **No test uses real swap.**
-- That all the swap that vanished is set against growth, while there's any left to set it against.
+- That all the swap that vanished is set against growth, while there's any where it could have gone.
 - Reading /proc and snapshots, finding moves, choosing causes and families, marking guesses, and
   printing, including that the printed tables add up.
 - test/live.py changes a real process in known ways, and checks the report against those and the
