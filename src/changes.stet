@@ -112,6 +112,12 @@ pub fn Change.out_to_swap(self) -> Int { max(min(-@resident_change(), @swap_chan
 // is in neither figure, so it doesn't count again.
 pub fn Change.stray_swap(self) -> Int { max(min(-@growth(), -@swap_change()), 0) }
 
+// Whether a file tells it from other memory, wherever it's mapped. Anonymous memory that comes from
+// /dev/zero has a file too, but every such region has the same one.
+pub fn Change.is_known_by_file(self) -> Bool {
+  @lineage.placement.backing is not :anonymous and @role is not :anonymous(_)
+}
+
 pub fn Change.can_move(self) -> Bool { @has_mixed_roles or not @role.is_pinned() }
 
 pub fn Change.has_moved(self) -> Bool { not (@moved_in.is_empty() and @moved_out.is_empty()) }

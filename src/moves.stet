@@ -60,8 +60,7 @@ fn surviving_addresses(found: [Change]) -> List<u64> {
 fn group_ends(found: [Change], survivors: [u64], evidence: Evidence) -> Map<Likeness, Ends> {
   var groups = Map<Likeness, Ends>()
   for at, change in found {
-    is_file = change.lineage.placement.backing is not :anonymous
-    if is_file != (evidence is :same_file) { continue }
+    if change.is_known_by_file() != (evidence is :same_file) { continue }
     if change.growth() == 0 or not change.can_move() or change.has_moved() { continue }
 
     is_arrival = change.growth() > 0

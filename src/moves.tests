@@ -65,3 +65,15 @@ test "unlike regions aren't paired" {
 
   expect moves([anonymous(100, 200, 40)], [other]) == []
 }
+
+// Every private mapping of /dev/zero has the same inode, and starts at the same offset.
+fn zero_pages(start: Int, end: Int, resident: Int) -> Region {
+  Region { ..file(4, start, end, resident), permissions: "rw-p", name: "/dev/zero" }
+}
+
+test "anonymous memory that has a file's name is still only followed by a guess" {
+  before = [zero_pages(100, 200, 40)]
+  expect guesses(before, [zero_pages(700, 900, 48)]) == [true]
+  expect moves(before, [zero_pages(700, 900, 48)]) == [(100, 700, :neighbors, 8)]
+  expect moves(before, [zero_pages(700, 900, 20)]) == []  // It doesn't have the pages.
+}

@@ -96,7 +96,7 @@ fn has_guess(moves: [Move]) -> Bool { moves.any(move => move.is_guess()) }
 fn has_no_common_end(change: Change) -> Bool {
   (before, after) = (change.lineage.before, change.lineage.after)
   ([old_first, ..], [new_first, ..]) = (before, after) else return false
-  change.lineage.placement.backing is :anonymous
+  not change.is_known_by_file()
     and old_first.start != new_first.start
     and before.last()?.end != after.last()?.end
 }

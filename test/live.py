@@ -116,6 +116,17 @@ def each_kind_of_change():
         assert re.search(r"\+102,400 +1\. New anonymous regions", run("since", first))
 
 
+def a_free_and_an_allocation_are_never_a_certain_move():
+    for verb in "map", "zero":
+        with Subject() as subject:
+            subject.fill(verb, place(0), 4 * MIB)
+            first = subject.snap()
+            subject.do("unmap", place(0), 4 * MIB)
+            subject.fill(verb, place(1), 4 * MIB)
+            report = json.loads(run("since", first, "--json"))
+            assert verdict(report, place(1)) == ("old_anonymous", "moved", 0, ["guessed_move"]), verb
+
+
 def regions_that_split_and_merge_while_they_are_read():
     with Subject() as subject:
         subject.fill("map", BASE, 4 * MIB)
@@ -161,6 +172,7 @@ if not shutil.which("cc"):
 
 subprocess.run(["cc", "-pthread", "-o", "subject", os.path.join(os.path.dirname(__file__), "subject.c")], check=True)
 each_kind_of_change()
+a_free_and_an_allocation_are_never_a_certain_move()
 regions_that_split_and_merge_while_they_are_read()
 processes_that_end_or_exec()
 watch_reports_at_ctrl_c()

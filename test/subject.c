@@ -36,6 +36,8 @@ static long obey(const char *verb, char *at, long length, char *to, long new_len
     return (long)mmap(at, length, writable, MAP_SHARED | MAP_ANONYMOUS | MAP_FIXED_NOREPLACE, -1, 0);
   if (!strcmp(verb, "file"))
     return (long)mmap(at, length, writable, MAP_PRIVATE | MAP_FIXED_NOREPLACE, open("data", O_RDONLY), 0);
+  if (!strcmp(verb, "zero"))
+    return (long)mmap(at, length, writable, MAP_PRIVATE | MAP_FIXED_NOREPLACE, open("/dev/zero", O_RDONLY), 0);
   if (!strcmp(verb, "touch")) return (long)memset(at, 1, length);
   if (!strcmp(verb, "unmap")) return munmap(at, length);
   if (!strcmp(verb, "freeze")) return mprotect(at, length, PROT_READ);
