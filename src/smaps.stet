@@ -6,6 +6,8 @@ pub table Problem | message: Str {
   bad_heading     | "expected the heading of a region, as in /proc/PID/smaps"
   bad_count       | "expected a number of kB"
   incomplete      | "this region's Rss, Swap or VmFlags line is missing"
+  repeated        | "this region already has that count"
+  cut_short       | "this line is cut short"
   impossible      | "this region holds more memory than it has room for"
   overlapping     | "this region overlaps the one before it, or is out of order"
 }
@@ -48,6 +50,9 @@ pub fn parse(text: [u8]) -> List<Region> {
 
   if open is some(draft) { fail draft.malformed(:incomplete) }
   if found.is_empty() { fail Malformed { line_number: 1, problem: :empty } }
+
+  // A cut in a VmFlags line leaves a region that looks whole, and loses all those after it.
+  if not text.ends_with("\n") { fail Malformed { line_number, problem: :cut_short } }
   found
 }
 
@@ -69,6 +74,8 @@ fn Draft.read_count(edit self, line: [u8], line_number: Int) {
   if key.has(' ') { fail @malformed(:incomplete) }  // The next region's heading came too soon.
 
   match key {
+    "Rss" if @rss is not none => fail Malformed { line_number, problem: :repeated }
+    "Swap" if @swap is not none => fail Malformed { line_number, problem: :repeated }
     "Rss" => @rss = parse_count(value, line_number)
     "Swap" => @swap = parse_count(value, line_number)
     "Shared_Hugetlb" => @shared_hugetlb = parse_count(value, line_number)

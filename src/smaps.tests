@@ -18,6 +18,7 @@ const sample = """
   Rss:                   0 kB
   Swap:                  0 kB
   VmFlags: ex
+
   """
 
 fn block(heading: Str, rss: Str = "4 kB") -> Text {
@@ -72,4 +73,21 @@ test "damaged text is refused or read, and never crashes" (position: u16, new_by
   if new_byte is some(byte) { text[at] = byte } else { text.truncate(at) }
   found = parse(text) catch _ { return }
   expect regions.is_orderly(found)
+}
+
+test "a copy that's cut short is refused, unless the cut is exactly between two regions" {
+  for size in 0..sample.size {
+    kept = sample[..size]
+    if kept.ends_with("\n") and kept.lines().last() is some(last) and last.starts_with("VmFlags:") {
+      expect parse(kept) == parse(sample)[..kept.count("VmFlags:")]
+    } else {
+      expect parse(kept) fails Malformed { .. }
+    }
+  }
+}
+
+test "a region that runs on into the counts of a later one is refused" {
+  expect parse(
+    sample.replace("THPeligible:           0", each("Rss: 4 kB", "Swap: 4 kB"))
+  ) fails Malformed { line_number: 7, problem: :repeated }
 }

@@ -35,7 +35,9 @@ pub fn Snapshot.encode(self) -> Text { json.encode(self) + "\n" }
 // Reads a saved snapshot, or a plain copy of /proc/PID/smaps.
 pub fn decode(contents: [u8]) -> Snapshot {
   if contents.starts_with("\{") {
-    return json.decode_saved<Snapshot>(contents) catch e { fail Damaged { reason: "{e}" } }
+    saved = json.decode_saved<Snapshot>(contents) catch e { fail Damaged { reason: "{e}" } }
+    if saved.regions.is_empty() { fail Damaged { reason: smaps.Problem.empty.message } }
+    return saved
   }
 
   found = smaps.parse(contents) catch e { fail Damaged { reason: e.reason() } }

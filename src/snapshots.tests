@@ -41,6 +41,10 @@ test "a saved snapshot with impossible regions is refused" {
   expect decode(sample().encode().replace(right, wrong).bytes) fails Damaged { .. }
 }
 
+test "a saved snapshot with no regions is refused" {
+  expect decode(Snapshot { ..sample(), regions: [] }.encode().bytes) fails Damaged { .. }
+}
+
 test "a plain copy of smaps is a snapshot with no origin" {
   snapshot = decode("1000-9000 rw-p 0 00:00 0\nRss: 8 kB\nSwap: 4 kB\nVmFlags: rd wr\n")
   expect snapshot.origin is none and regions.usage(snapshot.regions).held() == 12
