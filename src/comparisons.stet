@@ -20,6 +20,15 @@ pub table Mismatch | reason: Str {
 }
 
 // Addresses mean nothing from one address space to another, so those are refused.
+pub fn refuse_mismatch(from: Origin?, to: Origin?) {
+  claim fails == (from is some(a) and to is some(b) and a.identity != b.identity)
+
+  if from is some(a) and to is some(b) and a.identity != b.identity {
+    is_same_process = a.identity.is_same_process(b.identity)
+    fail if is_same_process { Mismatch.other_program } else { Mismatch.other_process }
+  }
+}
+
 pub fn compare(before: Snapshot, after: Snapshot) -> Comparison {
   // The changes add up exactly to the change in the totals, and those are the snapshots' own.
   claim if succeeds {
@@ -35,11 +44,7 @@ pub fn compare(before: Snapshot, after: Snapshot) -> Comparison {
   // Only snapshots of different address spaces are refused, and those always are.
   claim fails == (before.origin is some(a) and after.origin is some(b) and a.identity != b.identity)
 
-  if before.origin is some(from) and after.origin is some(to) and from.identity != to.identity {
-    is_same_process = from.identity.is_same_process(to.identity)
-    fail if is_same_process { Mismatch.other_program } else { Mismatch.other_process }
-  }
-
+  refuse_mismatch(before.origin, after.origin)
   Comparison {
     from: before.origin,
     to: after.origin,

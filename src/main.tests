@@ -98,6 +98,21 @@ test "diff refuses snapshots of different address spaces" with scenarios {
   })
 }
 
+test "a plain copy in a series doesn't hide that the snapshots around it are of two processes"
+    with scenarios {
+  with_service(() => {
+    _ = run_command("snap 42 a")
+    write_file("/proc/42/stat", stat(start_ticks: 501))
+    _ = run_command("snap 42 b")
+    write_file("copy", heap(100))
+    expect run_command("diff copy a copy a copy").exit_code == 0
+
+    result = run_command(each("diff a copy b copy", "diff copy a copy b"))
+    expect result.exit_code == 1 and not result.stdout.contains("Total")
+    expect result.stderr == "memwent: the snapshots are of different processes\n"
+  })
+}
+
 test "diff refuses a file that's missing or damaged" with scenarios {
   with_service(() => {
     _ = run_command("snap 42 a")

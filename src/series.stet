@@ -3,18 +3,35 @@ import io
 import ./comparisons { Comparison }
 import ./export
 import ./report { Top }
-import ./snapshots { Snapshot }
+import ./snapshots { Origin, Snapshot }
 
 pub type Style = text(top: Top) | json
 
 // However long it runs, it keeps only two snapshots.
-pub type Series { style: Style, shows_intervals: Bool, first: Snapshot, latest: Snapshot? = none }
+pub type Series {
+  style: Style,
+  shows_intervals: Bool,
+  owner: Origin?,  // The first that any snapshot gave, since a plain copy of smaps has none.
+  first: Snapshot,
+  latest: Snapshot? = none,
+}
+  claim belongs_to(@first, @owner)
+  claim if @latest is some(last) { belongs_to(last, @owner) }
+
+spec fn belongs_to(snapshot: Snapshot, owner: Origin?) -> Bool {
+  snapshot.origin is none or snapshot.origin?.identity == owner?.identity
+}
 
 pub fn Series.new(take first: Snapshot, style: Style, shows_intervals: Bool) -> Series {
-  Series { style, shows_intervals, first }
+  Series { style, shows_intervals, owner: first.origin, first }
 }
 
 pub fn Series.add(edit self, take next: Snapshot) {
+  // So all the snapshots of a series that name an address space name the same one.
+  claim if succeeds { belongs_to(next, @owner) }
+  claim (old @owner) is none or @owner == old @owner
+
+  comparisons.refuse_mismatch(@owner, next.origin)
   if @shows_intervals {
     if @latest is some(previous) {
       @print_interval(comparisons.compare(previous, next), is_first: false)
@@ -23,6 +40,7 @@ pub fn Series.add(edit self, take next: Snapshot) {
     }
   }
 
+  if @owner is none { @owner = next.origin }
   @latest = next
 }
 
