@@ -122,6 +122,10 @@ pub fn Change.can_move(self) -> Bool { @has_mixed_roles or not @role.is_pinned()
 
 pub fn Change.has_moved(self) -> Bool { not (@moved_in.is_empty() and @moved_out.is_empty()) }
 
+pub fn Change.has_guessed_move(self) -> Bool {
+  @moved_in.any(move => move.is_guess()) or @moved_out.any(move => move.is_guess())
+}
+
 // Treats what one lineage lost as having moved to another, as far as that one has grown.
 pub fn transfer(
   edit found: List<Change>,

@@ -5,7 +5,7 @@ import ./changes { Change, Move }
 import ./comparisons { Comparison }
 import ./families { Family }
 import ./formats { address, rounded, signed }
-import ./verdicts { Cause, Story }
+import ./verdicts { Cause, Doubt, Story }
 
 const members_shown = 3
 
@@ -205,10 +205,16 @@ pub fn interval_heading() -> Text {
 
 // One line on one interval of a series.
 pub fn interval(comparison: Comparison) -> Text {
-  var leader = ""
+  var leader = "", is_marked = false
   if comparison.families.first() is some(family) and family.growth() > 0 {
-    leader = "{signed(family.growth())} {title(family)} {mark(family.is_uncertain())}"
+    is_marked = family.is_uncertain()
+    leader = "{signed(family.growth())} {title(family)} {mark(is_marked)}"
   }
+
+  // A guess elsewhere may have decided what's back from swap, or hidden the family that grew most.
+  has_guessed_move =
+    comparison.families.any(family => family.members.any(change => change.has_guessed_move()))
+  if has_guessed_move and not is_marked { leader.add("(? {Doubt.guessed_move.description})") }
 
   interval_row(
     comparison.to.map(origin => formats.moment(origin.taken)) else "unknown",

@@ -3,14 +3,15 @@ import ./samples { anonymous, file, guard, named }
 import ./simulated { Space, Step }
 import ./snapshots { Snapshot }
 
-fn report_on(before: [Region], after: [Region], top: Top = 10) -> Text {
-  text(
-    comparisons.compare(
-      Snapshot { origin: none, regions: before },
-      Snapshot { origin: none, regions: after },
-    ),
-    top,
+fn compared(before: [Region], after: [Region]) -> Comparison {
+  comparisons.compare(
+    Snapshot { origin: none, regions: before },
+    Snapshot { origin: none, regions: after },
   )
+}
+
+fn report_on(before: [Region], after: [Region], top: Top = 10) -> Text {
+  text(compared(before, after), top)
 }
 
 test "a report with a little of everything" {
@@ -120,4 +121,15 @@ test "the printed figures add up, however few families are shown" (
 test "a file's name can't control the terminal" {
   report = report_on([], [Region { ..file(1, 0, 100, 40), name: "/tmp/\u{1b}[2J" }])
   expect report.contains("/tmp/\u{fffd}[2J") and not report.contains("\u{1b}")
+}
+
+test "an interval's line has a mark if a guess may have hidden what grew most" {
+  before = [named("[heap]", 0, 100, 20), anonymous(200, 2000, 0, swap: 1000)]
+  leak = anonymous(10_000, 90_000, 1000)
+  expect interval(compared(before, [before[0], leak]))
+    == "unknown                           0           1,000  (? a move is a guess)\n"
+  expect interval(compared(before, [named("[heap]", 0, 100, 28), leak]))
+    == "unknown                          +8           1,000  +8 Heap: main heap (? a move is a guess)\n"
+  expect interval(compared(before, [named("[heap]", 0, 100, 28), before[1]]))
+    == "unknown                          +8               0  +8 Heap: main heap\n"
 }

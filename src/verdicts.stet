@@ -1,5 +1,5 @@
 // Says what a change is put down to, what happened to its regions, and what's uncertain about it.
-import ./changes { Change, Move }
+import ./changes { Change }
 
 pub table Cause      | title: Str {
   heap               | "Heap"
@@ -81,7 +81,7 @@ pub table Doubt | description: Str {
 
 pub fn doubts_about(change: Change) -> List<Doubt> {
   Doubt.all.filter(doubt => match doubt {
-    :guessed_move => has_guess(change.moved_in) or has_guess(change.moved_out)
+    :guessed_move => change.has_guessed_move()
     :no_common_end => has_no_common_end(change)
     :mixed_roles => change.has_mixed_roles and change.growth() != 0
     :new_or_old => is_new_or_old(change)
@@ -89,8 +89,6 @@ pub fn doubts_about(change: Change) -> List<Doubt> {
 }
 
 pub fn is_uncertain(change: Change) -> Bool { not doubts_about(change).is_empty() }
-
-fn has_guess(moves: [Move]) -> Bool { moves.any(move => move.is_guess()) }
 
 // A file is known by its inode, but only addresses tie anonymous regions together.
 fn has_no_common_end(change: Change) -> Bool {
