@@ -1,0 +1,90 @@
+// These tests script each read of /proc, so that the process can change in the middle of a
+// snapshot.
+import system { FakeDisk, Fs }
+import unix { FileControl, FileInfo }
+
+with Fs, Disk, FileInfo, FileControl = FakeDisk.new()
+
+fn will_read(text: Str) { Fs.read.answer_next(:ok(copy text.bytes)) }
+
+// The addresses are 0 once the process has exited.
+fn will_read_origin(start_ticks: Int = 500, address: Int = 4096) {
+  will_read("42 (api) S{" 0".repeat(18)} {start_ticks} 0 0 0 {address} 0 {address} 0 0\n")
+  will_read("first-boot\n")
+}
+
+fn will_read_steadily(smaps_text: Str, start_ticks: Int = 500, address: Int = 4096) {
+  will_read_origin(start_ticks, address)
+  will_read(smaps_text)
+  will_read_origin(start_ticks, address)
+}
+
+fn mapping(range: Str) -> Text {
+  "{range} rw-p 0 00:00 0\nRss: 4 kB\nSwap: 0 kB\nVmFlags: rd\n"
+}
+
+const one_region: Text = mapping("1000-2000")
+const two_regions: Text = one_region + mapping("3000-4000")
+
+test "if the process exits while it's read, the part that was read isn't a snapshot" {
+  will_read_origin()
+  will_read(one_region)
+  will_read_origin(address: 0)
+  will_read_steadily("", address: 0)
+  expect take_snapshot(42) fails Failure { pid: 42, cause: :no_memory }
+}
+
+test "if it's replaced while it's read, the snapshot is all of the new one" {
+  (start_ticks, address) = each((501, 4096), (500, 8192))
+  will_read_origin()
+  will_read(one_region)
+  will_read_origin(start_ticks, address)
+  will_read_steadily(two_regions, start_ticks, address)
+
+  snapshot = take_snapshot(42)
+  expect snapshot.regions.size == 2
+  expect snapshot.origin?.identity.start_ticks == u64(start_ticks)
+  expect snapshot.origin?.identity.stack_address == u64(address)
+}
+
+// A region that merges with one that was already listed is listed again, with its pages.
+const merged_meanwhile: Text = one_region + mapping("1000-3000")
+
+test "if regions merge while they're read, it reads them again" {
+  for _ in 1..attempts { will_read_steadily(merged_meanwhile) }
+  will_read_steadily(two_regions)
+  expect take_snapshot(42).regions.map(region => region.start) == [0x1000, 0x3000]
+}
+
+test "it gives up on regions that never settle" {
+  for _ in 0..attempts { will_read_steadily(merged_meanwhile) }
+  expect take_snapshot(42) fails Failure { pid: 42, cause: :unsettled }
+}
+
+test "text that it can't understand is never a snapshot" {
+  will_read_steadily(two_regions.trim_end())
+  expect take_snapshot(42) fails Failure {
+    pid: 42,
+    cause: :unreadable("line 8: this line is cut short"),
+  }
+
+  will_read(each("42 api S", "42 api) S", "42 (api) S 1 2 3"))
+  will_read("first-boot\n")
+  expect take_snapshot(42) fails Failure {
+    pid: 42,
+    cause: :unreadable("its stat file is malformed"),
+  }
+}
+
+test "a read that fails is told apart from a process that has ended" {
+  will_read_origin()
+  Fs.read.answer_next(:failed(:denied))
+  expect take_snapshot(42) fails Failure { pid: 42, cause: :denied }
+
+  Fs.read.answer_next(:failed(:other))
+  expect take_snapshot(42) fails Failure { pid: 42, cause: :gone }
+
+  Fs.files["/proc/42/stat"] = []
+  Fs.read.answer_next(:failed(:other))
+  expect take_snapshot(42) fails Failure { pid: 42, cause: :unreadable(_) }
+}
