@@ -27,6 +27,15 @@ pub type Lineage {
   claim every region in @before { lies_within(region, @placement, @start, @end) }
   claim every region in @after { lies_within(region, @placement, @start, @end) }
 
+  // It can't be cut in two without cutting a region, so regions that only touch stay separate.
+  claim every address: u64 {
+    if @start < address < @end { straddles(@before, address) or straddles(@after, address) }
+  }
+
+spec fn straddles(map: [Region], address: u64) -> Bool {
+  any region in map { region.start < address < region.end }
+}
+
 spec fn lies_within(region: Region, placement: Placement, start: u64, end: u64) -> Bool {
   placement_of(region) == placement and start <= region.start and region.end <= end
 }
@@ -42,6 +51,15 @@ pub spec fn Lineage.difference(self) -> Int { total_held(@after) - total_held(@b
 // How far the swap count of the lineage's regions fell, which is 0 if it rose.
 pub spec fn Lineage.swap_fall(self) -> Int { max(total_swap(@before) - total_swap(@after), 0) }
 
+// Whether each region of the two snapshots is in exactly one lineage, and no other region is in
+// any.
+pub spec fn has_each_region_once(found: [Lineage], before: [Region], after: [Region]) -> Bool {
+  every region: Region {
+    found.sum(lineage => lineage.before.count_of(region)) == before.count_of(region)
+      and found.sum(lineage => lineage.after.count_of(region)) == after.count_of(region)
+  }
+}
+
 type Sighting { region: Region, is_before: Bool }
 
 spec fn Sighting.difference(self) -> Int {
@@ -50,13 +68,18 @@ spec fn Sighting.difference(self) -> Int {
 
 fn Lineage.of(sighting: Sighting) -> Lineage {
   region = sighting.region
-  var lineage = Lineage { placement: placement_of(region), start: region.start, end: region.end }
-  lineage.add(sighting)
-  lineage
+  Lineage {
+    placement: placement_of(region),
+    start: region.start,
+    end: region.end,
+    before: if sighting.is_before { [region] } else { [] },
+    after: if sighting.is_before { [] } else { [region] },
+  }
 }
 
 fn Lineage.add(edit self, sighting: Sighting) {
-  proved require placement_of(sighting.region) == @placement and @start <= sighting.region.start
+  proved require placement_of(sighting.region) == @placement
+  proved require @start <= sighting.region.start < @end
 
   @end = max(@end, sighting.region.end)
   if sighting.is_before { @before.push(sighting.region) } else { @after.push(sighting.region) }
@@ -64,6 +87,11 @@ fn Lineage.add(edit self, sighting: Sighting) {
 
 fn in_address_order(before: [Region], after: [Region]) -> List<Sighting> {
   claim result.sum(seen => seen.difference()) == total_held(after) - total_held(before)
+  claim every region: Region {
+    result.count_of(Sighting { region, is_before: true }) == before.count_of(region)
+      and result.count_of(Sighting { region, is_before: false }) == after.count_of(region)
+  }
+
   claim every i in 0..result.size {
     every j in i..result.size { result[i].region.start <= result[j].region.start }
   }
@@ -77,12 +105,17 @@ fn sightings_of(map: [Region], is_before: Bool) -> List<Sighting> {
   claim result.sum(seen => seen.difference())
     == if is_before { -total_held(map) } else { total_held(map) }
 
+  claim every seen: Sighting {
+    result.count_of(seen) == if seen.is_before == is_before { map.count_of(seen.region) } else { 0 }
+  }
+
   map.map(region => Sighting { region, is_before })
 }
 
 // Puts each region in one lineage. The lineages are in the order of their first addresses.
 pub fn match_in_place(before: [Region], after: [Region]) -> List<Lineage> {
   claim result.sum(lineage => lineage.difference()) == total_held(after) - total_held(before)
+  claim has_each_region_once(result, before, after)
 
   // So the parts of a split or a merge are never compared separately.
   claim every j in 0..result.size {
@@ -96,6 +129,13 @@ pub fn match_in_place(before: [Region], after: [Region]) -> List<Lineage> {
   for done, sighting in sightings {
     invariant lineages.sum(lineage => lineage.difference())
       == sightings[..done].sum(seen => seen.difference())
+    invariant every region: Region {
+      lineages.sum(lineage => lineage.before.count_of(region))
+          == sightings[..done].count_of(Sighting { region, is_before: true })
+        and lineages.sum(lineage => lineage.after.count_of(region))
+          == sightings[..done].count_of(Sighting { region, is_before: false })
+    }
+
     invariant every j in 0..lineages.size {
       every i in 0..j { are_apart(lineages[i], lineages[j]) }
     }
