@@ -5,6 +5,8 @@
 // compared as a whole.
 import ./regions { Backing, Region, total_held, total_swap }
 
+part proofs/lineages
+
 // Two regions with one placement have the same contents at any address that they share. Names and
 // permissions are left out, since a part of a region can change either and keep its pages.
 pub data Placement { backing: Backing, base: u64 }
@@ -57,6 +59,32 @@ pub spec fn has_each_region_once(found: [Lineage], before: [Region], after: [Reg
   every region: Region {
     found.sum(lineage => lineage.before.count_of(region)) == before.count_of(region)
       and found.sum(lineage => lineage.after.count_of(region)) == after.count_of(region)
+  }
+}
+
+// The regions of a snapshot that have some of these addresses, with this behind them.
+pub spec fn regions_at(map: [Region], placement: Placement, start: u64, end: u64) -> [Region] {
+  map.filter(
+    region => placement_of(region) == placement and region.start < end and start < region.end
+  )
+}
+
+// Whether it has all that the snapshots have at its addresses with its placement, and nothing else.
+pub spec fn Lineage.is_complete(self, before: [Region], after: [Region]) -> Bool {
+  is_permutation(@before, regions_at(before, @placement, @start, @end))
+    and is_permutation(@after, regions_at(after, @placement, @start, @end))
+}
+
+// What a snapshot has in the place of a region: itself, or the parts that it splits into or was
+// merged from.
+pub spec fn parts_of(whole: Region, map: [Region]) -> [Region] {
+  regions_at(map, placement_of(whole), whole.start, whole.end)
+}
+
+// Whether all that overlaps a region, in either snapshot, is inside it.
+pub spec fn keeps_its_bounds(whole: Region, before: [Region], after: [Region]) -> Bool {
+  every part in parts_of(whole, before) + parts_of(whole, after) {
+    whole.start <= part.start and part.end <= whole.end
   }
 }
 
@@ -116,6 +144,7 @@ fn sightings_of(map: [Region], is_before: Bool) -> List<Sighting> {
 pub fn match_in_place(before: [Region], after: [Region]) -> List<Lineage> {
   claim result.sum(lineage => lineage.difference()) == total_held(after) - total_held(before)
   claim has_each_region_once(result, before, after)
+  claim every lineage in result { lineage.is_complete(before, after) }
 
   // So the parts of a split or a merge are never compared separately.
   claim every j in 0..result.size {
@@ -159,6 +188,10 @@ pub fn match_in_place(before: [Region], after: [Region]) -> List<Lineage> {
       latest[placement] = lineages.size
       lineages.push(Lineage.of(sighting))
     }
+  }
+
+  prove every at in 0..lineages.size { lineages[at].is_complete(before, after) } by {
+    each_is_complete(lineages, before, after, at)
   }
 
   lineages
