@@ -63,6 +63,13 @@ pub spec fn has_same_lineages(these: [Change], those: [Change]) -> Bool {
   these.size == those.size and every at in 0..these.size { these[at].lineage == those[at].lineage }
 }
 
+pub spec fn has_each_region_once(found: [Change], before: [Region], after: [Region]) -> Bool {
+  every region: Region {
+    found.sum(change => change.lineage.before.count_of(region)) == before.count_of(region)
+      and found.sum(change => change.lineage.after.count_of(region)) == after.count_of(region)
+  }
+}
+
 // `before` and `after` are the whole snapshots.
 pub fn Change.new(lineage: Lineage, before: [Region], after: [Region]) -> Change {
   claim result.exact_growth() == lineage.difference() and result.lineage == lineage

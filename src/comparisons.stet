@@ -1,8 +1,9 @@
 // All that a report says about two snapshots.
 import ./changes { Change, total_growth }
 import ./families { Family }
+import ./lineages { parts_of }
 import ./matching
-import ./regions { Usage, total_held }
+import ./regions { Region, Usage, total_held, total_resident, total_swap }
 import ./snapshots { Origin, Snapshot }
 import ./verdicts { Cause }
 
@@ -41,18 +42,51 @@ pub fn compare(before: Snapshot, after: Snapshot) -> Comparison {
       and result.after.resident + result.after.swap == total_held(after.regions)
   }
 
+  // Each region of either snapshot is in exactly one change.
+  claim if succeeds {
+    changes.has_each_region_once(result.changes(), before.regions, after.regions)
+  }
+
+  // Regions that overlap, with the same thing behind them, are in the same change.
+  claim if succeeds {
+    every change in result.changes() { change.lineage.is_complete(before.regions, after.regions) }
+  }
+
+  // Splits, merges and returns from swap aren't growth.
+  claim if succeeds {
+    every change in result.changes() {
+      is_judged_by_its_parts(change, before.regions, after.regions)
+    }
+  }
+
+  // Moves only share out the fall in the swap counts. So no more than that is back from swap, and
+  // nothing is if no count fell.
+  claim if succeeds {
+    changes.total_swap_fall(result.changes())
+      <= result.changes().sum(change => change.lineage.swap_fall())
+  }
+
   // Only snapshots of different address spaces are refused, and those always are.
   claim fails == (before.origin is some(a) and after.origin is some(b) and a.identity != b.identity)
 
   refuse_mismatch(before.origin, after.origin)
+  ranked = families.rank(matching.between(before.regions, after.regions))
+  prove every change in families.members_of(ranked) {
+    is_judged_by_its_parts(change, before.regions, after.regions)
+  } by {
+    complete_changes_are_judged_by_their_parts(change, before.regions, after.regions)
+  }
+
   Comparison {
     from: before.origin,
     to: after.origin,
     before: regions.usage(before.regions),
     after: regions.usage(after.regions),
-    families: families.rank(matching.between(before.regions, after.regions)),
+    families: ranked,
   }
 }
+
+pub spec fn Comparison.changes(self) -> [Change] { families.members_of(@families) }
 
 pub fn Comparison.growth(self) -> Int { @after.held() - @before.held() }
 
@@ -64,4 +98,41 @@ pub fn Comparison.total(self, figure: fn(Change) -> Int) -> Int {
 // Adds up a figure over the changes that have this cause.
 pub fn Comparison.total_for(self, cause: Cause, figure: fn(Change) -> Int) -> Int {
   @families.sum(family => if family.cause == cause { family.members.sum(figure) } else { 0 })
+}
+
+// Whether a region that's only split or merged within its own addresses has its growth decided by
+// what's at those addresses, whatever happened around it.
+spec fn is_judged_by_its_parts(change: Change, before: [Region], after: [Region]) -> Bool {
+  every whole in change.lineage.before + change.lineage.after {
+    if lineages.keeps_its_bounds(whole, before, after) {
+      shows_no_false_growth(change, parts_of(whole, before), parts_of(whole, after))
+    }
+  }
+}
+
+// If the parts hold as much as they did, there's no growth. And as far as their swap fell, a rise
+// in their resident memory isn't growth.
+spec fn shows_no_false_growth(change: Change, were: [Region], are: [Region]) -> Bool {
+  rise = total_resident(are) - total_resident(were)
+  returned = total_swap(were) - total_swap(are)
+  (total_held(are) != total_held(were) or change.exact_growth() == 0)
+    and change.exact_growth() <= max(rise - returned, 0)
+}
+
+proof fn complete_changes_are_judged_by_their_parts(
+  change: Change,
+  before: [Region],
+  after: [Region],
+) {
+  require change.lineage.is_complete(before, after)
+
+  claim is_judged_by_its_parts(change, before, after)
+
+  prove every whole in change.lineage.before + change.lineage.after {
+    if lineages.keeps_its_bounds(whole, before, after) {
+      shows_no_false_growth(change, parts_of(whole, before), parts_of(whole, after))
+    }
+  } by {
+    lineages.a_region_is_compared_with_its_parts(change.lineage, whole, before, after)
+  }
 }

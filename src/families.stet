@@ -10,6 +10,7 @@ pub data Family {
 
 fn Family.new(cause: Cause, kin: Str, members: [Change]) -> Family {
   claim total_growth(result.members) == total_growth(members)
+  claim is_permutation(result.members, members)
 
   Family {
     cause,
@@ -26,9 +27,12 @@ pub fn Family.growth(self) -> Int {
 
 pub fn Family.is_uncertain(self) -> Bool { @members.any(change => verdicts.is_uncertain(change)) }
 
+pub spec fn members_of(ranked: [Family]) -> [Change] { ranked.flat_map(family => family.members) }
+
 // Puts each change in one family. The family that grew most is first.
 pub fn rank(found: [Change]) -> List<Family> {
   claim result.sum(family => total_growth(family.members)) == total_growth(found)
+  claim is_permutation(members_of(result), found)
   claim every at in 1..result.size {
     total_growth(result[at - 1].members) >= total_growth(result[at].members)
   }
@@ -36,12 +40,30 @@ pub fn rank(found: [Change]) -> List<Family> {
   var groups = Map<(Cause, Text), List<Change>>()
   for done, change in found {
     invariant groups.values().sum(members => total_growth(members)) == total_growth(found[..done])
+    invariant every one: Change {
+      groups.values().sum(members => members.count_of(one)) == found[..done].count_of(one)
+    }
 
     groups.get_or_insert((verdicts.cause_of(change), kin_of(change)), []).push(change)
   }
 
   var ranked = groups.map(((cause, kin), members) => Family(cause, kin, members))
+  prove ranked.size == groups.size
+    and every at in 0..ranked.size { is_permutation(ranked[at].members, groups.values()[at]) }
+  prove every one: Change {
+    ranked.sum(family => family.members.count_of(one))
+      == groups.values().sum(members => members.count_of(one))
+  } by {
+    prove every at in 0..ranked.size {
+      ranked[at].members.count_of(one) == groups.values()[at].count_of(one)
+    }
+  }
+
   ranked.sort_by(family => -family.growth())
+  prove every one: Change { members_of(ranked).count_of(one) == found.count_of(one) } by {
+    count_by_family(ranked, one)
+  }
+
   ranked
 }
 
@@ -88,4 +110,8 @@ fn without_numbers(path: Str) -> Text {
   }
 
   pattern
+}
+
+proof fn count_by_family(ranked: [Family], one: Change) {
+  claim members_of(ranked).count_of(one) == ranked.sum(family => family.members.count_of(one))
 }

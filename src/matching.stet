@@ -8,6 +8,8 @@ import ./stray_swap
 // Accounts for every region of both snapshots.
 pub fn between(before: [Region], after: [Region]) -> List<Change> {
   claim changes.total_growth(result) == regions.total_held(after) - regions.total_held(before)
+  claim changes.has_each_region_once(result, before, after)
+  claim every change in result { change.lineage.is_complete(before, after) }
   claim every j in 0..result.size {
     every i in 0..j { lineages.are_apart(result[i].lineage, result[j].lineage) }
   }
@@ -16,8 +18,32 @@ pub fn between(before: [Region], after: [Region]) -> List<Change> {
   // back from swap, and nothing is if no count fell.
   claim changes.total_swap_fall(result) <= result.sum(change => change.lineage.swap_fall())
 
-  var found = lineages.match_in_place(before, after).map(lineage => Change(lineage, before, after))
+  var found = before_any_move(before, after)
   moves.follow(edit found)
   stray_swap.trace(edit found)
+  found
+}
+
+fn before_any_move(before: [Region], after: [Region]) -> List<Change> {
+  claim changes.total_growth(result) == regions.total_held(after) - regions.total_held(before)
+  claim changes.total_swap_fall(result) == result.sum(change => change.lineage.swap_fall())
+  claim changes.has_each_region_once(result, before, after)
+  claim every change in result { change.lineage.is_complete(before, after) }
+  claim every j in 0..result.size {
+    every i in 0..j { lineages.are_apart(result[i].lineage, result[j].lineage) }
+  }
+
+  matched = lineages.match_in_place(before, after)
+  var found = List<Change>()
+  for done, lineage in matched {
+    invariant found.size == done and every at in 0..done { found[at].lineage == matched[at] }
+    invariant every change in found {
+      change.exact_growth() == change.lineage.difference()
+        and change.swap_fall() == change.lineage.swap_fall()
+    }
+
+    found.push(Change(lineage, before, after))
+  }
+
   found
 }
