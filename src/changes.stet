@@ -1,6 +1,6 @@
 // Works out what happened to the memory of each lineage.
 import ./lineages { Extent, Lineage }
-import ./regions { Region, Usage }
+import ./regions { Region, Usage, total_resident, total_swap }
 import ./roles { Role }
 
 // Why memory is thought to have moved.
@@ -34,6 +34,12 @@ pub type Change {
   pub readonly moved_in: List<Move> = [],
   pub readonly moved_out: List<Move> = [],
 }
+  // Its figures are those of its own regions, apart from the moves that it lists.
+  claim @now.resident == total_resident(@lineage.after) and @now.swap == total_swap(@lineage.after)
+  claim @was.resident
+    == total_resident(@lineage.before) + resident_moved(@moved_in) - resident_moved(@moved_out)
+  claim @was.swap == total_swap(@lineage.before) + swap_moved(@moved_in) - swap_moved(@moved_out)
+
   // Following moves can only explain a difference away. It can't make one, or add to it.
   claim 0 <= @exact_growth() <= @lineage.difference()
     or @lineage.difference() <= @exact_growth() <= 0
@@ -46,6 +52,8 @@ pub type Change {
     @swap_fall() + swap_moved(@moved_out) == @lineage.swap_fall()
   }
 
+spec fn resident_moved(moves: [Move]) -> Int { moves.sum(move => move.amount.resident) }
+
 spec fn swap_moved(moves: [Move]) -> Int { moves.sum(move => move.amount.swap) }
 
 pub spec fn Change.exact_growth(self) -> Int {
@@ -54,13 +62,41 @@ pub spec fn Change.exact_growth(self) -> Int {
 
 pub spec fn total_growth(found: [Change]) -> Int { found.sum(change => change.exact_growth()) }
 
+pub spec fn total_resident_change(found: [Change]) -> Int {
+  found.sum(change => change.now.resident - change.was.resident)
+}
+
+pub spec fn total_swap_change(found: [Change]) -> Int {
+  found.sum(change => change.now.swap - change.was.swap)
+}
+
 // The fall in swap that's left to it once moves are counted. Only this can have come back.
 pub spec fn Change.swap_fall(self) -> Int { max(@was.swap - @now.swap, 0) }
 
+pub spec fn Change.exact_back_from_swap(self) -> Int {
+  min(@swap_fall(), max(@now.resident - @was.resident, 0))
+}
+
 pub spec fn total_swap_fall(found: [Change]) -> Int { found.sum(change => change.swap_fall()) }
 
-pub spec fn has_same_lineages(these: [Change], those: [Change]) -> Bool {
+spec fn has_same_lineages(these: [Change], those: [Change]) -> Bool {
   these.size == those.size and every at in 0..these.size { these[at].lineage == those[at].lineage }
+}
+
+// Whether the later changes differ from the earlier only by memory that went from one to another.
+pub spec fn only_moves_memory(earlier: [Change], later: [Change]) -> Bool {
+  has_same_lineages(later, earlier)
+    and total_growth(later) == total_growth(earlier)
+    and total_resident_change(later) == total_resident_change(earlier)
+    and total_swap_change(later) == total_swap_change(earlier)
+    and total_swap_fall(later) <= total_swap_fall(earlier)
+}
+
+// Whether the changes add up to the change in the snapshots' totals, in each column.
+pub spec fn adds_up(found: [Change], before: [Region], after: [Region]) -> Bool {
+  total_resident_change(found) == total_resident(after) - total_resident(before)
+    and total_swap_change(found) == total_swap(after) - total_swap(before)
+    and total_growth(found) == regions.total_held(after) - regions.total_held(before)
 }
 
 pub spec fn has_each_region_once(found: [Change], before: [Region], after: [Region]) -> Bool {
@@ -74,6 +110,7 @@ pub spec fn has_each_region_once(found: [Change], before: [Region], after: [Regi
 pub fn Change.new(lineage: Lineage, before: [Region], after: [Region]) -> Change {
   claim result.exact_growth() == lineage.difference() and result.lineage == lineage
   claim result.swap_fall() == lineage.swap_fall()
+  claim result.moved_in.is_empty() and result.moved_out.is_empty()
 
   // The later regions come first, so that they win a tie.
   members = lineage.after.map(region => (region, roles.role_of(region, after)))
@@ -108,7 +145,7 @@ pub fn Change.growth(self) -> Int {
 // The part of a rise in resident memory that a fall in swap explains. If swap just falls, those
 // pages were released.
 pub fn Change.back_from_swap(self) -> Int {
-  claim 0 <= result <= @swap_fall()
+  claim result == @exact_back_from_swap() and 0 <= result <= @swap_fall()
 
   max(min(@resident_change(), -@swap_change()), 0)
 }
@@ -141,8 +178,7 @@ pub fn transfer(
   evidence: Evidence,
   has_rivals: Bool,
 ) {
-  claim total_growth(found) == total_growth(old found) and has_same_lineages(found, old found)
-  claim total_swap_fall(found) <= total_swap_fall(old found)
+  claim only_moves_memory(old found, found)
 
   amount = movable(found[from], found[to], evidence)
   if amount.held() == 0 { return }
@@ -207,7 +243,8 @@ pub proof fn returning_pages_are_not_growth(change: Change, returned: Size) {
 
 // No page is shown both as growth and as back from swap.
 pub proof fn nothing_is_counted_twice(change: Change) {
-  claim if change.back_from_swap() > 0 {
-    max(change.growth(), 0) + change.back_from_swap() == change.resident_change()
+  claim if change.exact_back_from_swap() > 0 {
+    max(change.exact_growth(), 0) + change.exact_back_from_swap()
+      == change.now.resident - change.was.resident
   }
 }

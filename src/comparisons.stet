@@ -38,8 +38,14 @@ pub fn compare(before: Snapshot, after: Snapshot) -> Comparison {
   }
 
   claim if succeeds {
-    result.before.resident + result.before.swap == total_held(before.regions)
-      and result.after.resident + result.after.swap == total_held(after.regions)
+    changes.adds_up(result.changes(), before.regions, after.regions)
+  }
+
+  claim if succeeds {
+    result.before.resident == total_resident(before.regions)
+      and result.before.swap == total_swap(before.regions)
+      and result.after.resident == total_resident(after.regions)
+      and result.after.swap == total_swap(after.regions)
   }
 
   // Each region of either snapshot is in exactly one change.

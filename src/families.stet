@@ -1,5 +1,6 @@
 // Gathers like changes into families, and ranks them by growth.
 import ./changes { Change, total_growth }
+import ./proofs/grouping
 import ./verdicts { Cause }
 
 pub data Family {
@@ -61,7 +62,7 @@ pub fn rank(found: [Change]) -> List<Family> {
 
   ranked.sort_by(family => -family.growth())
   prove every one: Change { members_of(ranked).count_of(one) == found.count_of(one) } by {
-    count_by_family(ranked, one)
+    grouping.count_by_group(ranked, family => family.members, one)
   }
 
   ranked
@@ -110,8 +111,4 @@ fn without_numbers(path: Str) -> Text {
   }
 
   pattern
-}
-
-proof fn count_by_family(ranked: [Family], one: Change) {
-  claim members_of(ranked).count_of(one) == ranked.sum(family => family.members.count_of(one))
 }

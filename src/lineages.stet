@@ -3,7 +3,8 @@
 // The kernel only counts pages by region, so the counts of a region that split or merged can't be
 // compared one to one. Instead, all the regions that share addresses form one lineage, which is
 // compared as a whole.
-import ./regions { Backing, Region, total_held, total_swap }
+import ./proofs/grouping
+import ./regions { Backing, Region, total_held, total_resident, total_swap }
 
 part proofs/lineages
 
@@ -90,10 +91,6 @@ pub spec fn keeps_its_bounds(whole: Region, before: [Region], after: [Region]) -
 
 type Sighting { region: Region, is_before: Bool }
 
-spec fn Sighting.difference(self) -> Int {
-  if @is_before { -(@region.resident + @region.swap) } else { @region.resident + @region.swap }
-}
-
 fn Lineage.of(sighting: Sighting) -> Lineage {
   region = sighting.region
   Lineage {
@@ -114,7 +111,6 @@ fn Lineage.add(edit self, sighting: Sighting) {
 }
 
 fn in_address_order(before: [Region], after: [Region]) -> List<Sighting> {
-  claim result.sum(seen => seen.difference()) == total_held(after) - total_held(before)
   claim every region: Region {
     result.count_of(Sighting { region, is_before: true }) == before.count_of(region)
       and result.count_of(Sighting { region, is_before: false }) == after.count_of(region)
@@ -130,9 +126,6 @@ fn in_address_order(before: [Region], after: [Region]) -> List<Sighting> {
 }
 
 fn sightings_of(map: [Region], is_before: Bool) -> List<Sighting> {
-  claim result.sum(seen => seen.difference())
-    == if is_before { -total_held(map) } else { total_held(map) }
-
   claim every seen: Sighting {
     result.count_of(seen) == if seen.is_before == is_before { map.count_of(seen.region) } else { 0 }
   }
@@ -143,6 +136,10 @@ fn sightings_of(map: [Region], is_before: Bool) -> List<Sighting> {
 // Puts each region in one lineage. The lineages are in the order of their first addresses.
 pub fn match_in_place(before: [Region], after: [Region]) -> List<Lineage> {
   claim result.sum(lineage => lineage.difference()) == total_held(after) - total_held(before)
+  claim result.sum(lineage => total_swap(lineage.after) - total_swap(lineage.before))
+    == total_swap(after) - total_swap(before)
+  claim result.sum(lineage => total_resident(lineage.after) - total_resident(lineage.before))
+    == total_resident(after) - total_resident(before)
   claim has_each_region_once(result, before, after)
   claim every lineage in result { lineage.is_complete(before, after) }
 
@@ -156,8 +153,6 @@ pub fn match_in_place(before: [Region], after: [Region]) -> List<Lineage> {
   // A file can be mapped over the middle of a region, so each placement has its own open lineage.
   var lineages = List<Lineage>(), latest = Map<Placement, Size>()
   for done, sighting in sightings {
-    invariant lineages.sum(lineage => lineage.difference())
-      == sightings[..done].sum(seen => seen.difference())
     invariant every region: Region {
       lineages.sum(lineage => lineage.before.count_of(region))
           == sightings[..done].count_of(Sighting { region, is_before: true })
@@ -190,6 +185,7 @@ pub fn match_in_place(before: [Region], after: [Region]) -> List<Lineage> {
     }
   }
 
+  proof totals_agree(lineages, before, after)
   prove every at in 0..lineages.size { lineages[at].is_complete(before, after) } by {
     each_is_complete(lineages, before, after, at)
   }

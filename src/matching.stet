@@ -7,7 +7,7 @@ import ./stray_swap
 
 // Accounts for every region of both snapshots.
 pub fn between(before: [Region], after: [Region]) -> List<Change> {
-  claim changes.total_growth(result) == regions.total_held(after) - regions.total_held(before)
+  claim changes.adds_up(result, before, after)
   claim changes.has_each_region_once(result, before, after)
   claim every change in result { change.lineage.is_complete(before, after) }
   claim every j in 0..result.size {
@@ -25,7 +25,7 @@ pub fn between(before: [Region], after: [Region]) -> List<Change> {
 }
 
 fn before_any_move(before: [Region], after: [Region]) -> List<Change> {
-  claim changes.total_growth(result) == regions.total_held(after) - regions.total_held(before)
+  claim changes.adds_up(result, before, after)
   claim changes.total_swap_fall(result) == result.sum(change => change.lineage.swap_fall())
   claim changes.has_each_region_once(result, before, after)
   claim every change in result { change.lineage.is_complete(before, after) }
@@ -37,6 +37,7 @@ fn before_any_move(before: [Region], after: [Region]) -> List<Change> {
   var found = List<Change>()
   for done, lineage in matched {
     invariant found.size == done and every at in 0..done { found[at].lineage == matched[at] }
+    invariant every change in found { change.moved_in.is_empty() and change.moved_out.is_empty() }
     invariant every change in found {
       change.exact_growth() == change.lineage.difference()
         and change.swap_fall() == change.lineage.swap_fall()

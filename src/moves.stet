@@ -33,9 +33,7 @@ data Ends { departures: List<Candidate> = [], arrivals: List<Candidate> = [] }
 const strongest_first: [Evidence] = [:same_file, :twin_nearby, :twin, :neighbors, :only_fit]
 
 pub fn follow(edit found: List<Change>) {
-  claim changes.total_growth(found) == changes.total_growth(old found)
-  claim changes.has_same_lineages(found, old found)
-  claim changes.total_swap_fall(found) <= changes.total_swap_fall(old found)
+  claim changes.only_moves_memory(old found, found)
 
   survivors = surviving_addresses(found)
   for evidence in strongest_first {

@@ -6,9 +6,7 @@ import ./changes { Change }
 import ./regions { Backing }
 
 pub fn trace(edit found: List<Change>) {
-  claim changes.total_growth(found) == changes.total_growth(old found)
-  claim changes.has_same_lineages(found, old found)
-  claim changes.total_swap_fall(found) <= changes.total_swap_fall(old found)
+  claim changes.only_moves_memory(old found, found)
 
   // Pages can't move from one file to another.
   var groups = Map<Backing, List<Size>>()

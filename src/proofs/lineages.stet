@@ -63,3 +63,18 @@ pub proof fn a_region_is_compared_with_its_parts(
   prove not straddles(lineage.before, whole.end) and not straddles(lineage.after, whole.end)
   prove lineage.start == whole.start and lineage.end == whole.end
 }
+
+// Each region is counted once, so the lineages' totals are the snapshots'.
+proof fn totals_agree(found: [Lineage], before: [Region], after: [Region]) {
+  require has_each_region_once(found, before, after)
+
+  claim found.sum(lineage => total_resident(lineage.before)) == total_resident(before)
+  claim found.sum(lineage => total_resident(lineage.after)) == total_resident(after)
+  claim found.sum(lineage => total_swap(lineage.before)) == total_swap(before)
+  claim found.sum(lineage => total_swap(lineage.after)) == total_swap(after)
+
+  grouping.subtotals_add_up(found, lineage => lineage.before, before, region => region.resident)
+  grouping.subtotals_add_up(found, lineage => lineage.after, after, region => region.resident)
+  grouping.subtotals_add_up(found, lineage => lineage.before, before, region => region.swap)
+  grouping.subtotals_add_up(found, lineage => lineage.after, after, region => region.swap)
+}
