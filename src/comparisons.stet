@@ -5,15 +5,21 @@ import ./lineages { parts_of }
 import ./matching
 import ./regions { Region, Usage, total_held, total_resident, total_swap }
 import ./snapshots { Origin, Snapshot }
-import ./verdicts { Cause }
+import ./verdicts
 
-pub data Comparison {
-  from: Origin?,
-  to: Origin?,
-  before: Usage,  // The snapshots' own totals, which don't depend on any matching.
-  after: Usage,
-  families: List<Family>,
+pub type Comparison {
+  pub readonly from: Origin?,
+  pub readonly to: Origin?,
+  pub readonly before: Usage,  // The snapshots' own totals, which don't depend on any matching.
+  pub readonly after: Usage,
+  pub readonly families: List<Family>,
 }
+  // The changes add up to the change in each total.
+  claim changes.total_resident_change(@changes()) == @after.resident - @before.resident
+  claim changes.total_swap_change(@changes()) == @after.swap - @before.swap
+
+  // Moves only share out the fall in the swap counts, which is all that can be back from swap.
+  claim changes.total_swap_fall(@changes()) <= @changes().sum(change => change.lineage.swap_fall())
 
 pub table Mismatch | reason: Str {
   other_process    | "the snapshots are of different processes"
@@ -38,14 +44,23 @@ pub fn compare(before: Snapshot, after: Snapshot) -> Comparison {
   }
 
   claim if succeeds {
-    changes.adds_up(result.changes(), before.regions, after.regions)
-  }
-
-  claim if succeeds {
     result.before.resident == total_resident(before.regions)
       and result.before.swap == total_swap(before.regions)
       and result.after.resident == total_resident(after.regions)
       and result.after.swap == total_swap(after.regions)
+  }
+
+  // A family has only changes of its own cause, and the one that grew most is first.
+  claim if succeeds {
+    every family in result.families {
+      every change in family.members { verdicts.cause_of(change) == family.cause }
+    }
+  }
+
+  claim if succeeds {
+    every at in 1..result.families.size {
+      total_growth(result.families[at - 1].members) >= total_growth(result.families[at].members)
+    }
   }
 
   // Each region of either snapshot is in exactly one change.
@@ -63,13 +78,6 @@ pub fn compare(before: Snapshot, after: Snapshot) -> Comparison {
     every change in result.changes() {
       is_judged_by_its_parts(change, before.regions, after.regions)
     }
-  }
-
-  // Moves only share out the fall in the swap counts. So no more than that is back from swap, and
-  // nothing is if no count fell.
-  claim if succeeds {
-    changes.total_swap_fall(result.changes())
-      <= result.changes().sum(change => change.lineage.swap_fall())
   }
 
   // Only snapshots of different address spaces are refused, and those always are.
@@ -94,16 +102,15 @@ pub fn compare(before: Snapshot, after: Snapshot) -> Comparison {
 
 pub spec fn Comparison.changes(self) -> [Change] { families.members_of(@families) }
 
-pub fn Comparison.growth(self) -> Int { @after.held() - @before.held() }
+pub fn Comparison.growth(self) -> Int {
+  claim result == total_growth(@changes())
+
+  @after.held() - @before.held()
+}
 
 // Adds up a figure over every change.
 pub fn Comparison.total(self, figure: fn(Change) -> Int) -> Int {
   @families.sum(family => family.members.sum(figure))
-}
-
-// Adds up a figure over the changes that have this cause.
-pub fn Comparison.total_for(self, cause: Cause, figure: fn(Change) -> Int) -> Int {
-  @families.sum(family => if family.cause == cause { family.members.sum(figure) } else { 0 })
 }
 
 // Whether a region that's only split or merged within its own addresses has its growth decided by

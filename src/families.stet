@@ -11,7 +11,7 @@ pub data Family {
 
 fn Family.new(cause: Cause, kin: Str, members: [Change]) -> Family {
   claim total_growth(result.members) == total_growth(members)
-  claim is_permutation(result.members, members)
+  claim is_permutation(result.members, members) and result.cause == cause
 
   Family {
     cause,
@@ -34,6 +34,10 @@ pub spec fn members_of(ranked: [Family]) -> [Change] { ranked.flat_map(family =>
 pub fn rank(found: [Change]) -> List<Family> {
   claim result.sum(family => total_growth(family.members)) == total_growth(found)
   claim is_permutation(members_of(result), found)
+  claim every family in result {
+    every change in family.members { verdicts.cause_of(change) == family.cause }
+  }
+
   claim every at in 1..result.size {
     total_growth(result[at - 1].members) >= total_growth(result[at].members)
   }
@@ -43,6 +47,10 @@ pub fn rank(found: [Change]) -> List<Family> {
     invariant groups.values().sum(members => total_growth(members)) == total_growth(found[..done])
     invariant every one: Change {
       groups.values().sum(members => members.count_of(one)) == found[..done].count_of(one)
+    }
+
+    invariant every key, members in groups {
+      every member in members { verdicts.cause_of(member) == key.0 }
     }
 
     groups.get_or_insert((verdicts.cause_of(change), kin_of(change)), []).push(change)

@@ -1,11 +1,12 @@
 // The report as text. Whatever a table leaves out is summed in a row, so each adds up to its total.
 import printf
 import unicode
+import ./breakdown { Breakdown, Figures }
 import ./changes { Change, Move }
 import ./comparisons { Comparison }
 import ./families { Family }
 import ./formats { address, rounded, signed }
-import ./verdicts { Cause, Doubt, Story }
+import ./verdicts { Doubt, Story }
 
 const members_shown = 3
 
@@ -13,10 +14,11 @@ const members_shown = 3
 pub type Top = Int where it >= 1
 
 pub fn text(comparison: Comparison, top: Top) -> Text {
+  by_cause = breakdown.by_cause(comparison)
   sections: List<Text> = [
-    headline(comparison),
+    headline(comparison, by_cause.total.back_from_swap),
     totals(comparison),
-    causes(comparison),
+    causes(by_cause),
     ranking(comparison.families, top),
     uncertain_matches(comparison, top),
     stories(comparison),
@@ -25,7 +27,7 @@ pub fn text(comparison: Comparison, top: Top) -> Text {
   sections.filter(section => not section.is_empty()).join("\n")
 }
 
-fn headline(comparison: Comparison) -> Text {
+fn headline(comparison: Comparison, back: Int) -> Text {
   var lines = ""
   if comparison.from is some(from) and comparison.to is some(to) {
     lines.add("{printf.replace_control_chars(to.name)} (pid {to.identity.pid}), ")
@@ -42,7 +44,6 @@ fn headline(comparison: Comparison) -> Text {
     else => "It shrank by {rounded(-growth)}."
   })
 
-  back = comparison.total(change => change.back_from_swap())
   out = comparison.total(change => change.out_to_swap())
   if back > 0 {
     lines.add(" {rounded(back)} came back from swap, which isn't growth.")
@@ -71,32 +72,21 @@ fn total_row(label: Str, before: Int, after: Int) -> List<Text> {
   [label, before.with_commas(), after.with_commas(), signed(after - before)]
 }
 
-fn causes(comparison: Comparison) -> Text {
+fn causes(shown: Breakdown) -> Text {
   var rows: List<List<Text>> = [["Cause", "Growth", "Resident", "In swap", "Back from swap"]]
-  for cause in Cause.all {
-    cells = cause_cells(figure => comparison.total_for(cause, change => figure.of(change)))
-    if cells.any(cell => cell != "0") { rows.push([copy cause.title] + cells) }
-  }
-
-  rows.push(["Total"] + cause_cells(figure => comparison.total(change => figure.of(change))))
+  for row in shown.rows { rows.push(cause_row(row.cause.title, row.figures)) }
+  rows.push(cause_row("Total", shown.total))
   unicode.format_table(rows, [:left, :right, :right, :right, :right])
 }
 
-type Figure = growth | resident | swap | back_from_swap
-
-fn Figure.of(self, change: Change) -> Int {
-  match self {
-    :growth => change.growth()
-    :resident => change.resident_change()
-    :swap => change.swap_change()
-    :back_from_swap => change.back_from_swap()
-  }
-}
-
-fn cause_cells(total: fn(Figure) -> Int) -> List<Text> {
-  Figure.all.map(figure => {
-    if figure is :back_from_swap { total(figure).with_commas() } else { signed(total(figure)) }
-  })
+fn cause_row(label: Str, figures: Figures) -> List<Text> {
+  [
+    label,
+    signed(figures.growth),
+    signed(figures.resident),
+    signed(figures.swap),
+    figures.back_from_swap.with_commas(),
+  ]
 }
 
 fn ranking(ranked: [Family], top: Top) -> Text {
@@ -219,7 +209,7 @@ pub fn interval(comparison: Comparison) -> Text {
   interval_row(
     comparison.to.map(origin => formats.moment(origin.taken)) else "unknown",
     signed(comparison.growth()),
-    comparison.total(change => change.back_from_swap()).with_commas(),
+    breakdown.by_cause(comparison).total.back_from_swap.with_commas(),
     leader,
   )
 }
