@@ -104,8 +104,14 @@ fn pair_up(ends: Ends, evidence: Evidence) -> List<(Candidate, Candidate, Bool)>
     // Anonymous pages go with their region, while a file's may have been dropped.
     if arrival.amount < departure.amount and evidence is not :same_file { continue }
 
-    has_rivals = count_sized(arrivals, size, size * max_growth_factor) > 1
-      or count_sized(departures, new_size.ceil_div(max_growth_factor), new_size) > 1
+    // Choosing by size is a guess too, so any other mapping of a file's part is a rival.
+    has_rivals = if evidence is :same_file {
+      arrivals.size > 1 or departures.size > 1
+    } else {
+      count_sized(arrivals, size, size * max_growth_factor) > 1
+        or count_sized(departures, new_size.ceil_div(max_growth_factor), new_size) > 1
+    }
+
     if has_rivals and evidence is :only_fit { continue }
 
     pairs.push((departure, arrival, has_rivals))

@@ -25,6 +25,14 @@ test "a file is followed to another address for certain, unless it's mapped ther
   expect moves(before, [file(1, 700, 800, 40, offset: 100)]) == []
 }
 
+test "a file's move is a guess if that part of it came or went anywhere else, at any size" {
+  (from, to, other) =
+    (file(1, 100, 200, 40), file(1, 700, 800, 40), file(1, 1000, each(1020, 9000), 8))
+  expect guesses([from], [to, other]) == [true]
+  expect guesses([from, other], [to]) == [true]
+  expect guesses([from, other], [to, other]) == [false]
+}
+
 test "an anonymous region is followed by its size, which is always a guess" {
   before = [anonymous(100, 200, 40, swap: 20), library]
   after = [library, anonymous(6000, 6100, 60)]
