@@ -40,6 +40,9 @@ pub type Change {
     == total_resident(@lineage.before) + resident_moved(@moved_in) - resident_moved(@moved_out)
   claim @was.swap == total_swap(@lineage.before) + swap_moved(@moved_in) - swap_moved(@moved_out)
 
+  // Every move of anonymous memory is a guess.
+  claim @is_known_by_file() or every move in @moved_in + @moved_out { move.is_guess() }
+
   // Following moves can only explain a difference away. It can't make one, or add to it.
   claim 0 <= @exact_growth() <= @lineage.difference()
     or @lineage.difference() <= @exact_growth() <= 0
@@ -80,7 +83,32 @@ pub spec fn Change.exact_back_from_swap(self) -> Int {
 pub spec fn total_swap_fall(found: [Change]) -> Int { found.sum(change => change.swap_fall()) }
 
 spec fn has_same_lineages(these: [Change], those: [Change]) -> Bool {
-  these.size == those.size and every at in 0..these.size { these[at].lineage == those[at].lineage }
+  these.size == those.size and every at in 0..these.size {
+    (this, that) = (these[at], those[at])
+    this.lineage == that.lineage
+      and this.role == that.role
+      and this.gained == that.gained
+      and this.vacated == that.vacated
+  }
+}
+
+// Whether every move is listed where it began just as often as where it ended.
+pub spec fn lists_both_ends(found: [Change]) -> Bool {
+  every move: Move {
+    found.sum(change => change.moved_out.count_of(move))
+      == found.sum(change => change.moved_in.count_of(move))
+  }
+}
+
+// Whether one change gave up addresses that had just the part of a file that the other took on.
+pub spec fn is_same_part_of_a_file(source: Change, target: Change) -> Bool {
+  (here, there) = (source.lineage.placement, target.lineage.placement)
+  source.is_known_by_file()
+    and target.is_known_by_file()
+    and here.backing == there.backing
+    and source.vacated is some(vacated)
+    and target.gained is some(gained)
+    and vacated.start -% here.base == gained.start -% there.base
 }
 
 // Whether the later changes differ from the earlier only by memory that went from one to another.
@@ -90,6 +118,7 @@ pub spec fn only_moves_memory(earlier: [Change], later: [Change]) -> Bool {
     and total_resident_change(later) == total_resident_change(earlier)
     and total_swap_change(later) == total_swap_change(earlier)
     and total_swap_fall(later) <= total_swap_fall(earlier)
+    and (lists_both_ends(later) or not lists_both_ends(earlier))
 }
 
 // Whether the changes add up to the change in the snapshots' totals, in each column.
@@ -178,6 +207,11 @@ pub fn transfer(
   evidence: Evidence,
   has_rivals: Bool,
 ) {
+  // No other evidence makes a move certain.
+  proved require if evidence is :same_file {
+    from < found.size and to < found.size and is_same_part_of_a_file(found[from], found[to])
+  }
+
   claim only_moves_memory(old found, found)
 
   amount = movable(found[from], found[to], evidence)
@@ -207,6 +241,7 @@ fn movable(source: Change, target: Change, evidence: Evidence) -> Usage {
 
 fn Change.give(edit self, move: Move) {
   proved require 0 <= move.amount.resident + move.amount.swap <= -@exact_growth()
+  proved require move.is_guess() or @is_known_by_file()
   proved require move.amount.resident >= 0 and 0 <= move.amount.swap <= @swap_fall()
 
   @was.resident -= move.amount.resident
@@ -216,6 +251,7 @@ fn Change.give(edit self, move: Move) {
 
 fn Change.receive(edit self, move: Move) {
   proved require 0 <= move.amount.resident + move.amount.swap <= @exact_growth()
+  proved require move.is_guess() or @is_known_by_file()
   proved require move.amount.resident >= 0 and move.amount.swap >= 0
 
   @was.resident += move.amount.resident

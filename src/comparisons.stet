@@ -18,6 +18,9 @@ pub type Comparison {
   claim changes.total_resident_change(@changes()) == @after.resident - @before.resident
   claim changes.total_swap_change(@changes()) == @after.swap - @before.swap
 
+  // A guess puts both of its ends in doubt, and the list of guesses finds it where it ended.
+  claim changes.lists_both_ends(@changes())
+
   // Moves only share out the fall in the swap counts, which is all that can be back from swap.
   claim changes.total_swap_fall(@changes()) <= @changes().sum(change => change.lineage.swap_fall())
 

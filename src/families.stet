@@ -26,7 +26,11 @@ pub fn Family.growth(self) -> Int {
   @members.sum(change => change.growth())
 }
 
-pub fn Family.is_uncertain(self) -> Bool { @members.any(change => verdicts.is_uncertain(change)) }
+pub fn Family.is_uncertain(self) -> Bool {
+  claim result or every change in @members { verdicts.rests_on_no_guess(change) }
+
+  @members.any(change => verdicts.is_uncertain(change))
+}
 
 pub spec fn members_of(ranked: [Family]) -> [Change] { ranked.flat_map(family => family.members) }
 

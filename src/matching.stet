@@ -9,6 +9,7 @@ import ./stray_swap
 pub fn between(before: [Region], after: [Region]) -> List<Change> {
   claim changes.adds_up(result, before, after)
   claim changes.has_each_region_once(result, before, after)
+  claim changes.lists_both_ends(result)
   claim every change in result { change.lineage.is_complete(before, after) }
   claim every j in 0..result.size {
     every i in 0..j { lineages.are_apart(result[i].lineage, result[j].lineage) }
@@ -28,6 +29,7 @@ fn before_any_move(before: [Region], after: [Region]) -> List<Change> {
   claim changes.adds_up(result, before, after)
   claim changes.total_swap_fall(result) == result.sum(change => change.lineage.swap_fall())
   claim changes.has_each_region_once(result, before, after)
+  claim changes.lists_both_ends(result)
   claim every change in result { change.lineage.is_complete(before, after) }
   claim every j in 0..result.size {
     every i in 0..j { lineages.are_apart(result[i].lineage, result[j].lineage) }

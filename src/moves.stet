@@ -37,8 +37,17 @@ pub fn follow(edit found: List<Change>) {
 
   survivors = surviving_addresses(found)
   for evidence in strongest_first {
+    invariant changes.only_moves_memory(old found, found)
+
+    spec grouped = found
     for _, ends in take group_ends(found, survivors, evidence) {
+      invariant changes.only_moves_memory(old found, found)
+        and changes.only_moves_memory(grouped, found)
+
       for (departure, arrival, has_rivals) in pair_up(ends, evidence) {
+        invariant changes.only_moves_memory(old found, found)
+          and changes.only_moves_memory(grouped, found)
+
         changes.transfer(edit found, departure.at, arrival.at, evidence, has_rivals)
       }
     }
@@ -56,8 +65,16 @@ fn surviving_addresses(found: [Change]) -> List<u64> {
 
 // Groups the ends that aren't paired yet by what this kind of evidence compares.
 fn group_ends(found: [Change], survivors: [u64], evidence: Evidence) -> Map<Likeness, Ends> {
+  claim if evidence is :same_file {
+    every key, ends in result { are_of_one_part(ends, key, found) }
+  }
+
   var groups = Map<Likeness, Ends>()
   for at, change in found {
+    invariant if evidence is :same_file {
+      every key, ends in groups { are_of_one_part(ends, key, found) }
+    }
+
     if change.is_known_by_file() != (evidence is :same_file) { continue }
     if change.growth() == 0 or not change.can_move() or change.has_moved() { continue }
 
@@ -70,6 +87,24 @@ fn group_ends(found: [Change], survivors: [u64], evidence: Evidence) -> Map<Like
   }
 
   groups
+}
+
+// Whether all the ends are at the place in a file that `key` names.
+spec fn are_of_one_part(ends: Ends, key: Likeness, found: [Change]) -> Bool {
+  (every end in ends.departures {
+    found.get(end.at) is some(change) and is_at(change, change.vacated, key)
+  })
+    and every end in ends.arrivals {
+      found.get(end.at) is some(change) and is_at(change, change.gained, key)
+    }
+}
+
+spec fn is_at(change: Change, extent: Extent?, key: Likeness) -> Bool {
+  placement = change.lineage.placement
+  change.is_known_by_file()
+    and placement.backing == key.backing
+    and extent is some(addresses)
+    and key.file_offset == addresses.start -% placement.base
 }
 
 fn likeness(change: Change, candidate: Candidate, evidence: Evidence) -> Likeness {
@@ -91,6 +126,15 @@ fn likeness(change: Change, candidate: Candidate, evidence: Evidence) -> Likenes
 // Pairs each departure with the smallest arrival that has room for it, and says whether either had
 // another to choose from.
 fn pair_up(ends: Ends, evidence: Evidence) -> List<(Candidate, Candidate, Bool)> {
+  claim every pair in result { ends.departures.has(pair.0) and ends.arrivals.has(pair.1) }
+
+  // A file's move is only certain if there was nothing to choose from.
+  claim if evidence is :same_file {
+    every pair in result {
+      pair.2 or (ends.departures.size == 1 and ends.arrivals.size == 1)
+    }
+  }
+
   departures = ends.departures.sorted_by(candidate => candidate.extent.size)
   arrivals = ends.arrivals.sorted_by(candidate => candidate.extent.size)
   var pairs = List<(Candidate, Candidate, Bool)>(), next = 0

@@ -80,6 +80,8 @@ pub table Doubt | description: Str {
 }
 
 pub fn doubts_about(change: Change) -> List<Doubt> {
+  claim if result.is_empty() { rests_on_no_guess(change) }
+
   Doubt.all.filter(doubt => match doubt {
     :guessed_move => change.has_guessed_move()
     :no_common_end => has_no_common_end(change)
@@ -88,7 +90,26 @@ pub fn doubts_about(change: Change) -> List<Doubt> {
   })
 }
 
-pub fn is_uncertain(change: Change) -> Bool { not doubts_about(change).is_empty() }
+pub fn is_uncertain(change: Change) -> Bool {
+  claim result or rests_on_no_guess(change)
+
+  not doubts_about(change).is_empty()
+}
+
+// What a reader may take for granted about a change that has no mark.
+pub spec fn rests_on_no_guess(change: Change) -> Bool {
+  (before, after) = (change.lineage.before, change.lineage.after)
+  moves = change.moved_in + change.moved_out
+  is_anchored = before.is_empty()
+    or after.is_empty()
+    or before[0].start == after[0].start
+    or before[before.size - 1].end == after[after.size - 1].end
+  is_measured = moves.is_empty() and change.exact_growth() == change.lineage.difference()
+
+  (every move in moves { move.evidence is :same_file and not move.has_rivals })
+    and (change.is_known_by_file() or (is_anchored and is_measured))
+    and (change.exact_growth() == 0 or not change.has_mixed_roles)
+}
 
 // A file is known by its inode, but only addresses tie anonymous regions together.
 fn has_no_common_end(change: Change) -> Bool {
