@@ -1,13 +1,6 @@
+import ./drawn { compared }
 import ./regions { Region }
 import ./samples { anonymous, file, guard, named }
-import ./snapshots { Snapshot }
-
-fn compared(before: [Region], after: [Region]) -> Comparison {
-  comparisons.compare(
-    Snapshot { origin: none, regions: before },
-    Snapshot { origin: none, regions: after },
-  )
-}
 
 fn listed(before: [Region], after: [Region]) -> List<(Cause, Int, Int, Int, Int)> {
   by_cause(compared(before, after)).rows.map(row => {

@@ -1,15 +1,9 @@
+import ./drawn { Piece, compared, map_of }
 import ./regions { Region }
 import ./samples { anonymous }
 import ./simulated { Space, Step }
-import ./snapshots { Snapshot }
 
-fn exported(before: [Region], after: [Region]) -> Text {
-  comparison = comparisons.compare(
-    Snapshot { origin: none, regions: before },
-    Snapshot { origin: none, regions: after },
-  )
-  text(comparison, :whole)
-}
+fn exported(before: [Region], after: [Region]) -> Text { text(compared(before, after), :whole) }
 
 test "a region that moved and came back from swap" {
   report = json.parse(exported([anonymous(4, 104, 10, swap: 30)], [anonymous(1024, 1224, 50)]))
@@ -84,4 +78,26 @@ test "swap is set against growth just as far as a region's swap count and total 
   }
 
   expect members.sum(member => member.back_from_swap) <= members.sum(swap_fall)
+}
+
+test "the JSON has each change's doubts and figures, and both ends of each guess" (
+  before: List<Piece>,
+  after: List<Piece>,
+) {
+  comparison = compared(map_of(before), map_of(after))
+  report = json.decode<ReportJson>(text(comparison, :whole))
+  members = report.families.flat_map(family => copy family.members)
+  found = comparison.families.flat_map(family => copy family.members)
+  expect members.map(member => member.doubts) == found.map(change => verdicts.doubts_about(change))
+  expect members.map(member => member.back_from_swap)
+    == found.map(change => change.back_from_swap())
+  expect members.sum(member => member.resident_change)
+    == report.after.resident - report.before.resident
+  expect members.sum(member => member.swap_change) == report.after.swap - report.before.swap
+  expect (report.before, report.after)
+    == (regions.usage(map_of(before)), regions.usage(map_of(after)))
+  for member in members {
+    expect member.doubts.has(:guessed_move)
+      == (member.moved_in + member.moved_out).any(move => move.is_guess)
+  }
 }

@@ -1,14 +1,7 @@
+import ./drawn { Piece, compared, map_of }
 import ./regions { Region }
 import ./samples { anonymous, file, guard, named }
 import ./simulated { Space, Step }
-import ./snapshots { Snapshot }
-
-fn compared(before: [Region], after: [Region]) -> Comparison {
-  comparisons.compare(
-    Snapshot { origin: none, regions: before },
-    Snapshot { origin: none, regions: after },
-  )
-}
 
 fn report_on(before: [Region], after: [Region], top: Top = 10) -> Text {
   text(compared(before, after), top)
@@ -132,4 +125,86 @@ test "an interval's line has a mark if a guess may have hidden what grew most" {
     == "unknown                          +8           1,000  +8 Heap: main heap (? a move is a guess)\n"
   expect interval(compared(before, [named("[heap]", 0, 100, 28), before[1]]))
     == "unknown                          +8               0  +8 Heap: main heap\n"
+}
+
+fn has_doubts(members: [Change]) -> Bool {
+  members.any(change => not verdicts.doubts_about(change).is_empty())
+}
+
+// The changes that each line of the ranking stands for, between its heading and its total.
+fn changes_by_line(ranked: [Family], top: Top) -> List<List<Change>> {
+  growing = ranked.filter(family => family.growth() > 0)
+  var lines = List<List<Change>>()
+  for family in growing.first_items(top) {
+    lines.push(family.members)
+    var changed = family.members.filter(change => change.growth() != 0)
+    rest = changed.split_off(min(3, changed.size))
+    for change in changed { lines.push([change]) }
+    lines.push(rest)
+  }
+
+  lines.push(growing[min(top, growing.size)..].flat_map(family => copy family.members))
+  lines.push(ranked.filter(family => family.growth() < 0).flat_map(family => copy family.members))
+  lines.filter(members => not members.is_empty())
+}
+
+test "a line of the ranking is marked just if a change that it stands for is in doubt" (
+  before: List<Piece>,
+  after: List<Piece>,
+  top: Few,
+) {
+  comparison = compared(map_of(before), map_of(after))
+  lines = text(comparison, top).split_text("\n\n")[3].lines().map(line => copy line)
+  printed = lines[1..lines.size - 1].map(line => {
+    (number(line.words().filter(word => word != "?")[0]), line.has('?'))
+  })
+
+  expect printed == changes_by_line(comparison.families, top).map(members => {
+    (members.sum(change => change.growth()), has_doubts(members))
+  })
+}
+
+// A change that didn't grow has no line in the ranking, so this list is its only mark.
+test "each guess is listed as uncertain, or counted in the rest" (
+  before: List<Piece>,
+  after: List<Piece>,
+  top: Few,
+) {
+  comparison = compared(map_of(before), map_of(after))
+  var guesses = List<(Int, Text)>()
+  for change in comparison.families.flat_map(family => copy family.members) {
+    for move in change.moved_out.filter(move => move.is_guess()) {
+      guesses.push((move.amount.held(), "{address(move.from)} to {address(move.to)}"))
+    }
+
+    for _ in verdicts.doubts_about(change).filter(doubt => doubt != :guessed_move) {
+      guesses.push((change.growth().abs(), span(change)))
+    }
+  }
+
+  expect listed_as_uncertain(comparison, guesses.size + 1).sorted() == guesses.sorted()
+
+  few = listed_as_uncertain(comparison, top)
+  expect few.sum(((at_stake, _)) => at_stake) == guesses.sum(((at_stake, _)) => at_stake)
+  if guesses.size > top { expect few[top].1 == "{guesses.size - top} more" }
+}
+
+// What's at stake in each line, and the addresses that it names.
+fn listed_as_uncertain(comparison: Comparison, top: Top) -> List<(Int, Text)> {
+  (_, some(rest)) = text(comparison, top).cut_text("Uncertain matches\n") else return []
+  rest.cut_text("\n\n").0.lines().map(line => {
+    (at_stake, some(what)) = line.cut('?') else panic("the line has no mark")
+    (number(at_stake.trim()), copy what.cut(':').0.trim())
+  })
+}
+
+test "an interval's line is marked just if its leader or any move is in doubt" (
+  before: List<Piece>,
+  after: List<Piece>,
+) {
+  comparison = compared(map_of(before), map_of(after))
+  guessed_moves = comparison.total(change => change.moved_in.count(move => move.is_guess()))
+  leader = comparison.families.first_where(family => family.growth() > 0)
+  expect interval(comparison).has('?')
+    == (guessed_moves > 0 or (leader is some(family) and has_doubts(family.members)))
 }

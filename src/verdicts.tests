@@ -1,3 +1,4 @@
+import ./drawn { Piece, map_of, page_kib }
 import ./matching
 import ./regions { Region }
 import ./samples { anonymous, file, guard, named }
@@ -45,4 +46,65 @@ test "a match by overlap alone is marked, and so is one between different roles"
     == [(:old_anonymous, :rearranged, [:no_common_end])]
   expect verdicts([anonymous(100, 200, 20)], [named("[heap]", 100, 200, 80)])
     == [(:heap, :in_place, [:mixed_roles])]
+}
+
+fn pages_of(map: [Region]) -> List<Int> {
+  map.flat_map(
+    region => List.filled_by(
+      region.size() / page_kib,
+      at => Int(region.start / 1024) + at * page_kib,
+    )
+  )
+}
+
+fn is_on_disk(region: Region) -> Bool { region.name.starts_with("/data/") }
+
+// Works out the doubts from their descriptions, with none of the code's own helpers. In a drawn
+// map, a region's name decides its role.
+fn expected_doubts(change: Change) -> List<Doubt> {
+  (before, after) = (change.lineage.before, change.lineage.after)
+  (old_pages, new_pages) = (pages_of(before), pages_of(after))
+  all = before + after
+  growth = change.growth()
+  var doubts = List<Doubt>()
+
+  if (change.moved_in + change.moved_out).any(move => {
+    not is_on_disk(all[0]) or move.has_rivals or move.evidence != :same_file
+  }) {
+    doubts.push(:guessed_move)
+  }
+
+  is_in_both = not before.is_empty() and not after.is_empty()
+  shares_an_end = old_pages.first() == new_pages.first() or old_pages.last() == new_pages.last()
+  if is_in_both and not is_on_disk(all[0]) and not shares_an_end { doubts.push(:no_common_end) }
+  if growth != 0 and all.any(region => region.name != all[0].name) { doubts.push(:mixed_roles) }
+
+  room_in_new = new_pages.count(page => not old_pages.has(page)) * page_kib
+  room_in_old = old_pages.size * page_kib - before.sum(region => region.resident + region.swap)
+  is_anonymous = not is_on_disk(change.main) and change.main.name != "[heap]"
+  if is_anonymous and growth > 0 and min(room_in_new, room_in_old) * 10 > growth {
+    doubts.push(:new_or_old)
+  }
+
+  doubts
+}
+
+test "a change has just the doubts that a plain model gives it" (
+  before: List<Piece>,
+  after: List<Piece>,
+) {
+  for change in matching.between(map_of(before), map_of(after)) {
+    expect doubts_about(change) == expected_doubts(change)
+    expect is_uncertain(change) == not expected_doubts(change).is_empty()
+  }
+}
+
+test "nothing is in doubt if nothing changed" (pieces: List<Piece>) {
+  expect verdicts(map_of(pieces), map_of(pieces))
+    .all(((_, story, doubts)) => story == :in_place and doubts.is_empty())
+}
+
+test "it's only worth a mark if over a tenth of the growth could be in the old region" {
+  expect verdicts([anonymous(1000, 1100, 60)], [anonymous(0, 1100, 460)])[0].2 == []
+  expect verdicts([anonymous(1000, 1100, 60)], [anonymous(0, 1100, 456)])[0].2 == [:new_or_old]
 }

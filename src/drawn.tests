@@ -1,0 +1,48 @@
+// Maps for generated tests, with each kind of region that matching treats differently. They have
+// few sizes and offsets, so that two maps often have regions that overlap or look alike.
+import ./comparisons { Comparison }
+import ./regions { Region }
+import ./samples { anonymous, file, named }
+import ./snapshots { Snapshot }
+
+pub const page_kib = 4
+
+pub type Kind = plain | read_only | labeled | heap | from_dev_zero | first_file | second_file
+pub type Few = Int where 0 <= it <= 3
+
+// Every number is of pages.
+pub data Piece { kind: Kind, gap: Few, resident: Few, swap: Few, unused: Few, is_at_offset: Bool }
+
+// Lays the pieces out in address order.
+pub fn map_of(pieces: [Piece]) -> List<Region> {
+  var end = page_kib
+  pieces.map(piece => {
+    start = end + piece.gap * 2 * page_kib
+    end = start + max(piece.resident + piece.swap + piece.unused, 1) * page_kib
+    Region {
+      ..piece.region(start, end),
+      resident: piece.resident * page_kib,
+      swap: piece.swap * page_kib,
+    }
+  })
+}
+
+fn Piece.region(self, start: Int, end: Int) -> Region {
+  offset = if @is_at_offset { page_kib } else { 0 }
+  match @kind {
+    :plain => anonymous(start, end)
+    :read_only => Region { ..anonymous(start, end), permissions: "r--p" }
+    :labeled => named("[anon:pool]", start, end)
+    :heap => named("[heap]", start, end)
+    :from_dev_zero => Region { ..file(4, start, end), permissions: "rw-p", name: "/dev/zero" }
+    :first_file => file(1, start, end, offset: offset)
+    :second_file => file(2, start, end, offset: offset)
+  }
+}
+
+pub fn compared(before: [Region], after: [Region]) -> Comparison {
+  comparisons.compare(
+    Snapshot { origin: none, regions: before },
+    Snapshot { origin: none, regions: after },
+  )
+}
