@@ -82,14 +82,12 @@ pub spec fn Change.exact_back_from_swap(self) -> Int {
 
 pub spec fn total_swap_fall(found: [Change]) -> Int { found.sum(change => change.swap_fall()) }
 
-spec fn has_same_lineages(these: [Change], those: [Change]) -> Bool {
-  these.size == those.size and every at in 0..these.size {
-    (this, that) = (these[at], those[at])
-    this.lineage == that.lineage
-      and this.role == that.role
-      and this.gained == that.gained
-      and this.vacated == that.vacated
-  }
+// Whether it's the same change, with no more left to explain than it had.
+spec fn Change.continues(self, earlier: Change) -> Bool {
+  (@lineage, @gained, @vacated) == (earlier.lineage, earlier.gained, earlier.vacated)
+    and (@role, @has_mixed_roles) == (earlier.role, earlier.has_mixed_roles)
+    and (@exact_growth() <= 0 or earlier.exact_growth() > 0)
+    and (not @has_vanished_swap() or earlier.has_vanished_swap())
 }
 
 // Whether every move is listed where it began just as often as where it ended.
@@ -113,7 +111,8 @@ pub spec fn is_same_part_of_a_file(source: Change, target: Change) -> Bool {
 
 // Whether the later changes differ from the earlier only by memory that went from one to another.
 pub spec fn only_moves_memory(earlier: [Change], later: [Change]) -> Bool {
-  has_same_lineages(later, earlier)
+  later.size == earlier.size
+    and (every at in 0..later.size { later[at].continues(earlier[at]) })
     and total_growth(later) == total_growth(earlier)
     and total_resident_change(later) == total_resident_change(earlier)
     and total_swap_change(later) == total_swap_change(earlier)
@@ -183,7 +182,13 @@ pub fn Change.out_to_swap(self) -> Int { max(min(-@resident_change(), @swap_chan
 
 // Swapped pages have vanished as far as the swap count and the total both fell. What has moved out
 // is in neither figure, so it doesn't count again.
-pub fn Change.stray_swap(self) -> Int { max(min(-@growth(), -@swap_change()), 0) }
+pub fn Change.stray_swap(self) -> Int {
+  claim (result > 0) == @has_vanished_swap()
+
+  max(min(-@growth(), -@swap_change()), 0)
+}
+
+pub spec fn Change.has_vanished_swap(self) -> Bool { @swap_fall() > 0 and @exact_growth() < 0 }
 
 // Whether a file tells it from other memory, wherever it's mapped. Anonymous memory that comes from
 // /dev/zero has a file too, but every such region has the same one.

@@ -5,6 +5,7 @@ import ./lineages { parts_of }
 import ./matching
 import ./regions { Region, Usage, total_held, total_resident, total_swap }
 import ./snapshots { Origin, Snapshot }
+import ./stray_swap
 import ./verdicts
 
 pub type Comparison {
@@ -17,6 +18,9 @@ pub type Comparison {
   // The changes add up to the change in each total.
   claim changes.total_resident_change(@changes()) == @after.resident - @before.resident
   claim changes.total_swap_change(@changes()) == @after.swap - @before.swap
+
+  // Swapped pages that vanished aren't shown as growth anywhere that they could have gone.
+  claim stray_swap.is_all_traced(@changes())
 
   // A guess puts both of its ends in doubt, and the list of guesses finds it where it ended.
   claim changes.lists_both_ends(@changes())

@@ -15,6 +15,8 @@ pub fn between(before: [Region], after: [Region]) -> List<Change> {
     every i in 0..j { lineages.are_apart(result[i].lineage, result[j].lineage) }
   }
 
+  claim stray_swap.is_all_traced(result)
+
   // Moves only share out the fall in the swap counts, and never add to it. So no more than that is
   // back from swap, and nothing is if no count fell.
   claim changes.total_swap_fall(result) <= result.sum(change => change.lineage.swap_fall())

@@ -5,36 +5,116 @@
 import ./changes { Change }
 import ./regions { Backing }
 
+// Whether no growth is left anywhere that swapped pages which vanished could have gone.
+pub spec fn is_all_traced(found: [Change]) -> Bool {
+  every source in found {
+    every target in found {
+      not (could_move_between(source, target) and is_unsettled(source, target))
+    }
+  }
+}
+
+spec fn could_move_between(source: Change, target: Change) -> Bool {
+  is_suspect(source)
+    and is_suspect(target)
+    and source.lineage.placement.backing == target.lineage.placement.backing
+}
+
+spec fn is_unsettled(source: Change, target: Change) -> Bool {
+  source.has_vanished_swap() and target.exact_growth() > 0
+}
+
+spec fn is_settled(found: [Change], group: [Size]) -> Bool {
+  every from in group {
+    every to in group {
+      from < found.size and to < found.size and not is_unsettled(found[from], found[to])
+    }
+  }
+}
+
 pub fn trace(edit found: List<Change>) {
   claim changes.only_moves_memory(old found, found)
+  claim is_all_traced(found)
 
-  // Pages can't move from one file to another.
+  groups = suspects_by_backing(found)
+  for _, group in groups {
+    invariant changes.only_moves_memory(old found, found)
+    invariant every backing, done in groups { _rest.has(backing) or is_settled(found, done) }
+
+    settle(edit found, group)
+  }
+}
+
+// Pages can't move from one file to another.
+fn suspects_by_backing(found: [Change]) -> Map<Backing, List<Size>> {
+  claim every _, group in result {
+    every at in group { at < found.size }
+  }
+
+  claim every at, change in found {
+    if is_suspect(change) {
+      result.get(change.lineage.placement.backing) is some(group) and group.has(at)
+    }
+  }
+
   var groups = Map<Backing, List<Size>>()
   for at, change in found {
+    invariant every _, group in groups {
+      every each in group { each < found.size }
+    }
+
+    invariant every done in 0..at {
+      if is_suspect(found[done]) {
+        groups.get(found[done].lineage.placement.backing) is some(group) and group.has(done)
+      }
+    }
+
     if is_suspect(change) {
       groups.get_or_insert(change.lineage.placement.backing, []).push(at)
     }
   }
 
-  for _, group in groups {
-    // A move can land on old addresses, but it's likelier where address space came or went.
-    sources =
-      group.filter(at => found[at].stray_swap() > 0).sorted_by(at => found[at].vacated is none)
-    var targets = group
-      .filter(at => found[at].growth() > 0)
-      .sorted_by(at => (found[at].gained is not none, found[at].growth()))
+  groups
+}
 
-    for source in sources {
-      while found[source].stray_swap() > 0 and targets.last() is some(target) {
-        changes.transfer(edit found, source, target, :stray_swap, has_rivals: true)
-        if found[target].growth() == 0 { _ = targets.pop() }
+// Sets a group's vanished swap against its growth, until one of them runs out.
+fn settle(edit found: List<Change>, group: [Size]) {
+  proved require every at in group { at < found.size }
+
+  claim changes.only_moves_memory(old found, found)
+  claim is_settled(found, group)
+
+  // A move can land on old addresses, but it's likelier where address space came or went.
+  sources =
+    group.filter(at => found[at].stray_swap() > 0).sorted_by(at => found[at].vacated is none)
+  var targets = group
+    .filter(at => found[at].growth() > 0)
+    .sorted_by(at => (found[at].gained is not none, found[at].growth()))
+
+  for done, source in sources {
+    invariant changes.only_moves_memory(old found, found)
+    invariant every at in group { found[at].exact_growth() <= 0 or targets.has(at) }
+    invariant every at in group {
+      not found[at].has_vanished_swap() or targets.is_empty() or sources[done..].has(at)
+    }
+
+    while found[source].stray_swap() > 0 and targets.last() is some(target) {
+      invariant changes.only_moves_memory(old found, found)
+      invariant every at in group { found[at].exact_growth() <= 0 or targets.has(at) }
+      invariant every at in group {
+        not found[at].has_vanished_swap() or targets.is_empty() or sources[done..].has(at)
       }
+
+      changes.transfer(edit found, source, target, :stray_swap, has_rivals: true)
+      if found[target].growth() == 0 { _ = targets.pop() }
     }
   }
 }
 
 // An arena is only known by its shape, so one that came or went may be a region that moved.
 fn is_suspect(change: Change) -> Bool {
+  claim result or change.role is :heap | :arena | :main_stack | :kernel
+
   came_or_went = change.lineage.before.is_empty() or change.lineage.after.is_empty()
   change.can_move() or (change.role is :arena and came_or_went)
 }
