@@ -112,11 +112,7 @@ fn figures_of(ranked: [Family], cause: Cause?) -> Figures {
   claim every column: Column { result.at(column) == subtotal(ranked, cause, column) }
 
   var figures = Figures {}
-  for done, family in ranked {
-    invariant every column: Column {
-      figures.at(column) == subtotal(ranked[..done], cause, column)
-    }
-
+  for family in ranked {
     if cause is none or cause == family.cause { figures.add(family.members) }
   }
 

@@ -48,7 +48,6 @@ pub fn rank(found: [Change]) -> List<Family> {
 
   var groups = Map<(Cause, Text), List<Change>>()
   for done, change in found {
-    invariant groups.values().sum(members => total_growth(members)) == total_growth(found[..done])
     invariant every one: Change {
       groups.values().sum(members => members.count_of(one)) == found[..done].count_of(one)
     }
@@ -77,6 +76,13 @@ pub fn rank(found: [Change]) -> List<Family> {
     grouping.count_by_group(ranked, family => family.members, one)
   }
 
+  // Each change is in one family, so the families' growth adds up.
+  proof grouping.subtotals_add_up(
+    ranked,
+    family => family.members,
+    found,
+    change => change.exact_growth(),
+  )
   ranked
 }
 

@@ -37,8 +37,6 @@ pub fn follow(edit found: List<Change>) {
 
   survivors = surviving_addresses(found)
   for evidence in strongest_first {
-    invariant changes.only_moves_memory(old found, found)
-
     spec grouped = found
     for _, ends in take group_ends(found, survivors, evidence) {
       invariant changes.only_moves_memory(old found, found)

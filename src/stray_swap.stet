@@ -59,10 +59,6 @@ fn suspects_by_backing(found: [Change]) -> Map<Backing, List<Size>> {
 
   var groups = Map<Backing, List<Size>>()
   for at, change in found {
-    invariant every _, group in groups {
-      every each in group { each < found.size }
-    }
-
     invariant every done in 0..at {
       if is_suspect(found[done]) {
         groups.get(found[done].lineage.placement.backing) is some(group) and group.has(done)

@@ -22,10 +22,11 @@ proof fn each_is_complete(found: [Lineage], before: [Region], after: [Region], a
         i == at or (found[i].before.count_of(region) == 0 and found[i].after.count_of(region) == 0)
       }
 
+      // So this lineage has all the copies that the earlier snapshot has,
       sum_of_one(found, at, lineage => lineage.before.count_of(region))
+
+      // and all that the later one has.
       sum_of_one(found, at, lineage => lineage.after.count_of(region))
-    } else {
-      prove own.before.count_of(region) == 0 and own.after.count_of(region) == 0
     }
   }
 }
@@ -49,18 +50,10 @@ pub proof fn a_region_is_compared_with_its_parts(
   claim is_permutation(lineage.before, parts_of(whole, before))
   claim is_permutation(lineage.after, parts_of(whole, after))
 
-  prove every region in lineage.before { before.has(region) }
-  prove every region in lineage.after { after.has(region) }
-  prove every region in lineage.before {
-    if region.start < whole.end and whole.start < region.end { parts_of(whole, before).has(region) }
-  }
-
-  prove every region in lineage.after {
-    if region.start < whole.end and whole.start < region.end { parts_of(whole, after).has(region) }
-  }
-
   prove not straddles(lineage.before, whole.start) and not straddles(lineage.after, whole.start)
   prove not straddles(lineage.before, whole.end) and not straddles(lineage.after, whole.end)
+
+  // No overlap crosses either end of the region, so the lineage can't reach past them.
   prove lineage.start == whole.start and lineage.end == whole.end
 }
 
