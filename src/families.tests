@@ -1,6 +1,6 @@
 import ./matching
 import ./regions { Region }
-import ./samples { anonymous, file, named }
+import ./samples { anonymous, file, guard, named }
 
 fn ranking(before: [Region], after: [Region]) -> List<(Cause, Text, Int)> {
   rank(matching.between(before, after)).map(family => (family.cause, family.name, family.growth()))
@@ -33,4 +33,21 @@ test "a family's members are ranked too" {
   [family] = rank(matching.between([], [anonymous(0, 100, 4), anonymous(200, 300, 80)]))
     else panic("expected one family")
   expect family.members.map(change => change.growth()) == [80, 4]
+}
+
+test "stacks, arenas and the kernel's pages each have a family" {
+  after = [
+    guard(0, 4),
+    anonymous(4, 1028, 40),
+    named("[stack]", 2000, 2100, 30),
+    named("[vdso]", 2100, 2120, 20),
+    Region { ..anonymous(65_536, 131_072, 10), is_unreserved: true },
+  ]
+
+  expect ranking([], after) == [
+    (:stacks, "thread stacks", 40),
+    (:stacks, "main stack", 30),
+    (:kernel, "vdso and the like", 20),
+    (:heap, "malloc arenas", 10),
+  ]
 }

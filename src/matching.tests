@@ -134,6 +134,14 @@ test "swap that vanishes is set against growth in other anonymous memory, but no
   expect new.moved_in.map(move => (move.evidence, move.is_guess())) == [(:stray_swap, true)]
 }
 
+test "vanished swap is first taken from a region that left, and given to one that came" {
+  before = [anonymous(0, 100, 0, swap: 60), anonymous(200, 300, 0, swap: 60), anonymous(400, 500)]
+  after = [anonymous(0, 100), anonymous(400, 500, 80), anonymous(1000, 9000, 40)]
+  expect between(before, after)
+      .map(change => change.moved_in.map(move => (move.from / 1024, move.amount.swap)))
+    == [[], [], [(200, 20), (0, 60)], [(200, 40)]]
+}
+
 test "swapped pages aren't growth when their region moves to where it looks like an arena" {
   before = Region { ..anonymous(4, 65_540, 0, swap: 600), is_unreserved: true }
   after = Region { ..anonymous(131_072, 196_608, 600), is_unreserved: true }

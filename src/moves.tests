@@ -85,3 +85,31 @@ test "anonymous memory that has a file's name is still only followed by a guess"
   expect moves(before, [zero_pages(700, 900, 48)]) == [(100, 700, :neighbors, 8)]
   expect moves(before, [zero_pages(700, 900, 20)]) == []  // It doesn't have the pages.
 }
+
+test "a region may move to eight times its size" {
+  expect moves([anonymous(100, 200, 40)], [anonymous(1000, 1800, 40)])
+    == [(100, 1000, :neighbors, 0)]
+}
+
+test "of two regions that left, neither is the only fit for one that came" {
+  before = [library, anonymous(6000, 6100, 100), anonymous(7000, 7080, 80)]
+  expect moves(before, [anonymous(100, 300, 200), library]) == []
+}
+
+test "a move names the addresses that were left and taken, and not their lineages'" {
+  before = [anonymous(100, 300, 200), anonymous(1000, 1100, 100)]
+  after = [anonymous(100, 200, 100), anonymous(1000, 1200, 200)]
+  expect moves(before, after) == [(200, 1100, :twin, 0)]
+}
+
+test "a region that has been followed isn't followed again" {
+  before = [anonymous(100, 200, 40), anonymous(300, 420, 40)]
+  expect moves(before, [anonymous(1000, 1200, 120)]) == [(100, 1000, :neighbors, 80)]
+}
+
+test "the heap, the main stack, arenas and the kernel's pages aren't taken to move" {
+  name = each("[heap]", "[stack]", "[vdso]", "")
+  before = Region { ..named(name, 65_536, 131_072, 40), is_unreserved: true }
+  after = Region { ..named(name, 262_144, 327_680, 40), is_unreserved: true }
+  expect moves([before], [after]) == []
+}

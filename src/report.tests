@@ -208,3 +208,14 @@ test "an interval's line is marked just if its leader or any move is in doubt" (
   expect interval(comparison).has('?')
     == (guessed_moves > 0 or (leader is some(family) and has_doubts(family.members)))
 }
+
+test "the guess with the most at stake is first, and says if others fit too" {
+  before = [anonymous(100, 200, 8), anonymous(300, 2300, 900)]
+  after = [anonymous(4000, 4100, 8), anonymous(4200, 4300, 8), anonymous(8000, 10_000, 900)]
+  expect uncertain_matches(compared(before, after), 10) == """
+    At stake     Uncertain matches
+         900  ?  0004b000 to 007d0000: it has the same size, amount held and neighbors
+           8  ?  00019000 to 003e8000: it has the same size, amount held and neighbors, but others fit too
+
+    """
+}

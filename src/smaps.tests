@@ -43,6 +43,11 @@ test "reads a file, anonymous memory with huge pages, and the highest address" {
   expect vsyscall.start == 0xffffffffff600000 and vsyscall.size() == 4
 }
 
+test "huge pages that are shared count as resident too" {
+  text = sample.replace("Shared_Hugetlb:        0", "Shared_Hugetlb:     1024")
+  expect parse(text)[1].resident == 3172
+}
+
 test "a System V segment with id 0 isn't anonymous" {
   expect parse(block("1000-2000 rw-s 0 00:01 0 /SYSV00000000"))[0].backing == :file("00:01", 0)
 }

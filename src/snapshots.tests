@@ -49,3 +49,7 @@ test "a plain copy of smaps is a snapshot with no origin" {
   snapshot = decode("1000-9000 rw-p 0 00:00 0\nRss: 8 kB\nSwap: 4 kB\nVmFlags: rd wr\n")
   expect snapshot.origin is none and regions.usage(snapshot.regions).held() == 12
 }
+
+test "two processes may start in the same tick" {
+  expect not identity.is_same_process(Identity { ..identity, pid: 8 })
+}
