@@ -219,6 +219,12 @@ pub fn transfer(
 
   claim only_moves_memory(old found, found)
 
+  // The move is listed with the evidence and the rivals that it was given.
+  claim every move in found[to].moved_in {
+    (old found)[to].moved_in.has(move)
+      or (move.evidence == evidence and move.has_rivals == has_rivals)
+  }
+
   amount = movable(found[from], found[to], evidence)
   if amount.held() == 0 { return }
 
