@@ -1,7 +1,10 @@
 # Notes
 
 ## Open questions
-None.
+- Should saved snapshots have a checksum? Rule 5 says that a damaged one never gives a report, but
+  a changed digit that leaves the regions possible goes unnoticed. A checksum would catch that, but
+  older builds would refuse the new files, and nobody could edit or reformat one. For now there's
+  none, and README.md says what can't be noticed.
 
 ## Rules that must always hold
 1. The changes that I'm shown add up exactly to the change between the snapshots' totals.
@@ -24,8 +27,14 @@ None.
 - An anonymous move is only considered if the permissions and the label stay the same, and the
   region is one to eight times its old size. The heap, the main stack and malloc's arenas aren't
   taken to move, but vanished swap is set against an arena that's new.
+- Private mappings of /dev/zero, and private anonymous huge pages, are followed as anonymous memory
+  is, though smaps gives them a file.
+- A file's move is a guess if another mapping of that part, with the same permissions, also left or
+  came with memory in it.
 - Snapshots of different processes are refused, and so are two from either side of an exec. A plain
-  copy of smaps doesn't name its process, so it's accepted, and the report says that.
+  copy of smaps doesn't name its process, so it's accepted, and the report says that. A series is
+  refused at the first snapshot that disagrees with any before it.
+- A copy of smaps has to end in a newline, as the kernel's text does, or it's taken as cut short.
 - Files whose names differ only in numbers are one family. Unlabeled anonymous regions form families
   by cause, permissions and size.
 - If a watched process ends, `watch` prints the report up to its last snapshot, says why it stopped,

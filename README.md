@@ -58,7 +58,8 @@ failure, and 2 for a wrong command line.
 - Regions that overlap from one snapshot to the next, with the same thing behind them, are compared
   together, and are listed and counted as one.
 - **?** marks a guess. Every anonymous move is one, since it looks just like a free and an
-  allocation.
+  allocation. An interval's line has one if the family that grew most is uncertain, or else ends in
+  "(? a move is a guess)" if any move in the interval is.
 - Swapped pages have *vanished* from a region as far as its swap count and its total both fell, less
   any that were followed to another region. They were freed, or they moved, and smaps doesn't say
   which. So they're set against growth wherever they could have moved to, and marked as a guess. If
@@ -73,33 +74,70 @@ failure, and 2 for a wrong command line.
 
 ## What's proved
 
-For any two snapshots:
-- The families' growth adds up exactly to the change in the snapshots' totals, and the families are
-  in order of growth.
-- Overlapping regions with the same thing behind them are never compared separately. If they hold as
-  much together as they did, as after a split or a merge, their growth is zero. No guess about a
-  move can add to their growth.
-- If their swap fell, that much of any rise in their resident memory isn't growth. No page is
+These hold for any two snapshots, of the comparison that every report is printed from. Regions that
+are compared together count as one.
+
+**It adds up.**
+- Each region of either snapshot is in exactly one change, and each change is in one family.
+- The changes add up exactly to the change in the snapshots' totals: in growth, in resident memory
+  and in swap. The families are in order of growth.
+- In the table of causes, each row has the figures of its cause's changes, and the rows add up to
+  the total in all four columns.
+- A change's figures are its own regions', apart from the moves that it lists. Moves can only bring
+  its growth closer to zero.
+
+**Splits and merges aren't growth.**
+- Regions are compared together just if they have the same thing behind them and overlaps join them.
+- If they hold as much together as they did, their growth is zero. So a region that splits or merges
+  within its own addresses, and holds as much there, shows none, whatever happens around it.
+
+**Nor are pages that come back from swap.**
+- If a region's swap fell, that much of any rise in its resident memory isn't growth. No page is
   counted both as growth and as back from swap.
-- No region is said to have lost more swapped pages to others than its swap count fell by, where
-  regions that are compared together count as one.
-- Matching finds no more back from swap than the swap counts fell by, and so none if no count fell.
-- Snapshots are refused exactly when both name their address spaces, and those differ.
+- If any vanished swap is left over, then no growth is shown where it could have gone: in the same
+  file, or for memory with no file, in other such memory. That leaves out the heap, the main stack,
+  the kernel's pages, and arenas that are in both snapshots.
+- No region is said to have lost more swapped pages to others than its swap count fell by.
+- No more is back from swap than the swap counts fell by, and so none is if no count fell.
+
+**Guesses are marked.**
+- Every move is listed at both ends. It's a guess unless it's from one mapping of a part of a file
+  to another of the same part, so every anonymous move is one.
+- A change or a family that has no doubts has no guessed move, and no growth among regions with
+  different uses. An anonymous change with no doubts has only its own regions' figures, and if it's
+  in both snapshots, it has kept its start or its end.
+
+**Snapshots are of one process.** Two are refused exactly when both name their address spaces, and
+those differ. All the snapshots of a series that name one name the same.
 
 The compiler also checks that the only thing it writes is a file with a new name, and that it never
-signals or starts a process.
+signals or starts a process. Besides the files that you name, it can only read a process's smaps and
+stat, and the boot's id.
 
 ## What's only tested
 
-- That swapped pages aren't growth when their region has *moved* too, apart from those that a net
-  fall hides, as above, and that every region is listed once. These are tested against an address
-  space that's simulated page by page. **No test uses real swap.**
-- That all the swap that vanished is set against growth, while there's any where it could have gone.
-- Reading /proc and snapshots, finding moves, choosing causes and families, marking guesses, and
-  printing, including that the printed tables add up.
+The proofs start from the regions that were read, and stop at the figures and doubts to be printed.
+
+- Reading /proc and snapshots, including from a process that exits or execs in the middle.
+- Printing, as text and as JSON: that the printed tables add up, and that each line has its "?".
+- Telling a region's use, and so whether it's anonymous, and which cause and family it's in. The
+  proofs take those as given.
+- Finding moves, and finding all the rivals that make a file's move a guess.
+- The doubt about whether growth is in a new region or an old one, and that there are no needless
+  doubts. Every change's doubts are compared with a plain model's, on drawn maps.
+- That the counts tell what really happened to swapped pages whose region has *moved*, apart from
+  those that a net fall hides, as above. This is tested against an address space that's simulated
+  page by page. **No test uses real swap.**
 - test/live.py changes a real process in known ways, and checks the report against those and the
   kernel's own total. test/large.py compares maps of 65,530 regions, which take under a second each.
   A million take about 7 seconds and 4 GB.
 
-A snapshot is checked as it's read, and one that's cut short or has impossible regions is refused.
-But a plain copy of smaps that was cut exactly between two regions can't be told from a whole one.
+## What's checked as it runs
+
+A snapshot is refused if it's cut short, or has no regions, or has any that are impossible or
+overlap. These can't be noticed:
+- A plain copy of smaps that was cut exactly between two regions.
+- Damage that leaves possible regions, such as a changed digit or a missing region. A count that's
+  missing from a saved snapshot is read as 0.
+- An exec that leaves the code and the stack at the addresses that they had, which can happen if
+  address randomization is off.
