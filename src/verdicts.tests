@@ -108,3 +108,18 @@ test "it's only worth a mark if over a tenth of the growth could be in the old r
   expect verdicts([anonymous(1000, 1100, 60)], [anonymous(0, 1100, 460)])[0].2 == []
   expect verdicts([anonymous(1000, 1100, 60)], [anonymous(0, 1100, 456)])[0].2 == [:new_or_old]
 }
+
+// ext4 gives a deleted file's inode to the next file that's made.
+test "a file that has another's inode isn't taken for it without a mark" {
+  deleted = Region { ..file(7, 100, 200, 100), name: "/var/old.log" }
+  at = each(100, 900)
+  created = Region { ..file(7, at, at + 100, 100), name: "/srv/cache.bin" }
+  expect matching.between([deleted], [created]).all(change => is_uncertain(change))
+}
+
+test "nor is one of the kernel's objects, which share an inode" {
+  name = "anon_inode:bpf-map"
+  (freed, made) =
+    (Region { ..file(13, 100, 200, 100), name }, Region { ..file(13, 900, 1000, 100), name })
+  expect matching.between([freed], [made]).all(change => is_uncertain(change))
+}
