@@ -98,12 +98,15 @@ pub spec fn lists_both_ends(found: [Change]) -> Bool {
   }
 }
 
-// Whether one change gave up addresses that had just the part of a file that the other took on.
+// Whether one change gave up addresses that had just the part of a file that the other took on. An
+// inode is used again once its file is deleted, so the file must have kept its name too.
 pub spec fn is_same_part_of_a_file(source: Change, target: Change) -> Bool {
   (here, there) = (source.lineage.placement, target.lineage.placement)
   source.is_known_by_file()
     and target.is_known_by_file()
     and here.backing == there.backing
+    and source.role == target.role
+    and not (source.has_mixed_roles or target.has_mixed_roles)
     and source.vacated is some(vacated)
     and target.gained is some(gained)
     and vacated.start -% here.base == gained.start -% there.base

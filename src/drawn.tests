@@ -7,7 +7,17 @@ import ./snapshots { Snapshot }
 
 pub const page_kib = 4
 
-pub type Kind = plain | read_only | labeled | heap | from_dev_zero | first_file | second_file
+pub type Kind =
+  | plain
+  | read_only
+  | labeled
+  | heap
+  | from_dev_zero
+  | first_file
+  | second_file
+  | reused_inode  // Another file, with the first one's inode.
+  | kernel_object
+
 pub type Few = Int where 0 <= it <= 3
 
 // Every number is of pages.
@@ -37,6 +47,8 @@ fn Piece.region(self, start: Int, end: Int) -> Region {
     :from_dev_zero => Region { ..file(4, start, end), permissions: "rw-p", name: "/dev/zero" }
     :first_file => file(1, start, end, offset: offset)
     :second_file => file(2, start, end, offset: offset)
+    :reused_inode => Region { ..file(1, start, end, offset: offset), name: "/data/index" }
+    :kernel_object => Region { ..file(13, start, end), name: "anon_inode:bpf-map" }
   }
 }
 

@@ -109,6 +109,7 @@ pub spec fn rests_on_no_guess(change: Change) -> Bool {
   (every move in moves { move.evidence is :same_file and not move.has_rivals })
     and (change.is_known_by_file() or (is_anchored and is_measured))
     and (change.exact_growth() == 0 or not change.has_mixed_roles)
+    and not (change.is_known_by_file() and change.has_mixed_roles)
 }
 
 // A file is known by its inode, but only addresses tie anonymous regions together.

@@ -77,11 +77,12 @@ fn expected_doubts(change: Change) -> List<Doubt> {
   is_in_both = not before.is_empty() and not after.is_empty()
   shares_an_end = old_pages.first() == new_pages.first() or old_pages.last() == new_pages.last()
   if is_in_both and not is_on_disk(all[0]) and not shares_an_end { doubts.push(:no_common_end) }
-  if growth != 0 and all.any(region => region.name != all[0].name) { doubts.push(:mixed_roles) }
+  has_several_names = all.any(region => region.name != all[0].name)
+  if has_several_names and (growth != 0 or is_on_disk(all[0])) { doubts.push(:mixed_roles) }
 
   room_in_new = new_pages.count(page => not old_pages.has(page)) * page_kib
   room_in_old = old_pages.size * page_kib - before.sum(region => region.resident + region.swap)
-  is_anonymous = not is_on_disk(change.main) and change.main.name != "[heap]"
+  is_anonymous = change.main.name is "" | "[anon:pool]" | "/dev/zero"
   if is_anonymous and growth > 0 and min(room_in_new, room_in_old) * 10 > growth {
     doubts.push(:new_or_old)
   }
@@ -122,4 +123,18 @@ test "nor is one of the kernel's objects, which share an inode" {
   (freed, made) =
     (Region { ..file(13, 100, 200, 100), name }, Region { ..file(13, 900, 1000, 100), name })
   expect matching.between([freed], [made]).all(change => is_uncertain(change))
+}
+
+test "a move with no mark is within one file on a disk, which has kept its name" (
+  before: List<Piece>,
+  after: List<Piece>,
+) {
+  found = matching.between(map_of(before), map_of(after))
+  for target in found {
+    for move in target.moved_in.filter(move => not move.is_guess()) {
+      source = found.first_where(change => change.moved_out.has(move)) else panic("it has two ends")
+      ends = source.lineage.before + target.lineage.after
+      expect ends.all(region => is_on_disk(region) and region.name == ends[0].name)
+    }
+  }
 }
