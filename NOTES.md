@@ -27,8 +27,10 @@
 - An anonymous move is only considered if the permissions and the label stay the same, and the
   region is one to eight times its old size. The heap, the main stack and malloc's arenas aren't
   taken to move, but vanished swap is set against an arena that's new.
-- Private mappings of /dev/zero, and private anonymous huge pages, are followed as anonymous memory
-  is, though smaps gives them a file.
+- Private mappings of /dev/zero, private anonymous huge pages and the kernel's anon_inode objects are
+  followed as anonymous memory is, though smaps gives them a file.
+- A file is followed by its inode. If its name has changed, the match is a guess, since a deleted
+  file's inode goes to a new one. A new file with the old one's inode and name is taken to be it.
 - A file's move is a guess if another mapping of that part, with the same permissions, also left or
   came with memory in it.
 - Snapshots of different processes are refused, and so are two from either side of an exec. A plain

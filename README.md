@@ -102,10 +102,10 @@ are compared together count as one.
 
 **Guesses are marked.**
 - Every move is listed at both ends. It's a guess unless it's from one mapping of a part of a file
-  to another of the same part, so every anonymous move is one.
-- A change or a family that has no doubts has no guessed move, and no growth among regions with
-  different uses. An anonymous change with no doubts has only its own regions' figures, and if it's
-  in both snapshots, it has kept its start or its end.
+  to another of the same part, by the same name, so every anonymous move is one.
+- A change or a family that has no doubts has no guessed move, no file with two names, and no growth
+  among regions with different uses. An anonymous change with no doubts has only its own regions'
+  figures, and if it's in both snapshots, it has kept its start or its end.
 
 **Snapshots are of one process.** Two are refused exactly when both name their address spaces, and
 those differ. All the snapshots of a series that name one name the same.

@@ -6,6 +6,7 @@ import ./roles { Role }
 // Why memory is thought to have moved.
 pub table Evidence | description: Str {
   same_file        | "it's the same part of the same file"
+  same_inode       | "it has the same inode by another name, so it may be another file"
   twin_nearby      | "it has the same size, amount held and neighbors"
   twin             | "it has the same size and amount held"
   neighbors        | "its size fits, and it has the same neighbors"
@@ -193,10 +194,9 @@ pub fn Change.stray_swap(self) -> Int {
 
 pub spec fn Change.has_vanished_swap(self) -> Bool { @swap_fall() > 0 and @exact_growth() < 0 }
 
-// Whether a file tells it from other memory, wherever it's mapped. Anonymous memory that comes from
-// /dev/zero has a file too, but every such region has the same one.
+// Whether a file tells it from other memory, wherever it's mapped.
 pub fn Change.is_known_by_file(self) -> Bool {
-  @lineage.placement.backing is not :anonymous and @role is not :anonymous(_)
+  @lineage.placement.backing is not :anonymous and not @role.shares_its_inode()
 }
 
 pub fn Change.can_move(self) -> Bool { @has_mixed_roles or not @role.is_pinned() }

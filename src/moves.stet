@@ -46,10 +46,21 @@ pub fn follow(edit found: List<Change>) {
         invariant changes.only_moves_memory(old found, found)
           and changes.only_moves_memory(grouped, found)
 
-        changes.transfer(edit found, departure.at, arrival.at, evidence, has_rivals)
+        grounds = weigh(evidence, found[departure.at], found[arrival.at])
+        changes.transfer(edit found, departure.at, arrival.at, grounds, has_rivals)
       }
     }
   }
+}
+
+// The ends of a file's move are paired by inode and offset, which may not show that it's the same.
+fn weigh(evidence: Evidence, source: Change, target: Change) -> Evidence {
+  if evidence is not :same_file { return evidence }
+  if source.role != target.role or source.has_mixed_roles or target.has_mixed_roles {
+    return :same_inode
+  }
+
+  :same_file
 }
 
 // An address for each lineage that's in both snapshots, in order.

@@ -14,6 +14,12 @@ pub type Role =
 // Whether memory in this role stays at its address. Any other may be moved by mremap.
 pub fn Role.is_pinned(self) -> Bool { self is :heap | :arena | :main_stack | :kernel }
 
+// Whether unrelated memory has the same inode, as all that comes from /dev/zero does, and the
+// kernel's objects, such as BPF maps.
+pub fn Role.shares_its_inode(self) -> Bool {
+  self is :anonymous(_) or (self is :file(path) and path.starts_with("anon_inode:"))
+}
+
 // The path or the label, for the roles that have one.
 pub fn Role.given_name(self) -> Text? {
   match self {

@@ -85,7 +85,7 @@ pub fn doubts_about(change: Change) -> List<Doubt> {
   Doubt.all.filter(doubt => match doubt {
     :guessed_move => change.has_guessed_move()
     :no_common_end => has_no_common_end(change)
-    :mixed_roles => change.has_mixed_roles and change.growth() != 0
+    :mixed_roles => has_doubtful_mix(change)
     :new_or_old => is_new_or_old(change)
   })
 }
@@ -110,6 +110,11 @@ pub spec fn rests_on_no_guess(change: Change) -> Bool {
     and (change.is_known_by_file() or (is_anchored and is_measured))
     and (change.exact_growth() == 0 or not change.has_mixed_roles)
     and not (change.is_known_by_file() and change.has_mixed_roles)
+}
+
+// A file with two names was either renamed, or deleted and its inode given to another.
+fn has_doubtful_mix(change: Change) -> Bool {
+  change.has_mixed_roles and (change.growth() != 0 or change.is_known_by_file())
 }
 
 // A file is known by its inode, but only addresses tie anonymous regions together.
