@@ -113,3 +113,9 @@ test "the heap, the main stack, arenas and the kernel's pages aren't taken to mo
   after = Region { ..named(name, 262_144, 327_680, 40), is_unreserved: true }
   expect moves([before], [after]) == []
 }
+
+test "a move takes no more than fits at the addresses that were left" {
+  // The mapping gave up 40 KiB of addresses, and dropped all its other pages too.
+  after = [file(1, 0, 360), file(1, 1000, 1320, 320, offset: 360)]
+  expect moves([file(1, 0, 400, 400)], after) == [(360, 1000, :same_file, 280)]
+}
