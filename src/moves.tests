@@ -1,3 +1,4 @@
+import ./drawn { page_kib }
 import ./matching
 import ./regions { Region }
 import ./samples { anonymous, file, guard, named }
@@ -118,4 +119,60 @@ test "a move takes no more than fits at the addresses that were left" {
   // The mapping gave up 40 KiB of addresses, and dropped all its other pages too.
   after = [file(1, 0, 360), file(1, 1000, 1320, 320, offset: 360)]
   expect moves([file(1, 0, 400, 400)], after) == [(360, 1000, :same_file, 280)]
+}
+
+// Six pages of addresses. A window of the file has its first page at the window's start.
+type Page = unmapped | empty | resident
+data Window { before: [Page; 6], after: [Page; 6] }
+
+// Each run of mapped pages is a region.
+fn map_of(windows: [[Page; 6]], is_file: Bool) -> List<Region> {
+  var map = List<Region>()
+  for number, pages in windows {
+    for at, page in pages {
+      if page is :unmapped { continue }
+      start = 1000 * (number + 1) + at * page_kib
+      if at == 0 or pages[at - 1] is :unmapped {
+        end = start + page_kib
+        map.push(
+          if is_file { file(1, start, end, offset: at * page_kib) } else { anonymous(start, end) }
+        )
+      }
+
+      edit region = map.last() else panic("a run has begun")
+      region.end = u64(start + page_kib) * 1024
+      if page is :resident { region.resident += page_kib }
+    }
+  }
+
+  map
+}
+
+fn changes_in(windows: [Window], is_file: Bool) -> List<Change> {
+  matching.between(
+    map_of(windows.map(window => window.before), is_file),
+    map_of(windows.map(window => window.after), is_file),
+  )
+}
+
+// The addresses, in KiB, of a region's pages that none of the others has.
+fn pages_outside(region: Region, others: [Region]) -> List<Int> {
+  List
+    .filled_by(region.size() / page_kib, at => Int(region.start / 1024) + at * page_kib)
+    .filter(page => not others.any(other => other.start <= u64(page) * 1024 < other.end))
+}
+
+fn most_outside(these: [Region], others: [Region]) -> Int {
+  these.sum(region => min(region.held(), pages_outside(region, others).size * page_kib))
+}
+
+test "what's said to have moved fits at the addresses that were left, and at those taken" (
+  windows: [Window; 4],
+  is_file: Bool,
+) {
+  for change in changes_in(windows, is_file) {
+    (before, after) = (change.lineage.before, change.lineage.after)
+    expect change.moved_out.sum(move => move.amount.held()) <= most_outside(before, after)
+    expect change.moved_in.sum(move => move.amount.held()) <= most_outside(after, before)
+  }
 }
