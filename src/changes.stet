@@ -248,7 +248,9 @@ fn movable(source: Change, target: Change, evidence: Evidence) -> Usage {
     return Usage { swap: max(min(source.stray_swap(), target.growth()), 0) }
   }
 
-  total = max(min(-source.growth(), target.growth()), 0)
+  // Either lineage may also have changed at addresses that it kept, which is no part of a move.
+  room = min(source.vacated?.most_held else 0, target.gained?.most_held else 0)
+  total = max(min(min(-source.growth(), target.growth()), room), 0)
   swap = min(max(-source.swap_change(), 0), total)
   Usage { resident: total - swap, swap }
 }

@@ -194,7 +194,11 @@ pub fn match_in_place(before: [Region], after: [Region]) -> List<Lineage> {
 }
 
 // Addresses that one snapshot has and the other doesn't.
-pub data Extent { start: u64, size: Int }
+pub data Extent {
+  start: u64,
+  size: Int,
+  most_held: Int,  // The most memory that can be there, since only whole regions have counts.
+}
 
 // The address space that the lineage took on. If it's in pieces, `start` is that of the first.
 pub fn Lineage.gained(self) -> Extent? { uncovered(@after, @before) }
@@ -202,20 +206,27 @@ pub fn Lineage.gained(self) -> Extent? { uncovered(@after, @before) }
 pub fn Lineage.vacated(self) -> Extent? { uncovered(@before, @after) }
 
 fn uncovered(these: [Region], cover: [Region]) -> Extent? {
-  var gaps = List<(u64, u64)>()
-  for region in these {
-    var from = region.start
-    for other in cover[cover.partition_point(other => other.end <= region.start)..] {
-      if other.start >= region.end { break }
-      if from < other.start { gaps.push((from, other.start)) }
-      from = other.end
-    }
+  parts = these.filter_map(region => uncovered_part(region, cover))
+  Extent {
+    start: (try parts.first()).start,
+    size: parts.sum(part => part.size),
+    most_held: parts.sum(part => part.most_held),
+  }
+}
 
-    if from < region.end { gaps.push((from, region.end)) }
+fn uncovered_part(region: Region, cover: [Region]) -> Extent? {
+  var gaps = List<(u64, u64)>(), next = region.start
+  for other in cover[cover.partition_point(other => other.end <= region.start)..] {
+    if other.start >= region.end { break }
+    if next < other.start { gaps.push((next, other.start)) }
+    next = other.end
   }
 
+  if next < region.end { gaps.push((next, region.end)) }
+
   (start, _) = try gaps.first()
-  Extent { start, size: gaps.sum(((from, to)) => Int((to - from) / 1024)) }
+  size = gaps.sum(((from, to)) => Int((to - from) / 1024))
+  Extent { start, size, most_held: min(size, region.held()) }
 }
 
 // Two regions that share an address, with the same thing behind it, are never in different
