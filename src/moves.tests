@@ -176,3 +176,18 @@ test "what's said to have moved fits at the addresses that were left, and at tho
     expect change.moved_in.sum(move => move.amount.held()) <= most_outside(after, before)
   }
 }
+
+test "a file's move is a guess if the addresses that left only begin with that part" {
+  // It's trimmed by a page at the start and 400 KiB at the end, and the start is mapped again.
+  after = [file(1, 4, 800, 796, offset: 4), file(1, 2000, 2404, 404)]
+  expect guesses([file(1, 0, 1200, 1200)], after) == [true]
+}
+
+test "a file's move is a guess if that part also came inside a larger one" {
+  (from, to) = (file(1, 0, 100, 100, offset: 100), file(1, 1000, 1100, 100, offset: 100))
+  expect guesses([from], [to, file(1, 2000, 2300, 300)]) == [true]
+
+  // The parts on either side of it aren't rivals.
+  beside = [file(1, 2000, 2100, 100), file(1, 3000, 3100, 100, offset: 200)]
+  expect guesses([from], [to] + beside) == [false]
+}
