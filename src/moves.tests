@@ -191,3 +191,31 @@ test "a file's move is a guess if that part also came inside a larger one" {
   beside = [file(1, 2000, 2100, 100), file(1, 3000, 3100, 100, offset: 200)]
   expect guesses([from], [to] + beside) == [false]
 }
+
+// The offsets in the file, in KiB, of the pages whose addresses a change gave up if it shrank, or
+// took on if it grew.
+fn unmatched_pages(change: Change) -> List<Int> {
+  (before, after) = (change.lineage.before, change.lineage.after)
+  pages = match change.lineage.after.sum(region => region.held())
+      - before.sum(region => region.held()) {
+    ..0 => before.flat_map(region => pages_outside(region, after))
+    0 => []
+    else => after.flat_map(region => pages_outside(region, before))
+  }
+
+  pages.map(page => page % 1000)
+}
+
+test "all that left in a certain move came to its other end, and left or came nowhere else" (
+  windows: [Window; 3],
+) {
+  found = changes_in(windows, is_file: true)
+  for source in found {
+    for move in source.moved_out.filter(move => not move.is_guess()) {
+      for page in unmatched_pages(source) {
+        others = found.filter(other => other != source and unmatched_pages(other).has(page))
+        expect others.map(other => other.moved_in.has(move)) == [true]
+      }
+    }
+  }
+}
