@@ -32,8 +32,8 @@
   followed as anonymous memory is, though smaps gives them a file.
 - A file is followed by its inode. If its name has changed, the match is a guess, since a deleted
   file's inode goes to a new one. A new file with the old one's inode and name is taken to be it.
-- A file's move is a guess if another mapping of that part, with the same permissions, also left or
-  came with memory in it.
+- A file's move is a guess if the addresses at either end are in pieces, or if another mapping of any
+  of that part, with the same permissions, also left or came with memory in it.
 - Snapshots of different processes are refused, and so are two from either side of an exec. A plain
   copy of smaps doesn't name its process, so it's accepted, and the report says that. A series is
   refused at the first snapshot that disagrees with any before it.

@@ -102,7 +102,7 @@ are compared together count as one.
 
 **Guesses are marked.**
 - Every move is listed at both ends. It's a guess unless it's from one mapping of a part of a file
-  to another of the same part, by the same name, so every anonymous move is one.
+  to another that has all of that part, by the same name. So every anonymous move is one.
 - A change or a family that has no doubts has no guessed move, no file with two names, and no growth
   among regions with different uses. An anonymous change with no doubts has only its own regions'
   figures, and if it's in both snapshots, it has kept its start or its end.

@@ -7,6 +7,7 @@ import ./roles { Role }
 pub table Evidence | description: Str {
   same_file        | "it's the same part of the same file"
   same_inode       | "it has the same inode by another name, so it may be another file"
+  same_start       | "it starts at the same place in the same file, but is in pieces"
   twin_nearby      | "it has the same size, amount held and neighbors"
   twin             | "it has the same size and amount held"
   neighbors        | "its size fits, and it has the same neighbors"
@@ -99,8 +100,8 @@ pub spec fn lists_both_ends(found: [Change]) -> Bool {
   }
 }
 
-// Whether one change gave up addresses that had just the part of a file that the other took on. An
-// inode is used again once its file is deleted, so the file must have kept its name too.
+// Whether one change gave up a part of a file, and the other took on all of that part. An inode is
+// used again once its file is deleted, so the file must have kept its name too.
 pub spec fn is_same_part_of_a_file(source: Change, target: Change) -> Bool {
   (here, there) = (source.lineage.placement, target.lineage.placement)
   source.is_known_by_file()
@@ -111,6 +112,8 @@ pub spec fn is_same_part_of_a_file(source: Change, target: Change) -> Bool {
     and source.vacated is some(vacated)
     and target.gained is some(gained)
     and vacated.start -% here.base == gained.start -% there.base
+    and not (vacated.is_in_pieces() or gained.is_in_pieces())
+    and vacated.size <= gained.size
 }
 
 // Whether the later changes differ from the earlier only by memory that went from one to another.

@@ -193,14 +193,21 @@ pub fn match_in_place(before: [Region], after: [Region]) -> List<Lineage> {
   lineages
 }
 
-// Addresses that one snapshot has and the other doesn't.
+// Addresses that one snapshot has and the other doesn't. They may be in pieces, which run from the
+// first one's `start` to the last one's `end`.
 pub data Extent {
   start: u64,
+  end: u64,
   size: Int,
   most_held: Int,  // The most memory that can be there, since only whole regions have counts.
 }
 
-// The address space that the lineage took on. If it's in pieces, `start` is that of the first.
+// In KiB, counting any gaps between the pieces.
+pub fn Extent.span(self) -> Int { Int((@end - @start) / 1024) }
+
+pub fn Extent.is_in_pieces(self) -> Bool { @span() != @size }
+
+// The address space that the lineage took on.
 pub fn Lineage.gained(self) -> Extent? { uncovered(@after, @before) }
 
 pub fn Lineage.vacated(self) -> Extent? { uncovered(@before, @after) }
@@ -209,6 +216,7 @@ fn uncovered(these: [Region], cover: [Region]) -> Extent? {
   parts = these.filter_map(region => uncovered_part(region, cover))
   Extent {
     start: (try parts.first()).start,
+    end: (try parts.last()).end,
     size: parts.sum(part => part.size),
     most_held: parts.sum(part => part.most_held),
   }
@@ -224,9 +232,9 @@ fn uncovered_part(region: Region, cover: [Region]) -> Extent? {
 
   if next < region.end { gaps.push((next, region.end)) }
 
-  (start, _) = try gaps.first()
+  ((start, _), (_, end)) = (try gaps.first(), try gaps.last())
   size = gaps.sum(((from, to)) => Int((to - from) / 1024))
-  Extent { start, size, most_held: min(size, region.held()) }
+  Extent { start, end, size, most_held: min(size, region.held()) }
 }
 
 // Two regions that share an address, with the same thing behind it, are never in different

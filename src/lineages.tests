@@ -38,7 +38,7 @@ test "a file that's mapped over the middle of a region doesn't part its ends" {
 test "a lineage knows the addresses that it gained and vacated" {
   lineage =
     match_in_place([anonymous(100, 200, 60)], [anonymous(80, 140, 60), anonymous(160, 208, 4)])[0]
-  expect lineage.gained() == Extent { start: 80 * 1024, size: 28, most_held: 24 }
-  expect lineage.vacated() == Extent { start: 140 * 1024, size: 20, most_held: 20 }
+  expect lineage.gained() == Extent { start: 80 * 1024, end: 208 * 1024, size: 28, most_held: 24 }
+  expect lineage.vacated() == Extent { start: 140 * 1024, end: 160 * 1024, size: 20, most_held: 20 }
   expect match_in_place([anonymous(100, 200)], [guard(100, 200)])[0].gained() is none
 }

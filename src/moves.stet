@@ -38,7 +38,9 @@ pub fn follow(edit found: List<Change>) {
   survivors = surviving_addresses(found)
   for evidence in strongest_first {
     spec grouped = found
-    for _, ends in take group_ends(found, survivors, evidence) {
+    groups = group_ends(found, survivors, evidence)
+    parts = parts_by_file(groups)
+    for key, ends in groups {
       invariant changes.only_moves_memory(old found, found)
         and changes.only_moves_memory(grouped, found)
 
@@ -47,7 +49,8 @@ pub fn follow(edit found: List<Change>) {
           and changes.only_moves_memory(grouped, found)
 
         grounds = weigh(evidence, found[departure.at], found[arrival.at])
-        changes.transfer(edit found, departure.at, arrival.at, grounds, has_rivals)
+        is_contested = has_rivals or has_third_mapping(parts, key, departure.extent)
+        changes.transfer(edit found, departure.at, arrival.at, grounds, is_contested)
       }
     }
   }
@@ -60,7 +63,43 @@ fn weigh(evidence: Evidence, source: Change, target: Change) -> Evidence {
     return :same_inode
   }
 
-  :same_file
+  (some(left), some(taken)) = (source.vacated, target.gained) else panic("a move has two ends")
+  is_all_there = not (left.is_in_pieces() or taken.is_in_pieces()) and left.size <= taken.size
+  if is_all_there { :same_file } else { :same_start }
+}
+
+// Where the parts of a file that left or came start and end in it, in KiB. Each list is sorted.
+data Parts { starts: List<Int> = [], ends: List<Int> = [] }
+
+// They're kept by the file and the permissions.
+fn parts_by_file(groups: Map<Likeness, Ends>) -> Map<(Backing, Text), Parts> {
+  var by_file = Map<(Backing, Text), Parts>()
+  for key, ends in groups {
+    start = key.file_offset_kib() else continue
+    edit parts = by_file.get_or_insert((key.backing, key.permissions), Parts {})
+    for candidate in ends.departures + ends.arrivals {
+      parts.starts.push(start)
+      parts.ends.push(start + candidate.extent.span())
+    }
+  }
+
+  for _, edit parts in by_file {
+    parts.starts.sort()
+    parts.ends.sort()
+  }
+
+  by_file
+}
+
+fn Likeness.file_offset_kib(self) -> Int? { @file_offset.map(offset => Int(offset / 1024)) }
+
+// Whether any of the part of a file that left also left or came somewhere besides the move's ends.
+fn has_third_mapping(by_file: Map<(Backing, Text), Parts>, key: Likeness, left: Extent) -> Bool {
+  start = key.file_offset_kib() else return false
+  parts = by_file.get((key.backing, key.permissions)) else panic("the move's own ends are there")
+  overlapping = parts.starts.partition_point(other => other < start + left.span())
+    - parts.ends.partition_point(other => other <= start)
+  overlapping > 2
 }
 
 // An address for each lineage that's in both snapshots, in order.
