@@ -149,6 +149,15 @@ test "swapped pages aren't growth when their region moves to where it looks like
   expect changes[1].role == :arena and reported_as_new(changes) == 0
 }
 
+test "nor when they leave or join a region that looks like an arena" {
+  half = Region { ..anonymous(65_536, 131_072), is_unreserved: true }
+  whole = Region { ..half, end: 196_608 * 1024 }
+  elsewhere = Region { ..anonymous(400_000, 465_536), is_unreserved: true }
+  left = between([Region { ..whole, swap: 600 }], [half, Region { ..elsewhere, resident: 600 }])
+  joined = between([half, Region { ..elsewhere, swap: 600 }], [Region { ..whole, resident: 600 }])
+  expect (reported_as_new(left), reported_as_new(joined)) == (0, 0)
+}
+
 // Returns the growth, and what came back from swap and went out to it.
 fn figures(resident: Int, swap: Int) -> (Int, Int, Int) {
   change = between([anonymous(0, 1000, 200, 100)], [anonymous(0, 1000, resident, swap)])[0]
