@@ -26,7 +26,7 @@
   much of the growth fits in the new addresses as in the unused part of the old ones.
 - An anonymous move is only considered if the permissions and the label stay the same, and the
   region is one to eight times its old size. The heap, the main stack and malloc's arenas aren't
-  taken to move, but vanished swap is set against an arena that's new.
+  taken to move, but vanished swap may go to or from an arena that gained or gave up addresses.
 - A region's move takes no more than the addresses that it left, and those that it took, can hold.
 - Private mappings of /dev/zero, private anonymous huge pages and the kernel's anon_inode objects are
   followed as anonymous memory is, though smaps gives them a file.

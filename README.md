@@ -96,7 +96,7 @@ are compared together count as one.
   counted both as growth and as back from swap.
 - If any vanished swap is left over, then no growth is shown where it could have gone: in the same
   file, or for memory with no file, in other such memory. That leaves out the heap, the main stack,
-  the kernel's pages, and arenas that are in both snapshots.
+  the kernel's pages, and arenas that have kept the same addresses.
 - No region is said to have lost more swapped pages to others than its swap count fell by.
 - No more is back from swap than the swap counts fell by, and so none is if no count fell.
 

@@ -1,4 +1,4 @@
-import ./samples { anonymous, file, named }
+import ./samples { anonymous, file, guard, named }
 import ./simulated { Range, Space, Step }
 
 // The changes that are found after the steps, and the space that knows the truth.
@@ -156,6 +156,16 @@ test "nor when they leave or join a region that looks like an arena" {
   left = between([Region { ..whole, swap: 600 }], [half, Region { ..elsewhere, resident: 600 }])
   joined = between([half, Region { ..elsewhere, swap: 600 }], [Region { ..whole, resident: 600 }])
   expect (reported_as_new(left), reported_as_new(joined)) == (0, 0)
+}
+
+test "an arena that grows into its own reserve isn't where vanished swap went" {
+  before = [
+    anonymous(100, 200, 0, swap: 60),
+    Region { ..anonymous(65_536, 65_668, 100), is_unreserved: true },
+    guard(65_668, 131_072),
+  ]
+  after = [Region { ..before[1], end: 66_000 * 1024, resident: 400 }, guard(66_000, 131_072)]
+  expect between(before, after).map(change => change.growth()) == [-60, 300]
 }
 
 // Returns the growth, and what came back from swap and went out to it.

@@ -107,12 +107,12 @@ fn settle(edit found: List<Change>, group: [Size]) {
   }
 }
 
-// An arena is only known by its shape, so one that came or went may be a region that moved.
+// An arena is only known by its shape, so a part that came or went may be a region that moved.
 fn is_suspect(change: Change) -> Bool {
   claim result
     or change.role is :heap | :main_stack | :kernel
     or (change.role is :arena and change.gained is none and change.vacated is none)
 
-  came_or_went = change.lineage.before.is_empty() or change.lineage.after.is_empty()
+  came_or_went = change.gained is not none or change.vacated is not none
   change.can_move() or (change.role is :arena and came_or_went)
 }
