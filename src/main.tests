@@ -78,6 +78,15 @@ test "diff compares snapshots, and plain copies of smaps" with scenarios {
   })
 }
 
+// That's what `ssh -t` and `docker exec -t` make of it.
+test "the heap is still the heap in a copy whose lines end in CR LF" with scenarios {
+  with_service(() => {
+    write_file("a", heap(100).replace("\n", "\r\n"))
+    write_file("b", heap(400).replace("\n", "\r\n"))
+    expect run_command("diff a b").stdout.contains("1. Heap: main heap\n")
+  })
+}
+
 test "diff refuses snapshots of different address spaces" with scenarios {
   other_process = "the snapshots are of different processes"
   (path, contents, reason) = each(
