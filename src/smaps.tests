@@ -96,3 +96,16 @@ test "a region that runs on into the counts of a later one is refused" {
     sample.replace("THPeligible:           0", each("Rss: 4 kB", "Swap: 4 kB"))
   ) fails Malformed { line_number: 7, problem: :repeated }
 }
+
+table Blank       | text: Str {
+  space           | " "
+  tab             | "\t"
+  carriage_return | "\r"
+}
+
+test "blanks that a terminal or an editor leaves at the ends of lines change nothing" (
+  blanks: List<Blank>,
+) {
+  line_end = blanks.map(blank => blank.text).join("") + "\n"
+  expect parse("\n{sample}".replace("\n", line_end)) == parse(sample)
+}
