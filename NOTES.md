@@ -38,6 +38,7 @@
   copy of smaps doesn't name its process, so it's accepted, and the report says that. A series is
   refused at the first snapshot that disagrees with any before it.
 - A copy of smaps has to end in a newline, as the kernel's text does, or it's taken as cut short.
+  Blanks at the end of a line, such as a CR, are ignored, even in a file's name.
 - Files whose names differ only in numbers are one family. Unlabeled anonymous regions form families
   by cause, permissions and size.
 - If a watched process ends, `watch` prints the report up to its last snapshot, says why it stopped,

@@ -29,8 +29,9 @@ type Draft {
 // Returns the regions in address order.
 pub fn parse(text: [u8]) -> List<Region> {
   var found = List<Region>(), open: Draft? = none, line_number = 0
-  for line in text.split('\n') {
+  for padded in text.split('\n') {
     line_number += 1
+    line = padded.trim_end()  // A copy that was made through a terminal has CR LF.
     if line.is_empty() { continue }
 
     if edit open is some(draft) {
