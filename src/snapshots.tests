@@ -41,6 +41,10 @@ test "a saved snapshot with impossible regions is refused" {
   expect decode(sample().encode().replace(right, wrong).bytes) fails Damaged { .. }
 }
 
+test "a saved snapshot that has lost a count is refused" {
+  expect decode(sample().encode().replace(`"resident":8,`, "").bytes) fails Damaged { .. }
+}
+
 test "a saved snapshot with no regions is refused" {
   expect decode(Snapshot { ..sample(), regions: [] }.encode().bytes) fails Damaged { .. }
 }
