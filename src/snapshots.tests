@@ -45,6 +45,31 @@ test "a saved snapshot that has lost a count is refused" {
   expect decode(sample().encode().replace(`"resident":8,`, "").bytes) fails Damaged { .. }
 }
 
+// The path of every named member, at any depth.
+fn member_paths(node: json.Node) -> List<List<Text>> {
+  var paths = List<List<Text>>()
+  match node.value() {
+    :object(members) => for member in members {
+      paths.push([member.name])
+      for path in member_paths(member.value) { paths.push([copy member.name] + path) }
+    }
+    :list(items) => for at, item in items.list() {
+      for path in member_paths(item) { paths.push(["{at}"] + path) }
+    }
+    else => {}
+  }
+
+  paths
+}
+
+test "so is one that has lost any other field" {
+  doc = json.parse(sample().encode().bytes)
+  path = each(member_paths(doc.root()))
+  var tree = doc.tree()
+  expect tree.remove_at(path.map(step => step[..])) is not none
+  expect decode(tree.json().bytes) fails Damaged { .. }
+}
+
 test "a saved snapshot with no regions is refused" {
   expect decode(Snapshot { ..sample(), regions: [] }.encode().bytes) fails Damaged { .. }
 }
