@@ -134,10 +134,9 @@ The proofs start from the regions that were read, and stop at the figures and do
 
 ## What's checked as it runs
 
-A snapshot is refused if it's cut short, or has no regions, or has any that are impossible or
-overlap. These can't be noticed:
+A snapshot is refused if it's cut short, has lost a field, has no regions, or has any that are
+impossible or overlap. These can't be noticed:
 - A plain copy of smaps that was cut exactly between two regions.
-- Damage that leaves possible regions, such as a changed digit or a missing region. A count that's
-  missing from a saved snapshot is read as 0.
+- Damage that leaves possible regions, such as a changed digit or a missing region.
 - An exec that leaves the code and the stack at the addresses that they had, which can happen if
   address randomization is off.

@@ -35,11 +35,29 @@ pub fn Snapshot.encode(self) -> Text { json.encode(self) + "\n" }
 // Reads a saved snapshot, or a plain copy of /proc/PID/smaps.
 pub fn decode(contents: [u8]) -> Snapshot {
   if contents.starts_with("\{") {
-    saved = json.decode_saved<Snapshot>(contents) catch e { fail Damaged { reason: "{e}" } }
+    saved = decode_json(contents) catch e { fail Damaged { reason: "{e}" } }
+    if saved.origin is none { fail Damaged { reason: "it doesn't name its process" } }
     if saved.regions.is_empty() { fail Damaged { reason: smaps.Problem.empty.message } }
     return saved
   }
 
   found = smaps.parse(contents) catch e { fail Damaged { reason: e.reason() } }
   Snapshot { origin: none, regions: found }
+}
+
+// These are always saved, so one that's missing was lost, and mustn't be read as its default.
+const fields_with_defaults: [Str] = [
+  "backing", "offset", "name", "is_unreserved", "resident", "swap",
+]
+
+fn decode_json(contents: [u8]) -> Snapshot {
+  saved = json.decode_saved<Snapshot>(contents)
+  doc = json.parse(contents)
+  for region in doc.at("regions").items() {
+    for field in fields_with_defaults {
+      if region.get(field) is none { fail region.at(field).error("is missing") }
+    }
+  }
+
+  saved
 }
