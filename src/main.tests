@@ -122,6 +122,25 @@ test "a plain copy in a series doesn't hide that the snapshots around it are of 
   })
 }
 
+// Saves the snapshots a, b and c, in that order, and a plain copy.
+fn save_series() {
+  for name in ["a", "b", "c"] {
+    _ = run_command("snap 42 {name}")
+    scenarios.wait(1m)
+  }
+
+  write_file("copy", heap(100))
+}
+
+test "a series says if it's out of order, or has a plain copy in the middle" with scenarios {
+  with_service(() => {
+    save_series()
+    expect run_command("diff a c b").stdout
+      .contains("\nCareful: the snapshots weren't given oldest first.\n")
+    expect run_command("diff a copy b").stdout.contains("so that wasn't checked.\n")
+  })
+}
+
 test "diff refuses a file that's missing or damaged" with scenarios {
   with_service(() => {
     _ = run_command("snap 42 a")
