@@ -129,7 +129,7 @@ fn save_series() {
     scenarios.wait(1m)
   }
 
-  write_file("copy", heap(100))
+  write_file("plain_copy", heap(100))
 }
 
 test "a series says if it's out of order, or has a plain copy in the middle" with scenarios {
@@ -137,7 +137,24 @@ test "a series says if it's out of order, or has a plain copy in the middle" wit
     save_series()
     expect run_command("diff a c b").stdout
       .contains("\nCareful: the snapshots weren't given oldest first.\n")
-    expect run_command("diff a copy b").stdout.contains("so that wasn't checked.\n")
+    expect run_command("diff a plain_copy b").stdout.contains("so that wasn't checked.\n")
+  })
+}
+
+type Saved = a | b | c | plain_copy
+
+test "a report warns just if any two snapshots are out of order, or any is a plain copy" (
+  first: Saved,
+  second: Saved,
+  rest: [Saved?; 3],
+) with scenarios {
+  given = [first, second] + rest.filter_map(file => file)
+  with_service(() => {
+    save_series()
+    report = run_command("diff {given.map(file => file.name).join(" ")}").stdout
+    dated = given.filter(file => file != :plain_copy).map(file => Int(file))
+    expect report.count("Careful: ") == if dated.is_sorted() { 0 } else { 1 }
+    expect report.count("wasn't checked") == if given.has(:plain_copy) { 1 } else { 0 }
   })
 }
 
