@@ -13,10 +13,13 @@ const members_shown = 3
 // How many families, and how many uncertain matches, are listed.
 pub type Top = Int where it >= 1
 
-pub fn text(comparison: Comparison, top: Top) -> Text {
+// What's amiss in a series, which a comparison of its first and last snapshots may not show.
+pub data Caveats { has_plain_copy: Bool = false, is_out_of_order: Bool = false }
+
+pub fn text(comparison: Comparison, top: Top, caveats: Caveats = Caveats {}) -> Text {
   by_cause = breakdown.by_cause(comparison)
   sections: List<Text> = [
-    headline(comparison, by_cause.total.back_from_swap),
+    subject(comparison, caveats) + headline(comparison, by_cause.total.back_from_swap),
     totals(comparison),
     causes(by_cause),
     ranking(comparison.families, top),
@@ -27,33 +30,46 @@ pub fn text(comparison: Comparison, top: Top) -> Text {
   sections.filter(section => not section.is_empty()).join("\n")
 }
 
-fn headline(comparison: Comparison, back: Int) -> Text {
-  var lines = ""
+// Says what was compared, and warns of what's amiss with it.
+fn subject(comparison: Comparison, caveats: Caveats) -> Text {
+  var lines = "", is_reversed = false
   if comparison.from is some(from) and comparison.to is some(to) {
     lines.add("{printf.replace_control_chars(to.name)} (pid {to.identity.pid}), ")
     lines.add("from {formats.moment(from.taken)} to {formats.moment(to.taken)}\n")
-    if to.taken < from.taken { lines.add("Careful: the later snapshot was given first.\n") }
-  } else {
+    is_reversed = to.taken < from.taken
+  }
+
+  if is_reversed {
+    lines.add("Careful: the later snapshot was given first.\n")
+  } else if caveats.is_out_of_order {
+    lines.add("Careful: the snapshots weren't given oldest first.\n")
+  }
+
+  if comparison.from is none or comparison.to is none or caveats.has_plain_copy {
     lines.add("A plain copy of smaps doesn't name its process, so that wasn't checked.\n")
   }
 
+  lines
+}
+
+fn headline(comparison: Comparison, back: Int) -> Text {
   growth = comparison.growth()
-  lines.add(match growth.sign() {
+  var line: Text = match growth.sign() {
     1 => "It grew by {rounded(growth)}."
     0 => "Its total didn't change."
     else => "It shrank by {rounded(-growth)}."
-  })
+  }
 
   out = comparison.total(change => change.out_to_swap())
   if back > 0 {
-    lines.add(" {rounded(back)} came back from swap, which isn't growth.")
+    line.add(" {rounded(back)} came back from swap, which isn't growth.")
   }
 
   if out > 0 {
-    lines.add(" {rounded(out)} went out to swap, and is still held.")
+    line.add(" {rounded(out)} went out to swap, and is still held.")
   }
 
-  lines + "\n"
+  line + "\n"
 }
 
 fn totals(comparison: Comparison) -> Text {

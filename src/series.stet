@@ -2,7 +2,7 @@
 import io
 import ./comparisons { Comparison }
 import ./export
-import ./report { Top }
+import ./report { Caveats, Top }
 import ./snapshots { Origin, Snapshot }
 
 pub type Style = text(top: Top) | json
@@ -14,6 +14,8 @@ pub type Series {
   owner: Origin?,  // The first that any snapshot gave, since a plain copy of smaps has none.
   first: Snapshot,
   latest: Snapshot? = none,
+  last_taken: Moment?,  // The last time that any snapshot gave.
+  caveats: Caveats,
 }
   claim belongs_to(@first, @owner)
   claim if @latest is some(last) { belongs_to(last, @owner) }
@@ -23,7 +25,15 @@ spec fn belongs_to(snapshot: Snapshot, owner: Origin?) -> Bool {
 }
 
 pub fn Series.new(take first: Snapshot, style: Style, shows_intervals: Bool) -> Series {
-  Series { style, shows_intervals, owner: first.origin, first }
+  caveats = Caveats { has_plain_copy: first.origin is none }
+  Series {
+    style,
+    shows_intervals,
+    owner: first.origin,
+    last_taken: first.origin?.taken,
+    caveats,
+    first,
+  }
 }
 
 pub fn Series.add(edit self, take next: Snapshot) {
@@ -38,6 +48,13 @@ pub fn Series.add(edit self, take next: Snapshot) {
     } else {
       @print_interval(comparisons.compare(@first, next), is_first: true)
     }
+  }
+
+  if next.origin is some(origin) {
+    if @last_taken is some(taken) and origin.taken < taken { @caveats.is_out_of_order = true }
+    @last_taken = origin.taken
+  } else {
+    @caveats.has_plain_copy = true
   }
 
   if @owner is none { @owner = next.origin }
@@ -61,7 +78,7 @@ pub fn Series.finish(self) {
   match @style {
     :text(top) => {
       if @shows_intervals { io.write_stdout("\n") }
-      io.write_stdout(report.text(whole, top))
+      io.write_stdout(report.text(whole, top, @caveats))
     }
     :json => io.write_stdout(export.text(whole, :whole))
   }
