@@ -49,6 +49,16 @@ test "snap says why a process can't be read, and saves nothing" with scenarios {
   })
 }
 
+test "a process whose main thread has ended isn't said to have exited" with scenarios {
+  with_service(() => {
+    write_file("/proc/42/stat", "42 (api) Z{" 0".repeat(16)} 2 0 500 0 0 0 0 0 0 0 0\n")
+    write_file("/proc/42/smaps", "")
+    expect run_command("snap 42 a") == refusal(
+      "the main thread of process 42 has ended, so give another thread's id, from /proc/42/task"
+    )
+  })
+}
+
 test "of two snaps to one file at once, one is refused" with scenarios {
   with_service(() => {
     runs = [scenarios.start_command("snap 42 a"), scenarios.start_command("snap 42 a")]
