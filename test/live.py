@@ -7,6 +7,7 @@ import shutil
 import signal
 import subprocess
 import sys
+from pathlib import Path
 
 PROGRAM = os.environ["PROGRAM"]
 MIB = 1 << 20
@@ -155,6 +156,21 @@ def processes_that_end_or_exec():
     assert "there's no process" in run("since", first, code=1)
 
 
+def a_process_that_outlives_its_main_thread():
+    with Subject() as subject:
+        subject.send("retire")
+        while Path(f"/proc/{subject.pid}/smaps").read_text():
+            pass
+        tasks = re.search(r"/proc/\d+/task", run("snap", subject.pid, "retired.json", code=1))
+        assert tasks, "it should say where to find a thread that's still running"
+
+        [thread] = set(os.listdir(tasks[0])) - {str(subject.pid)}
+        run("snap", thread, "retired.json")
+        subject.fill("map", BASE, 4 * MIB)
+        report = json.loads(run("since", "retired.json", "--json"))
+        assert verdict(report, BASE) == ("new_anonymous", "new", 4, [])
+
+
 def watch_reports_at_ctrl_c():
     with Subject() as subject:
         watch = subprocess.Popen([PROGRAM, "watch", str(subject.pid), "--every", "50ms"], stdout=subprocess.PIPE, text=True)
@@ -175,4 +191,5 @@ each_kind_of_change()
 a_free_and_an_allocation_are_never_a_certain_move()
 regions_that_split_and_merge_while_they_are_read()
 processes_that_end_or_exec()
+a_process_that_outlives_its_main_thread()
 watch_reports_at_ctrl_c()

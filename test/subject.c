@@ -27,6 +27,8 @@ static void *churn(void *length) {
   }
 }
 
+static void *serve(void *);
+
 static long obey(const char *verb, char *at, long length, char *to, long new_length) {
   int writable = PROT_READ | PROT_WRITE;
   pthread_t thread;
@@ -54,16 +56,22 @@ static long obey(const char *verb, char *at, long length, char *to, long new_len
     churned = at;
     return pthread_create(&thread, NULL, churn, (void *)length) ? -1 : 0;
   }
+  if (!strcmp(verb, "retire") && !pthread_create(&thread, NULL, serve, NULL)) pthread_exit(NULL);
   if (!strcmp(verb, "exec")) return execlp("cat", "cat", NULL);
   return -1;
 }
 
-int main(void) {
-  prctl(PR_SET_THP_DISABLE, 1, 0, 0, 0);  // So that touching a page takes just that page.
+static void *serve(void *unused) {
   char verb[16];
   long at, length, to, new_length;
   while (scanf("%15s %ld %ld %ld %ld", verb, &at, &length, &to, &new_length) == 5) {
     printf("%ld\n", obey(verb, (char *)at, length, (char *)to, new_length));
     fflush(stdout);
   }
+  return NULL;
+}
+
+int main(void) {
+  prctl(PR_SET_THP_DISABLE, 1, 0, 0, 0);  // So that touching a page takes just that page.
+  serve(NULL);
 }
