@@ -44,3 +44,4 @@
   by cause, permissions and size.
 - If a watched process ends, `watch` prints the report up to its last snapshot, says why it stopped,
   and exits with 1.
+- A process whose main thread has ended is read by another thread's id, and the refusal says so.

@@ -4,7 +4,7 @@ import io
 import ./smaps
 import ./snapshots { Identity, Origin, Pid, Snapshot }
 
-pub type Cause = gone | no_memory | denied | unsettled | unreadable(Text)
+pub type Cause = gone | no_memory | no_main_thread | denied | unsettled | unreadable(Text)
 
 pub data Failure { pid: Pid, cause: Cause }
 
@@ -12,6 +12,8 @@ pub fn Failure.reason(self) -> Text {
   match @cause {
     :gone => "there's no process {@pid}"
     :no_memory => "process {@pid} has no memory: it has exited, or is a kernel thread"
+    :no_main_thread => "the main thread of process {@pid} has ended, "
+      + "so give another thread's id, from /proc/{@pid}/task"
     :denied => "process {@pid} can only be read by its own user, or by root"
     :unsettled => "the regions of process {@pid} kept changing while they were read"
     :unreadable(why) => "process {@pid} can't be read: {why}"
@@ -24,16 +26,17 @@ const attempts = 10
 
 pub fn take_snapshot(pid: Pid) -> Snapshot {
   for _ in 0..attempts {
-    earlier = read_origin(pid)
+    earlier = read_status(pid).origin
     text = read(pid, "/proc/{pid}/smaps")
 
     // If the process exits or runs another program meanwhile, smaps just ends early.
-    origin = read_origin(pid)
+    Status { origin, thread_count } = read_status(pid)
     if origin.identity != earlier.identity { continue }
 
     found = smaps.parse(text) catch e {
       match e.problem {
         :overlapping => continue
+        :empty if thread_count > 1 => fail Failure { pid, cause: :no_main_thread }
         :empty => fail Failure { pid, cause: :no_memory }
         else => fail Failure { pid, cause: :unreadable(e.reason()) }
       }
@@ -45,7 +48,9 @@ pub fn take_snapshot(pid: Pid) -> Snapshot {
   fail Failure { pid, cause: :unsettled }
 }
 
-fn read_origin(pid: Pid) -> Origin {
+data Status { origin: Origin, thread_count: u64 }
+
+fn read_status(pid: Pid) -> Status {
   stat = read(pid, "/proc/{pid}/stat").utf8_lossy()
   boot_id = io.read_text("/proc/sys/kernel/random/boot_id") catch e {
     fail Failure { pid, cause: :unreadable("{e}") }
@@ -56,7 +61,7 @@ fn read_origin(pid: Pid) -> Origin {
 }
 
 // The name is in parentheses, and may have spaces and parentheses of its own.
-fn parse_stat(stat: Str, pid: Pid, boot_id: Str, taken: Moment) -> Origin? {
+fn parse_stat(stat: Str, pid: Pid, boot_id: Str, taken: Moment) -> Status? {
   (head, some(tail)) = stat.cut_last(')') else return none
   (_, some(name)) = head.cut('(') else return none
   fields = tail.words().list()
@@ -68,7 +73,7 @@ fn parse_stat(stat: Str, pid: Pid, boot_id: Str, taken: Moment) -> Origin? {
     stack_address: try stat_field(fields, 28),
   }
 
-  Origin { identity, name, taken }
+  Status { origin: Origin { identity, name, taken }, thread_count: try stat_field(fields, 20) }
 }
 
 // proc(5) numbers the fields from 1, and the first one after the name is 3.
@@ -94,9 +99,9 @@ fn read(pid: Pid, path: Path) -> List<u8> {
 test "a process's name may look like the fields after it" {
   stat = "7 (a) R 1 (b) S 1 7 7 0 -1 4194304 1 0 0 0 0 0 0 0 20 0 1 0 4783 3133440 387 "
     + "18446744073709551615 94314537197568 94314537217449 140731092556160 0 0\n"
-  origin = parse_stat(stat, 7, "boot", Moment.epoch()) else panic("expected it to parse")
-  expect origin.name == "a) R 1 (b"
-  expect origin.identity == Identity {
+  status = parse_stat(stat, 7, "boot", Moment.epoch()) else panic("expected it to parse")
+  expect status.origin.name == "a) R 1 (b" and status.thread_count == 1
+  expect status.origin.identity == Identity {
     pid: 7,
     boot_id: "boot",
     start_ticks: 4783,
