@@ -59,6 +59,15 @@ test "a process whose main thread has ended isn't said to have exited" with scen
   })
 }
 
+// Its main thread is a zombie, while another is still releasing the memory.
+test "nor is a process that was just killed said to be still running" with scenarios {
+  with_service(() => {
+    write_file("/proc/42/stat", "42 (api) Z{" 0".repeat(16)} 2 0 500 0 0 0 0 0 0 0 0\n")
+    write_file("/proc/42/smaps", "")
+    expect run_command("snap 42 a").stderr.contains("process 42 is exiting")
+  })
+}
+
 test "of two snaps to one file at once, one is refused" with scenarios {
   with_service(() => {
     runs = [scenarios.start_command("snap 42 a"), scenarios.start_command("snap 42 a")]
