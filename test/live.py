@@ -1,5 +1,6 @@
 #!/usr/bin/env python3
 """Tries the built program on a real process, whose memory is changed in known ways."""
+import itertools
 import json
 import os
 import re
@@ -171,6 +172,22 @@ def a_process_that_outlives_its_main_thread():
         assert verdict(report, BASE) == ("new_anonymous", "new", 4, [])
 
 
+def however_a_process_ends_watch_says_so():
+    endings = subprocess.Popen.kill, lambda process: process.stdin.close()
+    for end, thread_count in itertools.product(endings, [0, 1, 8]):
+        with Subject() as subject:
+            subject.fill("map", BASE, 200 * MIB)  # Releasing this takes several intervals.
+            for _ in range(thread_count):
+                subject.do("thread")
+            command = [PROGRAM, "watch", str(subject.pid), "--every", "1ms"]
+            watch = subprocess.Popen(command, stdout=subprocess.PIPE, stderr=subprocess.PIPE, text=True)
+            watch.stdout.readline()
+            end(subject.process)
+            report, reason = watch.communicate(timeout=60)
+            assert watch.returncode == 1 and "\nRegions: " in report
+            assert "has exited" in reason or "is exiting" in reason, reason
+
+
 def watch_reports_at_ctrl_c():
     with Subject() as subject:
         watch = subprocess.Popen([PROGRAM, "watch", str(subject.pid), "--every", "50ms"], stdout=subprocess.PIPE, text=True)
@@ -192,4 +209,5 @@ a_free_and_an_allocation_are_never_a_certain_move()
 regions_that_split_and_merge_while_they_are_read()
 processes_that_end_or_exec()
 a_process_that_outlives_its_main_thread()
+however_a_process_ends_watch_says_so()
 watch_reports_at_ctrl_c()
