@@ -44,4 +44,5 @@
   by cause, permissions and size.
 - If a watched process ends, `watch` prints the report up to its last snapshot, says why it stopped,
   and exits with 1.
-- A process whose main thread has ended is read by another thread's id, and the refusal says so.
+- A process whose main thread has ended is read by another thread's id, and the refusal says so. Its
+  stat can look just like that of a process that's exiting, so the refusal gives both causes.

@@ -54,7 +54,8 @@ test "a process whose main thread has ended isn't said to have exited" with scen
     write_file("/proc/42/stat", "42 (api) Z{" 0".repeat(16)} 2 0 500 0 0 0 0 0 0 0 0\n")
     write_file("/proc/42/smaps", "")
     expect run_command("snap 42 a") == refusal(
-      "the main thread of process 42 has ended, so give another thread's id, from /proc/42/task"
+      "process 42 is exiting, or else only its main thread has ended: "
+        + "if it goes on running, give another thread's id, from /proc/42/task"
     )
   })
 }

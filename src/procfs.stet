@@ -12,8 +12,8 @@ pub fn Failure.reason(self) -> Text {
   match @cause {
     :gone => "there's no process {@pid}"
     :no_memory => "process {@pid} has no memory: it has exited, or is a kernel thread"
-    :no_main_thread => "the main thread of process {@pid} has ended, "
-      + "so give another thread's id, from /proc/{@pid}/task"
+    :no_main_thread => "process {@pid} is exiting, or else only its main thread has ended: "
+      + "if it goes on running, give another thread's id, from /proc/{@pid}/task"
     :denied => "process {@pid} can only be read by its own user, or by root"
     :unsettled => "the regions of process {@pid} kept changing while they were read"
     :unreadable(why) => "process {@pid} can't be read: {why}"
