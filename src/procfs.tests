@@ -8,8 +8,9 @@ with Fs, Disk, FileInfo, FileControl = FakeDisk.new()
 fn will_read(text: Str) { Fs.read.answer_next(:ok(copy text.bytes)) }
 
 // The addresses are 0 once the process has exited.
-fn will_read_origin(start_ticks: Int = 500, address: Int = 4096) {
-  will_read("42 (api) S{" 0".repeat(18)} {start_ticks} 0 0 0 {address} 0 {address} 0 0\n")
+fn will_read_origin(start_ticks: Int = 500, address: Int = 4096, mapped_mib: Int = 0) {
+  size = mapped_mib << 20
+  will_read("42 (api) S{" 0".repeat(18)} {start_ticks} {size} 0 0 {address} 0 {address} 0 0\n")
   will_read("first-boot\n")
 }
 
@@ -59,6 +60,29 @@ test "if regions merge while they're read, it reads them again" {
 test "it gives up on regions that never settle" {
   for _ in 0..attempts { will_read_steadily(merged_meanwhile) }
   expect take_snapshot(42) fails Failure { pid: 42, cause: :unsettled }
+}
+
+// Smaps lists regions of these sizes, and stat has the others just before and after. All are MiB.
+fn will_read_sizes(before: Int, listed: [Int], after: Int) {
+  var text = copy one_region
+  for at, size in listed {
+    start = (at + 1) << 32
+    text.add(mapping("{start.hex(1)}-{(start + (size << 20)).hex(1)}"))
+  }
+
+  will_read_origin(mapped_mib: before)
+  will_read(text)
+  will_read_origin(mapped_mib: after)
+}
+
+fn sizes_taken() -> List<Int> {
+  take_snapshot(42).regions[1..].map(region => region.size() / 1024)
+}
+
+test "a region that moves while it's read isn't counted twice, or lost" {
+  will_read_sizes(100, List.filled(each(2, 0), 100), 100)
+  will_read_sizes(100, [100], 100)
+  expect sizes_taken() == [100]
 }
 
 test "text that it can't understand is never a snapshot" {
