@@ -85,6 +85,32 @@ test "a region that moves while it's read isn't counted twice, or lost" {
   expect sizes_taken() == [100]
 }
 
+type Tens = Int where 1 <= it <= 6
+data Sizes { before: Tens, listed: Tens, after: Tens }  // In tens of MiB.
+
+// How far what's listed is from any size that the process had on its way from one to the other.
+fn Sizes.error(self) -> Int {
+  var nearest = Int.max_value()
+  for size in min(@before, @after)..=max(@before, @after) {
+    nearest = min(nearest, (@listed - size).abs())
+  }
+
+  nearest
+}
+
+test "however regions come and go, there's a snapshot, and no read is nearer the true size" (
+  first: Sizes,
+  rest: List<Sizes>,
+) {
+  reads = List.filled_by(attempts, at => ([first] + rest)[at % (rest.size + 1)])
+  for at, sizes in reads {
+    // The first region's size tells which read it was.
+    will_read_sizes(sizes.before * 10 + 1, [at + 1, sizes.listed * 10 - at], sizes.after * 10 + 1)
+  }
+
+  expect reads[sizes_taken()[0] - 1].error() == reads.map(sizes => sizes.error()).min()
+}
+
 test "text that it can't understand is never a snapshot" {
   will_read_steadily(two_regions.trim_end())
   expect take_snapshot(42) fails Failure {
