@@ -42,6 +42,8 @@
   Blanks at the end of a line, such as a CR, are ignored, even in a file's name.
 - Files whose names differ only in numbers are one family. Unlabeled anonymous regions form families
   by cause, permissions and size.
+- Smaps is read again if its regions overlap, or if their total size is 1 MiB or more outside the
+  process's sizes just before and after. After 10 reads, the nearest one with no overlap is used.
 - If a watched process ends, `watch` prints the report up to its last snapshot, says why it stopped,
   and exits with 1.
 - A process whose main thread has ended is read by another thread's id, and the refusal says so. Its

@@ -118,7 +118,8 @@ stat, and the boot's id.
 
 The proofs start from the regions that were read, and stop at the figures and doubts to be printed.
 
-- Reading /proc and snapshots, including from a process that exits or execs in the middle.
+- Reading /proc and snapshots, including from a process that exits, execs or moves a region in the
+  middle.
 - Printing, as text and as JSON: that the printed tables add up, and that each line has its "?".
 - Telling a region's use, and so whether it's anonymous, and which cause and family it's in. The
   proofs take those as given.
@@ -140,3 +141,7 @@ impossible or overlap. These can't be noticed:
 - Damage that leaves possible regions, such as a changed digit or a missing region.
 - An exec that leaves the code and the stack at the addresses that they had, which can happen if
   address randomization is off.
+
+The process runs while it's read, so a region that moves just then can be listed twice, or not at
+all. Each read is checked against the process's own size, and made again if it's off by 1 MiB or
+more. If ten reads are all off, the nearest is used, with no warning.

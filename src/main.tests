@@ -2,7 +2,7 @@
 import server/scenarios { CommandResult, read_file_bytes, run_command, write_file }
 
 fn stat(start_ticks: Int = 500, stack_address: Int = 9000) -> Text {
-  "42 (api) S{" 0".repeat(18)} {start_ticks} 0 0 0 4096 8192 {stack_address} 0 0\n"
+  "42 (api) S{" 0".repeat(18)} {start_ticks} {128 << 20} 0 0 4096 8192 {stack_address} 0 0\n"
 }
 
 fn heap(resident: Int, swap: Int = 0) -> Text {

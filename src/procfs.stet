@@ -1,6 +1,7 @@
 // Takes snapshots of a running process. It only reads /proc, so the process is never stopped, and
 // none of its pages is touched.
 import io
+import ./regions { Region }
 import ./smaps
 import ./snapshots { Identity, Origin, Pid, Snapshot }
 
@@ -24,31 +25,51 @@ pub fn Failure.reason(self) -> Text {
 // inconsistent is made again.
 const attempts = 10
 
+// A busy process maps and unmaps small regions all the time, and stat leaves out [vsyscall].
+const tolerated_error_kib = 1024
+
+data Reading { snapshot: Snapshot, error_kib: Int }
+
 pub fn take_snapshot(pid: Pid) -> Snapshot {
+  var best: Reading? = none
   for _ in 0..attempts {
-    earlier = read_status(pid).origin
+    earlier = read_status(pid)
     text = read(pid, "/proc/{pid}/smaps")
 
     // If the process exits or runs another program meanwhile, smaps just ends early.
-    Status { origin, thread_count } = read_status(pid)
-    if origin.identity != earlier.identity { continue }
+    later = read_status(pid)
+    if later.origin.identity != earlier.origin.identity { continue }
 
     found = smaps.parse(text) catch e {
       match e.problem {
         :overlapping => continue
-        :empty if thread_count > 1 => fail Failure { pid, cause: :no_main_thread }
+        :empty if later.thread_count > 1 => fail Failure { pid, cause: :no_main_thread }
         :empty => fail Failure { pid, cause: :no_memory }
         else => fail Failure { pid, cause: :unreadable(e.reason()) }
       }
     }
 
-    return Snapshot { origin, regions: found }
+    error_kib = size_error(found, earlier, later)
+    if best is none or best is some(other) and error_kib < other.error_kib {
+      best = Reading { snapshot: Snapshot { origin: later.origin, regions: found }, error_kib }
+    }
+
+    if error_kib < tolerated_error_kib { break }
   }
 
-  fail Failure { pid, cause: :unsettled }
+  best?.snapshot else fail Failure { pid, cause: :unsettled }
 }
 
-data Status { origin: Origin, thread_count: u64 }
+// A region that moves during a read may be listed at both of its addresses, or at neither. Returns
+// how far the regions' total size is outside those that the process had just before and after.
+fn size_error(found: [Region], earlier: Status, later: Status) -> Int {
+  listed = found.sum(region => Int(region.size()))
+  too_much = listed - max(earlier.mapped_kib, later.mapped_kib)
+  too_little = min(earlier.mapped_kib, later.mapped_kib) - listed
+  max(max(too_much, too_little), 0)
+}
+
+data Status { origin: Origin, thread_count: u64, mapped_kib: Int }
 
 fn read_status(pid: Pid) -> Status {
   stat = read(pid, "/proc/{pid}/stat").utf8_lossy()
@@ -73,7 +94,11 @@ fn parse_stat(stat: Str, pid: Pid, boot_id: Str, taken: Moment) -> Status? {
     stack_address: try stat_field(fields, 28),
   }
 
-  Status { origin: Origin { identity, name, taken }, thread_count: try stat_field(fields, 20) }
+  Status {
+    origin: Origin { identity, name, taken },
+    thread_count: try stat_field(fields, 20),
+    mapped_kib: Int((try stat_field(fields, 23)) / 1024),
+  }
 }
 
 // proc(5) numbers the fields from 1, and the first one after the name is 3.
@@ -100,7 +125,9 @@ test "a process's name may look like the fields after it" {
   stat = "7 (a) R 1 (b) S 1 7 7 0 -1 4194304 1 0 0 0 0 0 0 0 20 0 1 0 4783 3133440 387 "
     + "18446744073709551615 94314537197568 94314537217449 140731092556160 0 0\n"
   status = parse_stat(stat, 7, "boot", Moment.epoch()) else panic("expected it to parse")
-  expect status.origin.name == "a) R 1 (b" and status.thread_count == 1
+  expect status.origin.name == "a) R 1 (b"
+    and status.thread_count == 1
+    and status.mapped_kib == 3060
   expect status.origin.identity == Identity {
     pid: 7,
     boot_id: "boot",
