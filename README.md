@@ -123,6 +123,9 @@ The proofs start from the regions that were read, and stop at the figures and do
 - Printing, as text and as JSON: that the printed tables add up, and that each line has its "?".
 - Telling a region's use, and so whether it's anonymous, and which cause and family it's in. The
   proofs take those as given.
+- Working out which addresses a change gained or gave up, and whether its regions have different
+  names or uses. The proofs about guesses and arenas take those as given too.
+- That a move takes no more than its addresses can hold.
 - Finding moves, and finding all the rivals that make a file's move a guess.
 - The doubt about whether growth is in a new region or an old one, and that there are no needless
   doubts. Every change's doubts are compared with a plain model's, on drawn maps.
