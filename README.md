@@ -67,6 +67,8 @@ failure, and 2 for a wrong command line.
 - Counts can't show swapped pages leaving a region while others in it go out to swap between the
   same two snapshots. Only the net fall in its swap count is seen, so the rest of the pages that
   left may be shown as growth where they arrive. Snapshots that are closer together make that rarer.
+- Swapped pages that move may also be shown as growth if the region that they left acquired as many
+  new ones, or if they left or joined the heap or the main stack.
 - glibc's arenas (under Heap) and threads' stacks are known by their shape and neighbors.
 - The kernel gives counts for each region, and not for each page. So if one region frees swapped
   pages and acquires as many new ones, that looks like a return from swap. Pages of files and shared
