@@ -41,9 +41,6 @@ pub fn follow(edit found: List<Change>) {
     groups = group_ends(found, survivors, evidence)
     parts = parts_by_file(groups)
     for key, ends in groups {
-      invariant changes.only_moves_memory(old found, found)
-        and changes.only_moves_memory(grouped, found)
-
       for (departure, arrival, has_rivals) in pair_up(ends, evidence) {
         invariant changes.only_moves_memory(old found, found)
           and changes.only_moves_memory(grouped, found)

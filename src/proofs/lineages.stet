@@ -18,6 +18,7 @@ proof fn each_is_complete(found: [Lineage], before: [Region], after: [Region], a
         == regions_at(after, own.placement, own.start, own.end).count_of(region)
   } by {
     if placement_of(region) == own.placement and region.start < own.end and own.start < region.end {
+      // No other lineage has this region.
       prove every i in 0..found.size {
         i == at or (found[i].before.count_of(region) == 0 and found[i].after.count_of(region) == 0)
       }
