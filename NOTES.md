@@ -1,37 +1,24 @@
 # Notes
 
 ## Open questions
-- Rule 3 also gives way in two cases where swapped pages are moved by mremap and then come back.
-  Both show as growth with no mark. Should they be set against growth, as a guess?
-  - The pages left or joined the heap or the main stack, or an arena that kept its addresses.
-    Counting those would hide leaks whenever malloc releases swapped pages, which is far commoner.
-  - The region that they left acquired as many new pages. Its total didn't fall, so by the owner's
-    rule no swap vanished. The growth is the right amount, but it's shown in the wrong region.
 - Should the text report list a growing region whose family didn't grow? If one region gains 500 MiB
   and a like one releases 500, it now shows neither. Only the JSON has them.
-- Should snapshots be refused if the program's own file differs between them? With address
-  randomization off, an exec can pass rule 5's check. That would catch an exec of another file, but
-  not of the same one, and could refuse a process that remaps its own code.
-- May the program read /proc/PID/task? It could then follow a process whose main thread has ended.
-  Now a snapshot by a thread's id counts as another process's. But that folder has each thread's mem
-  file, which the limits keep out of reach for rule 6.
-- Should a saved snapshot be private to its user? It gives away the service's addresses, which /proc
-  hides from other users. For now the umask decides.
-- Should saved snapshots have a checksum? Rule 5 says that a damaged one never gives a report, but
-  a changed digit that leaves the regions possible goes unnoticed. A checksum would catch that, but
-  older builds would refuse the new files, and nobody could edit or reformat one. For now there's
-  none, and README.md says what can't be noticed.
 
 ## Rules that must always hold
 1. The changes that I'm shown add up exactly to the change between the snapshots' totals.
 2. A region that only splits or merges shows no growth.
-3. Pages that come back from swap are never shown as newly acquired memory. The one agreed exception
-   is when swapped pages leave a region while others in it go out to swap between the same two
-   snapshots. There the net fall in its swap count decides. The first open question has two more.
+3. Pages that come back from swap are never shown as newly acquired memory. There are three agreed
+   exceptions:
+   - Swapped pages leave a region while others in it go out to swap between the same two snapshots.
+     There the net fall in its swap count decides.
+   - Swapped pages move out of or into the heap, the main stack, or an arena that kept its addresses.
+   - Swapped pages move out of a region that acquired as many new ones, so its total didn't fall.
 4. A match that is a guess is marked as one.
-5. I never get a report from a damaged snapshot, or from snapshots of two different processes. (A
-   plain copy of smaps has no pid and no end mark, so it can only be checked in part.)
-6. Looking at my service doesn't disturb it, and a snapshot that I've saved is never overwritten.
+5. I never get a report from a damaged snapshot, or from snapshots of two different processes, as
+   far as the snapshots can tell. They have no checksum, and don't name the program's own file. A
+   plain copy of smaps has no pid and no end mark either.
+6. Looking at my service doesn't disturb it. A snapshot that I save is private to me, and never
+   overwrites a file.
 7. No region is said to have lost more swapped pages to others than its swap count fell by. Regions
    that are compared together count as one.
 8. If no region's swap count fell, nothing is reported as back from swap.

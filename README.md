@@ -17,6 +17,9 @@ each interval, as `watch` does, and then compares the first with the last. `--to
 families. `--json` prints every region, with one line for each report. The exit code is 1 for a
 failure, and 2 for a wrong command line.
 
+It doesn't read /proc/PID/task, so it can't follow a process once its main thread has ended. Give it
+another thread's id then. Such a snapshot can't be compared with an earlier one by the pid.
+
 ## Reading a report
 
     api (pid 5883), from 2027-01-06T06:20:43Z to 2027-01-06T14:20:45Z
@@ -68,7 +71,7 @@ failure, and 2 for a wrong command line.
   same two snapshots. Only the net fall in its swap count is seen, so the rest of the pages that
   left may be shown as growth where they arrive. Snapshots that are closer together make that rarer.
 - Swapped pages that move may also be shown as growth if the region that they left acquired as many
-  new ones, or if they left or joined the heap or the main stack.
+  new ones, or if they left or joined the heap, the main stack or an arena that kept its addresses.
 - glibc's arenas (under Heap) and threads' stacks are known by their shape and neighbors.
 - The kernel gives counts for each region, and not for each page. So if one region frees swapped
   pages and acquires as many new ones, that looks like a return from swap. Pages of files and shared
@@ -143,9 +146,10 @@ The proofs start from the regions that were read, and stop at the figures and do
 A snapshot is refused if it's cut short, has lost a field, has no regions, or has any that are
 impossible or overlap. These can't be noticed:
 - A plain copy of smaps that was cut exactly between two regions.
-- Damage that leaves possible regions, such as a changed digit or a missing region.
+- Damage that leaves possible regions, such as a changed digit or a missing region. There's no
+  checksum.
 - An exec that leaves the code and the stack at the addresses that they had, which can happen if
-  address randomization is off.
+  address randomization is off. The program's own file isn't checked.
 
 The process runs while it's read, so a region that moves just then can be listed twice, or not at
 all. Each read is checked against the process's own size, and made again if it's off by 1 MiB or
