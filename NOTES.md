@@ -41,6 +41,7 @@
   copy of smaps doesn't name its process, so it's accepted, and the report says that. A series is
   refused at the first snapshot that disagrees with any before it.
 - Snapshots are compared in the order given. If that isn't oldest first, the text report warns.
+- A umask that takes away the user's own rights, such as 0277, still narrows a snapshot's mode.
 - A copy of smaps has to end in a newline, as the kernel's text does, or it's taken as cut short.
   Blanks at the end of a line, such as a CR, are ignored, even in a file's name.
 - Files whose names differ only in numbers are one family. Unlabeled anonymous regions form families

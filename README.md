@@ -17,6 +17,10 @@ each interval, as `watch` does, and then compares the first with the last. `--to
 families. `--json` prints every region, with one line for each report. The exit code is 1 for a
 failure, and 2 for a wrong command line.
 
+A snapshot gives away the service's addresses, so `snap` saves it with mode 0600, and others can't
+read it while it's being written either. Files with any mode can be read. On a disk that ignores
+modes, such as FAT, the file has the mount's mode, and `snap` warns if others can read it.
+
 It doesn't read /proc/PID/task, so it can't follow a process once its main thread has ended. Give it
 another thread's id then. Such a snapshot can't be compared with an earlier one by the pid.
 
@@ -115,9 +119,9 @@ are compared together count as one.
 **Snapshots are of one process.** Two are refused exactly when both name their address spaces, and
 those differ. All the snapshots of a series that name one name the same.
 
-The compiler also checks that the only thing it writes is a file with a new name, and that it never
-signals or starts a process. Besides the files that you name, it can only read a process's smaps and
-stat, and the boot's id.
+The compiler also checks that it only writes by the library's call that saves a private file with a
+new name, and that it never signals or starts a process. Besides the files that you name, it can
+only read a process's smaps and stat, and the boot's id.
 
 ## What's only tested
 

@@ -9,8 +9,9 @@ import ./series { Series, Style }
 import ./snapshots { Pid, Snapshot }
 import ./watch
 
-// All that it ever writes is a file with a new name, and it never signals or starts a process.
-claim never uses files except [files.read, io.save_new]
+// All that it ever writes is a private file with a new name, and it never signals or starts a
+// process.
+claim never uses files except [files.read, io.save_new_private]
 claim never uses programs
 
 // Shows where a process's memory grew, by comparing snapshots of its memory map.
@@ -71,8 +72,9 @@ fn since(file: Path, style: Style) {
 }
 
 fn snap(pid: Pid, file: Path) {
-  // This morning's snapshot can't be taken again, so it's never replaced.
-  io.save_new(file, procfs.take_snapshot(pid).encode())
+  // This morning's snapshot can't be taken again, so it's never replaced. It's private because it
+  // has the process's addresses, which /proc hides from other users.
+  io.save_new_private(file, procfs.take_snapshot(pid).encode())
 }
 
 fn run(command: Command) {

@@ -1,4 +1,5 @@
 // These tests run the real main on a simulated machine, whose /proc is ordinary files.
+import file_details
 import server/scenarios { CommandResult, read_file_bytes, run_command, write_file }
 
 fn stat(start_ticks: Int = 500, stack_address: Int = 9000) -> Text {
@@ -34,6 +35,24 @@ test "snap saves a process's regions, and never replaces a file" with scenarios 
     expect run_command("snap 42 a") == refusal(`"a": it already exists`)
     expect saved("a").origin?.name == "api"
     expect saved("a").regions.map(region => region.held()) == [100]
+  })
+}
+
+fn mode_of(file: Path) -> Int? {
+  scenarios.main_host().run_function(() => file_details.metadata(file, follow: false)?.mode)
+}
+
+test "a saved snapshot is private whatever the umask, and one that isn't still opens"
+    with scenarios {
+  umask = each(0, 0o022, 0o077)
+  with_service(() => {
+    scenarios.main_host().edit_disk(disk => { disk.default_umask = umask })
+    expect run_command("snap 42 a") == CommandResult {}
+    expect mode_of("a") == 0o600
+
+    scenarios.main_host().run_function(() => file_details.chmod("a", 0o644))
+    expect run_command("since a").exit_code == 0
+    expect run_command("snap 42 a").exit_code == 1 and mode_of("a") == 0o644
   })
 }
 

@@ -188,6 +188,14 @@ def however_a_process_ends_watch_says_so():
             assert "has exited" in reason or "is exiting" in reason, reason
 
 
+def a_snapshot_is_private_whatever_the_umask():
+    with Subject() as subject:
+        for umask, mode in (0, 0o600), (0o022, 0o600), (0o277, 0o400):
+            name = f"umask-{umask:o}.json"
+            subprocess.run([PROGRAM, "snap", str(subject.pid), name], umask=umask, check=True)
+            assert os.stat(name).st_mode & 0o7777 == mode, name
+
+
 def watch_reports_at_ctrl_c():
     with Subject() as subject:
         watch = subprocess.Popen([PROGRAM, "watch", str(subject.pid), "--every", "50ms"], stdout=subprocess.PIPE, text=True)
@@ -210,4 +218,5 @@ regions_that_split_and_merge_while_they_are_read()
 processes_that_end_or_exec()
 a_process_that_outlives_its_main_thread()
 however_a_process_ends_watch_says_so()
+a_snapshot_is_private_whatever_the_umask()
 watch_reports_at_ctrl_c()
