@@ -307,9 +307,9 @@ fn old_leak(resident: Int) -> Text { mapping(0x7f01_0000_0000, 200, resident) }
 fn new_leak(resident: Int) -> Text { mapping(0x7f02_0000_0000, 1024, resident) }
 
 // Checks all that diff prints for these copies of smaps.
-fn expect_diff(copies: [Text], printed: Str) {
+fn expect_diff(copies: [Text], printed: Str, options: Str = "") {
   with_service(() => {
-    var command = "diff"
+    var command = "diff {options}"
     for at, contents in copies {
       write_file("copy{at}", contents)
       command.add(" copy{at}")
@@ -494,6 +494,161 @@ test "in each interval of a series, swap vanishes only as far as its count and t
      102,400  ?  7f0000000000 to 7f0100000000: swapped pages vanished there, and may have come back here
 
     Regions: 2 in place.
+
+    """)
+}
+
+// Two regions of 1 GiB, which are one family.
+fn twins(first: Int, second: Int) -> Text {
+  mapping(0x7f00_0000_0000, 1024, first) + mapping(0x7f00_8000_0000, 1024, second)
+}
+
+test "a leak is shown when a region of its family releases as much" with scenarios {
+  expect_diff([twins(100, 600), twins(600, 100)], """
+    A plain copy of smaps doesn't name its process, so that wasn't checked.
+    Its total didn't change.
+
+    KiB        Before    After  Change
+    Resident  716,800  716,800       0
+    In swap         0        0       0
+    Total     716,800  716,800       0
+
+    Cause  Growth  Resident  In swap  Back from swap
+    Total       0         0        0               0
+
+    Growth    Growing families
+         0    Grew in part: Existing anonymous regions: rw-p, 256 MiB or more each
+                   +512,000 at 7f0000000000-7f0040000000, in place
+                   -512,000 at 7f0080000000-7f00c0000000, in place
+         0    Total
+
+    Regions: 2 in place.
+
+    """)
+}
+
+// A region of 1 GiB, with the rest of its first line as given.
+fn mapping_of(start: u64, rest: Str, resident: Int) -> Text {
+  mapping(start, 1024, resident).replace("rw-p 00000000 00:00 0 ", rest)
+}
+
+// The heap grows, three families grow in part, and index.db shrinks.
+fn mixed_day() -> List<Text> {
+  [
+    mapping_of(0x5500_0000_0000, "rw-p 00000000 00:00 0 [heap]", 100)
+      + twins(100, 700)
+      + mapping_of(0x7f01_0000_0000, "r--s 00000000 08:01 11 /srv/seg-1.db", 40)
+      + mapping_of(0x7f02_0000_0000, "r--s 00000000 08:01 13 /srv/index.db", 80)
+      + mapping_of(0x7f02_8000_0000, "r--s 00000000 08:01 14 /srv/log-1", 9)
+      + mapping_of(0x7f03_0000_0000, "r--s 00000000 08:01 15 /srv/log-2", 1),
+    mapping_of(0x5500_0000_0000, "rw-p 00000000 00:00 0 [heap]", 101)
+      + twins(600, 100)
+      + mapping_of(0x7f01_8000_0000, "r--s 00000000 08:01 12 /srv/seg-2.db", 40)
+      + mapping_of(0x7f02_0000_0000, "r--s 00000000 08:01 13 /srv/index.db", 50)
+      + mapping_of(0x7f02_8000_0000, "r--s 00000000 08:01 14 /srv/log-1", 1)
+      + mapping_of(0x7f03_0000_0000, "r--s 00000000 08:01 15 /srv/log-2", 3),
+  ]
+}
+
+test "families that grew in part are in order of what their regions gained" with scenarios {
+  expect_diff(mixed_day(), """
+    A plain copy of smaps doesn't name its process, so that wasn't checked.
+    It shrank by 135.0 MiB.
+
+    KiB          Before    After    Change
+    Resident  1,054,720  916,480  -138,240
+    In swap           0        0         0
+    Total     1,054,720  916,480  -138,240
+
+    Cause                         Growth  Resident  In swap  Back from swap
+    Heap                          +1,024    +1,024        0               0
+    Existing anonymous regions  -102,400  -102,400        0               0
+    Mapped files                 -36,864   -36,864        0               0
+    Total                       -138,240  -138,240        0               0
+
+      Growth    Growing families
+      +1,024    1. Heap: main heap
+                     +1,024 at 550000000000-550040000000, in place
+    -102,400    Grew in part: Existing anonymous regions: rw-p, 256 MiB or more each
+                     +512,000 at 7f0000000000-7f0040000000, in place
+                     -614,400 at 7f0080000000-7f00c0000000, in place
+           0    Grew in part: Mapped files: /srv/seg-#.db
+                     +40,960 at 7f0180000000-7f01c0000000, new, /srv/seg-2.db
+                     -40,960 at 7f0100000000-7f0140000000, gone, /srv/seg-1.db
+      -6,144    Grew in part: Mapped files: /srv/log-#
+                     +2,048 at 7f0300000000-7f0340000000, in place, /srv/log-2
+                     -8,192 at 7f0280000000-7f02c0000000, in place, /srv/log-1
+     -30,720    1 that shrank
+    -138,240    Total
+
+    Regions: 6 in place, 1 new, 1 gone.
+
+    """)
+}
+
+test "--top allows as many that grew in part as that grew, and sums the rest" with scenarios {
+  expect_diff(
+    mixed_day(),
+    printed: """
+      A plain copy of smaps doesn't name its process, so that wasn't checked.
+      It shrank by 135.0 MiB.
+
+      KiB          Before    After    Change
+      Resident  1,054,720  916,480  -138,240
+      In swap           0        0         0
+      Total     1,054,720  916,480  -138,240
+
+      Cause                         Growth  Resident  In swap  Back from swap
+      Heap                          +1,024    +1,024        0               0
+      Existing anonymous regions  -102,400  -102,400        0               0
+      Mapped files                 -36,864   -36,864        0               0
+      Total                       -138,240  -138,240        0               0
+
+        Growth    Growing families
+        +1,024    1. Heap: main heap
+                       +1,024 at 550000000000-550040000000, in place
+      -102,400    Grew in part: Existing anonymous regions: rw-p, 256 MiB or more each
+                       +512,000 at 7f0000000000-7f0040000000, in place
+                       -614,400 at 7f0080000000-7f00c0000000, in place
+        -6,144    2 more that grew in part
+       -30,720    1 that shrank
+      -138,240    Total
+
+      Regions: 6 in place, 1 new, 1 gone.
+
+      """,
+    options: "--top 1",
+  )
+}
+
+test "a family that grew in part has its marks" with scenarios {
+  copies = [
+    mapping(0x7f00_0000_0000, 512, 100) + mapping(0x7f00_8000_0000, 1024, 600),
+    mapping(0x7f00_0000_0000, 600, 300) + mapping(0x7f00_8000_0000, 1024, 300),
+  ]
+  expect_diff(copies, """
+    A plain copy of smaps doesn't name its process, so that wasn't checked.
+    It shrank by 100.0 MiB.
+
+    KiB        Before    After    Change
+    Resident  716,800  614,400  -102,400
+    In swap         0        0         0
+    Total     716,800  614,400  -102,400
+
+    Cause                         Growth  Resident  In swap  Back from swap
+    Existing anonymous regions  -102,400  -102,400        0               0
+    Total                       -102,400  -102,400        0               0
+
+      Growth     Growing families
+    -102,400  ?  Grew in part: Existing anonymous regions: rw-p, 256 MiB or more each
+              ?       +204,800 at 7f0000000000-7f0025800000, extended
+                      -307,200 at 7f0080000000-7f00c0000000, in place
+    -102,400     Total
+
+    At stake     Uncertain matches
+     204,800  ?  7f0000000000-7f0025800000: the growth may be in a new region or in the old one that it merged with
+
+    Regions: 1 in place, 1 extended.
 
     """)
 }
