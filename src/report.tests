@@ -104,7 +104,7 @@ test "the printed figures add up, however few families are shown" (
     } else {
       expect unexplained == 0
       family_figures.push(number(words[0]))
-      if words[1].ends_with(".") { unexplained = number(words[0]) }
+      if words[1].ends_with(".") or words[1] == "Grew" { unexplained = number(words[0]) }
     }
   }
 
@@ -131,20 +131,33 @@ fn has_doubts(members: [Change]) -> Bool {
   members.any(change => not verdicts.doubts_about(change).is_empty())
 }
 
+fn gained(family: Family) -> Int { family.members.sum(change => max(change.growth(), 0)) }
+
 // The changes that each line of the ranking stands for, between its heading and its total.
 fn changes_by_line(ranked: [Family], top: Top) -> List<List<Change>> {
   growing = ranked.filter(family => family.growth() > 0)
-  var lines = List<List<Change>>()
-  for family in growing.first_items(top) {
-    lines.push(family.members)
-    var changed = family.members.filter(change => change.growth() != 0)
-    rest = changed.split_off(min(3, changed.size))
-    for change in changed { lines.push([change]) }
-    lines.push(rest)
+  var others = ranked.filter(family => family.growth() <= 0), in_part = List<Family>()
+  for amount in Set.of(others.map(gained)).keys().sorted().reversed() {
+    if amount > 0 {
+      in_part.append(others.filter(family => gained(family) == amount))
+    }
   }
 
-  lines.push(growing[min(top, growing.size)..].flat_map(family => copy family.members))
-  lines.push(ranked.filter(family => family.growth() < 0).flat_map(family => copy family.members))
+  others.retain(family => gained(family) == 0 and family.growth() < 0)
+  var lines = List<List<Change>>()
+  for group in [growing, in_part] {
+    for family in group.first_items(top) {
+      lines.push(family.members)
+      var changed = family.members.filter(change => change.growth() != 0)
+      rest = changed.split_off(min(3, changed.size))
+      for change in changed { lines.push([change]) }
+      lines.push(rest)
+    }
+
+    lines.push(group[min(top, group.size)..].flat_map(family => copy family.members))
+  }
+
+  lines.push(others.flat_map(family => copy family.members))
   lines.filter(members => not members.is_empty())
 }
 
@@ -162,6 +175,49 @@ test "a line of the ranking is marked just if a change that it stands for is in 
   expect printed == changes_by_line(comparison.families, top).map(members => {
     (members.sum(change => change.growth()), has_doubts(members))
   })
+}
+
+// What a region holds in each snapshot, in KiB.
+data Held { before: Few, after: Few }
+
+// The figure and the count in the ranking's row that ends with these words.
+fn summed_row(ranking_text: Str, words: Str) -> (Int, Int) {
+  line = ranking_text.lines().first_where(line => line.ends_with(words)) else return (0, 0)
+  (number(line.words().list()[0]), number(line.words().list()[1]))
+}
+
+// Each folder's files are a family. What should be shown is taken from the counts alone.
+test "a region that grew is never hidden by what the rest of its family did" (
+  folders: List<List<Held>>,
+  top: Few,
+) {
+  var before = List<Region>(), after = List<Region>()
+  for folder, files in folders {
+    for held in files {
+      at = before.size
+      region = Region { ..file(u64(at + 1), at * 8, at * 8 + 4), name: "/{folder}/part-{at}" }
+      before.push(Region { ..region, resident: held.before })
+      after.push(Region { ..region, resident: held.after })
+    }
+  }
+
+  shown = copy report_on(before, after, top).split_text("\n\n")[3]
+  var unlisted = (0, 0), shrank = (0, 0)
+  for folder, files in folders {
+    growth = files.sum(held => held.after - held.before)
+    most = files.map(held => held.after - held.before).max() else 0
+    if shown.cut_text("Mapped files: /{folder}/").1 is some(listing) {
+      expect most > 0 and listing.lines()[1].trim().starts_with("+{most} at ")
+    } else if most > 0 {
+      unlisted = (unlisted.0 + growth, unlisted.1 + 1)
+    } else if growth < 0 {
+      shrank = (shrank.0 + growth, shrank.1 + 1)
+    }
+  }
+
+  (grew, in_part) = (summed_row(shown, "that grew"), summed_row(shown, "that grew in part"))
+  expect (grew.0 + in_part.0, grew.1 + in_part.1) == unlisted
+  expect summed_row(shown, "that shrank") == shrank
 }
 
 // A change that didn't grow has no line in the ranking, so this list is its only mark.
