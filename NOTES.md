@@ -1,9 +1,5 @@
 # Notes
 
-## Open questions
-- Should the text report list a growing region whose family didn't grow? If one region gains 500 MiB
-  and a like one releases 500, it now shows neither. Only the JSON has them.
-
 ## Rules that must always hold
 1. The changes that I'm shown add up exactly to the change between the snapshots' totals.
 2. A region that only splits or merges shows no growth.
@@ -22,6 +18,8 @@
 7. No region is said to have lost more swapped pages to others than its swap count fell by. Regions
    that are compared together count as one.
 8. If no region's swap count fell, nothing is reported as back from swap.
+9. A family with a region that grew is never left out of the ranking or counted among those that
+   shrank, and the ranking still adds up to its total.
 
 ## Other rules
 - Hugetlb pages count as resident. Address space that was only reserved isn't growth.
@@ -46,6 +44,7 @@
   Blanks at the end of a line, such as a CR, are ignored, even in a file's name.
 - Files whose names differ only in numbers are one family. Unlabeled anonymous regions form families
   by cause, permissions and size.
+- Families that grew in part by the same amount keep the JSON's order.
 - Smaps is read again if its regions overlap, or if their total size is 1 MiB or more outside the
   process's sizes just before and after. After 10 reads, the nearest one with no overlap is used.
 - If a watched process ends, `watch` prints the report up to its last snapshot, says why it stopped,

@@ -64,6 +64,9 @@ another thread's id then. Such a snapshot can't be compared with an earlier one 
   page that comes back from swap adds nothing to it.
 - Regions that overlap from one snapshot to the next, with the same thing behind them, are compared
   together, and are listed and counted as one.
+- A family **grew in part** if its growth is zero or less, but one of its regions grew. These come
+  after the growing families, in order of what just their growing regions gained. `--top N` allows N
+  of each kind. An interval's line only names a family that grew as a whole.
 - **?** marks a guess. Every anonymous move is one, since it looks just like a free and an
   allocation. An interval's line has one if the family that grew most is uncertain, or else ends in
   "(? a move is a guess)" if any move in the interval is.

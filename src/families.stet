@@ -26,6 +26,9 @@ pub fn Family.growth(self) -> Int {
   @members.sum(change => change.growth())
 }
 
+// The growth of just the members that grew.
+fn Family.gain(self) -> Int { @members.sum(change => max(change.growth(), 0)) }
+
 pub fn Family.is_uncertain(self) -> Bool {
   claim result or every change in @members { verdicts.rests_on_no_guess(change) }
 
@@ -84,6 +87,20 @@ pub fn rank(found: [Change]) -> List<Family> {
     change => change.exact_growth(),
   )
   ranked
+}
+
+// The parts of the ranking. A family in which nothing grew or shrank is in none of them.
+pub data Tiers { grew: [Family], grew_in_part: List<Family>, shrank: List<Family> }
+
+// `ranked` is in order of growth.
+pub fn tiers(ranked: [Family]) -> Tiers {
+  growing = ranked.find_where(family => family.growth() <= 0) else ranked.size
+  rest = ranked[growing..]
+  Tiers {
+    grew: ranked[..growing],
+    grew_in_part: rest.filter(family => family.gain() > 0).sorted_by(family => -family.gain()),
+    shrank: rest.filter(family => family.gain() == 0 and family.growth() < 0),
+  }
 }
 
 // What the members of a family have in common.

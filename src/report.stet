@@ -10,7 +10,7 @@ import ./verdicts { Doubt, Story }
 
 const members_shown = 3
 
-// How many families, and how many uncertain matches, are listed.
+// How many are listed of the families that grew, those that grew in part, and uncertain matches.
 pub type Top = Int where it >= 1
 
 // What's amiss in a series, which a comparison of its first and last snapshots may not show.
@@ -106,18 +106,30 @@ fn cause_row(label: Str, figures: Figures) -> List<Text> {
 }
 
 fn ranking(ranked: [Family], top: Top) -> Text {
-  growing = ranked.count(family => family.growth() > 0)
-  shown = min(growing, top)
+  tiers = families.tiers(ranked)
   var rows: List<List<Text>> = [["Growth", "", "Growing families"]]
-  for at, family in ranked[..shown] {
-    rows.push([signed(family.growth()), mark(family.is_uncertain()), "{at + 1}. {title(family)}"])
+  add_tier(edit rows, tiers.grew, top, "more that grew", at => "{at + 1}.")
+  add_tier(edit rows, tiers.grew_in_part, top, "more that grew in part", _ => "Grew in part:")
+  add_rest(edit rows, tiers.shrank, "that shrank")
+  rows.push([signed(ranked.sum(family => family.growth())), "", "Total"])
+  unicode.format_table(rows, [:right, :left, :left])
+}
+
+// Lists the first families, each with its label and its regions, and sums the rest in a row.
+fn add_tier(
+  edit rows: List<List<Text>>,
+  tier: [Family],
+  top: Top,
+  what: Str,
+  label: fn(Int) -> Text,
+) {
+  shown = tier.first_items(top)
+  for at, family in shown {
+    rows.push([signed(family.growth()), mark(family.is_uncertain()), "{label(at)} {title(family)}"])
     rows.append(member_rows(family))
   }
 
-  add_rest(edit rows, ranked[shown..growing], "more that grew")
-  add_rest(edit rows, ranked[growing..].filter(family => family.growth() < 0), "that shrank")
-  rows.push([signed(ranked.sum(family => family.growth())), "", "Total"])
-  unicode.format_table(rows, [:right, :left, :left])
+  add_rest(edit rows, tier[shown.size..], what)
 }
 
 fn title(family: Family) -> Text {
