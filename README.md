@@ -98,6 +98,9 @@ are compared together count as one.
 - A change's figures are its own regions', apart from the moves that it lists. Moves can only bring
   its growth closer to zero.
 
+**No growth is hidden.** A family with a region that grew is among those that grew or grew in part,
+and never among those that shrank. Those three parts of the ranking add up to its total.
+
 **Splits and merges aren't growth.**
 - Regions are compared together just if they have the same thing behind them and overlaps join them.
 - If they hold as much together as they did, their growth is zero. So a region that splits or merges
@@ -133,6 +136,8 @@ The proofs start from the regions that were read, and stop at the figures and do
 - Reading /proc and snapshots, including from a process that exits, execs or moves a region in the
   middle.
 - Printing, as text and as JSON: that the printed tables add up, and that each line has its "?".
+- Whether a family with a region that grew is shown as growing or as grown in part, and the order of
+  those that grew in part.
 - Telling a region's use, and so whether it's anonymous, and which cause and family it's in. The
   proofs take those as given.
 - Working out which addresses a change gained or gave up, and whether its regions have different

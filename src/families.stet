@@ -27,7 +27,15 @@ pub fn Family.growth(self) -> Int {
 }
 
 // The growth of just the members that grew.
-fn Family.gain(self) -> Int { @members.sum(change => max(change.growth(), 0)) }
+fn Family.gain(self) -> Int {
+  claim result >= 0 and (result > 0) == @has_a_member_that_grew()
+
+  @members.sum(change => max(change.growth(), 0))
+}
+
+spec fn Family.has_a_member_that_grew(self) -> Bool {
+  any change in @members { change.exact_growth() > 0 }
+}
 
 pub fn Family.is_uncertain(self) -> Bool {
   claim result or every change in @members { verdicts.rests_on_no_guess(change) }
@@ -92,15 +100,47 @@ pub fn rank(found: [Change]) -> List<Family> {
 // The parts of the ranking. A family in which nothing grew or shrank is in none of them.
 pub data Tiers { grew: [Family], grew_in_part: List<Family>, shrank: List<Family> }
 
+spec fn growth_of(group: [Family]) -> Int { group.sum(family => total_growth(family.members)) }
+
 // `ranked` is in order of growth.
 pub fn tiers(ranked: [Family]) -> Tiers {
+  // A family with a region that grew is never left out, or counted among those that shrank.
+  claim every family in ranked {
+    if family.has_a_member_that_grew() {
+      result.grew.has(family) or result.grew_in_part.has(family)
+    }
+  }
+
+  claim every family in result.shrank { not family.has_a_member_that_grew() }
+
+  // The parts add up to the whole.
+  claim growth_of(result.grew) + growth_of(result.grew_in_part) + growth_of(result.shrank)
+    == growth_of(ranked)
+
   growing = ranked.find_where(family => family.growth() <= 0) else ranked.size
   rest = ranked[growing..]
-  Tiers {
-    grew: ranked[..growing],
-    grew_in_part: rest.filter(family => family.gain() > 0).sorted_by(family => -family.gain()),
-    shrank: rest.filter(family => family.gain() == 0 and family.growth() < 0),
+  grew_in_part = rest.filter(family => family.gain() > 0).sorted_by(family => -family.gain())
+  shrank = rest.filter(family => family.gain() == 0 and family.growth() < 0)
+
+  // In each family that's left out, nothing grew and nothing shrank.
+  prove every family in rest {
+    if not family.has_a_member_that_grew() { total_growth(family.members) <= 0 }
   }
+
+  prove growth_of(grew_in_part) == rest.sum(family => if family.has_a_member_that_grew() {
+    total_growth(family.members)
+  } else {
+    0
+  })
+
+  prove growth_of(shrank) == rest.sum(family => if family.has_a_member_that_grew() {
+    0
+  } else {
+    total_growth(family.members)
+  })
+
+  prove growth_of(grew_in_part) + growth_of(shrank) == growth_of(rest)
+  Tiers { grew: ranked[..growing], grew_in_part, shrank }
 }
 
 // What the members of a family have in common.
