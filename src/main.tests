@@ -652,3 +652,127 @@ test "a family that grew in part has its marks" with scenarios {
 
     """)
 }
+
+const careful = "Careful: regions kept changing while a snapshot was read, "
+  + "so one may be missing or counted twice.\n"
+
+// Process 42 has a size of 128 MiB, so each read of this lists 100 MiB too much.
+fn counted_twice() -> Text { heap(100) + mapping(0x7f00_0000_0000, 100, 100) }
+
+test "if every read is off, snap saves the nearest and says so" with scenarios {
+  with_service(() => {
+    write_file("/proc/42/smaps", counted_twice())
+    expect run_command("snap 42 a") == CommandResult { stderr: careful }
+    expect scenarios.holds(scenarios.read_file("a"), `,"is_unsettled":true},"regions":`)
+    expect saved("a").regions.size == 2
+    expect run_command("snap 42 a") == refusal(`"a": it already exists`)
+  })
+}
+
+// A saved snapshot with a heap that holds this many MiB, and some full regions of 100 MiB.
+fn saved_at(hour: Int, heap_mib: Int, full_regions: Int, is_unsettled: Bool? = none) -> Text {
+  listed = [saved_region("[heap]", 0x5500_0000_0000, 1024, heap_mib)]
+    + List.filled_by(full_regions, at => saved_region("", 0x7f00_0000_0000 + (at << 30), 100, 100))
+  `{"origin":{"identity":{"pid":5883,"boot_id":"b","start_ticks":1,"code_address":4096,`
+    + `"stack_address":8192},"name":"api","taken":"2027-01-06T`
+    + hour.zero_pad(2)
+    + `:00:00Z"`
+    + (is_unsettled.map(flag => ",\"is_unsettled\":{flag}") else "")
+    + `},"regions":[`
+    + listed.join(",")
+    + "]}\n"
+}
+
+fn saved_region(name: Str, start: Int, size: Int, resident: Int) -> Text {
+  "\{\"start\":{start},\"end\":{start + (size << 20)},\"permissions\":\"rw-p\","
+    + "\"backing\":\"anonymous\",\"offset\":0,\"name\":\"{name}\",\"is_unreserved\":false,"
+    + "\"resident\":{resident * 1024},\"swap\":0}"
+}
+
+test "a report says that one of its snapshots is unsettled" with scenarios {
+  files = [saved_at(6, 100, 1), saved_at(10, 100, 2, is_unsettled: true)]
+  expect_diff(files, """
+    api (pid 5883), from 2027-01-06T06:00:00Z to 2027-01-06T10:00:00Z
+    Careful: regions kept changing while a snapshot was read, so one may be missing or counted twice.
+    It grew by 100.0 MiB.
+
+    KiB        Before    After    Change
+    Resident  204,800  307,200  +102,400
+    In swap         0        0         0
+    Total     204,800  307,200  +102,400
+
+    Cause                    Growth  Resident  In swap  Back from swap
+    New anonymous regions  +102,400  +102,400        0               0
+    Total                  +102,400  +102,400        0               0
+
+      Growth    Growing families
+    +102,400    1. New anonymous regions: rw-p, 16 to 256 MiB each
+                     +102,400 at 7f0040000000-7f0046400000, new
+    +102,400    Total
+
+    Regions: 2 in place, 1 new.
+
+    """)
+}
+
+test "an unsettled snapshot marks its own two intervals, and not the whole series" with scenarios {
+  files = [
+    saved_at(6, 100, 1),
+    saved_at(10, 100, 2, is_unsettled: true),
+    saved_at(12, 100, 1, is_unsettled: false),
+    saved_at(14, 150, 1),
+  ]
+  expect_diff(files, """
+    Until                 Growth in KiB  Back from swap  Grew most
+    2027-01-06T10:00:00Z       +102,400               0  +102,400 New anonymous regions: rw-p, 16 to 256 MiB each (? unsettled snapshot)
+    2027-01-06T12:00:00Z       -102,400               0  (? unsettled snapshot)
+    2027-01-06T14:00:00Z        +51,200               0  +51,200 Heap: main heap
+
+    api (pid 5883), from 2027-01-06T06:00:00Z to 2027-01-06T14:00:00Z
+    It grew by 50.0 MiB.
+
+    KiB        Before    After   Change
+    Resident  204,800  256,000  +51,200
+    In swap         0        0        0
+    Total     204,800  256,000  +51,200
+
+    Cause   Growth  Resident  In swap  Back from swap
+    Heap   +51,200   +51,200        0               0
+    Total  +51,200   +51,200        0               0
+
+     Growth    Growing families
+    +51,200    1. Heap: main heap
+                    +51,200 at 550000000000-550040000000, in place
+    +51,200    Total
+
+    Regions: 2 in place.
+
+    """)
+}
+
+// The JSON for a heap that grew from one amount to another, in KiB.
+fn heap_json(scope: Str, hours: (Str, Str), before: Int, after: Int, flag: Str) -> Text {
+  growth = after - before
+  region = `{"start":"550000000000","end":"550040000000","permissions":"rw-p","name":"[heap]",`
+  "\{\"scope\":\"{scope}\",\"pid\":5883,\"from\":\"2027-01-06T{hours.0}:00:00.000Z\","
+    + "\"to\":\"2027-01-06T{hours.1}:00:00.000Z\",\"before\":\{\"resident\":{before},\"swap\":0},"
+    + "\"after\":\{\"resident\":{after},\"swap\":0},\"growth\":{growth},{flag}"
+    + "\"families\":[\{\"cause\":\"heap\",\"name\":\"main heap\",\"growth\":{growth},"
+    + "\"members\":[\{\"story\":\"in_place\",\"growth\":{growth},\"resident_change\":{growth},"
+    + `"swap_change":0,"back_from_swap":0,"doubts":[],`
+    + "\"before\":[{region}\"resident\":{before},\"swap\":0}],"
+    + "\"after\":[{region}\"resident\":{after},\"swap\":0}],"
+    + "\"moved_in\":[],\"moved_out\":[]}]}]}\n"
+}
+
+test "only an unsettled comparison's JSON has is_unsettled" with scenarios {
+  files = [
+    saved_at(6, 100, 0, is_unsettled: true),
+    saved_at(10, 120, 0),
+    saved_at(14, 150, 0, is_unsettled: false),
+  ]
+  printed = heap_json("interval", ("06", "10"), 102_400, 122_880, `"is_unsettled":true,`)
+    + heap_json("interval", ("10", "14"), 122_880, 153_600, "")
+    + heap_json("whole", ("06", "14"), 102_400, 153_600, `"is_unsettled":true,`)
+  expect_diff(files, printed, options: "--json")
+}
