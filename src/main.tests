@@ -776,3 +776,68 @@ test "only an unsettled comparison's JSON has is_unsettled" with scenarios {
     + heap_json("whole", ("06", "14"), 102_400, 153_600, `"is_unsettled":true,`)
   expect_diff(files, printed, options: "--json")
 }
+
+// Checks what's printed of a series, given which of its snapshots are unsettled.
+fn expect_warnings(printed: Str, are_unsettled: [Bool], shows_intervals: Bool, is_json: Bool) {
+  var expected = List<Bool>()
+  if shows_intervals {
+    for at in 1..are_unsettled.size { expected.push(are_unsettled[at - 1] or are_unsettled[at]) }
+  }
+
+  expected.push(are_unsettled[0] or are_unsettled[are_unsettled.size - 1])
+  if is_json {
+    expect printed.lines().map(line => line.contains(`"is_unsettled":true,"families"`)) == expected
+    expect printed.count("is_unsettled") == expected.count(is_unsettled => is_unsettled)
+  } else {
+    lines = printed.lines()[1..expected.size]
+    expect lines.map(line => line.ends_with(" (? unsettled snapshot)"))
+        + [printed.contains(careful)]
+      == expected
+  }
+}
+
+type Source = settled | unsettled | plain
+
+test "a comparison of files says that it's unsettled just if one of its own two is" (
+  first: Source,
+  second: Source,
+  rest: [Source?; 3],
+  is_json: Bool,
+) with scenarios {
+  given = [first, second] + rest.filter_map(source => source)
+  with_service(() => {
+    write_file("plain", heap(100))
+    _ = run_command("snap 42 settled")
+    write_file("/proc/42/smaps", counted_twice())
+    _ = run_command("snap 42 unsettled")
+
+    files = given.map(source => source.name).join(" ")
+    printed = run_command(if is_json { "diff {files} --json" } else { "diff {files}" }).stdout
+    expect_warnings(printed, given.map(source => source == :unsettled), given.size > 2, is_json)
+  })
+}
+
+fn set_reads(are_off: Bool) {
+  write_file("/proc/42/smaps", if are_off { counted_twice() } else { heap(100) })
+}
+
+test "so does each comparison with a live process" (are_off: [Bool; 4], is_json: Bool)
+    with scenarios {
+  options = if is_json { " --json" } else { "" }
+  with_service(() => {
+    set_reads(are_off[0])
+    expect run_command("snap 42 a").stderr == if are_off[0] { careful } else { "" }
+    process = scenarios.start_command("watch 42 --count 3{options}")
+    scenarios.wait(5s)
+    for is_off in are_off[1..] {
+      set_reads(is_off)
+      scenarios.wait(10s)
+    }
+
+    expect process.wait_for_exit(1m) == 0
+    expect_warnings(process.stdout(), are_off, shows_intervals: true, is_json: is_json)
+
+    printed = run_command("since a{options}").stdout
+    expect_warnings(printed, [are_off[0], are_off[3]], shows_intervals: false, is_json: is_json)
+  })
+}

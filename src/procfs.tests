@@ -111,6 +111,37 @@ test "however regions come and go, there's a snapshot, and no read is nearer the
   expect reads[sizes_taken()[0] - 1].error() == reads.map(sizes => sizes.error()).min()
 }
 
+type BadRead = too_much | too_little | overlapping | replaced
+type Attempt = Int where 0 <= it < 10
+
+test "a snapshot is saved as unsettled just if no read agreed with the process's size" (
+  bad_reads: [BadRead; 10],
+  good_at: Attempt?,
+) {
+  for at, bad_read in bad_reads {
+    // The process's size is 0 unless it's given, so this is 4 KiB short of being 1 MiB off.
+    if at == good_at { will_read_steadily(mapping("1000-100000")) }
+    match bad_read {
+      :too_much => will_read_steadily(mapping("1000-101000"))
+      :too_little => will_read_sizes(100, [], 100)
+      :overlapping => will_read_steadily(merged_meanwhile)
+      :replaced => {
+        will_read_origin(start_ticks: 499)
+        will_read(one_region)
+        will_read_origin()
+      }
+    }
+  }
+
+  if good_at is none and bad_reads.all(bad_read => bad_read is :overlapping | :replaced) {
+    expect take_snapshot(42) fails Failure { pid: 42, cause: :unsettled }
+  } else {
+    snapshot = take_snapshot(42)
+    expect snapshot.encode().contains(`"is_unsettled":true`) == (good_at is none)
+    expect (snapshot.regions[0].size() == 1020) == (good_at is not none)
+  }
+}
+
 test "text that it can't understand is never a snapshot" {
   will_read_steadily(two_regions.trim_end())
   expect take_snapshot(42) fails Failure {
