@@ -20,6 +20,7 @@
 8. If no region's swap count fell, nothing is reported as back from swap.
 9. A family with a region that grew is never left out of the ranking or counted among those that
    shrank, and the ranking still adds up to its total.
+10. Every comparison with an unsettled snapshot says so.
 
 ## Other rules
 - Hugetlb pages count as resident. Address space that was only reserved isn't growth.
@@ -46,7 +47,11 @@
   by cause, permissions and size.
 - Families that grew in part by the same amount keep the JSON's order.
 - Smaps is read again if its regions overlap, or if their total size is 1 MiB or more outside the
-  process's sizes just before and after. After 10 reads, the nearest one with no overlap is used.
+  process's sizes just before and after. After 10 reads, the nearest one with no overlap is used,
+  and the snapshot is unsettled. If every read overlapped or spanned an exec, there's no snapshot.
+- A settled snapshot is saved without `is_unsettled`, so older builds can read it. They refuse an
+  unsettled one.
+- `snap` only warns of an unsettled snapshot once it's saved.
 - If a watched process ends, `watch` prints the report up to its last snapshot, says why it stopped,
   and exits with 1.
 - A process whose main thread has ended is read by another thread's id, and the refusal says so. Its

@@ -68,7 +68,7 @@ another thread's id then. Such a snapshot can't be compared with an earlier one 
   after the growing families, in order of what just their growing regions gained. `--top N` allows N
   of each kind. An interval's line only names a family that grew as a whole.
 - **?** marks a guess. Every anonymous move is one, since it looks just like a free and an
-  allocation. An interval's line has one if the family that grew most is uncertain, or else ends in
+  allocation. An interval's line has one if the family that grew most is uncertain, or else has
   "(? a move is a guess)" if any move in the interval is.
 - Swapped pages have *vanished* from a region as far as its swap count and its total both fell, less
   any that were followed to another region. They were freed, or they moved, and smaps doesn't say
@@ -122,6 +122,8 @@ and never among those that shrank. Those three parts of the ranking add up to it
   among regions with different uses. An anonymous change with no doubts has only its own regions'
   figures, and if it's in both snapshots, it has kept its start or its end.
 
+**A comparison is unsettled** exactly when one of its own two snapshots is.
+
 **Snapshots are of one process.** Two are refused exactly when both name their address spaces, and
 those differ. All the snapshots of a series that name one name the same.
 
@@ -134,8 +136,9 @@ only read a process's smaps and stat, and the boot's id.
 The proofs start from the regions that were read, and stop at the figures and doubts to be printed.
 
 - Reading /proc and snapshots, including from a process that exits, execs or moves a region in the
-  middle.
-- Printing, as text and as JSON: that the printed tables add up, and that each line has its "?".
+  middle, and telling that a snapshot is unsettled.
+- Printing, as text and as JSON: that the printed tables add up, that each line has its "?", and
+  that an unsettled comparison says so.
 - Whether a family with a region that grew is shown as growing or as grown in part, and the order of
   those that grew in part.
 - Telling a region's use, and so whether it's anonymous, and which cause and family it's in. The
@@ -155,8 +158,8 @@ The proofs start from the regions that were read, and stop at the figures and do
 
 ## What's checked as it runs
 
-A snapshot is refused if it's cut short, has lost a field, has no regions, or has any that are
-impossible or overlap. These can't be noticed:
+A snapshot is refused if it's cut short, has lost a field other than `is_unsettled`, has no regions,
+or has any that are impossible or overlap. These can't be noticed:
 - A plain copy of smaps that was cut exactly between two regions.
 - Damage that leaves possible regions, such as a changed digit or a missing region. There's no
   checksum.
@@ -165,4 +168,12 @@ impossible or overlap. These can't be noticed:
 
 The process runs while it's read, so a region that moves just then can be listed twice, or not at
 all. Each read is checked against the process's own size, and made again if it's off by 1 MiB or
-more. If ten reads are all off, the nearest is used, with no warning.
+more. If ten reads are all off, the nearest is used, and the snapshot is *unsettled*:
+- `snap` saves it with `"is_unsettled":true`, warns on standard error, and exits with 0.
+- A comparison is unsettled if either of its own two snapshots is. Its report has the same warning,
+  its line in a series ends in "(? unsettled snapshot)", and its JSON has `"is_unsettled":true`.
+
+**A bad read can still pass the check,** since the process's own size can be wrong too. For a process
+that moved 100 MiB every millisecond, it was 100 MiB high in about 1% of readings. A plain copy of
+smaps isn't checked in this way, and counts as settled. So does a saved snapshot with no
+`is_unsettled`, even if an older build saved it from a bad read.

@@ -87,6 +87,11 @@ pub fn compare(before: Snapshot, after: Snapshot) -> Comparison {
     }
   }
 
+  // A comparison is unsettled just if one of its own snapshots is.
+  claim if succeeds {
+    result.is_unsettled() == (before.is_unsettled() or after.is_unsettled())
+  }
+
   // Only snapshots of different address spaces are refused, and those always are.
   claim fails == (before.origin is some(a) and after.origin is some(b) and a.identity != b.identity)
 
@@ -113,6 +118,10 @@ pub fn Comparison.growth(self) -> Int {
   claim result == total_growth(@changes())
 
   @after.held() - @before.held()
+}
+
+pub fn Comparison.is_unsettled(self) -> Bool {
+  @from?.is_unsettled == true or @to?.is_unsettled == true
 }
 
 // Adds up a figure over every change.

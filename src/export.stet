@@ -19,10 +19,11 @@ data ReportJson {
   before: Usage,
   after: Usage,
   growth: Int,
+  is_unsettled: Bool = false,
   families: List<FamilyJson>,
 }
 
-ReportJson is Json
+ReportJson is Json { omits_defaults = true }
 
 data FamilyJson { cause: Cause, name: Text, growth: Int, members: List<MemberJson> }
 
@@ -52,6 +53,7 @@ pub fn text(comparison: Comparison, scope: Scope) -> Text {
     before: comparison.before,
     after: comparison.after,
     growth: comparison.growth(),
+    is_unsettled: comparison.is_unsettled(),
     families: comparison.families.map(family_json),
   }
 

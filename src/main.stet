@@ -72,9 +72,12 @@ fn since(file: Path, style: Style) {
 }
 
 fn snap(pid: Pid, file: Path) {
+  snapshot = procfs.take_snapshot(pid)
+
   // This morning's snapshot can't be taken again, so it's never replaced. It's private because it
   // has the process's addresses, which /proc hides from other users.
-  io.save_new_private(file, procfs.take_snapshot(pid).encode())
+  io.save_new_private(file, snapshot.encode())
+  if snapshot.is_unsettled() { io.print_error(report.unsettled_warning) }
 }
 
 fn run(command: Command) {

@@ -5,7 +5,7 @@ import ./regions { Region }
 import ./smaps
 import ./snapshots { Identity, Origin, Pid, Snapshot }
 
-pub type Cause = gone | no_memory | no_main_thread | denied | unsettled | unreadable(Text)
+pub type Cause = gone | no_memory | no_main_thread | denied | kept_changing | unreadable(Text)
 
 pub data Failure { pid: Pid, cause: Cause }
 
@@ -16,7 +16,7 @@ pub fn Failure.reason(self) -> Text {
     :no_main_thread => "process {@pid} is exiting, or else only its main thread has ended: "
       + "if it goes on running, give another thread's id, from /proc/{@pid}/task"
     :denied => "process {@pid} can only be read by its own user, or by root"
-    :unsettled => "the regions of process {@pid} kept changing while they were read"
+    :kept_changing => "the regions of process {@pid} kept changing while they were read"
     :unreadable(why) => "process {@pid} can't be read: {why}"
   }
 }
@@ -50,14 +50,16 @@ pub fn take_snapshot(pid: Pid) -> Snapshot {
     }
 
     error_kib = size_error(found, earlier, later)
+    is_off = error_kib >= tolerated_error_kib
     if best is none or best is some(other) and error_kib < other.error_kib {
-      best = Reading { snapshot: Snapshot { origin: later.origin, regions: found }, error_kib }
+      origin = Origin { ..later.origin, is_unsettled: is_off }
+      best = Reading { snapshot: Snapshot { origin, regions: found }, error_kib }
     }
 
-    if error_kib < tolerated_error_kib { break }
+    if not is_off { break }
   }
 
-  best?.snapshot else fail Failure { pid, cause: :unsettled }
+  best?.snapshot else fail Failure { pid, cause: :kept_changing }
 }
 
 // A region that moves during a read may be listed at both of its addresses, or at neither. Returns

@@ -59,7 +59,7 @@ test "if regions merge while they're read, it reads them again" {
 
 test "it gives up on regions that never settle" {
   for _ in 0..attempts { will_read_steadily(merged_meanwhile) }
-  expect take_snapshot(42) fails Failure { pid: 42, cause: :unsettled }
+  expect take_snapshot(42) fails Failure { pid: 42, cause: :kept_changing }
 }
 
 // Smaps lists regions of these sizes, and stat has the others just before and after. All are MiB.
@@ -134,7 +134,7 @@ test "a snapshot is saved as unsettled just if no read agreed with the process's
   }
 
   if good_at is none and bad_reads.all(bad_read => bad_read is :overlapping | :replaced) {
-    expect take_snapshot(42) fails Failure { pid: 42, cause: :unsettled }
+    expect take_snapshot(42) fails Failure { pid: 42, cause: :kept_changing }
   } else {
     snapshot = take_snapshot(42)
     expect snapshot.encode().contains(`"is_unsettled":true`) == (good_at is none)

@@ -10,6 +10,8 @@ import ./verdicts { Doubt, Story }
 
 const members_shown = 3
 
+pub const unsettled_warning = "Careful: regions kept changing while a snapshot was read, so one may be missing or counted twice."
+
 // How many are listed of the families that grew, those that grew in part, and uncertain matches.
 pub type Top = Int where it >= 1
 
@@ -45,6 +47,7 @@ fn subject(comparison: Comparison, caveats: Caveats) -> Text {
     lines.add("Careful: the snapshots weren't given oldest first.\n")
   }
 
+  if comparison.is_unsettled() { lines.add("{unsettled_warning}\n") }
   if comparison.from is none or comparison.to is none or caveats.has_plain_copy {
     lines.add("A plain copy of smaps doesn't name its process, so that wasn't checked.\n")
   }
@@ -233,6 +236,9 @@ pub fn interval(comparison: Comparison) -> Text {
   has_guessed_move =
     comparison.families.any(family => family.members.any(change => change.has_guessed_move()))
   if has_guessed_move and not is_marked { leader.add("(? {Doubt.guessed_move.description})") }
+  if comparison.is_unsettled() {
+    leader = "{leader.trim_end()} (? unsettled snapshot)".trim_start()
+  }
 
   interval_row(
     comparison.to.map(origin => formats.moment(origin.taken)) else "unknown",

@@ -2,6 +2,7 @@ import ./drawn { Piece, compared, map_of }
 import ./regions { Region }
 import ./samples { anonymous, file, guard, named }
 import ./simulated { Space, Step }
+import ./snapshots { Snapshot }
 
 fn report_on(before: [Region], after: [Region], top: Top = 10) -> Text {
   text(compared(before, after), top)
@@ -274,4 +275,46 @@ test "the guess with the most at stake is first, and says if others fit too" {
            8  ?  00019000 to 003e8000: it has the same size, amount held and neighbors, but others fit too
 
     """
+}
+
+fn origin_at(second: Int, is_unsettled: Bool) -> snapshots.Origin {
+  identity = snapshots.Identity {
+    pid: 7,
+    boot_id: "b",
+    start_ticks: 1,
+    code_address: 2,
+    stack_address: 3,
+  }
+
+  snapshots.Origin { identity, name: "api", taken: Moment.from_ms(second * 1000), is_unsettled }
+}
+
+// The later snapshot is the one that may be unsettled.
+fn compared_at(before: [Piece], after: [Piece], second: Int, is_unsettled: Bool) -> Comparison {
+  comparisons.compare(
+    Snapshot { origin: origin_at(5, is_unsettled: false), regions: map_of(before) },
+    Snapshot { origin: origin_at(second, is_unsettled), regions: map_of(after) },
+  )
+}
+
+test "an unsettled snapshot adds its warnings, and changes nothing else" (
+  before: List<Piece>,
+  after: List<Piece>,
+) {
+  settled = compared_at(before, after, 9, is_unsettled: false)
+  unsettled = compared_at(before, after, 9, is_unsettled: true)
+  expect text(unsettled, 3) == text(settled, 3).replace("09Z\n", "09Z\n{unsettled_warning}\n")
+
+  line = copy interval(settled).trim_end()
+  is_grew_most_empty = line.words().count() == 3
+  gap = if is_grew_most_empty { "  " } else { " " }
+  expect interval(unsettled) == "{line}{gap}(? unsettled snapshot)\n"
+}
+
+test "its warning is after one about order, and before one about a plain copy" {
+  comparison = compared_at([], [], each(1, 9), is_unsettled: true)
+  report = text(comparison, 3, Caveats { has_plain_copy: true, is_out_of_order: true })
+  lines = report.lines()
+  expect lines[1].ends_with(" first.") and lines[2] == unsettled_warning
+  expect lines[3].starts_with("A plain copy")
 }

@@ -19,7 +19,15 @@ pub fn Identity.is_same_process(self, other: Identity) -> Bool {
   (@pid, @boot_id, @start_ticks) == (other.pid, other.boot_id, other.start_ticks)
 }
 
-pub data Origin { identity: Identity, name: Text, taken: Moment }
+pub data Origin {
+  identity: Identity,
+  name: Text,
+  taken: Moment,
+  is_unsettled: Bool = false,  // Every read was off, so the nearest was used.
+}
+
+// Older builds refuse a field that they don't know, and can still read a settled snapshot this way.
+pub Origin is Json { omits_defaults = true }
 
 pub data Snapshot {
   origin: Origin?,  // A plain copy of smaps doesn't say whose it is.
@@ -29,6 +37,8 @@ pub data Snapshot {
 pub Snapshot is Json { is_saved = true }
 
 pub data Damaged { reason: Text }
+
+pub fn Snapshot.is_unsettled(self) -> Bool { @origin?.is_unsettled == true }
 
 pub fn Snapshot.encode(self) -> Text { json.encode(self) + "\n" }
 

@@ -24,6 +24,16 @@ fn sample() -> Snapshot {
 
 test "a saved snapshot reads back" { expect decode(sample().encode().bytes) == sample() }
 
+test "only an unsettled snapshot is saved with is_unsettled, which has to be true or false" {
+  expect not sample().encode().contains("is_unsettled")
+
+  origin = Origin { identity, name: "api", taken: Moment.epoch(), is_unsettled: true }
+  saved = Snapshot { ..sample(), origin }.encode()
+  expect decode(saved.bytes).is_unsettled()
+  expect decode(saved.replace(":true", ":false").bytes) == sample()
+  expect decode(saved.replace(":true", each(":null", ":1", `:"true"`)).bytes) fails Damaged { .. }
+}
+
 test "a saved snapshot that's cut short anywhere is refused" {
   saved = sample().encode().trim_end()
   for size in 0..saved.size { expect decode(saved.bytes[..size]) fails Damaged { .. } }
