@@ -122,23 +122,13 @@ pub fn tiers(ranked: [Family]) -> Tiers {
   grew_in_part = rest.filter(family => family.gain() > 0).sorted_by(family => -family.gain())
   shrank = rest.filter(family => family.gain() == 0 and family.growth() < 0)
 
-  // In each family that's left out, nothing grew and nothing shrank.
+  // Each of the rest that isn't in either part has no growth at all.
   prove every family in rest {
     if not family.has_a_member_that_grew() { total_growth(family.members) <= 0 }
   }
 
-  prove growth_of(grew_in_part) == rest.sum(family => if family.has_a_member_that_grew() {
-    total_growth(family.members)
-  } else {
-    0
-  })
-
-  prove growth_of(shrank) == rest.sum(family => if family.has_a_member_that_grew() {
-    0
-  } else {
-    total_growth(family.members)
-  })
-
+  prove growth_of(grew_in_part) == growth_of(rest.filter(family => family.has_a_member_that_grew()))
+  prove growth_of(shrank) == growth_of(rest.filter(family => not family.has_a_member_that_grew()))
   prove growth_of(grew_in_part) + growth_of(shrank) == growth_of(rest)
   Tiers { grew: ranked[..growing], grew_in_part, shrank }
 }
