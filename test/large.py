@@ -25,6 +25,11 @@ def scattered(start):
     ]
 
 
+def seesaws(side):
+    """One region of each pair is full. Half of the pairs are one family, and the rest are files."""
+    return [(4 + i * 16, 8, 8 * (i % 2 == side), 0, i // 2 if i >= HALF else 0) for i in range(HALF * 2)]
+
+
 SHAPES = {
     "every region moves": (row(COUNT, 4, 16, 8, 4, 4), row(COUNT, FAR, 16, 8, 8)),
     "one chain of overlaps": (row(COUNT, 4, 16, 12, 4), row(COUNT, 12, 16, 12, 8)),
@@ -36,6 +41,7 @@ SHAPES = {
         row(1, 4, 0, HALF * 8, 0) + row(HALF, FAR, 16, 8, 0, 8),
         row(HALF, 4, 8, 8, 8),
     ),
+    "every family grows in part": (seesaws(0), seesaws(1)),
     "random": (scattered(4), scattered(132)),
 }
 
@@ -60,5 +66,7 @@ for title, (before, after) in SHAPES.items():
     report = json.loads(subprocess.check_output(command + ["--json"], timeout=60))
     members = [member for family in report["families"] for member in family["members"]]
     assert sum(member["growth"] for member in members) == growth, title
-    if growth == 0:
+    if title == "every family grows in part":
+        assert text.count("Grew in part:") == 10 and "that shrank" not in text, text
+    elif growth == 0:
         assert all(member["growth"] == 0 for member in members), title
