@@ -1,5 +1,10 @@
 # Notes
 
+## Open questions
+- Should `snap` refuse a disk that ignores modes, such as FAT or many SMB mounts? Rule 6 can't hold
+  there, since the mount decides who can read a file. For now it saves the snapshot, and warns if
+  others can read it. To refuse, it would have to create a trial file there and remove it.
+
 ## Rules that must always hold
 1. The changes that I'm shown add up exactly to the change between the snapshots' totals.
 2. A region that only splits or merges shows no growth.

@@ -152,9 +152,10 @@ The proofs start from the regions that were read, and stop at the figures and do
 - That the counts tell what really happened to swapped pages whose region has *moved*, apart from
   those that a net fall hides, as above. This is tested against an address space that's simulated
   page by page. **No test uses real swap.**
+- That a saved snapshot has mode 0600. No test uses a disk that ignores modes.
 - test/live.py changes a real process in known ways, and checks the report against those and the
   kernel's own total. test/large.py compares maps of 65,530 regions, which take under a second each.
-  A million take about 7 seconds and 4 GB.
+  A million take 7 to 11 seconds and 4 GB.
 
 ## What's checked as it runs
 
@@ -173,7 +174,8 @@ more. If ten reads are all off, the nearest is used, and the snapshot is *unsett
 - A comparison is unsettled if either of its own two snapshots is. Its report has the same warning,
   its line in a series ends in "(? unsettled snapshot)", and its JSON has `"is_unsettled":true`.
 
-**A bad read can still pass the check,** since the process's own size can be wrong too. For a process
-that moved 100 MiB every millisecond, it was 100 MiB high in about 1% of readings. A plain copy of
-smaps isn't checked in this way, and counts as settled. So does a saved snapshot with no
-`is_unsettled`, even if an older build saved it from a bad read.
+**A bad read can still pass the check,** since the process's own size can be wrong too. For a
+process with 2,000 regions that moved 100 MiB every millisecond, it was 100 MiB high in about 1% of
+readings, and about 2% of snapshots had the region twice with no warning. A plain copy of smaps isn't
+checked in this way, and counts as settled. So does a saved snapshot with no `is_unsettled`, even if
+an older build saved it from a bad read.
