@@ -98,7 +98,7 @@ are compared together count as one.
 - A change's figures are its own regions', apart from the moves that it lists. Moves can only bring
   its growth closer to zero.
 
-**No growth is hidden.** A family with a region that grew is among those that grew or grew in part,
+**A family with a region that grew is ranked.** It's among those that grew or that grew in part,
 and never among those that shrank. Those three parts of the ranking add up to its total.
 
 **Splits and merges aren't growth.**
