@@ -1,31 +1,38 @@
 # Notes
 
 ## Open questions
-- Should `snap` refuse a disk that ignores modes, such as FAT or many SMB mounts? Rule 6 can't hold
-  there, since the mount decides who can read a file. For now it saves the snapshot, and warns if
-  others can read it. To refuse, it would have to create a trial file there and remove it.
+None.
 
 ## Rules that must always hold
 1. The changes that I'm shown add up exactly to the change between the snapshots' totals.
 2. A region that only splits or merges shows no growth.
-3. Pages that come back from swap are never shown as newly acquired memory. There are three agreed
+3. Pages that come back from swap are never shown as newly acquired memory. There are four agreed
    exceptions:
    - Swapped pages leave a region while others in it go out to swap between the same two snapshots.
      There the net fall in its swap count decides.
    - Swapped pages move out of or into the heap, the main stack, or an arena that kept its addresses.
    - Swapped pages move out of a region that acquired as many new ones, so its total didn't fall.
+   - In a private mapping of a file that lives in memory, swap counts as own, since smaps can't say
+     which kind it was. So its return may look like a change of kind.
 4. A match that is a guess is marked as one.
 5. I never get a report from a damaged snapshot, or from snapshots of two different processes, as
    far as the snapshots can tell. They have no checksum, and don't name the program's own file. A
    plain copy of smaps has no pid and no end mark either.
 6. Looking at my service doesn't disturb it. A snapshot that I save is private to me, and never
-   overwrites a file.
+   overwrites a file. On a disk that ignores modes, `snap` still saves it, and warns if others can
+   read it.
 7. No region is said to have lost more swapped pages to others than its swap count fell by. Regions
    that are compared together count as one.
 8. If no region's swap count fell, nothing is reported as back from swap.
 9. A family with a region that grew is never left out of the ranking or counted among those that
    shrank, and the ranking still adds up to its total.
 10. Every comparison with an unsettled snapshot says so.
+11. Every KiB is of exactly one kind, so the kinds add up to each snapshot's total.
+12. With `--only`, growth is exactly the chosen kinds' change, and splits, merges and returns from
+    swap still aren't growth. The report is the one I'd get if every region held only those kinds,
+    so the totals and counts in the rules above are then of those kinds.
+13. Unknown kinds are never shown as figures, and a report that counts only some kinds always says
+    so.
 
 ## Other rules
 - Hugetlb pages count as resident. Address space that was only reserved isn't growth.
@@ -54,8 +61,12 @@
 - Smaps is read again if its regions overlap, or if their total size is 1 MiB or more outside the
   process's sizes just before and after. After 10 reads, the nearest one with no overlap is used,
   and the snapshot is unsettled. If every read overlapped or spanned an exec, there's no snapshot.
-- A settled snapshot is saved without `is_unsettled`, so older builds can read it. They refuse an
-  unsettled one.
+- A settled snapshot is saved without `is_unsettled`. Older builds refuse one that has kinds.
+- An Anonymous or LazyFree line that's malformed or repeated, or an Anonymous above Rss, is damage
+  even in a snapshot that has no kinds.
+- `--only` with all four kinds still says what it counts, and still needs kinds. Giving the option
+  twice is a wrong command line.
+- If `watch --only` meets a later snapshot with no kinds, it stops as it does when the process ends.
 - `snap` only warns of an unsettled snapshot once it's saved.
 - If a watched process ends, `watch` prints the report up to its last snapshot, says why it stopped,
   and exits with 1.
