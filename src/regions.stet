@@ -6,6 +6,13 @@ pub type Kib = Int where 0 <= it <= 1 << 54
 // What is behind a region. A file keeps its device and inode when it's renamed or deleted.
 pub type Backing = anonymous | file(device: Text, inode: u64)
 
+// The counts of resident memory that tell a region's kinds apart.
+pub data KindCounts {
+  anonymous: Kib,
+  lazy_free: Kib,  // A part of `anonymous`.
+  hugetlb: Kib,    // No part of `anonymous`.
+} where lazy_free <= anonymous, "more memory is lazily freed than is anonymous"
+
 pub data Region {
   start: u64,
   end: u64,           // The first address after the region.
@@ -16,10 +23,18 @@ pub data Region {
   is_unreserved: Bool = false,  // It was mapped with MAP_NORESERVE.
   resident: Kib = 0,
   swap: Kib = 0,
-} where is_possible(start, end, resident, swap), "a region holds more memory than it has room for"
+  kinds: KindCounts? = none,  // Older kernels and older snapshots don't give them.
+}
+  where is_possible(start, end, resident, swap), "a region holds more memory than it has room for",
+    fits(kinds, resident), "a region's kinds come to more than its resident memory"
 
 fn is_possible(start: u64, end: u64, resident: Kib, swap: Kib) -> Bool {
   start < end and u64(max(resident, swap)) <= (end - start) / 1024
+}
+
+fn fits(kinds: KindCounts?, resident: Kib) -> Bool {
+  counts = kinds else return true
+  counts.anonymous + counts.hugetlb <= resident
 }
 
 // The address space that the region takes, whether or not there's memory behind it.
@@ -35,6 +50,10 @@ pub fn is_orderly(regions: [Region]) -> Bool {
   }
 
   true
+}
+
+pub fn all_or_none_have_kinds(regions: [Region]) -> Bool {
+  regions.all(region => region.kinds is none) or regions.all(region => region.kinds is not none)
 }
 
 pub data Usage { resident: Int = 0, swap: Int = 0 }

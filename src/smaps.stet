@@ -1,15 +1,18 @@
 // Reads the text of /proc/PID/smaps. Each region has a heading, and then a line for each count.
-import ./regions { Backing, Kib, Region }
+import ./regions { Backing, Kib, KindCounts, Region }
 
-pub table Problem | message: Str {
-  empty           | "there are no regions"
-  bad_heading     | "expected the heading of a region, as in /proc/PID/smaps"
-  bad_count       | "expected a number of kB"
-  incomplete      | "this region's Rss, Swap or VmFlags line is missing"
-  repeated        | "this region already has that count"
-  cut_short       | "this line is cut short"
-  impossible      | "this region holds more memory than it has room for"
-  overlapping     | "this region overlaps the one before it, or is out of order"
+pub table Problem  | message: Str {
+  empty            | "there are no regions"
+  bad_heading      | "expected the heading of a region, as in /proc/PID/smaps"
+  bad_count        | "expected a number of kB"
+  incomplete       | "this region's Rss, Swap or VmFlags line is missing"
+  repeated         | "this region already has that count"
+  cut_short        | "this line is cut short"
+  impossible       | "this region holds more memory than it has room for"
+  overlapping      | "this region overlaps the one before it, or is out of order"
+  partial_kinds    | "only some regions have both an Anonymous and a LazyFree line"
+  excess_lazy      | "this region's LazyFree exceeds its Anonymous"
+  excess_anonymous | "this region's Anonymous exceeds its Rss"
 }
 
 pub data Malformed { line_number: Int, problem: Problem }
@@ -22,6 +25,8 @@ type Draft {
   heading: Region,
   rss: Kib? = none,
   swap: Kib? = none,
+  anonymous: Kib? = none,
+  lazy_free: Kib? = none,
   shared_hugetlb: Kib = 0,
   private_hugetlb: Kib = 0,
 }
@@ -59,8 +64,9 @@ pub fn parse(text: [u8]) -> List<Region> {
 
 fn add(edit found: List<Region>, draft: Draft) {
   region = draft.finish()
-  if found.last() is some(previous) and previous.end > region.start {
-    fail draft.malformed(:overlapping)
+  if found.last() is some(previous) {
+    if previous.end > region.start { fail draft.malformed(:overlapping) }
+    if (previous.kinds is none) != (region.kinds is none) { fail draft.malformed(:partial_kinds) }
   }
 
   found.push(region)
@@ -75,14 +81,19 @@ fn Draft.read_count(edit self, line: [u8], line_number: Int) {
   if key.has(' ') { fail @malformed(:incomplete) }  // The next region's heading came too soon.
 
   match key {
-    "Rss" if @rss is not none => fail Malformed { line_number, problem: :repeated }
-    "Swap" if @swap is not none => fail Malformed { line_number, problem: :repeated }
-    "Rss" => @rss = parse_count(value, line_number)
-    "Swap" => @swap = parse_count(value, line_number)
+    "Rss" => read_once(edit @rss, value, line_number)
+    "Swap" => read_once(edit @swap, value, line_number)
+    "Anonymous" => read_once(edit @anonymous, value, line_number)
+    "LazyFree" => read_once(edit @lazy_free, value, line_number)
     "Shared_Hugetlb" => @shared_hugetlb = parse_count(value, line_number)
     "Private_Hugetlb" => @private_hugetlb = parse_count(value, line_number)
     else => {}
   }
+}
+
+fn read_once(edit count: Kib?, value: [u8], line_number: Int) {
+  if count is not none { fail Malformed { line_number, problem: :repeated } }
+  count = parse_count(value, line_number)
 }
 
 fn Draft.finish(self) -> Region {
@@ -91,7 +102,15 @@ fn Draft.finish(self) -> Region {
   // The kernel leaves hugetlb pages out of Rss, though they're resident.
   resident = rss + @shared_hugetlb + @private_hugetlb
   if max(resident, swap) > @heading.size() { fail @malformed(:impossible) }
-  Region { ..@heading, resident, swap }
+  Region { ..@heading, resident, swap, kinds: @kind_counts(rss) }
+}
+
+fn Draft.kind_counts(self, rss: Kib) -> KindCounts? {
+  anonymous = try @anonymous
+  if anonymous > rss { fail @malformed(:excess_anonymous) }
+  lazy_free = try @lazy_free
+  if lazy_free > anonymous { fail @malformed(:excess_lazy) }
+  KindCounts { anonymous, lazy_free, hugetlb: @shared_hugetlb + @private_hugetlb }
 }
 
 fn parse_count(value: [u8], line_number: Int) -> Kib {

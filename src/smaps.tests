@@ -72,8 +72,13 @@ test "says where the text is malformed, and how" {
   expect parse("{heading}\n{heading}\n") fails Malformed { line_number: 1, problem: :incomplete }
 }
 
-test "damaged text is refused or read, and never crashes" (position: u16, new_byte: u8?) {
-  var text = copy sample.bytes
+test "damaged text is refused or read, and never crashes" (
+  position: u16,
+  new_byte: u8?,
+  has_kinds: Bool,
+) {
+  whole: Text = if has_kinds { block_with(both_lines) + block_with(both_lines, 2) } else { sample }
+  var text = copy whole.bytes
   at = Int(position) % text.size
   if new_byte is some(byte) { text[at] = byte } else { text.truncate(at) }
   found = parse(text) catch _ { return }
@@ -108,4 +113,49 @@ test "blanks that a terminal or an editor leaves at the ends of lines change not
 ) {
   line_end = blanks.map(blank => blank.text).join("") + "\n"
   expect parse("\n{sample}".replace("\n", line_end)) == parse(sample)
+}
+
+// A region at this many MiB, with an Rss of 40 kB, and these lines from its third on.
+fn block_with(lines: Str, mib: Int = 1) -> Text {
+  "{mib}00000-{mib}80000 rw-p 0 00:00 0\nRss: 40 kB\n{lines}\nSwap: 8 kB\nVmFlags: rd\n"
+}
+
+const both_lines = "Anonymous: 40 kB\nLazyFree: 12 kB"
+
+test "a region has kinds just if it has both an Anonymous and a LazyFree line" {
+  text = block_with("{both_lines}\nShared_Hugetlb: 64 kB\nPrivate_Hugetlb: 128 kB")
+  expect parse(text)[0].kinds == KindCounts { anonymous: 40, lazy_free: 12, hugetlb: 192 }
+
+  text_without = block_with("") + block_with("Anonymous: 4 kB", 2) + block_with("LazyFree: 4 kB", 3)
+  expect parse(text_without).all(region => region.kinds is none)
+}
+
+test "a copy is refused if only some of its regions have kinds" {
+  fewer = each("", "Anonymous: 4 kB", "LazyFree: 0 kB")
+  text = each(
+    block_with(both_lines) + block_with(fewer, 2),
+    block_with(fewer) + block_with(both_lines, 2),
+  )
+
+  expect parse(text) fails Malformed { problem: :partial_kinds, .. }
+}
+
+test "so is one whose lines about kinds are malformed, repeated or impossible" {
+  (lines, line_number, problem) = each(
+    ("Anonymous: 4\nLazyFree: 0 kB", 3, Problem.bad_count),
+    ("Anonymous: 4 kB\nLazyFree: -4 kB", 4, Problem.bad_count),
+    ("LazyFree: some", 3, Problem.bad_count),
+    ("Anonymous: 4 kB\nAnonymous: 4 kB", 4, Problem.repeated),
+    ("LazyFree: 0 kB\nAnonymous: 4 kB\nLazyFree: 0 kB", 5, Problem.repeated),
+    ("Anonymous: 4 kB\nLazyFree: 5 kB", 1, Problem.excess_lazy),
+    ("Anonymous: 41 kB", 1, Problem.excess_anonymous),
+    ("Anonymous: 41 kB\nLazyFree: 0 kB\nPrivate_Hugetlb: 64 kB", 1, Problem.excess_anonymous),
+  )
+
+  _ = parse(block_with(lines)) catch e {
+    expect e == Malformed { line_number, problem }
+    return
+  }
+
+  panic("expected it to be refused")
 }

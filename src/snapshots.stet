@@ -1,6 +1,6 @@
 // A process's regions at one moment, and the file that keeps them.
 import json { Json }
-import ./regions { Region, is_orderly }
+import ./regions { Region, all_or_none_have_kinds, is_orderly }
 import ./smaps
 
 pub type Pid = Int where 1 <= it < 1 << 31
@@ -26,13 +26,15 @@ pub data Origin {
   is_unsettled: Bool = false,  // Every read was off, so the nearest was used.
 }
 
-// Older builds refuse a field that they don't know, and can still read a settled snapshot this way.
+// A settled snapshot is saved without `is_unsettled`.
 pub Origin is Json { omits_defaults = true }
 
 pub data Snapshot {
   origin: Origin?,  // A plain copy of smaps doesn't say whose it is.
   regions: List<Region>,
-} where is_orderly(regions), "the regions overlap, or are out of order"
+}
+  where is_orderly(regions), "the regions overlap, or are out of order",
+    all_or_none_have_kinds(regions), "only some of the regions have kinds"
 
 pub Snapshot is Json { is_saved = true }
 

@@ -22,7 +22,39 @@ fn sample() -> Snapshot {
   }
 }
 
-test "a saved snapshot reads back" { expect decode(sample().encode().bytes) == sample() }
+fn sample_with_kinds() -> Snapshot {
+  [file, anonymous] = sample().regions else panic("expected two regions")
+  Snapshot {
+    ..sample(),
+    regions: [
+      Region { ..file, kinds: regions.KindCounts { anonymous: 0, lazy_free: 0, hugetlb: 0 } },
+      Region { ..anonymous, kinds: regions.KindCounts { anonymous: 5, lazy_free: 5, hugetlb: 3 } },
+    ],
+  }
+}
+
+test "a saved snapshot reads back" {
+  snapshot = each(sample(), sample_with_kinds())
+  expect decode(snapshot.encode().bytes) == snapshot
+}
+
+test "a snapshot with no kinds is saved without them" {
+  expect not sample().encode().contains("kinds")
+}
+
+test "a saved snapshot whose kinds are impossible or partly missing is refused" {
+  (right, wrong) = each(
+    (`"anonymous":5`, `"anonymous":6`),
+    (`"lazy_free":5`, `"lazy_free":6`),
+    (`"lazy_free":5`, `"lazy_free":-1`),
+    (`"hugetlb":3`, `"hugetlb":4`),
+    (`"hugetlb":3`, `"hugetlb":null`),
+    (`"resident":8`, `"resident":7`),
+    (`{"anonymous":0,"lazy_free":0,"hugetlb":0}`, "null"),
+  )
+
+  expect decode(sample_with_kinds().encode().replace(right, wrong).bytes) fails Damaged { .. }
+}
 
 test "only an unsettled snapshot is saved with is_unsettled, which has to be true or false" {
   expect not sample().encode().contains("is_unsettled")
@@ -73,7 +105,7 @@ fn member_paths(node: json.Node) -> List<List<Text>> {
 }
 
 test "so is one that has lost any other field" {
-  doc = json.parse(sample().encode().bytes)
+  doc = json.parse(each(sample(), sample_with_kinds()).encode().bytes)
   path = each(member_paths(doc.root()))
   var tree = doc.tree()
   expect tree.remove_at(path.map(step => step[..])) is not none
