@@ -1,6 +1,7 @@
 // All that a report says about two snapshots.
 import ./changes { Change, total_growth }
 import ./families { Family }
+import ./kinds { Tally }
 import ./lineages { parts_of }
 import ./matching
 import ./regions { Region, Usage, total_held, total_resident, total_swap }
@@ -13,6 +14,7 @@ pub type Comparison {
   pub readonly to: Origin?,
   pub readonly before: Usage,  // The snapshots' own totals, which don't depend on any matching.
   pub readonly after: Usage,
+  pub readonly by_kind: (Tally, Tally)?,  // Before and after, if both snapshots have kinds.
   pub readonly families: List<Family>,
 }
   // The changes add up to the change in each total.
@@ -87,6 +89,9 @@ pub fn compare(before: Snapshot, after: Snapshot) -> Comparison {
     }
   }
 
+  // It has figures for the kinds just if both snapshots do, and those are the snapshots' own.
+  claim if succeeds { result.has_the_kinds_of(before, after) }
+
   // A comparison is unsettled just if one of its own snapshots is.
   claim if succeeds {
     result.is_unsettled() == (before.is_unsettled() or after.is_unsettled())
@@ -108,8 +113,19 @@ pub fn compare(before: Snapshot, after: Snapshot) -> Comparison {
     to: after.origin,
     before: regions.usage(before.regions),
     after: regions.usage(after.regions),
+    by_kind: tallies(before, after),
     families: ranked,
   }
+}
+
+fn tallies(before: Snapshot, after: Snapshot) -> (Tally, Tally)? {
+  (try kinds.tally(before.regions), try kinds.tally(after.regions))
+}
+
+spec fn Comparison.has_the_kinds_of(self, before: Snapshot, after: Snapshot) -> Bool {
+  are_known = kinds.are_known(before.regions) and kinds.are_known(after.regions)
+  (was, now) = @by_kind else return not are_known
+  are_known and was.is_of(before.regions) and now.is_of(after.regions)
 }
 
 pub spec fn Comparison.changes(self) -> [Change] { families.members_of(@families) }

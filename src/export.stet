@@ -5,6 +5,7 @@ import ./changes { Change, Evidence, Move }
 import ./comparisons { Comparison }
 import ./families { Family }
 import ./formats { address }
+import ./kinds { Kind, Tally }
 import ./regions { Region, Usage }
 import ./verdicts { Cause, Doubt, Story }
 
@@ -20,10 +21,13 @@ data ReportJson {
   after: Usage,
   growth: Int,
   is_unsettled: Bool = false,
+  kinds: Map<Text, KindJson>?,
   families: List<FamilyJson>,
 }
 
 ReportJson is Json { omits_defaults = true }
+
+data KindJson { before: Int, after: Int }
 
 data FamilyJson { cause: Cause, name: Text, growth: Int, members: List<MemberJson> }
 
@@ -54,10 +58,18 @@ pub fn text(comparison: Comparison, scope: Scope) -> Text {
     after: comparison.after,
     growth: comparison.growth(),
     is_unsettled: comparison.is_unsettled(),
+    kinds: comparison.by_kind.map(((before, after)) => kinds_json(before, after)),
     families: comparison.families.map(family_json),
   }
 
   json.encode(report) + "\n"
+}
+
+fn kinds_json(before: Tally, after: Tally) -> Map<Text, KindJson> {
+  Map.of(
+    Kind.all,
+    kind => (copy kind.name, KindJson { before: before.at(kind), after: after.at(kind) }),
+  )
 }
 
 fn family_json(family: Family) -> FamilyJson {

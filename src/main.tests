@@ -841,3 +841,128 @@ test "so does each comparison with a live process" (are_off: [Bool; 4], is_json:
     expect_warnings(printed, [are_off[0], are_off[3]], shows_intervals: false, is_json: is_json)
   })
 }
+
+// A region with kinds, and with the rest of its first line as given. Its size and counts are in
+// MiB.
+fn with_kinds(
+  start: u64,
+  rest: Str,
+  size: Int,
+  rss: Int,
+  anonymous: Int = 0,
+  lazy: Int = 0,
+  swap: Int = 0,
+  hugetlb: Int = 0,
+) -> Text {
+  "{start.hex(8)}-{(start + u64(size << 20)).hex(8)} {rest}\n"
+    + "Size: {size * 1024} kB\nRss: {rss * 1024} kB\nAnonymous: {anonymous * 1024} kB\n"
+    + "LazyFree: {lazy * 1024} kB\nPrivate_Hugetlb: {hugetlb * 1024} kB\n"
+    + "Swap: {swap * 1024} kB\nVmFlags: rd wr \n"
+}
+
+const main_heap = "rw-p 00000000 00:00 0 [heap]"
+const unnamed = "rw-p 00000000 00:00 0 "
+const index_db = "r--s 00000000 08:01 11 /srv/index.db"
+const model_bin = "rw-p 00000000 08:01 12 /srv/model.bin"
+const shm_queue = "rw-s 00000000 08:01 13 /dev/shm/queue"
+
+// Each kind grows, and private copies take the place of most of model.bin's pages.
+fn day_of_each_kind() -> List<Text> {
+  [
+    with_kinds(0x5500_0000_0000, main_heap, 100, 100, anonymous: 100)
+      + with_kinds(0x7f00_0000_0000, unnamed, 512, 50, anonymous: 50)
+      + with_kinds(0x7f01_0000_0000, index_db, 1024, 100)
+      + with_kinds(0x7f02_0000_0000, model_bin, 128, 100)
+      + with_kinds(0x7f03_0000_0000, shm_queue, 64, 10),
+    with_kinds(0x5500_0000_0000, main_heap, 160, 150, anonymous: 150, swap: 10)
+      + with_kinds(0x7f00_0000_0000, unnamed, 512, 250, anonymous: 250, lazy: 200)
+      + with_kinds(0x7f01_0000_0000, index_db, 1024, 400)
+      + with_kinds(0x7f02_0000_0000, model_bin, 128, 100, anonymous: 80)
+      + with_kinds(0x7f03_0000_0000, shm_queue, 64, 30),
+  ]
+}
+
+test "a report has a table of kinds" with scenarios {
+  expect_diff(day_of_each_kind(), """
+    A plain copy of smaps doesn't name its process, so that wasn't checked.
+    It grew by 580.0 MiB.
+
+    KiB        Before    After    Change
+    Resident  368,640  952,320  +583,680
+    In swap         0   10,240   +10,240
+    Total     368,640  962,560  +593,920
+
+    Kind           Before    After    Change
+    Own           153,600  296,960  +143,360
+    Shared         10,240   30,720   +20,480
+    File pages    204,800  430,080  +225,280
+    Lazily freed        0  204,800  +204,800
+    Total         368,640  962,560  +593,920
+
+    Cause                         Growth  Resident  In swap  Back from swap
+    Heap                         +61,440   +51,200  +10,240               0
+    Existing anonymous regions  +204,800  +204,800        0               0
+    Mapped files                +307,200  +307,200        0               0
+    Shared memory                +20,480   +20,480        0               0
+    Total                       +593,920  +583,680  +10,240               0
+
+      Growth    Growing families
+    +307,200    1. Mapped files: /srv/index.db
+                     +307,200 at 7f0100000000-7f0140000000, in place
+    +204,800    2. Existing anonymous regions: rw-p, 256 MiB or more each
+                     +204,800 at 7f0000000000-7f0020000000, in place
+     +61,440    3. Heap: main heap
+                     +61,440 at 550000000000-55000a000000, extended
+     +20,480    4. Shared memory: /dev/shm/queue
+                     +20,480 at 7f0300000000-7f0304000000, in place
+    +593,920    Total
+
+    Regions: 4 in place, 1 extended.
+
+    """)
+}
+
+fn heap_with_kinds(mib: Int, lazy: Int = 0) -> Text {
+  with_kinds(0x5500_0000_0000, main_heap, 100, mib, anonymous: mib, lazy: lazy)
+}
+
+fn without_kinds(listed: Str) -> Text { listed.replace("LazyFree: 0 kB\n", "") }
+
+test "a comparison's JSON has kinds just if both of its own snapshots do" with scenarios {
+  copies = [without_kinds(heap_with_kinds(20)), heap_with_kinds(50), heap_with_kinds(90, lazy: 30)]
+  first = `{"scope":"interval","before":{"resident":20480,"swap":0},"after":{"resident":51200,`
+    + `"swap":0},"growth":30720,"families":[{"cause":"heap","name":"main heap","growth":30720,`
+    + `"members":[{"story":"in_place","growth":30720,"resident_change":30720,"swap_change":0,`
+    + `"back_from_swap":0,"doubts":[],"before":[{"start":"550000000000","end":"550006400000",`
+    + `"permissions":"rw-p","name":"[heap]","resident":20480,"swap":0}],`
+    + `"after":[{"start":"550000000000","end":"550006400000","permissions":"rw-p",`
+    + `"name":"[heap]","resident":51200,"swap":0}],"moved_in":[],"moved_out":[]}]}]}`
+  second = `{"scope":"interval","before":{"resident":51200,"swap":0},"after":{"resident":92160,`
+    + `"swap":0},"growth":40960,"kinds":{"own":{"before":51200,"after":61440},`
+    + `"shared":{"before":0,"after":0},"files":{"before":0,"after":0},"lazy":{"before":0,`
+    + `"after":30720}},"families":[{"cause":"heap","name":"main heap","growth":40960,`
+    + `"members":[{"story":"in_place","growth":40960,"resident_change":40960,"swap_change":0,`
+    + `"back_from_swap":0,"doubts":[],"before":[{"start":"550000000000","end":"550006400000",`
+    + `"permissions":"rw-p","name":"[heap]","resident":51200,"swap":0}],`
+    + `"after":[{"start":"550000000000","end":"550006400000","permissions":"rw-p",`
+    + `"name":"[heap]","resident":92160,"swap":0}],"moved_in":[],"moved_out":[]}]}]}`
+  whole = `{"scope":"whole","before":{"resident":20480,"swap":0},"after":{"resident":92160,`
+    + `"swap":0},"growth":71680,"families":[{"cause":"heap","name":"main heap","growth":71680,`
+    + `"members":[{"story":"in_place","growth":71680,"resident_change":71680,"swap_change":0,`
+    + `"back_from_swap":0,"doubts":[],"before":[{"start":"550000000000","end":"550006400000",`
+    + `"permissions":"rw-p","name":"[heap]","resident":20480,"swap":0}],`
+    + `"after":[{"start":"550000000000","end":"550006400000","permissions":"rw-p",`
+    + `"name":"[heap]","resident":92160,"swap":0}],"moved_in":[],"moved_out":[]}]}]}`
+  expect_diff(copies, "{first}\n{second}\n{whole}\n", options: "--json")
+}
+
+test "diff refuses a copy in which only some regions have kinds" with scenarios {
+  with_service(() => {
+    write_file("morning", heap_with_kinds(20) + with_kinds(0x7f00_0000_0000, unnamed, 512, 50, 50))
+    write_file("evening", heap_with_kinds(90) + mapping(0x7f00_0000_0000, 512, 250))
+    expect run_command("diff morning evening") == refusal(
+      "evening isn't a whole snapshot: "
+        + "line 9: only some regions have both an Anonymous and a LazyFree line"
+    )
+  })
+}

@@ -43,6 +43,8 @@ pub fn Region.size(self) -> Kib { Kib((@end - @start) / 1024) }
 // The memory that the region has acquired, wherever the kernel keeps it for now.
 pub fn Region.held(self) -> Int { @resident + @swap }
 
+pub fn Region.is_private(self) -> Bool { @permissions.ends_with("p") }
+
 // Whether the regions are in address order, with no two overlapping.
 pub fn is_orderly(regions: [Region]) -> Bool {
   for at in 1..regions.size {

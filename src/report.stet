@@ -6,6 +6,7 @@ import ./changes { Change, Move }
 import ./comparisons { Comparison }
 import ./families { Family }
 import ./formats { address, rounded, signed }
+import ./kinds { Kind }
 import ./verdicts { Doubt, Story }
 
 const members_shown = 3
@@ -23,6 +24,7 @@ pub fn text(comparison: Comparison, top: Top, caveats: Caveats = Caveats {}) -> 
   sections: List<Text> = [
     subject(comparison, caveats) + headline(comparison, by_cause.total.back_from_swap),
     totals(comparison),
+    totals_by_kind(comparison),
     causes(by_cause),
     ranking(comparison.families, top),
     uncertain_matches(comparison, top),
@@ -84,6 +86,17 @@ fn totals(comparison: Comparison) -> Text {
     total_row("Total", before.held(), after.held()),
   ]
 
+  unicode.format_table(rows, [:left, :right, :right, :right])
+}
+
+fn totals_by_kind(comparison: Comparison) -> Text {
+  (before, after) = comparison.by_kind else return ""
+  var rows: List<List<Text>> = [["Kind", "Before", "After", "Change"]]
+  for kind in Kind.all {
+    rows.push(total_row(kind.title, before.at(kind), after.at(kind)))
+  }
+
+  rows.push(total_row("Total", before.total(), after.total()))
   unicode.format_table(rows, [:left, :right, :right, :right])
 }
 

@@ -30,7 +30,7 @@ pub fn Role.given_name(self) -> Text? {
 
 // `map` is the whole snapshot that the region is in.
 pub fn role_of(region: Region, map: [Region]) -> Role {
-  name = region.name.trim_suffix(" (deleted)")
+  name = plain_name(region)
   if region.backing is not :anonymous { return role_of_file(region, name) }
   if name == "[heap]" { return :heap }
   if name == "[stack]" { return :main_stack }
@@ -43,17 +43,23 @@ pub fn role_of(region: Region, map: [Region]) -> Role {
   :anonymous("")
 }
 
-// The kernel gives some memory a file that isn't on any disk.
 fn role_of_file(region: Region, name: Str) -> Role {
-  if name == "/dev/zero" or name == "/anon_hugepage" {
-    return if region.permissions.ends_with("s") { :shared(name) } else { :anonymous(name) }
-  }
-
-  is_in_memory =
-    ["/dev/shm/", "/memfd:", "/SYSV", "[anon_shmem:"].any(prefix => name.starts_with(prefix))
-
-  if is_in_memory { :shared(name) } else { :file(name) }
+  if is_shared_memory(region) { return :shared(name) }
+  if is_stand_in(name) { :anonymous(name) } else { :file(name) }
 }
+
+// Whether its role is `shared`, which doesn't depend on its neighbors.
+pub fn is_shared_memory(region: Region) -> Bool {
+  if region.backing is :anonymous { return false }
+  name = plain_name(region)
+  if is_stand_in(name) { return region.permissions.ends_with("s") }
+  ["/dev/shm/", "/memfd:", "/SYSV", "[anon_shmem:"].any(prefix => name.starts_with(prefix))
+}
+
+// The kernel gives some memory a file that isn't on any disk.
+fn is_stand_in(name: Str) -> Bool { name == "/dev/zero" or name == "/anon_hugepage" }
+
+fn plain_name(region: Region) -> Str { region.name.trim_suffix(" (deleted)") }
 
 const arena_bytes: u64 = 64 << 20
 

@@ -1,0 +1,93 @@
+// Divides all that a region holds, resident or in swap, into four kinds.
+import ./regions { Region, Usage, total_held }
+import ./roles
+
+pub table Kind | title: Str {
+  own          | "Own"
+  shared       | "Shared"
+  files        | "File pages"
+  lazy         | "Lazily freed"
+}
+
+// What a snapshot holds of each kind.
+pub data Tally { own: Int, shared: Int, files: Int, lazy: Int }
+
+pub fn Tally.at(self, kind: Kind) -> Int {
+  match kind {
+    :own => @own
+    :shared => @shared
+    :files => @files
+    :lazy => @lazy
+  }
+}
+
+pub fn Tally.total(self) -> Int { @own + @shared + @files + @lazy }
+
+// How much of a kind a region holds, as README.md defines it.
+pub spec fn held_of(region: Region, kind: Kind) -> Int {
+  counts = region.kinds else return 0
+  own = counts.anonymous
+    - counts.lazy_free
+    + if region.is_private() { region.swap + counts.hugetlb } else { 0 }
+  rest = region.resident + region.swap - own - counts.lazy_free
+  match kind {
+    :own => own
+    :shared => if roles.is_shared_memory(region) { rest } else { 0 }
+    :files => if roles.is_shared_memory(region) { 0 } else { rest }
+    :lazy => counts.lazy_free
+  }
+}
+
+pub spec fn total_of(map: [Region], kind: Kind) -> Int { map.sum(region => held_of(region, kind)) }
+
+pub spec fn Tally.is_of(self, map: [Region]) -> Bool {
+  every kind: Kind { @at(kind) == total_of(map, kind) }
+}
+
+pub fn are_known(map: [Region]) -> Bool {
+  not map.is_empty() and map.all(region => region.kinds is not none)
+}
+
+pub fn tally(map: [Region]) -> Tally? {
+  // Unknown kinds have no figures.
+  claim (result is not none) == are_known(map)
+  claim if result is some(found) { found.is_of(map) }
+
+  // Every KiB is of exactly one kind.
+  claim if result is some(found) {
+    found.own + found.shared + found.files + found.lazy == total_held(map)
+      and every kind: Kind { found.at(kind) >= 0 }
+  }
+
+  if not are_known(map) { return none }
+  Tally {
+    own: map.sum(region => part_of(region, :own).held()),
+    shared: map.sum(region => part_of(region, :shared).held()),
+    files: map.sum(region => part_of(region, :files).held()),
+    lazy: map.sum(region => part_of(region, :lazy).held()),
+  }
+}
+
+fn part_of(region: Region, kind: Kind) -> Usage {
+  proved require region.kinds is not none
+
+  claim result.resident + result.swap == held_of(region, kind)
+  claim result.resident >= 0 and result.swap >= 0
+
+  counts = region.kinds else panic("its kinds are known")
+  var own = Usage { resident: counts.anonymous - counts.lazy_free }
+  if region.is_private() {
+    own.resident += counts.hugetlb
+    own.swap = region.swap
+  }
+
+  match kind {
+    :own => own
+    :lazy => Usage { resident: counts.lazy_free }
+    :shared | :files if (kind is :shared) != roles.is_shared_memory(region) => Usage {}
+    else => Usage {
+      resident: region.resident - own.resident - counts.lazy_free,
+      swap: region.swap - own.swap,
+    }
+  }
+}
