@@ -1,7 +1,7 @@
 // All that a report says about two snapshots.
 import ./changes { Change, total_growth }
 import ./families { Family }
-import ./kinds { Tally }
+import ./kinds { Choice, Tally }
 import ./lineages { parts_of }
 import ./matching
 import ./regions { Region, Usage, total_held, total_resident, total_swap }
@@ -12,6 +12,7 @@ import ./verdicts
 pub type Comparison {
   pub readonly from: Origin?,
   pub readonly to: Origin?,
+  pub readonly only: Choice? = none,  // If there's one, all but `by_kind` counts just those kinds.
   pub readonly before: Usage,  // The snapshots' own totals, which don't depend on any matching.
   pub readonly after: Usage,
   pub readonly by_kind: (Tally, Tally)?,  // Before and after, if both snapshots have kinds.
@@ -118,12 +119,42 @@ pub fn compare(before: Snapshot, after: Snapshot) -> Comparison {
   }
 }
 
+// Compares the snapshots as if every region held only the chosen kinds.
+pub fn compare_only(before: Snapshot, after: Snapshot, only: Choice) -> Comparison {
+  require before.has_kinds() and after.has_kinds()
+
+  // Growth is exactly the chosen kinds' change.
+  claim if succeeds {
+    total_growth(result.changes())
+      == only.sum(kind => kinds.total_of(after.regions, kind))
+        - only.sum(kind => kinds.total_of(before.regions, kind))
+  }
+
+  // It says what it counts, and its figures for the kinds still cover all the memory.
+  claim if succeeds {
+    result.only == only and result.has_the_kinds_of(before, after)
+  }
+
+  claim if succeeds {
+    result.is_unsettled() == (before.is_unsettled() or after.is_unsettled())
+  }
+
+  claim fails == (before.origin is some(a) and after.origin is some(b) and a.identity != b.identity)
+
+  counted = compare(narrowed(before, only), narrowed(after, only))
+  Comparison { ..counted, only, by_kind: tallies(before, after) }
+}
+
+fn narrowed(snapshot: Snapshot, only: Choice) -> Snapshot {
+  Snapshot { origin: snapshot.origin, regions: kinds.narrowed(snapshot.regions, only) }
+}
+
 fn tallies(before: Snapshot, after: Snapshot) -> (Tally, Tally)? {
   (try kinds.tally(before.regions), try kinds.tally(after.regions))
 }
 
 spec fn Comparison.has_the_kinds_of(self, before: Snapshot, after: Snapshot) -> Bool {
-  are_known = kinds.are_known(before.regions) and kinds.are_known(after.regions)
+  are_known = before.has_kinds() and after.has_kinds()
   (was, now) = @by_kind else return not are_known
   are_known and was.is_of(before.regions) and now.is_of(after.regions)
 }

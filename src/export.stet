@@ -21,6 +21,7 @@ data ReportJson {
   after: Usage,
   growth: Int,
   is_unsettled: Bool = false,
+  only: List<Kind>?,
   kinds: Map<Text, KindJson>?,
   families: List<FamilyJson>,
 }
@@ -58,6 +59,7 @@ pub fn text(comparison: Comparison, scope: Scope) -> Text {
     after: comparison.after,
     growth: comparison.growth(),
     is_unsettled: comparison.is_unsettled(),
+    only: comparison.only?.listed,
     kinds: comparison.by_kind.map(((before, after)) => kinds_json(before, after)),
     families: comparison.families.map(family_json),
   }

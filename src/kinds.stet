@@ -68,6 +68,43 @@ pub fn tally(map: [Region]) -> Tally? {
   }
 }
 
+// The kinds that a report counts.
+pub type Choice { pub readonly listed: List<Kind> }  // Each is there once, in the usual order.
+
+pub fn Choice.new(given: [Kind]) -> Choice {
+  Choice { listed: Kind.all.filter(kind => given.has(kind)) }
+}
+
+// Adds up the figures of the chosen kinds.
+pub spec fn Choice.sum(self, figure: fn(Kind) -> Int) -> Int {
+  Kind.all.sum(kind => if @listed.has(kind) { figure(kind) } else { 0 })
+}
+
+// The regions as they'd be if they held only the chosen kinds.
+pub fn narrowed(map: [Region], only: Choice) -> List<Region> {
+  require are_known(map)
+
+  claim total_held(result) == only.sum(kind => total_of(map, kind))
+
+  map.map(region => narrowed_region(region, only))
+}
+
+fn narrowed_region(region: Region, only: Choice) -> Region {
+  proved require region.kinds is not none
+
+  claim result.resident + result.swap == only.sum(kind => held_of(region, kind))
+
+  var resident = 0, swap = 0
+  for kind in Kind.all {
+    if not only.listed.has(kind) { continue }
+    part = part_of(region, kind)
+    resident += part.resident
+    swap += part.swap
+  }
+
+  Region { ..region, resident, swap, kinds: none }
+}
+
 fn part_of(region: Region, kind: Kind) -> Usage {
   proved require region.kinds is not none
 

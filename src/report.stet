@@ -6,7 +6,7 @@ import ./changes { Change, Move }
 import ./comparisons { Comparison }
 import ./families { Family }
 import ./formats { address, rounded, signed }
-import ./kinds { Kind }
+import ./kinds { Choice, Kind }
 import ./verdicts { Doubt, Story }
 
 const members_shown = 3
@@ -22,7 +22,9 @@ pub data Caveats { has_plain_copy: Bool = false, is_out_of_order: Bool = false }
 pub fn text(comparison: Comparison, top: Top, caveats: Caveats = Caveats {}) -> Text {
   by_cause = breakdown.by_cause(comparison)
   sections: List<Text> = [
-    subject(comparison, caveats) + headline(comparison, by_cause.total.back_from_swap),
+    subject(comparison, caveats)
+      + counting(comparison.only)
+      + headline(comparison, by_cause.total.back_from_swap),
     totals(comparison),
     totals_by_kind(comparison),
     causes(by_cause),
@@ -55,6 +57,11 @@ fn subject(comparison: Comparison, caveats: Caveats) -> Text {
   }
 
   lines
+}
+
+fn counting(only: Choice?) -> Text {
+  choice = only else return ""
+  "Counting only: {choice.listed.map(kind => kind.title).join(", ")}.\n"
 }
 
 fn headline(comparison: Comparison, back: Int) -> Text {

@@ -1,5 +1,6 @@
 // A process's regions at one moment, and the file that keeps them.
 import json { Json }
+import ./kinds
 import ./regions { Region, all_or_none_have_kinds, is_orderly }
 import ./smaps
 
@@ -41,6 +42,8 @@ pub Snapshot is Json { is_saved = true }
 pub data Damaged { reason: Text }
 
 pub fn Snapshot.is_unsettled(self) -> Bool { @origin?.is_unsettled == true }
+
+pub fn Snapshot.has_kinds(self) -> Bool { kinds.are_known(@regions) }
 
 pub fn Snapshot.encode(self) -> Text { json.encode(self) + "\n" }
 
