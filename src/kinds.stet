@@ -75,6 +75,20 @@ pub fn Choice.new(given: [Kind]) -> Choice {
   Choice { listed: Kind.all.filter(kind => given.has(kind)) }
 }
 
+pub Choice is Shown {
+  fn text(self) -> Text { @listed.map(kind => kind.name).join(",") }
+}
+
+pub Choice is FromText {
+  misfit = "must be own, shared, files or lazy, or several with commas between them"
+
+  fn read(text: Str) -> Choice? {
+    var given = List<Kind>()
+    for word in text.split(',') { given.push(try Kind.from_name(word)) }
+    Choice(given)
+  }
+}
+
 // Adds up the figures of the chosen kinds.
 pub spec fn Choice.sum(self, figure: fn(Kind) -> Int) -> Int {
   Kind.all.sum(kind => if @listed.has(kind) { figure(kind) } else { 0 })

@@ -3,6 +3,7 @@ import cli
 import io
 import system
 import ./comparisons
+import ./kinds { Choice }
 import ./procfs
 import ./report { Top }
 import ./series { Series, Style }
@@ -28,21 +29,23 @@ type Files = List<cli.File> where it.size >= 2, "needs at least two snapshots"
 data Output {
   top: Top = 10,  // list this many families and uncertain matches
   json: Bool,     // print everything, as JSON
+  only: Choice?,  // count just these of own, shared, files and lazy, with commas between them
 }
 
 data Watch {
   every: Interval = 10s,  // wait this long between snapshots
-  count: Count?,          // stop after this many intervals
-  top: Top = 10,          // list this many families and uncertain matches
-  json: Bool,             // print everything, as JSON
+  count: Count?,  // stop after this many intervals
+  top: Top = 10,  // list this many families and uncertain matches
+  json: Bool,  // print everything, as JSON
+  only: Choice?,  // count just these of own, shared, files and lazy, with commas between them
 }
 
 type Count = Int where it >= 1
 type Interval = Duration where it > 0s, "must be more than 0"
 
 Options is cli.Cli { command as "COMMAND" }
-Output is cli.Cli { top as "-n --top N" }
-Watch is cli.Cli { top as "-n --top N" }
+Output is cli.Cli { top as "-n --top N", only as "--only KINDS" }
+Watch is cli.Cli { top as "-n --top N", only as "--only KINDS" }
 
 data BadFile { path: Text, reason: Text }
 
@@ -56,18 +59,19 @@ fn style_of(top: Top, json: Bool) -> Style {
   if json { :json } else { :text(top) }
 }
 
-fn diff(files: Files, style: Style) {
-  var shown = Series(load(files[0].path()), style, shows_intervals: files.size > 2)
-  for file in files[1..] { shown.add(load(file.path())) }
+fn diff(files: Files, style: Style, only: Choice?) {
+  first = files[0]
+  var shown = Series(load(first.path()), first.text(), style, only, shows_intervals: files.size > 2)
+  for file in files[1..] { shown.add(load(file.path()), file.text()) }
   shown.finish()
 }
 
-fn since(file: Path, style: Style) {
+fn since(file: Path, style: Style, only: Choice?) {
   earlier = load(file)
   pid = earlier.origin?.identity.pid
     else fail BadFile { path: "{file}", reason: "is a plain copy of smaps, which has no pid" }
-  var shown = Series(earlier, style, shows_intervals: false)
-  shown.add(procfs.take_snapshot(pid))
+  var shown = Series(earlier, "{file}", style, only, shows_intervals: false)
+  shown.add(procfs.take_snapshot(pid), "process {pid}")
   shown.finish()
 }
 
@@ -83,9 +87,10 @@ fn snap(pid: Pid, file: Path) {
 fn run(command: Command) {
   match command {
     :snap(pid, file) => snap(pid, file.path())
-    :diff(files, output) => diff(files, style_of(output.top, output.json))
-    :since(file, output) => since(file.path(), style_of(output.top, output.json))
-    :watch(pid, how) => watch.watch(pid, how.every, how.count, style_of(how.top, how.json))
+    :diff(files, output) => diff(files, style_of(output.top, output.json), output.only)
+    :since(file, output) => since(file.path(), style_of(output.top, output.json), output.only)
+    :watch(pid, how) =>
+      watch.watch(pid, how.every, how.count, style_of(how.top, how.json), how.only)
   }
 }
 
@@ -96,6 +101,7 @@ fn main() -> u8 {
       procfs.Failure(e) => e.reason()
       BadFile(e) => "{e.path} {e.reason}"
       comparisons.Mismatch(e) => copy e.reason
+      series.NoKinds(e) => "{e.source} has no kinds, which --only needs"
       io.Error(e) => "{e}"
     }
 

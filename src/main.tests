@@ -966,3 +966,260 @@ test "diff refuses a copy in which only some regions have kinds" with scenarios 
     )
   })
 }
+
+test "--only ranks just the kinds that were chosen" with scenarios {
+  printed = """
+    A plain copy of smaps doesn't name its process, so that wasn't checked.
+    Counting only: Own.
+    It grew by 140.0 MiB.
+
+    KiB        Before    After    Change
+    Resident  153,600  286,720  +133,120
+    In swap         0   10,240   +10,240
+    Total     153,600  296,960  +143,360
+
+    Kind           Before    After    Change
+    Own           153,600  296,960  +143,360
+    Shared         10,240   30,720   +20,480
+    File pages    204,800  430,080  +225,280
+    Lazily freed        0  204,800  +204,800
+    Total         368,640  962,560  +593,920
+
+    Cause           Growth  Resident  In swap  Back from swap
+    Heap           +61,440   +51,200  +10,240               0
+    Mapped files   +81,920   +81,920        0               0
+    Total         +143,360  +133,120  +10,240               0
+
+      Growth    Growing families
+     +81,920    1. Mapped files: /srv/model.bin
+                     +81,920 at 7f0200000000-7f0208000000, in place
+     +61,440    2. Heap: main heap
+                     +61,440 at 550000000000-55000a000000, extended
+    +143,360    Total
+
+    Regions: 4 in place, 1 extended.
+
+    """
+  expect_diff(day_of_each_kind(), printed, options: "--only own")
+}
+
+test "with --only, splits and returns from swap still aren't growth" with scenarios {
+  run_table = "rw-s 00000000 08:01 14 /run/api/table"
+  copies = [
+    with_kinds(0x7f00_0000_0000, unnamed, 512, 100, anonymous: 100, lazy: 40, swap: 200)
+      + with_kinds(0x7f02_0000_0000, model_bin, 128, 50, anonymous: 10, swap: 30)
+      + with_kinds(0x7f03_0000_0000, shm_queue, 64, 10, swap: 20)
+      + with_kinds(0x7f04_0000_0000, run_table, 64, 4, swap: 16),
+    with_kinds(0x7f00_0000_0000, unnamed, 256, 200, anonymous: 200)
+      + with_kinds(0x7f00_1000_0000, "r--p 00000000 00:00 0 ", 256, 100, anonymous: 100, lazy: 40)
+      + with_kinds(0x7f02_0000_0000, model_bin, 128, 80, anonymous: 40)
+      + with_kinds(0x7f03_0000_0000, shm_queue, 64, 30)
+      + with_kinds(0x7f04_0000_0000, run_table, 64, 20),
+  ]
+  printed = """
+    A plain copy of smaps doesn't name its process, so that wasn't checked.
+    Counting only: Own, File pages.
+    Its total didn't change. 246.0 MiB came back from swap, which isn't growth.
+
+    KiB        Before    After    Change
+    Resident  116,736  368,640  +251,904
+    In swap   251,904        0  -251,904
+    Total     368,640  368,640         0
+
+    Kind           Before    After  Change
+    Own           307,200  307,200       0
+    Shared         30,720   30,720       0
+    File pages     61,440   61,440       0
+    Lazily freed   40,960   40,960       0
+    Total         440,320  440,320       0
+
+    Cause                       Growth  Resident   In swap  Back from swap
+    Existing anonymous regions       0  +204,800  -204,800         204,800
+    Mapped files                     0   +47,104   -47,104          47,104
+    Total                            0  +251,904  -251,904         251,904
+
+    Growth    Growing families
+         0    Total
+
+    Regions: 3 in place, 1 split.
+
+    """
+  expect_diff(copies, printed, options: "--only files,own")
+}
+
+test "lazily freed pages that are written again are own growth, in each interval" with scenarios {
+  copies = [(300, 100), (200, 600), (50, 100)].map(((lazy, cached)) => {
+    with_kinds(0x7f00_0000_0000, unnamed, 512, 400, anonymous: 400, lazy: lazy)
+      + with_kinds(0x7f01_0000_0000, index_db, 1024, cached)
+  })
+
+  printed = """
+    Counting only: Own.
+    Until                 Growth in KiB  Back from swap  Grew most
+    unknown                    +102,400               0  +102,400 Existing anonymous regions: rw-p, 256 MiB or more each
+    unknown                    +153,600               0  +153,600 Existing anonymous regions: rw-p, 256 MiB or more each
+
+    A plain copy of smaps doesn't name its process, so that wasn't checked.
+    Counting only: Own.
+    It grew by 250.0 MiB.
+
+    KiB        Before    After    Change
+    Resident  102,400  358,400  +256,000
+    In swap         0        0         0
+    Total     102,400  358,400  +256,000
+
+    Kind           Before    After    Change
+    Own           102,400  358,400  +256,000
+    Shared              0        0         0
+    File pages    102,400  102,400         0
+    Lazily freed  307,200   51,200  -256,000
+    Total         512,000  512,000         0
+
+    Cause                         Growth  Resident  In swap  Back from swap
+    Existing anonymous regions  +256,000  +256,000        0               0
+    Total                       +256,000  +256,000        0               0
+
+      Growth    Growing families
+    +256,000    1. Existing anonymous regions: rw-p, 256 MiB or more each
+                     +256,000 at 7f0000000000-7f0020000000, in place
+    +256,000    Total
+
+    Regions: 2 in place.
+
+    """
+  expect_diff(copies, printed, options: "--only own")
+}
+
+test "the JSON names each chosen kind once, and keeps regions that hold none of them"
+    with scenarios {
+  private_huge = "rw-p 00000000 08:01 21 /anon_hugepage (deleted)"
+  shared_huge = "rw-s 00000000 08:01 22 /anon_hugepage (deleted)"
+  copies = [(2, 4, 100), (10, 20, 400)].map(((in_private, in_shared, cached)) => {
+    with_kinds(0x7f00_0000_0000, private_huge, 64, 0, hugetlb: in_private)
+      + with_kinds(0x7f01_0000_0000, shared_huge, 64, 0, hugetlb: in_shared)
+      + with_kinds(0x7f02_0000_0000, index_db, 1024, cached)
+  })
+
+  printed = `{"scope":"whole","before":{"resident":6144,"swap":0},"after":{"resident":30720,`
+    + `"swap":0},"growth":24576,"only":["own","shared"],"kinds":{"own":{"before":2048,`
+    + `"after":10240},"shared":{"before":4096,"after":20480},"files":{"before":102400,`
+    + `"after":409600},"lazy":{"before":0,"after":0}},"families":[{"cause":"shared_memory",`
+    + `"name":"/anon_hugepage","growth":16384,"members":[{"story":"in_place","growth":16384,`
+    + `"resident_change":16384,"swap_change":0,"back_from_swap":0,"doubts":[],`
+    + `"before":[{"start":"7f0100000000","end":"7f0104000000","permissions":"rw-s",`
+    + `"name":"/anon_hugepage (deleted)","resident":4096,"swap":0}],`
+    + `"after":[{"start":"7f0100000000","end":"7f0104000000","permissions":"rw-s",`
+    + `"name":"/anon_hugepage (deleted)","resident":20480,"swap":0}],"moved_in":[],`
+    + `"moved_out":[]}]},{"cause":"old_anonymous","name":"/anon_hugepage","growth":8192,`
+    + `"members":[{"story":"in_place","growth":8192,"resident_change":8192,"swap_change":0,`
+    + `"back_from_swap":0,"doubts":[],"before":[{"start":"7f0000000000","end":"7f0004000000",`
+    + `"permissions":"rw-p","name":"/anon_hugepage (deleted)","resident":2048,"swap":0}],`
+    + `"after":[{"start":"7f0000000000","end":"7f0004000000","permissions":"rw-p",`
+    + `"name":"/anon_hugepage (deleted)","resident":10240,"swap":0}],"moved_in":[],`
+    + `"moved_out":[]}]},{"cause":"mapped_files","name":"/srv/index.db","growth":0,`
+    + `"members":[{"story":"in_place","growth":0,"resident_change":0,"swap_change":0,`
+    + `"back_from_swap":0,"doubts":[],"before":[{"start":"7f0200000000","end":"7f0240000000",`
+    + `"permissions":"r--s","name":"/srv/index.db","resident":0,"swap":0}],`
+    + `"after":[{"start":"7f0200000000","end":"7f0240000000","permissions":"r--s",`
+    + `"name":"/srv/index.db","resident":0,"swap":0}],"moved_in":[],"moved_out":[]}]}]}`
+  expect_diff(copies, "{printed}\n", options: "--only shared,own,shared --json")
+}
+
+test "an unknown or empty word after --only is a wrong command line" with scenarios {
+  command = each("diff a b", "since a", "watch 42")
+  with_service(() => {
+    for words in ["", ",", "own,", ",own", "own,,lazy", "heap", "Own", "own,file"] {
+      result = run_command("{command} --only={words}")
+      expect result.exit_code == 2 and result.stdout == "" and result.stderr.contains("--only")
+    }
+  })
+}
+
+fn no_kinds(source: Str) -> CommandResult { refusal("{source} has no kinds, which --only needs") }
+
+test "a snapshot that an older build saved still opens, but has no kinds" with scenarios {
+  with_service(() => {
+    write_file("morning.json", saved_at(6, 20, 0))
+    write_file("evening", heap_with_kinds(90))
+    command = each("diff morning.json evening", "diff evening morning.json")
+    result = run_command(command)
+    expect result.exit_code == 0 and not result.stdout.contains("Kind")
+    expect run_command("{command} --only {each("own", "own,shared,files,lazy")}")
+      == no_kinds("morning.json")
+  })
+}
+
+test "with --only, a series is refused when it reaches a snapshot with no kinds" with scenarios {
+  with_service(() => {
+    write_file("a", heap_with_kinds(20))
+    write_file("b", heap_with_kinds(30, lazy: 9))
+    write_file("c", heap(100))
+    printed = """
+      Counting only: Own.
+      Until                 Growth in KiB  Back from swap  Grew most
+      unknown                      +1,024               0  +1,024 Heap: main heap
+
+      """
+    expect run_command("diff a b c b --only own")
+      == CommandResult { ..no_kinds("c"), stdout: printed }
+
+    // The whole is a comparison of just the first and the last.
+    expect run_command("diff a c b").stdout.contains("\nLazily freed       0   9,216   +9,216\n")
+  })
+}
+
+// Gives process 42 a heap with kinds, in MiB.
+fn set_heap(mib: Int, lazy: Int) {
+  write_file("/proc/42/smaps", with_kinds(0x100_0000, main_heap, 128, mib, mib, lazy))
+}
+
+test "snap saves the kinds, and since and watch count the chosen ones" with scenarios {
+  with_service(() => {
+    set_heap(10, lazy: 2)
+    expect run_command("snap 42 a") == CommandResult {}
+    process = scenarios.start_command("watch 42 --count 1 --only lazy")
+    scenarios.wait(5s)
+    set_heap(30, lazy: 5)
+
+    headline = "\nCounting only: Lazily freed.\nIt grew by 3.0 MiB.\n"
+    expect process.wait_for_exit(1m) == 0
+    expect process.stdout().starts_with("Counting only: Lazily freed.\nUntil ")
+    expect process.stdout().contains(" +3,072 Heap: main heap\n")
+      and process.stdout().contains(headline)
+    expect run_command("since a --only lazy").stdout.contains(headline)
+  })
+}
+
+test "since and watch name the file or the process that has no kinds" with scenarios {
+  with_service(() => {
+    _ = run_command("snap 42 without")
+    expect run_command("watch 42 --only own") == no_kinds("process 42")
+
+    set_heap(10, lazy: 0)
+    _ = run_command("snap 42 with")
+    expect run_command("since without --only own") == no_kinds("without")
+
+    process = scenarios.start_command("watch 42 --only own")
+    scenarios.wait(15s)
+    write_file("/proc/42/smaps", heap(100))
+    expect process.wait_for_exit(1m) == 1 and process.stderr() == no_kinds("process 42").stderr
+    expect process.stdout().contains("\nCounting only: Own.\nIts total didn't change.\n")
+    expect run_command("since with --only own") == no_kinds("process 42")
+  })
+}
+
+test "with --only, unsettled snapshots are still flagged, and other processes refused"
+    with scenarios {
+  with_service(() => {
+    write_file("/proc/42/smaps", heap_with_kinds(20))  // This lists 28 MiB too little.
+    expect run_command("snap 42 a") == CommandResult { stderr: careful }
+    expect run_command("since a --only files").stdout
+      .contains("{careful}Counting only: File pages.\n")
+    expect run_command("since a --only files --json").stdout
+      .contains(`"is_unsettled":true,"only":["files"],"kinds":`)
+
+    write_file("/proc/42/stat", stat(start_ticks: 900))
+    expect run_command("since a --only files")
+      == refusal("the snapshots are of different processes")
+  })
+}

@@ -240,8 +240,8 @@ fn stories(comparison: Comparison) -> Text {
   "Regions: {counts.join(", ")}.\n"
 }
 
-pub fn interval_heading() -> Text {
-  interval_row("Until", "Growth in KiB", "Back from swap", "Grew most")
+pub fn interval_heading(only: Choice?) -> Text {
+  counting(only) + interval_row("Until", "Growth in KiB", "Back from swap", "Grew most")
 }
 
 // One line on one interval of a series.

@@ -2,14 +2,19 @@
 import io
 import ./comparisons { Comparison }
 import ./export
+import ./kinds { Choice }
 import ./report { Caveats, Top }
 import ./snapshots { Origin, Snapshot }
 
 pub type Style = text(top: Top) | json
 
+// `source` says where the snapshot came from.
+pub data NoKinds { source: Text }
+
 // However long it runs, it keeps only two snapshots.
 pub type Series {
   style: Style,
+  only: Choice?,
   shows_intervals: Bool,
   owner: Origin?,  // The first that any snapshot gave, since a plain copy of smaps has none.
   first: Snapshot,
@@ -24,10 +29,22 @@ spec fn belongs_to(snapshot: Snapshot, owner: Origin?) -> Bool {
   snapshot.origin is none or snapshot.origin?.identity == owner?.identity
 }
 
-pub fn Series.new(take first: Snapshot, style: Style, shows_intervals: Bool) -> Series {
+fn refuse_unknown_kinds(snapshot: Snapshot, source: Str, only: Choice?) {
+  if only is not none and not snapshot.has_kinds() { fail NoKinds { source } }
+}
+
+pub fn Series.new(
+  take first: Snapshot,
+  source: Str,
+  style: Style,
+  only: Choice?,
+  shows_intervals: Bool,
+) -> Series {
+  refuse_unknown_kinds(first, source, only)
   caveats = Caveats { has_plain_copy: first.origin is none }
   Series {
     style,
+    only,
     shows_intervals,
     owner: first.origin,
     last_taken: first.origin?.taken,
@@ -36,17 +53,18 @@ pub fn Series.new(take first: Snapshot, style: Style, shows_intervals: Bool) -> 
   }
 }
 
-pub fn Series.add(edit self, take next: Snapshot) {
+pub fn Series.add(edit self, take next: Snapshot, source: Str) {
   // So all the snapshots of a series that name an address space name the same one.
   claim if succeeds { belongs_to(next, @owner) }
   claim (old @owner) is none or @owner == old @owner
 
   comparisons.refuse_mismatch(@owner, next.origin)
+  refuse_unknown_kinds(next, source, @only)
   if @shows_intervals {
     if @latest is some(previous) {
-      @print_interval(comparisons.compare(previous, next), is_first: false)
+      @print_interval(@compare(previous, next), is_first: false)
     } else {
-      @print_interval(comparisons.compare(@first, next), is_first: true)
+      @print_interval(@compare(@first, next), is_first: true)
     }
   }
 
@@ -61,10 +79,15 @@ pub fn Series.add(edit self, take next: Snapshot) {
   @latest = next
 }
 
+fn Series.compare(self, before: Snapshot, after: Snapshot) -> Comparison {
+  only = @only else return comparisons.compare(before, after)
+  comparisons.compare_only(before, after, only)
+}
+
 fn Series.print_interval(self, interval: Comparison, is_first: Bool) {
   match @style {
     :text(_) => {
-      if is_first { io.write_stdout(report.interval_heading()) }
+      if is_first { io.write_stdout(report.interval_heading(interval.only)) }
       io.write_stdout(report.interval(interval))
     }
     :json => io.write_stdout(export.text(interval, :interval))
@@ -74,7 +97,7 @@ fn Series.print_interval(self, interval: Comparison, is_first: Bool) {
 // With only one snapshot, there's nothing to print.
 pub fn Series.finish(self) {
   last = @latest else return
-  whole = comparisons.compare(@first, last)
+  whole = @compare(@first, last)
   match @style {
     :text(top) => {
       if @shows_intervals { io.write_stdout("\n") }
