@@ -46,11 +46,13 @@ SHAPES = {
 }
 
 
-def write(name, regions):
+def write(name, regions, has_kinds=False):
     with open(name, "w") as file:
         for start, size, resident, swap, inode in regions:
             backing = f"08:01 {inode} /data/{inode:x}" if inode else "00:00 0"
             file.write(f"{start * 1024:x}-{(start + size) * 1024:x} rw-p 0 {backing}\n")
+            if has_kinds:
+                file.write(f"Anonymous: {resident // 2} kB\nLazyFree: {resident // 4} kB\n")
             file.write(f"Rss: {resident} kB\nSwap: {swap} kB\nVmFlags: rd wr\n")
     return sum(resident + swap for _, _, resident, swap, _ in regions)
 
@@ -70,3 +72,14 @@ for title, (before, after) in SHAPES.items():
         assert text.count("Grew in part:") == 10 and "that shrank" not in text, text
     elif growth == 0:
         assert all(member["growth"] == 0 for member in members), title
+
+
+def own(regions):
+    return sum(resident // 2 - resident // 4 + swap for _, _, resident, swap, _ in regions)
+
+
+before, after = SHAPES["random"]
+growth = write("after", after, has_kinds=True) - write("before", before, has_kinds=True)
+report = json.loads(subprocess.check_output(command + ["--json", "--only", "own"], timeout=60))
+assert sum(family["growth"] for family in report["families"]) == own(after) - own(before)
+assert sum(kind["after"] - kind["before"] for kind in report["kinds"].values()) == growth

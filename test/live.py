@@ -118,6 +118,40 @@ def each_kind_of_change():
         assert re.search(r"\+102,400 +1\. New anonymous regions", run("since", first))
 
 
+def each_kind_of_memory():
+    leak, freed, shared, file = places = list(map(place, range(4)))
+    with open("data", "wb") as data:
+        data.truncate(3 * MIB)
+
+    with Subject() as subject:
+        first = subject.snap()
+        subject.fill("map", leak, 10 * MIB)
+        subject.fill("map", freed, 20 * MIB)
+        subject.do("lazy", freed, 20 * MIB)
+        subject.fill("share", shared, 4 * MIB)
+        subject.do("file", file, 3 * MIB)
+        subject.do("read", file, 3 * MIB)
+        subject.do("touch", file, MIB)
+        run("snap", subject.pid, "kinds.json")
+
+        grew = {}
+        for kind in "own", "shared", "files", "lazy":
+            report = json.loads(run("diff", first, "kinds.json", "--json", "--only", kind))
+            assert report["growth"] == report["kinds"][kind]["after"] - report["kinds"][kind]["before"]
+            assert sum(figures["after"] for figures in report["kinds"].values()) == subject.kernel_total()
+            grew[kind] = [verdict(report, address)[2] for address in places]
+
+        # The kernel marks pages as lazily freed in batches, so some may still be own.
+        lazy = grew["lazy"][1]
+        assert 19 <= lazy <= 20, grew
+        assert grew == {
+            "own": [10, 20 - lazy, 0, 1],
+            "shared": [0, 0, 4, 0],
+            "files": [0, 0, 0, 2],
+            "lazy": [0, lazy, 0, 0],
+        }, grew
+
+
 def a_free_and_an_allocation_are_never_a_certain_move():
     for verb in "map", "zero":
         with Subject() as subject:
@@ -213,6 +247,7 @@ if not shutil.which("cc"):
 
 subprocess.run(["cc", "-pthread", "-o", "subject", os.path.join(os.path.dirname(__file__), "subject.c")], check=True)
 each_kind_of_change()
+each_kind_of_memory()
 a_free_and_an_allocation_are_never_a_certain_move()
 regions_that_split_and_merge_while_they_are_read()
 processes_that_end_or_exec()

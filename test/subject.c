@@ -41,6 +41,11 @@ static long obey(const char *verb, char *at, long length, char *to, long new_len
   if (!strcmp(verb, "zero"))
     return (long)mmap(at, length, writable, MAP_PRIVATE | MAP_FIXED_NOREPLACE, open("/dev/zero", O_RDONLY), 0);
   if (!strcmp(verb, "touch")) return (long)memset(at, 1, length);
+  if (!strcmp(verb, "read")) {
+    for (long done = 0; done < length; done += 4096) (void)((volatile char *)at)[done];
+    return 0;
+  }
+  if (!strcmp(verb, "lazy")) return madvise(at, length, MADV_FREE);
   if (!strcmp(verb, "unmap")) return munmap(at, length);
   if (!strcmp(verb, "freeze")) return mprotect(at, length, PROT_READ);
   if (!strcmp(verb, "thaw")) return mprotect(at, length, writable);
