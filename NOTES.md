@@ -64,8 +64,8 @@ None.
 - A settled snapshot is saved without `is_unsettled`. Older builds refuse one that has kinds.
 - An Anonymous or LazyFree line that's malformed or repeated, or an Anonymous above Rss, is damage
   even in a snapshot that has no kinds.
-- `--only` with all four kinds still says what it counts, and still needs kinds. Giving the option
-  twice is a wrong command line.
+- `--only` with all four kinds still says what it counts, and still needs kinds. If it's given more
+  than once, all the kinds that it names are counted.
 - If `watch --only` meets a later snapshot with no kinds, it stops as it does when the process ends.
 - `snap` only warns of an unsettled snapshot once it's saved.
 - If a watched process ends, `watch` prints the report up to its last snapshot, says why it stopped,

@@ -27,9 +27,9 @@ type Command =
 type Files = List<cli.File> where it.size >= 2, "needs at least two snapshots"
 
 data Output {
-  top: Top = 10,  // list this many families and uncertain matches
-  json: Bool,     // print everything, as JSON
-  only: Choice?,  // count just these of own, shared, files and lazy, with commas between them
+  top: Top = 10,       // list this many families and uncertain matches
+  json: Bool,          // print everything, as JSON
+  only: List<Choice>,  // count just these of own, shared, files and lazy, with commas between them
 }
 
 data Watch {
@@ -37,7 +37,7 @@ data Watch {
   count: Count?,  // stop after this many intervals
   top: Top = 10,  // list this many families and uncertain matches
   json: Bool,  // print everything, as JSON
-  only: Choice?,  // count just these of own, shared, files and lazy, with commas between them
+  only: List<Choice>,  // count just these of own, shared, files and lazy, with commas between them
 }
 
 type Count = Int where it >= 1
@@ -57,6 +57,11 @@ fn load(file: Path) -> Snapshot {
 
 fn style_of(top: Top, json: Bool) -> Style {
   if json { :json } else { :text(top) }
+}
+
+// Order doesn't matter, so each use of --only adds to the others.
+fn chosen(given: [Choice]) -> Choice? {
+  if given.is_empty() { none } else { Choice(given.flat_map(choice => copy choice.listed)) }
 }
 
 fn diff(files: Files, style: Style, only: Choice?) {
@@ -87,10 +92,11 @@ fn snap(pid: Pid, file: Path) {
 fn run(command: Command) {
   match command {
     :snap(pid, file) => snap(pid, file.path())
-    :diff(files, output) => diff(files, style_of(output.top, output.json), output.only)
-    :since(file, output) => since(file.path(), style_of(output.top, output.json), output.only)
+    :diff(files, output) => diff(files, style_of(output.top, output.json), chosen(output.only))
+    :since(file, output) =>
+      since(file.path(), style_of(output.top, output.json), chosen(output.only))
     :watch(pid, how) =>
-      watch.watch(pid, how.every, how.count, style_of(how.top, how.json), how.only)
+      watch.watch(pid, how.every, how.count, style_of(how.top, how.json), chosen(how.only))
   }
 }
 

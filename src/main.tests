@@ -1044,7 +1044,7 @@ test "with --only, splits and returns from swap still aren't growth" with scenar
     Regions: 3 in place, 1 split.
 
     """
-  expect_diff(copies, printed, options: "--only files,own")
+  expect_diff(copies, printed, options: each("--only files,own", "--only files --only own"))
 }
 
 test "lazily freed pages that are written again are own growth, in each interval" with scenarios {
