@@ -31,6 +31,18 @@ pub type Comparison {
   // Moves only share out the fall in the swap counts, which is all that can be back from swap.
   claim changes.total_swap_fall(@changes()) <= @changes().sum(change => change.lineage.swap_fall())
 
+  // Its totals are those of all the kinds, or else of the ones that it says it counts.
+  claim @only is none or @by_kind is not none
+  claim if @by_kind is some((was, now)) {
+    @before.resident + @before.swap == counted_total(was, @only)
+      and @after.resident + @after.swap == counted_total(now, @only)
+  }
+
+spec fn counted_total(tally: Tally, only: Choice?) -> Int {
+  choice = only else return tally.own + tally.shared + tally.files + tally.lazy
+  choice.sum(kind => tally.at(kind))
+}
+
 pub table Mismatch | reason: Str {
   other_process    | "the snapshots are of different processes"
   other_program    | "the process started another program between the snapshots"
@@ -91,7 +103,9 @@ pub fn compare(before: Snapshot, after: Snapshot) -> Comparison {
   }
 
   // It has figures for the kinds just if both snapshots do, and those are the snapshots' own.
-  claim if succeeds { result.has_the_kinds_of(before, after) }
+  claim if succeeds {
+    result.only is none and result.has_the_kinds_of(before, after)
+  }
 
   // A comparison is unsettled just if one of its own snapshots is.
   claim if succeeds {
@@ -121,13 +135,26 @@ pub fn compare(before: Snapshot, after: Snapshot) -> Comparison {
 
 // Compares the snapshots as if every region held only the chosen kinds.
 pub fn compare_only(before: Snapshot, after: Snapshot, only: Choice) -> Comparison {
-  require before.has_kinds() and after.has_kinds()
+  proved require before.has_kinds() and after.has_kinds()
 
   // Growth is exactly the chosen kinds' change.
   claim if succeeds {
     total_growth(result.changes())
       == only.sum(kind => kinds.total_of(after.regions, kind))
         - only.sum(kind => kinds.total_of(before.regions, kind))
+  }
+
+  // Each region is still in one change, and splits, merges and returns from swap aren't growth.
+  claim if succeeds {
+    were = kinds.narrowed(before.regions, only)
+    are = kinds.narrowed(after.regions, only)
+    changes.has_each_region_once(result.changes(), were, are)
+      and every change in result.changes() { is_judged_by_its_parts(change, were, are) }
+  }
+
+  // Its families are those that `compare` finds, so all that's proved of those holds of these.
+  claim if succeeds {
+    result.families == compare(narrowed(before, only), narrowed(after, only)).families
   }
 
   // It says what it counts, and its figures for the kinds still cover all the memory.
@@ -146,6 +173,8 @@ pub fn compare_only(before: Snapshot, after: Snapshot, only: Choice) -> Comparis
 }
 
 fn narrowed(snapshot: Snapshot, only: Choice) -> Snapshot {
+  proved require snapshot.has_kinds()
+
   Snapshot { origin: snapshot.origin, regions: kinds.narrowed(snapshot.regions, only) }
 }
 

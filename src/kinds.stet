@@ -61,11 +61,19 @@ pub fn tally(map: [Region]) -> Tally? {
 
   if not are_known(map) { return none }
   Tally {
-    own: map.sum(region => part_of(region, :own).held()),
-    shared: map.sum(region => part_of(region, :shared).held()),
-    files: map.sum(region => part_of(region, :files).held()),
-    lazy: map.sum(region => part_of(region, :lazy).held()),
+    own: add_up(map, :own),
+    shared: add_up(map, :shared),
+    files: add_up(map, :files),
+    lazy: add_up(map, :lazy),
   }
+}
+
+fn add_up(map: [Region], kind: Kind) -> Int {
+  proved require are_known(map)
+
+  claim result == total_of(map, kind) and result >= 0
+
+  map.sum(region => part_of(region, kind).held())
 }
 
 // The kinds that a report counts.
@@ -96,17 +104,29 @@ pub spec fn Choice.sum(self, figure: fn(Kind) -> Int) -> Int {
 
 // The regions as they'd be if they held only the chosen kinds.
 pub fn narrowed(map: [Region], only: Choice) -> List<Region> {
-  require are_known(map)
+  proved require are_known(map)
 
   claim total_held(result) == only.sum(kind => total_of(map, kind))
+  claim result.size == map.size
+  claim every at in 0..map.size { holds_only(result[at], map[at], only) }
 
   map.map(region => narrowed_region(region, only))
 }
 
+// Whether `part` is the same region as `whole`, with just what that holds of the chosen kinds.
+spec fn holds_only(part: Region, whole: Region, only: Choice) -> Bool {
+  part.resident + part.swap == only.sum(kind => held_of(whole, kind))
+    and part.resident <= whole.resident
+    and part.swap <= whole.swap
+    and emptied(part) == emptied(whole)
+}
+
+spec fn emptied(region: Region) -> Region { Region { ..region, resident: 0, swap: 0, kinds: none } }
+
 fn narrowed_region(region: Region, only: Choice) -> Region {
   proved require region.kinds is not none
 
-  claim result.resident + result.swap == only.sum(kind => held_of(region, kind))
+  claim holds_only(result, region, only)
 
   var resident = 0, swap = 0
   for kind in Kind.all {
@@ -141,4 +161,17 @@ fn part_of(region: Region, kind: Kind) -> Usage {
       swap: region.swap - own.swap,
     }
   }
+}
+
+// Pages that come back from swap keep their kind, if they come back as Anonymous just when the
+// mapping is private. The kernel's only exception is a private mapping of a file in memory.
+pub proof fn returning_pages_keep_their_kind(was: Region, now: Region, returned: Size) {
+  require emptied(now) == emptied(was)
+  require now.swap == was.swap - returned and now.resident == was.resident + returned
+  require was.kinds is some(earlier)
+    and now.kinds is some(later)
+    and later.anonymous == earlier.anonymous + (if was.is_private() { returned } else { 0 })
+    and (later.lazy_free, later.hugetlb) == (earlier.lazy_free, earlier.hugetlb)
+
+  claim every kind: Kind { held_of(now, kind) == held_of(was, kind) }
 }

@@ -24,12 +24,20 @@ pub type Series {
 }
   claim belongs_to(@first, @owner)
   claim if @latest is some(last) { belongs_to(last, @owner) }
+  claim can_count(@first, @only)
+  claim if @latest is some(last) { can_count(last, @only) }
+
+spec fn can_count(snapshot: Snapshot, only: Choice?) -> Bool {
+  only is none or snapshot.has_kinds()
+}
 
 spec fn belongs_to(snapshot: Snapshot, owner: Origin?) -> Bool {
   snapshot.origin is none or snapshot.origin?.identity == owner?.identity
 }
 
 fn refuse_unknown_kinds(snapshot: Snapshot, source: Str, only: Choice?) {
+  claim succeeds == can_count(snapshot, only)
+
   if only is not none and not snapshot.has_kinds() { fail NoKinds { source } }
 }
 
@@ -80,6 +88,10 @@ pub fn Series.add(edit self, take next: Snapshot, source: Str) {
 }
 
 fn Series.compare(self, before: Snapshot, after: Snapshot) -> Comparison {
+  proved require can_count(before, @only) and can_count(after, @only)
+
+  claim if succeeds { result.only == @only }
+
   only = @only else return comparisons.compare(before, after)
   comparisons.compare_only(before, after, only)
 }
