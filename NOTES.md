@@ -1,7 +1,10 @@
 # Notes
 
 ## Open questions
-None.
+- With `--only`, should rules 7 and 8 go by the chosen kinds' swap counts? They do for now, since the
+  report is as if regions held nothing else. It matters if a file in memory is mapped again at the
+  same address, private where it was shared. Its swap then becomes own, so `--only shared` or
+  `--only files` sees a fall, and may say that pages came back though the kernel's count didn't fall.
 
 ## Rules that must always hold
 1. The changes that I'm shown add up exactly to the change between the snapshots' totals.

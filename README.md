@@ -14,8 +14,8 @@ Build it with `stet release -o out/memwent`. With the service's pid in `$PID`:
 
 `diff` also takes plain copies of /proc/PID/smaps. With more than two files, it prints a line for
 each interval, as `watch` does, and then compares the first with the last. `--top N` lists more
-families. `--json` prints every region, with one line for each report. The exit code is 1 for a
-failure, and 2 for a wrong command line.
+families. `--json` prints every region, with one line for each report. `--only KINDS` counts just
+some kinds of memory. The exit code is 1 for a failure, and 2 for a wrong command line.
 
 A snapshot gives away the service's addresses, so `snap` saves it with mode 0600, and others can't
 read it while it's being written either. Files with any mode can be read. On a disk that ignores
@@ -84,10 +84,52 @@ another thread's id then. Such a snapshot can't be compared with an earlier one 
   pages and acquires as many new ones, that looks like a return from swap. Pages of files and shared
   memory count in full, even if other processes use them too.
 
+## Telling a leak from a cache
+
+All that a region holds, resident or in swap, is of four kinds:
+
+| Word | Title | What it is |
+|-|-|-|
+| `own` | Own | Anonymous less LazyFree. If the permissions end in "p", also the region's swap and hugetlb pages. |
+| `shared` | Shared | Whatever is neither own nor lazy, in a region of the sort that's listed under Shared memory. |
+| `files` | File pages | Whatever is neither own nor lazy, in any other region. |
+| `lazy` | Lazily freed | LazyFree, which is what the process gave back by MADV_FREE. |
+
+If both of its snapshots have kinds, a report has this table before the causes, and its JSON has
+`"kinds"`:
+
+    Kind           Before    After    Change
+    Own           153,600  296,960  +143,360
+    Shared         10,240   30,720   +20,480
+    File pages    204,800  430,080  +225,280
+    Lazily freed        0  204,800  +204,800
+    Total         368,640  962,560  +593,920
+
+The kernel can take back lazily freed pages, and those of a file on disk, so 420 MiB of this growth
+is likely harmless. A leak is in Own, which has the private copies of a file's pages too, or in
+Shared. So rank just those, and see whether they keep growing:
+
+    out/memwent since morning.json --only own,shared
+    out/memwent watch $PID --every 10m --only own,shared
+
+The report is then the one you'd get if every region held only those kinds. It says "Counting only:
+Own, Shared.", and its JSON has `"only":["own","shared"]`. The table of kinds and `"kinds"` still
+cover all the memory.
+
+- A page that changes kind, as when a lazily freed one is written again, is growth in one kind and
+  loss in the other.
+- In a private mapping of a file that lives in memory, smaps can't say which kind was swapped. It
+  counts as own, so its return may look like a change of kind.
+- Shared memory is known by its name. A file on a tmpfs other than /dev/shm, such as /run, has File
+  pages, though the kernel can't drop them.
+- A snapshot has kinds if its regions have both an Anonymous and a LazyFree line. `snap` saves them,
+  and older builds can't read such a file. Snapshots that they saved still open, and have no kinds.
+  `--only` refuses a snapshot with none, with exit code 1, and a series when it reaches one.
+
 ## What's proved
 
 These hold for any two snapshots, of the comparison that every report is printed from. Regions that
-are compared together count as one.
+are compared together count as one. With `--only`, their counts are those of the chosen kinds.
 
 **It adds up.**
 - Each region of either snapshot is in exactly one change, and each change is in one family.
@@ -122,6 +164,15 @@ and never among those that shrank. Those three parts of the ranking add up to it
   among regions with different uses. An anonymous change with no doubts has only its own regions'
   figures, and if it's in both snapshots, it has kept its start or its end.
 
+**The kinds add up, and `--only` counts just the chosen ones.**
+- A comparison has figures for the kinds just if both of its snapshots have kinds. They follow the
+  definitions above, none is negative, and they add up to each snapshot's total.
+- With `--only`, each region holds just what it has of the chosen kinds, and growth is exactly those
+  kinds' change. A comparison's totals are those of all the memory, or else of the kinds that it
+  says it counts.
+- Pages that come back from swap change no kind's total, if they come back as Anonymous just when the
+  mapping is private.
+
 **A comparison is unsettled** exactly when one of its own two snapshots is.
 
 **Snapshots are of one process.** Two are refused exactly when both name their address spaces, and
@@ -138,11 +189,14 @@ The proofs start from the regions that were read, and stop at the figures and do
 - Reading /proc and snapshots, including from a process that exits, execs or moves a region in the
   middle, and telling that a snapshot is unsettled.
 - Printing, as text and as JSON: that the printed tables add up, that each line has its "?", and
-  that an unsettled comparison says so.
+  that a comparison says so if it's unsettled or counts only some kinds.
+- Reading the words after `--only`, how much of each kind is resident and how much in swap, and that
+  a split or a merge changes no page's kind. The last two are compared with maps that are drawn page
+  by page.
 - Whether a family with a region that grew is shown as growing or as grown in part, and the order of
   those that grew in part.
-- Telling a region's use, and so whether it's anonymous, and which cause and family it's in. The
-  proofs take those as given.
+- Telling a region's use, and so whether it's anonymous or shared memory, and which cause and family
+  it's in. The proofs take those as given.
 - Working out which addresses a change gained or gave up, and whether its regions have different
   names or uses. The proofs about guesses and arenas take those as given too.
 - That a move takes no more than its addresses can hold.
@@ -155,15 +209,16 @@ The proofs start from the regions that were read, and stop at the figures and do
 - That a saved snapshot has mode 0600. No test uses a disk that ignores modes.
 - test/live.py changes a real process in known ways, and checks the report against those and the
   kernel's own total. test/large.py compares maps of 65,530 regions, which take under a second each.
-  A million take 7 to 11 seconds and 4 GB.
+  A million take 7 to 11 seconds and 4.5 GB, or nearly 5 GB with `--only`.
 
 ## What's checked as it runs
 
 A snapshot is refused if it's cut short, has lost a field other than `is_unsettled`, has no regions,
-or has any that are impossible or overlap. These can't be noticed:
+or has any that are impossible or overlap. So is one whose kinds are malformed, repeated, impossible
+or only in some regions. These can't be noticed:
 - A plain copy of smaps that was cut exactly between two regions.
-- Damage that leaves possible regions, such as a changed digit or a missing region. There's no
-  checksum.
+- Damage that leaves possible regions, such as a changed digit, a missing region or the loss of
+  every region's kinds. There's no checksum.
 - An exec that leaves the code and the stack at the addresses that they had, which can happen if
   address randomization is off. The program's own file isn't checked.
 
