@@ -169,7 +169,19 @@ pub fn compare_only(before: Snapshot, after: Snapshot, only: Choice) -> Comparis
   claim fails == (before.origin is some(a) and after.origin is some(b) and a.identity != b.identity)
 
   counted = compare(narrowed(before, only), narrowed(after, only))
-  Comparison { ..counted, only, by_kind: tallies(before, after) }
+  by_kind = tallies(before, after)
+
+  // What was counted is the chosen kinds' part of each tally.
+  prove counted.before.resident + counted.before.swap
+    == only.sum(kind => kinds.total_of(before.regions, kind))
+  prove counted.after.resident + counted.after.swap
+    == only.sum(kind => kinds.total_of(after.regions, kind))
+  prove if by_kind is some((was, now)) {
+    counted_total(was, only) == only.sum(kind => kinds.total_of(before.regions, kind))
+      and counted_total(now, only) == only.sum(kind => kinds.total_of(after.regions, kind))
+  }
+
+  Comparison { ..counted, only, by_kind }
 }
 
 fn narrowed(snapshot: Snapshot, only: Choice) -> Snapshot {

@@ -41,7 +41,10 @@ pub spec fn held_of(region: Region, kind: Kind) -> Int {
 pub spec fn total_of(map: [Region], kind: Kind) -> Int { map.sum(region => held_of(region, kind)) }
 
 pub spec fn Tally.is_of(self, map: [Region]) -> Bool {
-  every kind: Kind { @at(kind) == total_of(map, kind) }
+  @own == total_of(map, :own)
+    and @shared == total_of(map, :shared)
+    and @files == total_of(map, :files)
+    and @lazy == total_of(map, :lazy)
 }
 
 pub fn are_known(map: [Region]) -> Bool {
