@@ -1,10 +1,12 @@
 # Notes
 
 ## Open questions
-- With `--only`, should rules 7 and 8 go by the chosen kinds' swap counts? They do for now, since the
-  report is as if regions held nothing else. It matters if a file in memory is mapped again at the
-  same address, private where it was shared. Its swap then becomes own, so `--only shared` or
-  `--only files` sees a fall, and may say that pages came back though the kernel's count didn't fall.
+- Is one snapshot a second enough for `watch --save`? Two in the same second would have one name, and
+  rule 6 forbids overwriting. So it waits for the next second, which slows an `--every` below 1s, and
+  can delay the report after Ctrl-C by up to a second. Going faster would need longer names.
+- Should `watch --save` stop if the clock is set back past its last snapshot? It does for now, as on a
+  full disk, since the next name would sort too early and break rule 15. It could wait for the clock
+  to catch up, but would see nothing of the process meanwhile, perhaps for hours.
 
 ## Rules that must always hold
 1. The changes that I'm shown add up exactly to the change between the snapshots' totals.
@@ -33,9 +35,14 @@
 11. Every KiB is of exactly one kind, so the kinds add up to each snapshot's total.
 12. With `--only`, growth is exactly the chosen kinds' change, and splits, merges and returns from
     swap still aren't growth. The report is the one I'd get if every region held only those kinds,
-    so the totals and counts in the rules above are then of those kinds.
+    so the totals and counts in the rules above are then of those kinds. That includes the swap
+    counts in rules 7 and 8.
 13. Unknown kinds are never shown as figures, and a report that counts only some kinds always says
     so.
+14. Every snapshot that `watch --save` reports on is in DIR. It's saved before its interval's line is
+    printed, with all that `snap` would save. One that `watch` refuses isn't saved.
+15. Given one watch's files in order of name, and the same `--top`, `--json` and `--only`, `diff` ends
+    with the same report as that watch did.
 
 ## Other rules
 - Hugetlb pages count as resident. Address space that was only reserved isn't growth.
@@ -73,5 +80,8 @@
 - `snap` only warns of an unsettled snapshot once it's saved.
 - If a watched process ends, `watch` prints the report up to its last snapshot, says why it stopped,
   and exits with 1.
+- If something in DIR already has a snapshot's name, that snapshot can't be saved, so `watch` stops.
+- If a save fails but leaves the whole file in DIR, as when the folder can't be synced, `watch` counts
+  that snapshot in its report before it stops, to keep rule 15.
 - A process whose main thread has ended is read by another thread's id, and the refusal says so. Its
   stat can look just like that of a process that's exiting, so the refusal gives both causes.

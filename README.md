@@ -120,6 +120,9 @@ cover all the memory.
   loss in the other.
 - In a private mapping of a file that lives in memory, smaps can't say which kind was swapped. It
   counts as own, so its return may look like a change of kind.
+- With `--only`, what's back from swap goes by the chosen kinds' swap counts. If a file in memory is
+  remapped from shared to private at the same address, its swap becomes own. `--only files` or
+  `--only shared` may then say that pages came back, though the kernel's count didn't fall.
 - Shared memory is known by its name. A file on a tmpfs other than /dev/shm, such as /run, has File
   pages, though the kernel can't drop them.
 - A snapshot has kinds if its regions have both an Anonymous and a LazyFree line. `snap` saves them,
