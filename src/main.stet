@@ -2,6 +2,7 @@
 import cli
 import io
 import system
+import ./archives { Archive }
 import ./comparisons
 import ./kinds { Choice }
 import ./procfs
@@ -38,6 +39,7 @@ data Watch {
   top: Top = 10,  // list this many families and uncertain matches
   json: Bool,  // print everything, as JSON
   only: List<Choice>,  // count just these of own, shared, files and lazy, with commas between them
+  save: cli.File?,  // keep each snapshot in this folder
 }
 
 type Count = Int where it >= 1
@@ -45,7 +47,10 @@ type Interval = Duration where it > 0s, "must be more than 0"
 
 Options is cli.Cli { command as "COMMAND" }
 Output is cli.Cli { top as "-n --top N", only as "--only KINDS" }
-Watch is cli.Cli { top as "-n --top N", only as "--only KINDS" }
+
+Watch is cli.Cli {
+  top as "-n --top N", only as "--only KINDS", save as "--save DIR"
+}
 
 data BadFile { path: Text, reason: Text }
 
@@ -95,8 +100,10 @@ fn run(command: Command) {
     :diff(files, output) => diff(files, style_of(output.top, output.json), chosen(output.only))
     :since(file, output) =>
       since(file.path(), style_of(output.top, output.json), chosen(output.only))
-    :watch(pid, how) =>
-      watch.watch(pid, how.every, how.count, style_of(how.top, how.json), chosen(how.only))
+    :watch(pid, how) => {
+      archive = if how.save is some(folder) { Archive.open(folder.path()) } else { none }
+      watch.watch(pid, how.every, how.count, style_of(how.top, how.json), chosen(how.only), archive)
+    }
   }
 }
 

@@ -1223,3 +1223,171 @@ test "with --only, unsettled snapshots are still flagged, and other processes re
       == refusal("the snapshots are of different processes")
   })
 }
+
+// Runs a scene in which the folder `night` has a file of the user's.
+fn with_night(scene: fn()) {
+  with_service(() => {
+    write_file("night/notes.txt", "kept\n")
+    scene()
+    expect scenarios.read_file("night/notes.txt") == "kept\n"
+  })
+}
+
+// What a shell makes of night/*.json.
+fn night_files() -> List<Text> {
+  names = scenarios.main_host().run_function(() => io.list_names("night"))
+  names.filter(name => name.ends_with(".json")).sorted().map(name => "night/{name}")
+}
+
+fn night_totals() -> List<Int> {
+  night_files().map(file => saved(file).regions.sum(region => region.held()))
+}
+
+// Checks that diff prints of the night's files what their watch did. It has no line for a lone
+// interval.
+fn expect_replay(watched: Str, options: Str = "") {
+  files = night_files()
+  replayed = run_command("diff {files.join(" ")} {options}")
+  expect replayed.exit_code == 0
+  expect if files.size == 2 {
+    watched.ends_with(replayed.stdout)
+  } else {
+    watched == replayed.stdout
+  }
+}
+
+test "--save needs a folder, which is checked before the process is" with scenarios {
+  with_night(() => {
+    expect run_command("watch 2147483647 --save nowhere")
+      == refusal(`"nowhere": no such file or folder`)
+    expect run_command("watch 2147483647 --save night/notes.txt")
+      == refusal(`"night/notes.txt": it isn't a folder`)
+    expect run_command("watch 2147483647 --count 1 --only own --save night")
+      == refusal("there's no process 2147483647")
+    expect night_files() == []
+  })
+}
+
+test "--save with no folder, or with another command, is a wrong command line" with scenarios {
+  command = each(
+    "watch 2147483647 --save",
+    "diff a b --save night",
+    "since a --save night",
+    "snap 42 d --save night",
+  )
+
+  with_night(() => {
+    save_series()
+    result = run_command(command)
+    expect result.exit_code == 2 and result.stdout == "" and result.stderr.contains("--save")
+  })
+}
+
+test "watch saves what snap would, whatever --only says, under the times that it reports"
+    with scenarios {
+  with_night(() => {
+    set_heap(10, lazy: 2)
+    _ = run_command("snap 42 a")
+    result = run_command("watch 42 --count 2 --only lazy --save night")
+    expect result.exit_code == 0 and result.stderr == ""
+
+    lines = result.stdout.lines().map(line => line.words().list())
+    times = [lines[5][4], lines[2][0], lines[3][0]]
+    expect night_files() == times.map(at => "night/{at.replace("-", "").replace(":", "")}.json")
+    for file in night_files() {
+      expect saved(file).regions == saved("a").regions
+      expect mode_of("night/{file.trim_prefix("night/")}") == 0o600
+      expect run_command("since {file} --only own").exit_code == 0
+    }
+  })
+}
+
+test "a snapshot that watch refuses isn't saved" with scenarios {
+  (path, contents) = each(
+    ("/proc/42/stat", stat(start_ticks: 900)),
+    ("/proc/42/stat", stat(stack_address: 7000)),
+    ("/proc/42/smaps", heap(100)),
+  )
+
+  with_night(() => {
+    expect run_command("watch 42 --only own --save night") == no_kinds("process 42")
+    expect night_files() == []
+
+    set_heap(1, lazy: 0)
+    process = scenarios.start_command("watch 42 --only own --save night")
+    scenarios.wait(15s)
+    write_file(path, contents)
+    expect process.wait_for_exit(1m) == 1 and night_totals() == [1024, 1024]
+    expect_replay(process.stdout(), "--only own")
+  })
+}
+
+test "on a full disk, watch reports up to the last snapshot that it saved" with scenarios {
+  saved_count = each(1..=3)
+  with_night(() => {
+    process = scenarios.start_command("watch 42 --save night")
+    scenarios.wait(10s * saved_count - 5s)
+    write_file("/proc/42/smaps", heap(900))
+    scenarios.main_host().edit_disk(disk => { disk.free_bytes = 0 })
+
+    expect process.wait_for_exit(1m) == 1 and night_totals() == List.filled(saved_count, 100)
+    expect process.stderr().ends_with("Z.json\": the disk is full\n")
+    if saved_count == 1 { expect process.stdout() == "" } else { expect_replay(process.stdout()) }
+
+    again = run_command("watch 42 --save night")
+    expect again.exit_code == 1 and again.stdout == "" and night_files().size == saved_count
+  })
+}
+
+// A file from a night's watch, with a heap and an index that hold this many MiB.
+fn saved_at_night(hour: Int, heap_mib: Int, index_mib: Int) -> Text {
+  `{"origin":{"identity":{"pid":5883,"boot_id":"b","start_ticks":1,"code_address":4096,`
+    + "\"stack_address\":8192},\"name\":\"api\",\"taken\":\"2027-01-06T0{hour}:00:00Z\"},"
+    + `"regions":[{"start":94489280512000,"end":94489817382912,"permissions":"rw-p",`
+    + `"backing":"anonymous","offset":0,"name":"[heap]","is_unreserved":false,`
+    + "\"resident\":{heap_mib * 1024},\"swap\":0,"
+    + "\"kinds\":\{\"anonymous\":{heap_mib * 1024},\"lazy_free\":0,\"hugetlb\":0}},"
+    + `{"start":138542760067072,"end":138543028502528,"permissions":"r--s",`
+    + `"backing":{"file":["08:01",7]},"offset":0,"name":"/srv/api/index.db","is_unreserved":false,`
+    + "\"resident\":{index_mib * 1024},\"swap\":0,"
+    + "\"kinds\":\{\"anonymous\":0,\"lazy_free\":0,\"hugetlb\":0}}]}\n"
+}
+
+test "a night's files can be gone over again with --only" with scenarios {
+  files = [saved_at_night(1, 100, 10), saved_at_night(2, 101, 90), saved_at_night(3, 401, 90)]
+  printed = """
+    Counting only: Own.
+    Until                 Growth in KiB  Back from swap  Grew most
+    2027-01-06T02:00:00Z         +1,024               0  +1,024 Heap: main heap
+    2027-01-06T03:00:00Z       +307,200               0  +307,200 Heap: main heap
+
+    api (pid 5883), from 2027-01-06T01:00:00Z to 2027-01-06T03:00:00Z
+    Counting only: Own.
+    It grew by 301.0 MiB.
+
+    KiB        Before    After    Change
+    Resident  102,400  410,624  +308,224
+    In swap         0        0         0
+    Total     102,400  410,624  +308,224
+
+    Kind           Before    After    Change
+    Own           102,400  410,624  +308,224
+    Shared              0        0         0
+    File pages     10,240   92,160   +81,920
+    Lazily freed        0        0         0
+    Total         112,640  502,784  +390,144
+
+    Cause    Growth  Resident  In swap  Back from swap
+    Heap   +308,224  +308,224        0               0
+    Total  +308,224  +308,224        0               0
+
+      Growth    Growing families
+    +308,224    1. Heap: main heap
+                     +308,224 at 55f000000000-55f020000000, in place
+    +308,224    Total
+
+    Regions: 2 in place.
+
+    """
+  expect_diff(files, printed, options: "--only own")
+}

@@ -17,7 +17,7 @@ pub type Series {
   only: Choice?,
   shows_intervals: Bool,
   owner: Origin?,  // The first that any snapshot gave, since a plain copy of smaps has none.
-  first: Snapshot,
+  pub readonly first: Snapshot,
   latest: Snapshot? = none,
   last_taken: Moment?,  // The last time that any snapshot gave.
   caveats: Caveats,
@@ -61,13 +61,20 @@ pub fn Series.new(
   }
 }
 
+// Fails if the snapshot can't join the series.
+pub fn Series.refuse_misfit(self, next: Snapshot, source: Str) {
+  claim succeeds == ((@owner is none or belongs_to(next, @owner)) and can_count(next, @only))
+
+  comparisons.refuse_mismatch(@owner, next.origin)
+  refuse_unknown_kinds(next, source, @only)
+}
+
 pub fn Series.add(edit self, take next: Snapshot, source: Str) {
   // So all the snapshots of a series that name an address space name the same one.
   claim if succeeds { belongs_to(next, @owner) }
   claim (old @owner) is none or @owner == old @owner
 
-  comparisons.refuse_mismatch(@owner, next.origin)
-  refuse_unknown_kinds(next, source, @only)
+  @refuse_misfit(next, source)
   if @shows_intervals {
     if @latest is some(previous) {
       @print_interval(@compare(previous, next), is_first: false)
