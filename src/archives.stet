@@ -1,9 +1,15 @@
 // The folder where a watch keeps its snapshots, each named for the second that it was taken in.
 import io
+import tasks
 import ./formats
 import ./snapshots { Snapshot }
 
-pub type Archive { folder: Path }
+pub type Archive {
+  folder: Path,
+  last_second: Int? = none,  // The one that the latest file is named for.
+}
+
+pub data ClockWentBack {}
 
 pub fn Archive.open(folder: Path) -> Archive {
   found = io.stat(folder) else fail io.error(folder, :missing)
@@ -11,8 +17,20 @@ pub fn Archive.open(folder: Path) -> Archive {
   Archive { folder }
 }
 
-pub fn Archive.save(self, snapshot: Snapshot) {
+// Waits until a snapshot wouldn't have the same name as the last.
+pub fn Archive.wait_for_new_name(self) {
+  loop {
+    now = Clock.now()
+    if now.seconds() != @last_second { return }
+    if tasks.sleep(now.round_down(1s) + 1s - now) is not :woke { return }
+  }
+}
+
+pub fn Archive.save(edit self, snapshot: Snapshot) {
+  second = taken(snapshot).seconds()
+  if @last_second is some(last) and second <= last { fail ClockWentBack {} }
   io.save_new_private(@path_of(snapshot), snapshot.encode())
+  @last_second = second
 }
 
 fn Archive.path_of(self, snapshot: Snapshot) -> Path { "{@folder}/{file_name(taken(snapshot))}" }

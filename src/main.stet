@@ -115,6 +115,7 @@ fn main() -> u8 {
       BadFile(e) => "{e.path} {e.reason}"
       comparisons.Mismatch(e) => copy e.reason
       series.NoKinds(e) => "{e.source} has no kinds, which --only needs"
+      archives.ClockWentBack(_) => "the clock went back, so a snapshot can't be saved in order"
       io.Error(e) => "{e}"
     }
 

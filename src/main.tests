@@ -1,5 +1,6 @@
 // These tests run the real main on a simulated machine, whose /proc is ordinary files.
 import file_details
+import sim
 import server/scenarios { CommandResult, read_file_bytes, run_command, write_file }
 
 fn stat(start_ticks: Int = 500, stack_address: Int = 9000) -> Text {
@@ -1390,4 +1391,59 @@ test "a night's files can be gone over again with --only" with scenarios {
 
     """
   expect_diff(files, printed, options: "--only own")
+}
+
+test "with --save, intervals below a second wait for a new name" with scenarios {
+  sim.set_max_delay(0ms)  // So that only the waits take time.
+  every = each("1ms", "400ms", "999ms")
+  with_night(() => {
+    process = scenarios.start_command("watch 42 --every {every} --count 5 --save night")
+    expect process.wait_for_exit(5.1s) == 0 and night_files().size == 6
+    expect_replay(process.stdout())
+  })
+}
+
+test "Ctrl-C just after a snapshot still saves one more, and reports" with scenarios {
+  every = each("10s", "1ms")
+  with_night(() => {
+    process = scenarios.start_command("watch 42 --every {every} --save night")
+    scenarios.wait(10.1s)
+    earlier = night_totals()
+    write_file("/proc/42/smaps", heap(420))
+    process.signal(each(:int, :term))
+    expect process.wait_for_exit(1s) == 0 and night_totals() == earlier + [420]
+    expect_replay(process.stdout())
+  })
+}
+
+test "watch stops if the clock is set back so far that its files would be out of order"
+    with scenarios {
+  with_night(() => {
+    process = scenarios.start_command("watch 42 --save night")
+    scenarios.wait(15s)
+    scenarios.move_clock(-7s)
+    scenarios.wait(10s)
+    scenarios.move_clock(each(-11s, -1h))
+    expect process.wait_for_exit(1m) == 1 and night_files().size == 3
+    expect process.stderr()
+      == "memwent: the clock went back, so a snapshot can't be saved in order\n"
+    expect_replay(process.stdout())
+  })
+}
+
+test "of two watches that want one name, one stops, and the other's files are intact"
+    with scenarios {
+  with_night(() => {
+    write_file("/proc/43/stat", stat())
+    write_file("/proc/43/smaps", heap(700))
+    runs = [42, 43].map(pid => scenarios.start_command("watch {pid} --count 2 --save night"))
+    expect runs.map(process => process.wait_for_exit(1m) else -1).sorted() == [0, 1]
+    for process in runs {
+      if process.exit_code() == 0 {
+        expect_replay(process.stdout())
+      } else {
+        expect process.stdout() == "" and process.stderr().ends_with(": it already exists\n")
+      }
+    }
+  })
 }

@@ -19,28 +19,36 @@ pub fn watch(
   source = "process {pid}"
   sockets.receive_signals([:int, :term], signals => {
     var shown = Series(procfs.take_snapshot(pid), source, style, only, shows_intervals: true)
-    if archive is some(kept) { kept.save(shown.first) }
+    if edit archive is some(kept) { kept.save(shown.first) }
     var done = 0
     loop {
-      (signal, _) = tasks.race(() => signals.next(), () => tasks.sleep(every))
+      is_interrupted = wait_out_interval(signals, every, archive)
 
       // A process that was killed for its size is the one whose report is wanted most.
-      record(edit shown, archive, procfs.take_snapshot(pid), source) catch e {
+      record(edit shown, edit archive, procfs.take_snapshot(pid), source) catch e {
         shown.finish()
         fail e
       }
 
       done += 1
-      if signal is not none or done == intervals { break }
+      if is_interrupted or done == intervals { break }
     }
 
     shown.finish()
   })
 }
 
+// Returns whether a signal came.
+fn wait_out_interval(signals: sockets.SignalQueue, every: Duration, archive: Archive?) -> Bool {
+  (signal, _) = tasks.race(() => signals.next(), () => tasks.sleep(every))
+  kept = archive else return signal is not none
+  kept.wait_for_new_name()
+  signal is not none or signals.next(wait: 0s) is not none
+}
+
 // Saves a snapshot, if there's an archive, and then reports on it.
-fn record(edit shown: Series, archive: Archive?, take next: Snapshot, source: Str) {
-  if archive is some(kept) {
+fn record(edit shown: Series, edit archive: Archive?, take next: Snapshot, source: Str) {
+  if edit archive is some(kept) {
     shown.refuse_misfit(next, source)
     kept.save(next)
   }
