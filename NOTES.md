@@ -82,6 +82,8 @@
   and exits with 1.
 - If something in DIR already has a snapshot's name, that snapshot can't be saved, so `watch` stops.
 - If a save fails but leaves the whole file in DIR, as when the folder can't be synced, `watch` counts
-  that snapshot in its report before it stops, to keep rule 15.
+  that snapshot in its report before it stops, to keep rule 15. If it can't read the file back, it
+  doesn't count it, to keep rule 14.
+- If an interval's line can't be written, its snapshot still counts in the report that follows.
 - A process whose main thread has ended is read by another thread's id, and the refusal says so. Its
   stat can look just like that of a process that's exiting, so the refusal gives both causes.

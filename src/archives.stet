@@ -33,6 +33,12 @@ pub fn Archive.save(edit self, snapshot: Snapshot) {
   @last_second = second
 }
 
+// A save can fail and still leave the whole file, as when the folder can't be synced.
+pub fn Archive.holds(self, snapshot: Snapshot) -> Bool {
+  contents = io.read(@path_of(snapshot)) catch _ { return false }
+  contents == snapshot.encode().bytes
+}
+
 fn Archive.path_of(self, snapshot: Snapshot) -> Path { "{@folder}/{file_name(taken(snapshot))}" }
 
 fn taken(snapshot: Snapshot) -> Moment {

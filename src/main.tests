@@ -1447,3 +1447,73 @@ test "of two watches that want one name, one stops, and the other's files are in
     }
   })
 }
+
+test "whichever write fails, the report ends at the last snapshot that's in the folder"
+    with scenarios {
+  passing = each(0..10)
+  with_night(() => {
+    process = scenarios.start_command("watch 42 --count 3 --save night")
+    scenarios.wait(15s)
+    write_file("/proc/42/smaps", heap(900))
+    scenarios.main_host().edit_disk(disk => { disk.failing_changes = [passing] })
+
+    expect process.wait_for_exit(1m) == 1 and process.stderr().starts_with(`memwent: "night/`)
+    expect_replay(process.stdout())
+  })
+}
+
+test "a file that has a snapshot's name is neither replaced nor taken for it" with scenarios {
+  with_night(() => {
+    process = scenarios.start_command("watch 42 --save night")
+    scenarios.wait(15s)
+    [first, second] = night_files() else panic("expected two snapshots")
+    third = first.replace("00Z", "20Z")
+    write_file(third, "mine\n")
+
+    expect process.wait_for_exit(1m) == 1 and scenarios.read_file(third) == "mine\n"
+    expect process.stderr() == "memwent: \"{third}\": it already exists\n"
+    expect process.stdout().ends_with(run_command("diff {first} {second}").stdout)
+  })
+}
+
+// The files that a watch's lines of JSON are about.
+fn files_reported_on(printed: Str) -> List<Text> {
+  var files = List<Text>()
+  for line in printed.lines() {
+    for field in ["from", "to"] {
+      at = line.cut_text("\"{field}\":\"").1 else panic("a report has its times")
+      files.push_unique("night/{at.cut('.').0.replace("-", "").replace(":", "")}Z.json")
+    }
+  }
+
+  files
+}
+
+test "whatever fails, each snapshot that watch reported on is in the folder" with scenarios {
+  // If the power fails after a save has, no program can know whether that file will be there.
+  left_out: sim.FaultKind = each(:error, :power_loss)
+  with_night(() => {
+    process = simulate(except: [left_out], () => {
+      started = scenarios.start_command("watch 42 --count 2 --every 300ms --json --save night")
+      scenarios.wait(3s)
+      started
+    })
+
+    exit_code = process.wait_for_exit(1h)
+    printed = process.stdout()
+    reported = files_reported_on(printed)
+    files = night_files()
+    expect reported.all(file => files.has(file)) and night_totals().all(total => total == 100)
+    if exit_code == 0 { expect_replay(printed, "--json") }
+
+    // A file that could be neither saved nor read back is only named in the error.
+    counted = files.filter(file => reported.has(file) or not process.stderr().contains(file))
+    if printed.contains(`"scope":"whole"`) {
+      expect printed.ends_with(
+        run_command("diff {counted[0]} {counted[counted.size - 1]} --json").stdout
+      )
+    } else if exit_code == 1 {
+      expect counted.size < 2 or process.stderr().contains("standard output")
+    }
+  })
+}

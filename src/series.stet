@@ -75,13 +75,8 @@ pub fn Series.add(edit self, take next: Snapshot, source: Str) {
   claim (old @owner) is none or @owner == old @owner
 
   @refuse_misfit(next, source)
-  if @shows_intervals {
-    if @latest is some(previous) {
-      @print_interval(@compare(previous, next), is_first: false)
-    } else {
-      @print_interval(@compare(@first, next), is_first: true)
-    }
-  }
+  is_first = @latest is none
+  interval = if @shows_intervals { @compare(@latest else @first, next) } else { none }
 
   if next.origin is some(origin) {
     if @last_taken is some(taken) and origin.taken < taken { @caveats.is_out_of_order = true }
@@ -92,6 +87,9 @@ pub fn Series.add(edit self, take next: Snapshot, source: Str) {
 
   if @owner is none { @owner = next.origin }
   @latest = next
+
+  // This comes last, so that a saved snapshot is in the report even if its line is lost.
+  if interval is some(line) { @print_interval(line, is_first) }
 }
 
 fn Series.compare(self, before: Snapshot, after: Snapshot) -> Comparison {

@@ -50,7 +50,11 @@ fn wait_out_interval(signals: sockets.SignalQueue, every: Duration, archive: Arc
 fn record(edit shown: Series, edit archive: Archive?, take next: Snapshot, source: Str) {
   if edit archive is some(kept) {
     shown.refuse_misfit(next, source)
-    kept.save(next)
+    kept.save(next) catch e {
+      // The report has to end where a diff of the files would.
+      if kept.holds(next) { shown.add(next, source) }
+      fail e
+    }
   }
 
   shown.add(next, source)
