@@ -81,6 +81,7 @@
 - If a watched process ends, `watch` prints the report up to its last snapshot, says why it stopped,
   and exits with 1.
 - If something in DIR already has a snapshot's name, that snapshot can't be saved, so `watch` stops.
+  But if that's so of the second that it starts in, as just after another watch, it waits for the next.
 - If a save fails but leaves the whole file in DIR, as when the folder can't be synced, `watch` counts
   that snapshot in its report before it stops, to keep rule 15. If it can't read the file back, it
   doesn't count it, to keep rule 14.

@@ -14,7 +14,11 @@ pub data ClockWentBack {}
 pub fn Archive.open(folder: Path) -> Archive {
   found = io.stat(folder) else fail io.error(folder, :missing)
   if found.kind is not :folder { fail io.error(folder, :not_folder) }
-  Archive { folder }
+
+  // A watch that has only just ended may have used this second's name.
+  now = Clock.now()
+  is_used = io.exists(path_in(folder, now))
+  Archive { folder, last_second: if is_used { now.seconds() } else { none } }
 }
 
 // Waits until a snapshot wouldn't have the same name as the last.
@@ -39,7 +43,9 @@ pub fn Archive.holds(self, snapshot: Snapshot) -> Bool {
   contents == snapshot.encode().bytes
 }
 
-fn Archive.path_of(self, snapshot: Snapshot) -> Path { "{@folder}/{file_name(taken(snapshot))}" }
+fn Archive.path_of(self, snapshot: Snapshot) -> Path { path_in(@folder, taken(snapshot)) }
+
+fn path_in(folder: Path, at: Moment) -> Path { "{folder}/{file_name(at)}" }
 
 fn taken(snapshot: Snapshot) -> Moment {
   snapshot.origin?.taken else panic("only a plain copy of smaps has no time")

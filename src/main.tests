@@ -1431,6 +1431,14 @@ test "watch stops if the clock is set back so far that its files would be out of
   })
 }
 
+test "a watch may start in the second that another ended in" with scenarios {
+  with_night(() => {
+    expect run_command("watch 42 --count 1 --save night").exit_code == 0
+    expect run_command("watch 42 --count 1 --save night").exit_code == 0
+    expect night_files().size == 4
+  })
+}
+
 test "of two watches that want one name, one stops, and the other's files are intact"
     with scenarios {
   with_night(() => {

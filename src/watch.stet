@@ -18,6 +18,7 @@ pub fn watch(
 ) {
   source = "process {pid}"
   sockets.receive_signals([:int, :term], signals => {
+    if archive is some(kept) { kept.wait_for_new_name() }
     var shown = Series(procfs.take_snapshot(pid), source, style, only, shows_intervals: true)
     if edit archive is some(kept) { kept.save(shown.first) }
     var done = 0
