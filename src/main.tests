@@ -1525,3 +1525,69 @@ test "whatever fails, each snapshot that watch reported on is in the folder" wit
     }
   })
 }
+
+type Amount = Int where 0 <= it <= 3
+type Mapping = heap | unnamed | file | copied_file | shared_file | odd_name
+
+data Drawn { mapping: Mapping, other: Amount, own: Amount, lazy: Amount, swap: Amount }
+
+// Each region has a place of its own, so one that's left out has gone, or moved to another.
+fn drawn_smaps(places: [Drawn?]) -> Text {
+  var text = ""
+  for index, place in places {
+    region = place else continue
+    rest = match region.mapping {
+      :heap => main_heap
+      :unnamed => unnamed
+      :file => index_db
+      :copied_file => model_bin
+      :shared_file => shm_queue
+      :odd_name => "rw-p 00001000 08:01 14 /srv/\"é\"\t\\012 (deleted)"
+    }
+
+    anonymous = region.own + region.lazy
+    text += with_kinds(
+      u64(index + 1) << 24,
+      rest,
+      16,
+      anonymous + region.other,
+      anonymous,
+      region.lazy,
+      region.swap,
+    )
+  }
+
+  // With every place taken, the sizes match the process's, so its snapshot is settled.
+  text + with_kinds(0x7fff_0000_0000, "rw-p 00000000 00:00 0 [stack]", 64, 1, 1)
+}
+
+// Two watches' times differ in the fractions of a second that JSON gives.
+fn without_fractions(printed: Str) -> Text {
+  printed.split('"')
+    .map(piece => if piece.ends_with("Z") { piece.cut('.').0 } else { piece })
+    .join("\"")
+}
+
+test "--save changes nothing that watch prints, and diff prints it again from the files" (
+  maps: [[Drawn?; 4]; 3],
+  only: kinds.Kind?,
+  top: Amount,
+  is_json: Bool,
+) with scenarios {
+  options = "--top {top + 1}{if is_json { " --json" } else { "" }}"
+    + (only.map(kind => " --only {kind.name}") else "")
+  with_night(() => {
+    write_file("/proc/42/smaps", drawn_smaps(maps[0]))
+    plain = scenarios.start_command("watch 42 --count 2 {options}")
+    saving = scenarios.start_command("watch 42 --count 2 {options} --save night")
+    scenarios.wait(5s)
+    for places in maps[1..] {
+      write_file("/proc/42/smaps", drawn_smaps(places))
+      scenarios.wait(10s)
+    }
+
+    expect plain.exit_code() == 0 and saving.exit_code() == 0 and night_files().size == 3
+    expect without_fractions(saving.stdout()) == without_fractions(plain.stdout())
+    expect_replay(saving.stdout(), options)
+  })
+}
