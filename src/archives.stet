@@ -31,6 +31,16 @@ pub fn Archive.wait_for_new_name(self) {
 }
 
 pub fn Archive.save(edit self, snapshot: Snapshot) {
+  claim if succeeds { io.save_new_private returned _ }
+
+  // So each file is of a later second than the one before.
+  claim if succeeds { @last_second == snapshot.origin?.taken.seconds() }
+  claim before io.save_new_private(_, _, _) {
+    if (old @last_second) is some(last) and snapshot.origin is some(origin) {
+      last < origin.taken.seconds()
+    }
+  }
+
   second = taken(snapshot).seconds()
   if @last_second is some(last) and second <= last { fail ClockWentBack {} }
   io.save_new_private(@path_of(snapshot), snapshot.encode())

@@ -49,6 +49,16 @@ fn wait_out_interval(signals: sockets.SignalQueue, every: Duration, archive: Arc
 
 // Saves a snapshot, if there's an archive, and then reports on it.
 fn record(edit shown: Series, edit archive: Archive?, take next: Snapshot, source: Str) {
+  // Just the snapshots that it accepts are saved, and each before its line is printed.
+  claim before Series.add(_, added, _) {
+    (old archive) is none
+      or Archive.save(_, added) returned _
+      or Archive.holds(_, added) returned true
+  }
+
+  claim before Archive.save(_, saved) { Series.refuse_misfit(_, saved, _) returned _ }
+  claim if succeeds { Series.add(_, next, _) returned _ }
+
   if edit archive is some(kept) {
     shown.refuse_misfit(next, source)
     kept.save(next) catch e {
