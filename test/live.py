@@ -8,6 +8,7 @@ import shutil
 import signal
 import subprocess
 import sys
+import time
 from pathlib import Path
 
 PROGRAM = os.environ["PROGRAM"]
@@ -240,6 +241,69 @@ def watch_reports_at_ctrl_c():
         assert watch.wait() == 0
 
 
+def saved_in(folder):
+    return sorted(Path(folder).glob("*.json"))
+
+
+def a_watch_can_be_gone_over_again():
+    os.mkdir("night")
+    os.symlink("night", "tonight")
+    with Subject() as subject:
+        options = "--json", "--only", "own"
+        command = [PROGRAM, "watch", str(subject.pid), "--every", "50ms", "--save", "tonight/", *options]
+        watch = subprocess.Popen(command, stdout=subprocess.PIPE, text=True)
+        printed = ""
+        for number in range(2):
+            line = watch.stdout.readline()
+            name = re.sub(r"[-:]|\.\d+", "", json.loads(line)["to"])
+            assert os.stat(f"night/{name}.json").st_mode & 0o7777 == 0o600
+            subject.fill("map", place(number), 12 * MIB)
+            subject.fill("share", place(number + 2), 2 * MIB)
+            printed += line
+        watch.send_signal(signal.SIGINT)
+        printed += watch.stdout.read()
+        assert watch.wait() == 0
+
+        files = saved_in("night")
+        assert len(os.listdir("night")) == len(files) == len(printed.splitlines())
+        assert run("diff", *files, *options) == printed
+        assert verdict(json.loads(run("since", files[0], "--json")), place(3)) == ("shared_memory", "new", 2, [])
+
+
+def watch_stops_when_its_folder_is_moved_away():
+    os.mkdir("evening")
+    with Subject() as subject:
+        command = [PROGRAM, "watch", str(subject.pid), "--every", "1s", "--count", "30", "--save", "evening"]
+        watch = subprocess.Popen(command, stdout=subprocess.PIPE, stderr=subprocess.PIPE, text=True)
+        watch.stdout.readline()
+        os.rename("evening", "moved")
+        printed = watch.stdout.read()
+        assert watch.wait() == 1 and "evening/" in watch.stderr.read()
+        assert printed.endswith(run("diff", saved_in("moved")[0], saved_in("moved")[-1]))
+
+
+def the_largest_map_is_saved():
+    os.mkdir("largest")
+    with Subject() as subject:
+        subject.do("map", BASE, 65000 * 4096)
+        for page in range(0, 65000, 2):
+            subject.do("freeze", BASE + page * 4096, 4096)
+        printed = run("watch", subject.pid, "--every", "1ms", "--count", 2, "--save", "largest")
+        assert run("diff", *saved_in("largest")) == printed
+
+
+def a_whole_night_is_compared():
+    """Twelve hours, at the usual interval."""
+    os.mkdir("long")
+    with Subject() as subject:
+        snapshot = Path(subject.snap()).read_text()
+    for number in range(4321):
+        taken = time.gmtime(1_800_000_000 + 10 * number)
+        text = re.sub(r'(?<="taken":")[^"]*', time.strftime("%Y-%m-%dT%H:%M:%SZ", taken), snapshot)
+        Path(time.strftime("long/%Y%m%dT%H%M%SZ.json", taken)).write_text(text)
+    assert len(run("diff", *saved_in("long"), "--only", "own", "--json").splitlines()) == 4321
+
+
 if not shutil.which("cc"):
     with open(os.environ["SKIP_FILE"], "w") as skip:
         skip.write("there's no C compiler to build the subject with")
@@ -255,3 +319,7 @@ a_process_that_outlives_its_main_thread()
 however_a_process_ends_watch_says_so()
 a_snapshot_is_private_whatever_the_umask()
 watch_reports_at_ctrl_c()
+a_watch_can_be_gone_over_again()
+watch_stops_when_its_folder_is_moved_away()
+the_largest_map_is_saved()
+a_whole_night_is_compared()
