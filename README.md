@@ -15,7 +15,8 @@ Build it with `stet release -o out/memwent`. With the service's pid in `$PID`:
 `diff` also takes plain copies of /proc/PID/smaps. With more than two files, it prints a line for
 each interval, as `watch` does, and then compares the first with the last. `--top N` lists more
 families. `--json` prints every region, with one line for each report. `--only KINDS` counts just
-some kinds of memory. The exit code is 1 for a failure, and 2 for a wrong command line.
+some kinds of memory. `watch --save DIR` keeps its snapshots. The exit code is 1 for a failure, and
+2 for a wrong command line.
 
 A snapshot gives away the service's addresses, so `snap` saves it with mode 0600, and others can't
 read it while it's being written either. Files with any mode can be read. On a disk that ignores
@@ -129,6 +130,34 @@ cover all the memory.
   and older builds can't read such a file. Snapshots that they saved still open, and have no kinds.
   `--only` refuses a snapshot with none, with exit code 1, and a series when it reaches one.
 
+## Going back over a night's watch
+
+    mkdir night
+    out/memwent watch $PID --every 10m --save night
+
+Each snapshot is saved in the folder before its interval's line is printed, with all that `snap`
+would save, whatever `--only` says. It's named for its time in the report, without the dashes and
+colons. So if the line for 2027-01-06T03:10:43Z shows a jump, give `diff` that file and the one
+before it:
+
+    out/memwent diff night/20270106T030043Z.json night/20270106T031043Z.json  # that interval in full
+    out/memwent diff night/*.json --only own       # the whole night, counting just its own memory
+    out/memwent since night/20270106T031043Z.json  # from then until now
+
+Given one watch's files in order of name, and the same `--top`, `--json` and `--only`, `diff` ends
+with the report that the watch did. The folder may hold other files, but `night/*.json` takes in an
+earlier watch's too, so it's easiest to give each watch its own.
+
+- The folder must exist already. Nothing in it is replaced or removed, and each file has mode 0600.
+  A file takes about 250 bytes for each region.
+- Names go by the second, so a snapshot waits until the last one's second is over. That slows an
+  `--every` below 1s, and can delay the report after Ctrl-C by up to a second.
+- If a snapshot can't be saved, `watch` prints the report up to the last one that was, says why it
+  stopped, and exits with 1. That happens if the disk is full, if the name is taken, as by another
+  watch in the same folder, or if the clock is set back past the last snapshot.
+- A failing disk may leave the whole file there, though its save failed. The report then includes it
+  if it can be read back, but a power cut may still lose it.
+
 ## What's proved
 
 These hold for any two snapshots, of the comparison that every report is printed from. Regions that
@@ -181,9 +210,14 @@ and never among those that shrank. Those three parts of the ranking add up to it
 **Snapshots are of one process.** Two are refused exactly when both name their address spaces, and
 those differ. All the snapshots of a series that name one name the same.
 
+**With `--save`, saving comes before reporting.** A snapshot after the first is only saved once it's
+accepted as part of the series. Its interval's line is only printed once its save has succeeded, or
+its file has been found there anyway. A watch only saves a snapshot of a later second than the last
+that it saved.
+
 The compiler also checks that it only writes by the library's call that saves a private file with a
-new name, and that it never signals or starts a process. Besides the files that you name, it can
-only read a process's smaps and stat, and the boot's id.
+new name, and that it never signals or starts a process. Besides the files and the folder that you
+name, it can only read a process's smaps and stat, and the boot's id.
 
 ## What's only tested
 
@@ -209,10 +243,14 @@ The proofs start from the regions that were read, and stop at the figures and do
 - That the counts tell what really happened to swapped pages whose region has *moved*, apart from
   those that a net fall hides, as above. This is tested against an address space that's simulated
   page by page. **No test uses real swap.**
+- The rest of `--save`: that the first snapshot is saved, each file's name and contents, finding a
+  file after a failed save, and that `diff` repeats the watch's report. These are tried on drawn
+  maps, and with simulated kills, power cuts and disk errors. No test fills a real disk.
 - That a saved snapshot has mode 0600. No test uses a disk that ignores modes.
 - test/live.py changes a real process in known ways, and checks the report against those and the
   kernel's own total. test/large.py compares maps of 65,530 regions, which take under a second each.
-  A million take 7 to 11 seconds and 4.5 GB, or nearly 5 GB with `--only`.
+  A million take 7 to 11 seconds and 4.5 GB, or nearly 5 GB with `--only`. test/live.py also
+  saves a watch of 65,000 regions, and compares 4,321 files, which is twelve hours at the usual 10s.
 
 ## What's checked as it runs
 
