@@ -160,8 +160,12 @@ earlier watch's too, so it's easiest to give each watch its own.
 
 ## What's proved
 
-These hold for any two snapshots, of the comparison that every report is printed from. Regions that
-are compared together count as one. With `--only`, their counts are those of the chosen kinds.
+Every report is printed from a comparison of two snapshots, and these rules hold for any such
+comparison. Regions that are compared together count as one, which is called a *change* here. With
+`--only`, their counts are those of the chosen kinds.
+
+It isn't proved that a move is found, or that it's followed to the right region. So memory that only
+moved, even pages that came back from swap, can be shown as new with no "?". The totals still hold.
 
 **It adds up.**
 - Each region of either snapshot is in exactly one change, and each change is in one family.
@@ -180,21 +184,22 @@ and never among those that shrank. Those three parts of the ranking add up to it
 - If they hold as much together as they did, their growth is zero. So a region that splits or merges
   within its own addresses, and holds as much there, shows none, whatever happens around it.
 
-**Nor are pages that come back from swap.**
+**Nor are pages that come back from swap to the same region.**
 - If a region's swap fell, that much of any rise in its resident memory isn't growth. No page is
   counted both as growth and as back from swap.
-- If any vanished swap is left over, then no growth is shown where it could have gone: in the same
-  file, or for memory with no file, in other such memory. That leaves out the heap, the main stack,
-  the kernel's pages, and arenas that have kept the same addresses.
+- Swap that vanished from a region is set against growth where it could have gone, until one of them
+  runs out. That's in the same file, or for memory with no file, in other such memory. It leaves out
+  the heap, the main stack, the kernel's pages, and arenas that have kept the same addresses.
 - No region is said to have lost more swapped pages to others than its swap count fell by.
 - No more is back from swap than the swap counts fell by, and so none is if no count fell.
 
-**Guesses are marked.**
+**A match that's a guess is marked.**
 - Every move is listed at both ends. It's a guess unless it's from one mapping of a part of a file
   to another that has all of that part, by the same name. So every anonymous move is one.
-- A change or a family that has no doubts has no guessed move, no file with two names, and no growth
-  among regions with different uses. An anonymous change with no doubts has only its own regions'
-  figures, and if it's in both snapshots, it has kept its start or its end.
+- A change or a family with no mark has no guessed move, no file with two names, and no growth among
+  regions with different uses.
+- An anonymous change with no mark has only its own regions' figures. If it's in both snapshots, it
+  has kept its start or its end.
 
 **The kinds add up, and `--only` counts just the chosen ones.**
 - A comparison has figures for the kinds just if both of its snapshots have kinds. They follow the
@@ -207,13 +212,15 @@ and never among those that shrank. Those three parts of the ranking add up to it
 
 **A comparison is unsettled** exactly when one of its own two snapshots is.
 
-**Snapshots are of one process.** Two are refused exactly when both name their address spaces, and
-those differ. All the snapshots of a series that name one name the same.
+**Snapshots that name different processes are never compared,** even if they're far apart in a
+series. Nor are those between which the process's code or stack moved, as on an exec. No others are
+refused as a mismatch, so a plain copy of smaps, which names no process, goes with any snapshot.
 
-**With `--save`, saving comes before reporting.** A snapshot after the first is only saved once it's
-accepted as part of the series. Its interval's line is only printed once its save has succeeded, or
-its file has been found there anyway. A watch only saves a snapshot of a later second than the last
-that it saved.
+**With `--save`, saving comes before reporting.** This is proved of the step that takes in each
+snapshot after the first.
+- The snapshot is only saved once it's accepted as part of the series.
+- Its interval's line is only printed once it's saved, or its file is found after a failed save.
+- It's only saved if it's of a later second than the last one that was.
 
 The compiler also checks that it only writes by the library's call that saves a private file with a
 new name, and that it never signals or starts a process. Besides the files and the folder that you
@@ -225,6 +232,7 @@ The proofs start from the regions that were read, and stop at the figures and do
 
 - Reading /proc and snapshots, including from a process that exits, execs or moves a region in the
   middle, and telling that a snapshot is unsettled.
+- That the right snapshots are compared: each with the next, and then the first with the last.
 - Printing, as text and as JSON: that the printed tables add up, that each line has its "?", and
   that a comparison says so if it's unsettled or counts only some kinds.
 - Reading the words after `--only`, how much of each kind is resident and how much in swap, and that
@@ -237,15 +245,17 @@ The proofs start from the regions that were read, and stop at the figures and do
 - Working out which addresses a change gained or gave up, and whether its regions have different
   names or uses. The proofs about guesses and arenas take those as given too.
 - That a move takes no more than its addresses can hold.
-- Finding moves, and finding all the rivals that make a file's move a guess.
+- Finding moves, and finding all the rivals that make a file's move a guess. REVIEWS.md has two cases
+  in which a move is missed or misplaced.
 - The doubt about whether growth is in a new region or an old one, and that there are no needless
   doubts. Every change's doubts are compared with a plain model's, on drawn maps.
 - That the counts tell what really happened to swapped pages whose region has *moved*, apart from
   those that a net fall hides, as above. This is tested against an address space that's simulated
   page by page. **No test uses real swap.**
-- The rest of `--save`: that the first snapshot is saved, each file's name and contents, finding a
-  file after a failed save, and that `diff` repeats the watch's report. These are tried on drawn
-  maps, and with simulated kills, power cuts and disk errors. No test fills a real disk.
+- The rest of `--save`: that the first snapshot is saved, that every later one goes through the
+  proved step, each file's name and contents, finding a file after a failed save, and that `diff`
+  repeats the watch's report. These are tried on drawn maps, and with simulated kills, power cuts
+  and disk errors. No test fills a real disk.
 - That a saved snapshot has mode 0600. No test uses a disk that ignores modes.
 - test/live.py changes a real process in known ways, and checks the report against those and the
   kernel's own total. test/large.py compares maps of 65,530 regions, which take under a second each.
