@@ -1,12 +1,7 @@
 # Notes
 
 ## Open questions
-- Is one snapshot a second enough for `watch --save`? Two in the same second would have one name, and
-  rule 6 forbids overwriting. So it waits for the next second, which slows an `--every` below 1s, and
-  can delay the report after Ctrl-C by up to a second. Going faster would need longer names.
-- Should `watch --save` stop if the clock is set back past its last snapshot? It does for now, as on a
-  full disk, since the next name would sort too early and break rule 15. It could wait for the clock
-  to catch up, but would see nothing of the process meanwhile, perhaps for hours.
+None.
 
 ## Rules that must always hold
 1. The changes that I'm shown add up exactly to the change between the snapshots' totals.
