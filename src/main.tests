@@ -1591,3 +1591,89 @@ test "--save changes nothing that watch prints, and diff prints it again from th
     expect_replay(saving.stdout(), options)
   })
 }
+
+test "a buffer that moved while its neighbor was freed isn't sure growth" with scenarios {
+  copies = [mapping(0x7f00_0000_0000, 65, 65), mapping(0x7f01_0000_0000, 128, 64)]
+  expect_diff(copies, """
+    A plain copy of smaps doesn't name its process, so that wasn't checked.
+    It shrank by 1.0 MiB.
+
+    KiB       Before   After  Change
+    Resident  66,560  65,536  -1,024
+    In swap        0       0       0
+    Total     66,560  65,536  -1,024
+
+    Cause                        Growth  Resident  In swap  Back from swap
+    New anonymous regions       +65,536   +65,536        0               0
+    Unmapped anonymous regions  -66,560   -66,560        0               0
+    Total                        -1,024    -1,024        0               0
+
+     Growth     Growing families
+    +65,536  ?  1. New anonymous regions: rw-p, 16 to 256 MiB each
+             ?       +65,536 at 7f0100000000-7f0108000000, new
+    -66,560     1 that shrank
+     -1,024     Total
+
+    At stake     Uncertain matches
+      65,536  ?  7f0100000000-7f0108000000: it may be memory that moved here
+
+    Regions: 1 new, 1 gone.
+
+    """)
+}
+
+test "growth is marked if over a tenth of it, and 1 MiB or more, could have moved there"
+    with scenarios {
+  copies = [
+    mapping(0x7f00_0000_0000, 128, 128) + mapping(0x7f07_0000_0000, 512, 100),
+    mapping(0x7f01_0000_0000, 96, 48)
+      + mapping(0x7f02_0000_0000, 160, 80)
+      + mapping(0x7f03_0000_0000, 1280, 1280)
+      + mapping(0x7f04_0000_0000, 1, 1)
+      + mapping(0x7f05_0000_0000, 1, 1)
+        .replace("7f0500100000", "7f05000ff000")
+        .replace("1024", "1020")
+      + mapping(0x7f06_0000_0000, 32, 32).replace("00:00 0 ", "00:00 0 [anon:queue]")
+      + mapping(0x7f07_0000_0000, 512, 140),
+  ]
+  expect_diff(copies, """
+    A plain copy of smaps doesn't name its process, so that wasn't checked.
+    It grew by 1.32 GiB.
+
+    KiB        Before      After      Change
+    Resident  233,472  1,619,964  +1,386,492
+    In swap         0          0           0
+    Total     233,472  1,619,964  +1,386,492
+
+    Cause                           Growth    Resident  In swap  Back from swap
+    New anonymous regions       +1,476,604  +1,476,604        0               0
+    Existing anonymous regions     +40,960     +40,960        0               0
+    Unmapped anonymous regions    -131,072    -131,072        0               0
+    Total                       +1,386,492  +1,386,492        0               0
+
+        Growth     Growing families
+    +1,310,720     1. New anonymous regions: rw-p, 256 MiB or more each
+                        +1,310,720 at 7f0300000000-7f0350000000, new
+      +131,072  ?  2. New anonymous regions: rw-p, 16 to 256 MiB each
+                ?       +81,920 at 7f0200000000-7f020a000000, new
+                ?       +49,152 at 7f0100000000-7f0106000000, new
+       +40,960     3. Existing anonymous regions: rw-p, 256 MiB or more each
+                        +40,960 at 7f0700000000-7f0720000000, in place
+       +32,768     4. New anonymous regions: queue
+                        +32,768 at 7f0600000000-7f0602000000, new
+        +1,024  ?  5. New anonymous regions: rw-p, 1 to 16 MiB each
+                ?       +1,024 at 7f0400000000-7f0400100000, new
+        +1,020     6. New anonymous regions: rw-p, under 1 MiB each
+                        +1,020 at 7f0500000000-7f05000ff000, new
+      -131,072     1 that shrank
+    +1,386,492     Total
+
+    At stake     Uncertain matches
+      81,920  ?  7f0200000000-7f020a000000: it may be memory that moved here
+      49,152  ?  7f0100000000-7f0106000000: it may be memory that moved here
+       1,024  ?  7f0400000000-7f0400100000: it may be memory that moved here
+
+    Regions: 1 in place, 6 new, 1 gone.
+
+    """)
+}
