@@ -1,3 +1,4 @@
+import ./buffers { Area }
 import ./drawn { Piece, map_of, page_kib }
 import ./matching
 import ./regions { Region }
@@ -136,5 +137,17 @@ test "a move with no mark is within one file on a disk, which has kept its name"
       ends = source.lineage.before + target.lineage.after
       expect ends.all(region => is_on_disk(region) and region.name == ends[0].name)
     }
+  }
+}
+
+// This goes by what really happened to the buffers, and knows nothing of how moves are found.
+test "growth with no mark was really acquired, but for a tenth of it or under 1 MiB" (
+  areas: List<Area>,
+) {
+  outcome = buffers.outcome_of(areas)
+  for change in matching.between(outcome.before, outcome.after) {
+    acquired = change.lineage.after.sum(region => outcome.acquired[region.start])
+    only_moved = change.growth() - acquired
+    expect is_uncertain(change) or only_moved < 1024 or only_moved * 10 <= change.growth()
   }
 }
