@@ -38,6 +38,7 @@ None.
     printed, with all that `snap` would save. One that `watch` refuses isn't saved.
 15. Given one watch's files in order of name, and the same `--top`, `--json` and `--only`, `diff` ends
     with the same report as that watch did.
+16. Growth with no "?" isn't memory that only moved there, within the limits that README.md gives.
 
 ## Other rules
 - Hugetlb pages count as resident. Address space that was only reserved isn't growth.

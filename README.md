@@ -85,6 +85,32 @@ another thread's id then. Such a snapshot can't be compared with an earlier one 
   pages and acquires as many new ones, that looks like a return from swap. Pages of files and shared
   memory count in full, even if other processes use them too.
 
+## Growth that may only have moved
+
+The counts can't always show where memory went, and a guess can be wrong. So **a region's growth gets
+"?" if over a tenth of it, and 1 MiB or more, could be memory that moved there.** That's this
+memory, even if a guess has placed it elsewhere:
+- If the region is anonymous, what others with its permissions and label lost, each up to the size
+  of the addresses that it gave up. This counts only up to the size of the region's own new addresses.
+
+The mark changes no figure. Among the uncertain matches, the region has a line that says "it may be
+memory that moved here", with its growth at stake. In JSON the doubt is `"may_have_moved"`. A region
+that's already marked for a guessed move gets nothing more. A real leak gets the mark too, if enough
+like memory was unmapped between the same two snapshots.
+
+Resident memory that only moved can still be shown as growth with no "?" in these cases:
+- It's a tenth or less of the region's growth, or under 1 MiB. Each region is judged alone, so many
+  small ones can add up to more in their family.
+- It moved onto old addresses, where the earlier snapshot had anonymous memory too.
+- It left its own addresses mapped, as MREMAP_DONTUNMAP does, or other anonymous memory took them.
+- The region that it left gained other memory. Only the net fall in that region's total counts.
+- Its permissions or its label changed. Regions that are compared together go by those of the one
+  that holds the most.
+- It left or joined the heap, the main stack or an arena, which aren't taken to move.
+- It's in a file or in shared memory that's followed by its inode, and the move wasn't found. That
+  happens if the new mapping is smaller, is over eight times as large or starts elsewhere in the
+  file, or if several came from one. Both ends are in one family then, so its figure is right.
+
 ## Telling a leak from a cache
 
 All that a region holds, resident or in swap, is of four kinds:

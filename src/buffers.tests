@@ -15,9 +15,7 @@ pub type Fate = stays | freed | moves(factor: Factor, acquired: Units)
 
 pub data Buffer { resident: Units, unused: Units, fate: Fate }
 
-pub type Area =
-  | merged(Sort, List<Buffer>)
-  | leak(Sort, acquired: Units, is_new: Bool)
+pub type Area = merged(Sort, List<Buffer>) | leak(Sort, acquired: Units, is_new: Bool)
 
 // The two maps, and the KiB that each region of the later one really acquired, by its start.
 pub data Outcome {
@@ -88,7 +86,10 @@ fn Sort.region(self, base: Int, units: Int, offset: Int = 0) -> Region {
     :plain => anonymous(start, end)
     :read_only => Region { ..anonymous(start, end), permissions: "r--p" }
     :labeled => named("[anon:pool]", start, end)
-    :from_dev_zero =>
-      Region { ..file(4, start, end, offset: offset), permissions: "rw-p", name: "/dev/zero" }
+    :from_dev_zero => Region {
+      ..file(4, start, end, offset: offset),
+      permissions: "rw-p",
+      name: "/dev/zero",
+    }
   }
 }

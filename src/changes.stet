@@ -35,6 +35,8 @@ pub type Change {
   pub readonly now: Usage,
   pub readonly moved_in: List<Move> = [],
   pub readonly moved_out: List<Move> = [],
+  // If it grew, the most memory that could have moved to it, wherever that's thought to have gone.
+  pub readonly possible_arrivals: Int = 0,
 }
   // Its figures are those of its own regions, apart from the moves that it lists.
   claim @now.resident == total_resident(@lineage.after) and @now.swap == total_swap(@lineage.after)
@@ -177,6 +179,9 @@ pub fn Change.growth(self) -> Int {
   @now.held() - @was.held()
 }
 
+// How far its own regions' total fell, including what's thought to have moved out.
+pub fn Change.loss(self) -> Int { max(regions.usage(@lineage.before).held() - @now.held(), 0) }
+
 // The part of a rise in resident memory that a fall in swap explains. If swap just falls, those
 // pages were released.
 pub fn Change.back_from_swap(self) -> Int {
@@ -209,6 +214,8 @@ pub fn Change.has_moved(self) -> Bool { not (@moved_in.is_empty() and @moved_out
 pub fn Change.has_guessed_move(self) -> Bool {
   @moved_in.any(move => move.is_guess()) or @moved_out.any(move => move.is_guess())
 }
+
+pub fn Change.set_possible_arrivals(edit self, kib: Int) { @possible_arrivals = kib }
 
 // Treats what one lineage lost as having moved to another, as far as that one has grown.
 pub fn transfer(

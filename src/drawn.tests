@@ -37,6 +37,18 @@ pub fn map_of(pieces: [Piece]) -> List<Region> {
   })
 }
 
+// The same map with larger pages, since some rules only apply from 1 MiB.
+pub fn enlarged(map: [Region], factor: Size) -> List<Region> {
+  map.map(region => Region {
+    ..region,
+    start: region.start * u64(factor),
+    end: region.end * u64(factor),
+    offset: region.offset * u64(factor),
+    resident: region.resident * factor,
+    swap: region.swap * factor,
+  })
+}
+
 fn Piece.region(self, start: Int, end: Int) -> Region {
   offset = if @is_at_offset { page_kib } else { 0 }
   match @kind {

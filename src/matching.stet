@@ -2,6 +2,7 @@
 import ./changes { Change }
 import ./lineages
 import ./moves
+import ./possible_moves
 import ./regions { Region }
 import ./stray_swap
 
@@ -24,6 +25,7 @@ pub fn between(before: [Region], after: [Region]) -> List<Change> {
   var found = before_any_move(before, after)
   moves.follow(edit found)
   stray_swap.trace(edit found)
+  possible_moves.measure(edit found)
   found
 }
 

@@ -72,11 +72,12 @@ pub fn story_of(change: Change) -> Story {
   }
 }
 
-pub table Doubt | description: Str {
-  guessed_move  | "a move is a guess"
-  no_common_end | "it shares neither end with the old region, so it may be another in its place"
-  mixed_roles   | "regions with different names or uses are counted together"
-  new_or_old    | "the growth may be in a new region or in the old one that it merged with"
+pub table Doubt  | description: Str {
+  guessed_move   | "a move is a guess"
+  no_common_end  | "it shares neither end with the old region, so it may be another in its place"
+  mixed_roles    | "regions with different names or uses are counted together"
+  new_or_old     | "the growth may be in a new region or in the old one that it merged with"
+  may_have_moved | "it may be memory that moved here"
 }
 
 pub fn doubts_about(change: Change) -> List<Doubt> {
@@ -87,6 +88,7 @@ pub fn doubts_about(change: Change) -> List<Doubt> {
     :no_common_end => has_no_common_end(change)
     :mixed_roles => has_doubtful_mix(change)
     :new_or_old => is_new_or_old(change)
+    :may_have_moved => may_have_moved(change)
   })
 }
 
@@ -132,4 +134,12 @@ fn is_new_or_old(change: Change) -> Bool {
   change.role is :anonymous(_)
     and change.growth() > 0
     and min(in_new, in_old) > change.growth() / 10
+}
+
+const least_moved_kib = 1024
+
+// It's only worth a mark if over a tenth of the growth, and 1 MiB or more, could have moved there.
+fn may_have_moved(change: Change) -> Bool {
+  in_doubt = min(change.possible_arrivals, change.growth())
+  in_doubt >= least_moved_kib and in_doubt > change.growth() / 10 and not change.has_guessed_move()
 }

@@ -1,5 +1,5 @@
 import ./buffers { Area }
-import ./drawn { Piece, map_of, page_kib }
+import ./drawn { Piece, enlarged, map_of }
 import ./matching
 import ./regions { Region }
 import ./samples { anonymous, file, guard, named }
@@ -49,7 +49,7 @@ test "a match by overlap alone is marked, and so is one between different roles"
     == [(:heap, :in_place, [:mixed_roles])]
 }
 
-fn pages_of(map: [Region]) -> List<Int> {
+fn pages_of(map: [Region], page_kib: Int) -> List<Int> {
   map.flat_map(
     region => List.filled_by(
       region.size() / page_kib,
@@ -60,11 +60,38 @@ fn pages_of(map: [Region]) -> List<Int> {
 
 fn is_on_disk(region: Region) -> Bool { region.name.starts_with("/data/") }
 
+fn is_movable_and_anonymous(change: Change) -> Bool {
+  all = change.lineage.before + change.lineage.after
+  not is_on_disk(all[0]) and not all.all(region => region.name == "[heap]")
+}
+
+// The size of the addresses that these regions have, and the others don't.
+fn size_outside(these: [Region], others: [Region], page_kib: Int) -> Int {
+  covered = pages_of(others, page_kib)
+  pages_of(these, page_kib).count(page => not covered.has(page)) * page_kib
+}
+
+// What could have moved to a change from any of those that were found, by README.md's rule.
+fn could_have_moved_to(change: Change, found: [Change], page_kib: Int) -> Int {
+  var from_alike = 0
+  for other in found.filter(other => other != change) {
+    (before, after) = (other.lineage.before, other.lineage.after)
+    lost = max(before.sum(region => region.held()) - after.sum(region => region.held()), 0)
+    is_alike =
+      other.main.permissions == change.main.permissions and other.main.name == change.main.name
+    if is_alike and is_movable_and_anonymous(other) and is_movable_and_anonymous(change) {
+      from_alike += min(lost, size_outside(before, after, page_kib))
+    }
+  }
+
+  min(from_alike, size_outside(change.lineage.after, change.lineage.before, page_kib))
+}
+
 // Works out the doubts from their descriptions, with none of the code's own helpers. In a drawn
 // map, a region's name decides its role.
-fn expected_doubts(change: Change) -> List<Doubt> {
+fn expected_doubts(change: Change, found: [Change], page_kib: Int) -> List<Doubt> {
   (before, after) = (change.lineage.before, change.lineage.after)
-  (old_pages, new_pages) = (pages_of(before), pages_of(after))
+  (old_pages, new_pages) = (pages_of(before, page_kib), pages_of(after, page_kib))
   all = before + after
   growth = change.growth()
   var doubts = List<Doubt>()
@@ -88,6 +115,11 @@ fn expected_doubts(change: Change) -> List<Doubt> {
     doubts.push(:new_or_old)
   }
 
+  moved = min(could_have_moved_to(change, found, page_kib), growth)
+  if moved * 10 > growth and moved >= 1024 and not doubts.has(:guessed_move) {
+    doubts.push(:may_have_moved)
+  }
+
   doubts
 }
 
@@ -95,9 +127,13 @@ test "a change has just the doubts that a plain model gives it" (
   before: List<Piece>,
   after: List<Piece>,
 ) {
-  for change in matching.between(map_of(before), map_of(after)) {
-    expect doubts_about(change) == expected_doubts(change)
-    expect is_uncertain(change) == not expected_doubts(change).is_empty()
+  for factor in [1, 128] {
+    found = matching.between(enlarged(map_of(before), factor), enlarged(map_of(after), factor))
+    for change in found {
+      expected = expected_doubts(change, found, drawn.page_kib * factor)
+      expect doubts_about(change) == expected
+      expect is_uncertain(change) == not expected.is_empty()
+    }
   }
 }
 
@@ -150,4 +186,44 @@ test "growth with no mark was really acquired, but for a tenth of it or under 1 
     only_moved = change.growth() - acquired
     expect is_uncertain(change) or only_moved < 1024 or only_moved * 10 <= change.growth()
   }
+}
+
+const mib = 1024
+
+// Where the regions that may be memory that moved start, in MiB.
+fn maybe_moved(before: [Region], after: [Region]) -> List<Int> {
+  matching.between(before, after)
+    .filter(change => doubts_about(change).has(:may_have_moved))
+    .map(change => Int(change.lineage.start >> 20))
+}
+
+test "what several regions lost adds up, but each only up to the addresses that it gave up" {
+  arrival = anonymous(1000 * mib, 2000 * mib, 20 * mib)
+  (first, second) = (anonymous(0, 2 * mib, 2 * mib), anonymous(10 * mib, 90 * mib, 80 * mib))
+  expect maybe_moved([first, second], [anonymous(10 * mib, 90 * mib), arrival]) == []
+  expect maybe_moved([first, second], [anonymous(10 * mib + 4, 90 * mib), arrival]) == [1000]
+}
+
+test "and it only counts up to the size of a region's new addresses" {
+  before = [anonymous(0, 500 * mib, 500 * mib), anonymous(1000 * mib, 2000 * mib)]
+  expect maybe_moved(before, [anonymous(1000 * mib, 2002 * mib, 20 * mib)]) == []
+  expect maybe_moved(before, [anonymous(1000 * mib, 2002 * mib + 4, 20 * mib)]) == [1000]
+}
+
+test "memory that a guess put in one region may still be in another" {
+  after = [anonymous(100 * mib, 108 * mib, 9 * mib / 2), anonymous(200 * mib, 300 * mib, 4 * mib)]
+  expect verdicts([anonymous(0, 4 * mib, 4 * mib)], after).map(verdict => verdict.2)
+    == [[:guessed_move], [:guessed_move], [:may_have_moved]]
+}
+
+fn arena(block: Int, resident: Int, swap: Int = 0) -> Region {
+  Region {
+    ..anonymous(block * 64 * mib, (block + 1) * 64 * mib, resident, swap),
+    is_unreserved: true,
+  }
+}
+
+test "nothing is taken to have moved out of or into an arena" {
+  expect maybe_moved([arena(1, 8 * mib)], [anonymous(1000 * mib, 1008 * mib, 8 * mib)]) == []
+  expect maybe_moved([anonymous(0, 8 * mib, 8 * mib)], [arena(1, 8 * mib)]) == []
 }
