@@ -1677,3 +1677,83 @@ test "growth is marked if over a tenth of it, and 1 MiB or more, could have move
 
     """)
 }
+
+test "a buffer that came back from swap isn't sure growth if a leak is taken for its pages"
+    with scenarios {
+  copies = [
+    mapping(0x7f00_0000_0000, 64, 0, swap: 64),
+    mapping(0x7f01_0000_0000, 640, 68)
+      + mapping(0x7f02_0000_0000, 80, 80).replace("00:00 0 ", "00:00 0 [anon:leak]"),
+  ]
+  expect_diff(copies, """
+    A plain copy of smaps doesn't name its process, so that wasn't checked.
+    It grew by 84.0 MiB. 64.0 MiB came back from swap, which isn't growth.
+
+    KiB       Before    After    Change
+    Resident       0  151,552  +151,552
+    In swap   65,536        0   -65,536
+    Total     65,536  151,552   +86,016
+
+    Cause                   Growth  Resident  In swap  Back from swap
+    New anonymous regions  +86,016  +151,552  -65,536          65,536
+    Total                  +86,016  +151,552  -65,536          65,536
+
+     Growth     Growing families
+    +69,632  ?  1. New anonymous regions: rw-p, 256 MiB or more each
+             ?       +69,632 at 7f0100000000-7f0128000000, new
+    +16,384  ?  2. New anonymous regions: leak
+             ?       +16,384 at 7f0200000000-7f0205000000, new
+    +86,016     Total
+
+    At stake     Uncertain matches
+      69,632  ?  7f0100000000-7f0128000000: it may be memory that moved here
+      65,536  ?  7f0000000000 to 7f0200000000: swapped pages vanished there, and may have come back here
+
+    Regions: 2 new, 1 gone.
+
+    """)
+}
+
+test "the JSON says that a region may have moved, unless it has a guessed move" with scenarios {
+  copies = [
+    mapping(0x7f00_0000_0000, 64, 0, swap: 64),
+    mapping(0x7f01_0000_0000, 128, 64) + mapping(0x7f02_0000_0000, 100, 64),
+  ]
+  printed = `{"scope":"whole","before":{"resident":0,"swap":65536},"after":{"resident":131072,`
+    + `"swap":0},"growth":65536,"families":[{"cause":"new_anonymous","name":"rw-p,`
+    + ` 16 to 256 MiB each","growth":65536,"members":[{"story":"new","growth":65536,`
+    + `"resident_change":65536,"swap_change":0,"back_from_swap":0,"doubts":["may_have_moved"],`
+    + `"before":[],"after":[{"start":"7f0100000000","end":"7f0108000000","permissions":"rw-p",`
+    + `"name":"","resident":65536,"swap":0}],"moved_in":[],"moved_out":[]}]},`
+    + `{"cause":"unmapped_anonymous","name":"rw-p, 16 to 256 MiB each","growth":0,`
+    + `"members":[{"story":"moved_away","growth":0,"resident_change":0,"swap_change":0,`
+    + `"back_from_swap":0,"doubts":["guessed_move"],"before":[{"start":"7f0000000000",`
+    + `"end":"7f0004000000","permissions":"rw-p","name":"","resident":0,"swap":65536}],`
+    + `"after":[],"moved_in":[],"moved_out":[{"from":"7f0000000000","to":"7f0200000000",`
+    + `"amount":{"resident":0,"swap":65536},"evidence":"neighbors","is_guess":true}]}]},`
+    + `{"cause":"old_anonymous","name":"rw-p, 16 to 256 MiB each","growth":0,`
+    + `"members":[{"story":"moved","growth":0,"resident_change":65536,"swap_change":-65536,`
+    + `"back_from_swap":65536,"doubts":["guessed_move"],"before":[],`
+    + `"after":[{"start":"7f0200000000","end":"7f0206400000","permissions":"rw-p","name":"",`
+    + `"resident":65536,"swap":0}],"moved_in":[{"from":"7f0000000000","to":"7f0200000000",`
+    + `"amount":{"resident":0,"swap":65536},"evidence":"neighbors","is_guess":true}],`
+    + `"moved_out":[]}]}]}`
+    + "\n"
+  expect_diff(copies, printed, options: "--json")
+}
+
+// These have other permissions than the region that lost its swap, so only the swap ties them to
+// it.
+test "pages back from swap aren't sure growth in an interval, whatever their region has become"
+    with scenarios {
+  with_service(() => {
+    write_file("a", mapping(0x7f00_0000_0000, 64, 0, swap: 64))
+    write_file(
+      "b",
+      mapping(0x7f01_0000_0000, 64, 64).replace("rw-p", "r--p")
+        + mapping(0x7f02_0000_0000, 80, 80).replace("rw-p", "rwxp"),
+    )
+    expect run_command("diff a b b").stdout
+      .contains("  +65,536 New anonymous regions: r--p, 16 to 256 MiB each ?\n")
+  })
+}
