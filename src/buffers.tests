@@ -10,10 +10,13 @@ pub type Units = Int where 0 <= it <= 12
 pub type Factor = Int where 1 <= it <= 10
 pub type Sort = plain | read_only | labeled | from_dev_zero
 
-// A buffer that moves takes new addresses, `factor` times as many as it had and as it acquires.
-pub type Fate = stays | freed | moves(factor: Factor, acquired: Units)
+pub type Fate =
+  | stays
+  | freed
+  | moves(factor: Factor, acquired: Units)  // To new addresses, `factor` times as many as it needs.
+  | strays(is_executable: Bool, is_onto_old_addresses: Bool)  // Only its swapped pages are kept.
 
-pub data Buffer { resident: Units, unused: Units, fate: Fate }
+pub data Buffer { resident: Units, swap: Units, unused: Units, comes_back: Bool, fate: Fate }
 
 pub type Area = merged(Sort, List<Buffer>) | leak(Sort, acquired: Units, is_new: Bool)
 
@@ -48,6 +51,7 @@ fn Outcome.add_merged(edit self, sort: Sort, buffers: [Buffer], start: Int) -> I
   @before.push(Region {
     ..sort.region(start, buffers.sum(buffer => buffer.size())),
     resident: buffers.sum(buffer => Int(buffer.resident)) * unit_kib,
+    swap: buffers.sum(buffer => Int(buffer.swap)) * unit_kib,
   })
 
   var offset = 0, last_start = start
@@ -59,6 +63,13 @@ fn Outcome.add_merged(edit self, sort: Sort, buffers: [Buffer], start: Int) -> I
         last_start += far_kib
         empty = sort.region(last_start, (buffer.size() + acquired) * factor)
         @add_later(buffer.filling(empty, acquired), acquired)
+      }
+      :strays(is_executable, is_onto_old_addresses) => {
+        last_start += far_kib
+        var empty = sort.region(last_start, buffer.size())
+        if is_executable { empty.permissions = "rwxp" }
+        if is_onto_old_addresses { @before.push(empty) }
+        @add_later(Buffer { ..buffer, resident: 0 }.filling(empty, 0), 0)
       }
     }
 
@@ -73,10 +84,11 @@ fn Outcome.add_later(edit self, region: Region, acquired: Units) {
   @acquired[region.start] = acquired * unit_kib
 }
 
-fn Buffer.size(self) -> Int { max(@resident + @unused, 1) }
+fn Buffer.size(self) -> Int { max(@resident + @swap + @unused, 1) }
 
 fn Buffer.filling(self, empty: Region, acquired: Units) -> Region {
-  Region { ..empty, resident: (@resident + acquired) * unit_kib }
+  swap = if @comes_back { 0 } else { @swap }
+  Region { ..empty, resident: (@resident + @swap - swap + acquired) * unit_kib, swap: swap * unit_kib }
 }
 
 // An empty region that's `offset` KiB into a mapping at `base`.
