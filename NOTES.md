@@ -6,8 +6,10 @@ None.
 ## Rules that must always hold
 1. The changes that I'm shown add up exactly to the change between the snapshots' totals.
 2. A region that only splits or merges shows no growth.
-3. Pages that come back from swap are never shown as newly acquired memory. There are four agreed
+3. Pages that come back from swap are never shown as newly acquired memory. There are five agreed
    exceptions:
+   - Swapped pages move, and the counts can't say to which of several regions that grew. The guess
+     stands, and the others' growth is marked as in rule 16.
    - Swapped pages leave a region while others in it go out to swap between the same two snapshots.
      There the net fall in its swap count decides.
    - Swapped pages move out of or into the heap, the main stack, or an arena that kept its addresses.

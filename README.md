@@ -88,8 +88,11 @@ another thread's id then. Such a snapshot can't be compared with an earlier one 
 ## Growth that may only have moved
 
 The counts can't always show where memory went, and a guess can be wrong. So **a region's growth gets
-"?" if over a tenth of it, and 1 MiB or more, could be memory that moved there.** That's this
-memory, even if a guess has placed it elsewhere:
+"?" if over a tenth of it, and 1 MiB or more, could be memory that moved there.** That's memory of
+either sort, even if a guess has placed it elsewhere. What's of both sorts counts once.
+- Swap that vanished, or that a guess moved, if it could have gone to this region. That's from the
+  same file, or for memory with no file, from other such memory. It leaves out the heap, the main
+  stack, the kernel's pages, and arenas that have kept the same addresses.
 - If the region is anonymous, what others with its permissions and label lost, each up to the size
   of the addresses that it gave up. This counts only up to the size of the region's own new addresses.
 
@@ -98,9 +101,10 @@ memory that moved here", with its growth at stake. In JSON the doubt is `"may_ha
 that's already marked for a guessed move gets nothing more. A real leak gets the mark too, if enough
 like memory was unmapped between the same two snapshots.
 
-Resident memory that only moved can still be shown as growth with no "?" in these cases:
-- It's a tenth or less of the region's growth, or under 1 MiB. Each region is judged alone, so many
-  small ones can add up to more in their family.
+Memory that only moved can still be shown as growth with no "?" if it's a tenth or less of the
+region's growth, or under 1 MiB. Each region is judged alone, so many small ones can add up to more
+in their family. Swapped pages also can where the counts hide that they left, or they aren't taken to
+move, as under "Reading a report". And resident memory can in these cases:
 - It moved onto old addresses, where the earlier snapshot had anonymous memory too.
 - It left its own addresses mapped, as MREMAP_DONTUNMAP does, or other anonymous memory took them.
 - The region that it left gained other memory. Only the net fall in that region's total counts.

@@ -88,7 +88,11 @@ fn Buffer.size(self) -> Int { max(@resident + @swap + @unused, 1) }
 
 fn Buffer.filling(self, empty: Region, acquired: Units) -> Region {
   swap = if @comes_back { 0 } else { @swap }
-  Region { ..empty, resident: (@resident + @swap - swap + acquired) * unit_kib, swap: swap * unit_kib }
+  Region {
+    ..empty,
+    resident: (@resident + @swap - swap + acquired) * unit_kib,
+    swap: swap * unit_kib,
+  }
 }
 
 // An empty region that's `offset` KiB into a mapping at `base`.

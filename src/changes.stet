@@ -200,6 +200,11 @@ pub fn Change.stray_swap(self) -> Int {
   max(min(-@growth(), -@swap_change()), 0)
 }
 
+// The swapped pages that it lost, and that aren't known for certain to have gone anywhere.
+pub fn Change.unaccounted_swap(self) -> Int {
+  @stray_swap() + @moved_out.sum(move => if move.is_guess() { move.amount.swap } else { 0 })
+}
+
 pub spec fn Change.has_vanished_swap(self) -> Bool { @swap_fall() > 0 and @exact_growth() < 0 }
 
 // Whether a file tells it from other memory, wherever it's mapped.

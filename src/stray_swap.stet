@@ -107,8 +107,9 @@ fn settle(edit found: List<Change>, group: [Size]) {
   }
 }
 
-// An arena is only known by its shape, so a part that came or went may be a region that moved.
-fn is_suspect(change: Change) -> Bool {
+// Whether swapped pages could have left or joined it. An arena is only known by its shape, so a
+// part that came or went may be a region that moved.
+pub fn is_suspect(change: Change) -> Bool {
   claim result
     or change.role is :heap | :main_stack | :kernel
     or (change.role is :arena and change.gained is none and change.vacated is none)

@@ -60,9 +60,8 @@ fn pages_of(map: [Region], page_kib: Int) -> List<Int> {
 
 fn is_on_disk(region: Region) -> Bool { region.name.starts_with("/data/") }
 
-fn is_movable_and_anonymous(change: Change) -> Bool {
-  all = change.lineage.before + change.lineage.after
-  not is_on_disk(all[0]) and not all.all(region => region.name == "[heap]")
+fn is_just_heap(change: Change) -> Bool {
+  (change.lineage.before + change.lineage.after).all(region => region.name == "[heap]")
 }
 
 // The size of the addresses that these regions have, and the others don't.
@@ -73,18 +72,28 @@ fn size_outside(these: [Region], others: [Region], page_kib: Int) -> Int {
 
 // What could have moved to a change from any of those that were found, by README.md's rule.
 fn could_have_moved_to(change: Change, found: [Change], page_kib: Int) -> Int {
-  var from_alike = 0
-  for other in found.filter(other => other != change) {
+  if is_just_heap(change) { return 0 }
+  var swap = 0, from_alike = 0
+  for other in found {
+    if other == change or is_just_heap(other) or other.main.backing != change.main.backing {
+      continue
+    }
+
     (before, after) = (other.lineage.before, other.lineage.after)
     lost = max(before.sum(region => region.held()) - after.sum(region => region.held()), 0)
+    swap_fall = max(before.sum(region => region.swap) - after.sum(region => region.swap), 0)
+    lost_swap = min(swap_fall, lost)
+    swap += lost_swap
+      - other.moved_out.filter(move => not move.is_guess()).sum(move => move.amount.swap)
+
     is_alike =
       other.main.permissions == change.main.permissions and other.main.name == change.main.name
-    if is_alike and is_movable_and_anonymous(other) and is_movable_and_anonymous(change) {
-      from_alike += min(lost, size_outside(before, after, page_kib))
+    if is_alike and not is_on_disk(change.main) {
+      from_alike += min(lost - lost_swap, size_outside(before, after, page_kib))
     }
   }
 
-  min(from_alike, size_outside(change.lineage.after, change.lineage.before, page_kib))
+  swap + min(from_alike, size_outside(change.lineage.after, change.lineage.before, page_kib))
 }
 
 // Works out the doubts from their descriptions, with none of the code's own helpers. In a drawn
@@ -226,4 +235,39 @@ fn arena(block: Int, resident: Int, swap: Int = 0) -> Region {
 test "nothing is taken to have moved out of or into an arena" {
   expect maybe_moved([arena(1, 8 * mib)], [anonymous(1000 * mib, 1008 * mib, 8 * mib)]) == []
   expect maybe_moved([anonymous(0, 8 * mib, 8 * mib)], [arena(1, 8 * mib)]) == []
+}
+
+test "but vanished swap could have gone to an arena that came, and not to one that stayed" {
+  before = [
+    anonymous(0, 8 * mib, swap: 8 * mib),
+    arena(1, 0),
+    named("[heap]", 500 * mib, 600 * mib),
+  ]
+  after = [
+    arena(1, 8 * mib),
+    arena(3, 8 * mib),
+    named("[heap]", 500 * mib, 600 * mib, 8 * mib),
+    anonymous(1000 * mib, 2000 * mib, 900 * mib),
+  ]
+
+  expect maybe_moved(before, after) == [192]
+}
+
+test "swap that left with its addresses is of both sorts, and counts once" {
+  after = [anonymous(100 * mib, 200 * mib, 2 * mib), anonymous(300 * mib, 400 * mib, 90 * mib)]
+  expect maybe_moved([anonymous(0, mib, swap: 1020)], after) == []
+  expect maybe_moved([anonymous(0, mib, 4, swap: 1020)], after) == [100]
+}
+
+test "a file's swap could only have gone elsewhere in that file, unless it was followed for certain" {
+  before = [Region { ..file(1, 0, 4 * mib), swap: 4 * mib }]
+  others = [
+    file(1, 100 * mib, 104 * mib, 4 * mib, offset: 50 * mib),
+    file(1, 200 * mib, 208 * mib, 8 * mib, offset: 60 * mib),
+    file(2, 300 * mib, 304 * mib, 4 * mib),
+    anonymous(400 * mib, 404 * mib, 4 * mib),
+  ]
+
+  expect maybe_moved(before, others) == [100]
+  expect maybe_moved(before, others + [file(1, 500 * mib, 504 * mib, 4 * mib)]) == []
 }
