@@ -1757,3 +1757,42 @@ test "pages back from swap aren't sure growth in an interval, whatever their reg
       .contains("  +65,536 New anonymous regions: r--p, 16 to 256 MiB each ?\n")
   })
 }
+
+test "starting a thread doesn't lose a buffer's move" with scenarios {
+  thread = """
+    7f0200000000-7f0200001000 ---p 00000000 00:00 0
+    Rss: 0 kB
+    Swap: 0 kB
+    VmFlags: rd wr
+    7f0200001000-7f0200801000 rw-p 00000000 00:00 0
+    Rss: 8 kB
+    Swap: 0 kB
+    VmFlags: rd wr
+
+    """
+  copies = [mapping(0x7f00_0000_0000, 6, 6), mapping(0x7f01_0000_0000, 12, 6) + thread]
+  expect_diff(copies, """
+    A plain copy of smaps doesn't name its process, so that wasn't checked.
+    It grew by 8 KiB.
+
+    KiB       Before  After  Change
+    Resident   6,144  6,152      +8
+    In swap        0      0       0
+    Total      6,144  6,152      +8
+
+    Cause   Growth  Resident  In swap  Back from swap
+    Stacks      +8        +8        0               0
+    Total       +8        +8        0               0
+
+    Growth    Growing families
+        +8    1. Stacks: thread stacks
+                   +8 at 7f0200001000-7f0200801000, new
+        +8    Total
+
+    At stake     Uncertain matches
+       6,144  ?  7f0000000000 to 7f0100000000: its size fits, and it has the same neighbors
+
+    Regions: 1 moved, 2 new.
+
+    """)
+}

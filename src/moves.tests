@@ -219,3 +219,21 @@ test "all that left in a certain move came to its other end, and left or came no
     }
   }
 }
+
+test "a region that grew too little is neither where a move went, nor another that fits" {
+  before = [library, anonymous(6000, 6100, 100)]
+  small = anonymous(1000, each(1100, 1400), 96)
+  expect moves(before, [anonymous(100, 300, 100), small, library]) == [(6000, 100, :only_fit, 0)]
+}
+
+test "but it may still be where a move that brings less went" {
+  before = [anonymous(100, 200, 100), anonymous(300, 420, 8)]
+  after = [anonymous(1000, 1140, 8), anonymous(2000, 2200, 100)]
+  expect moves(before, after) == [(300, 1000, :neighbors, 0), (100, 2000, :neighbors, 0)]
+}
+
+test "a file's move goes to a mapping that has its pages, though one without them is a rival" {
+  (before, after) = ([file(1, 100, 200, 40)], [file(1, 700, 800, 8), file(1, 1000, 1200, 40)])
+  expect moves(before, after) == [(100, 1000, :same_file, 0)]
+  expect guesses(before, after) == [true]
+}
