@@ -1,3 +1,4 @@
+import ./changes { Move }
 import ./drawn { page_kib }
 import ./matching
 import ./regions { Region }
@@ -236,4 +237,49 @@ test "a file's move goes to a mapping that has its pages, though one without the
   (before, after) = ([file(1, 100, 200, 40)], [file(1, 700, 800, 8), file(1, 1000, 1200, 40)])
   expect moves(before, after) == [(100, 1000, :same_file, 0)]
   expect guesses(before, after) == [true]
+}
+
+// A region that came or went. `unused` is in pages, and the rest of it is resident.
+data Lone { is_above_library: Bool, held: Pages, unused: Pages }
+type Pages = Int where 1 <= it <= 12
+
+// Each list of regions has its own `lane`, so that no two have an address in common.
+fn placed(lone: [Lone], lane: Int, is_file: Bool) -> List<Region> {
+  List.filled_by(lone.size, at => {
+    start = (if lone[at].is_above_library { 1 << 30 } else { 0 }) + (at * 3 + lane) * 100
+    (end, resident) =
+      (start + (lone[at].held + lone[at].unused) * page_kib, lone[at].held * page_kib)
+    if is_file { file(1, start, end, resident) } else { anonymous(start, end, resident) }
+  })
+}
+
+fn moves_among(before: [Region], after: [Region]) -> List<Move> {
+  middle = file(9, 1 << 29, 1 << 30)
+  matching.between(
+    (before + [middle]).sorted_by(region => region.start),
+    (after + [middle]).sorted_by(region => region.start),
+  ).flat_map(change => copy change.moved_out)
+}
+
+test "new regions that hold less than any move would bring make no difference to it" (
+  left: List<Lone>,
+  came: List<Lone>,
+  others: List<Lone>,
+  is_file: Bool,
+) {
+  (before, after) = (placed(left, 0, is_file), placed(came, 1, is_file))
+  least = before.map(region => region.resident).min() else return
+  small = placed(others, 2, is_file)
+    .map(region => Region { ..region, resident: min(region.resident, least - 1) })
+  (alone, beside_small) = (moves_among(before, after), moves_among(before, after + small))
+
+  // A file's pages may have been dropped, so a mapping with few of them can still be where it went.
+  if not is_file { expect beside_small == alone }
+  for region in before {
+    if took_all_of(region, alone) { expect took_all_of(region, beside_small) }
+  }
+}
+
+fn took_all_of(region: Region, found: [Move]) -> Bool {
+  found.any(move => move.from == region.start and move.amount.held() == region.held())
 }
