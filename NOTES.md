@@ -41,6 +41,8 @@ None.
 15. Given one watch's files in order of name, and the same `--top`, `--json` and `--only`, `diff` ends
     with the same report as that watch did.
 16. Growth with no "?" isn't memory that only moved there, within the limits that README.md gives.
+17. A new region that holds too little to be where a buffer went never stops that buffer's move from
+    being followed.
 
 ## Other rules
 - Hugetlb pages count as resident. Address space that was only reserved isn't growth.
@@ -49,6 +51,9 @@ None.
 - An anonymous move is only considered if the permissions and the label stay the same, and the
   region is one to eight times its old size. The heap, the main stack and malloc's arenas aren't
   taken to move, but vanished swap may go to or from an arena that gained or gave up addresses.
+- An anonymous move only goes to a region that grew by all that the other lost, and no region that
+  grew by less is one of the "others" that fit. A file's move goes to such a mapping if there is one.
+  But a file's pages can be dropped, so one that holds less is still a rival.
 - A region's move takes no more than the addresses that it left, and those that it took, can hold.
 - Private mappings of /dev/zero, private anonymous huge pages and the kernel's anon_inode objects are
   followed as anonymous memory is, though smaps gives them a file.

@@ -4,6 +4,7 @@
 // bad guess can't upset the totals.
 import ./changes { Change, Evidence }
 import ./lineages { Extent }
+import ./max_tree { MaxTree }
 import ./regions { Backing }
 
 // realloc often moves a region because it has to grow. Past this factor, what it brought along
@@ -168,8 +169,8 @@ fn likeness(change: Change, candidate: Candidate, evidence: Evidence) -> Likenes
   }
 }
 
-// Pairs each departure with the smallest arrival that has room for it, and says whether either had
-// another to choose from.
+// Pairs each departure with the smallest arrival that has room for it and has grown by as much, and
+// says whether either had another to choose from.
 fn pair_up(ends: Ends, evidence: Evidence) -> List<(Candidate, Candidate, Bool)> {
   claim every pair in result { ends.departures.has(pair.0) and ends.arrivals.has(pair.1) }
 
@@ -180,37 +181,46 @@ fn pair_up(ends: Ends, evidence: Evidence) -> List<(Candidate, Candidate, Bool)>
     }
   }
 
+  if ends.departures.is_empty() or ends.arrivals.is_empty() { return [] }
+
   departures = ends.departures.sorted_by(candidate => candidate.extent.size)
   arrivals = ends.arrivals.sorted_by(candidate => candidate.extent.size)
-  var pairs = List<(Candidate, Candidate, Bool)>(), next = 0
+  amounts = MaxTree(arrivals.map(arrival => arrival.amount))
+  var pairs = List<(Candidate, Candidate, Bool)>(), unpaired = copy amounts
   for departure in departures {
-    size = departure.extent.size
-    while next < arrivals.size and arrivals[next].extent.size < size { next += 1 }
-    arrival = arrivals.get(next) else break
-    new_size = arrival.extent.size
-    if new_size > size * max_growth_factor { continue }
+    (size, lost) = (departure.extent.size, departure.amount)
+    (start, end) = range_sized(arrivals, size, size * max_growth_factor)
 
     // Anonymous pages go with their region, while a file's may have been dropped.
-    if arrival.amount < departure.amount and evidence is not :same_file { continue }
+    var choice = unpaired.find(start, end, least: lost)
+    if choice is none and evidence is :same_file { choice = unpaired.find(start, end, least: 1) }
+    at = choice else continue
+    arrival = arrivals[at]
 
     // Choosing by size is a guess too, so any other mapping of a file's part is a rival.
     has_rivals = if evidence is :same_file {
       arrivals.size > 1 or departures.size > 1
     } else {
-      count_sized(arrivals, size, size * max_growth_factor) > 1
-        or count_sized(departures, new_size.ceil_div(max_growth_factor), new_size) > 1
+      new_size = arrival.extent.size
+      (first, past) = range_sized(departures, new_size.ceil_div(max_growth_factor), new_size)
+      past - first > 1
+        or amounts.find(start, at, least: lost) is not none
+        or amounts.find(at + 1, end, least: lost) is not none
     }
 
     if has_rivals and evidence is :only_fit { continue }
 
     pairs.push((departure, arrival, has_rivals))
-    next += 1
+    unpaired.set_to_zero(at)
   }
 
   pairs
 }
 
-fn count_sized(sorted: [Candidate], smallest: Int, largest: Int) -> Int {
-  sorted.partition_point(candidate => candidate.extent.size <= largest)
-    - sorted.partition_point(candidate => candidate.extent.size < smallest)
+// Where the candidates with sizes in this range start and end.
+fn range_sized(sorted: [Candidate], smallest: Int, largest: Int) -> (Int, Int) {
+  (
+    sorted.partition_point(candidate => candidate.extent.size < smallest),
+    sorted.partition_point(candidate => candidate.extent.size <= largest),
+  )
 }

@@ -283,3 +283,10 @@ test "new regions that hold less than any move would bring make no difference to
 fn took_all_of(region: Region, found: [Move]) -> Bool {
   found.any(move => move.from == region.start and move.amount.held() == region.held())
 }
+
+test "a region that another move has taken still fits, if it grew by enough" {
+  before = [anonymous(100, 200, 8), anonymous(300, 420, 100)]
+  (held, has_rivals) = each((100, true), (96, false))
+  found = moves_among(before, [anonymous(1000, 1200, held), anonymous(2000, 2900, 100)])
+  expect found.map(move => (move.to / 1024, move.has_rivals)) == [(1000, true), (2000, has_rivals)]
+}
