@@ -1796,3 +1796,50 @@ test "starting a thread doesn't lose a buffer's move" with scenarios {
 
     """)
 }
+
+fn ring(number: Int) -> Text {
+  start = 0x7f02_0000_0000 + u64(number << 21)
+  with_kinds(start, "rw-s 10000000 08:01 77 anon_inode:[io_uring]", size: 2, rss: 2)
+}
+
+test "--only own,shared shows a leak of io_uring rings" with scenarios {
+  own = with_kinds(0x7f00_0000_0000, unnamed, size: 64, rss: 20, anonymous: 20)
+  copies = [
+    own + with_kinds(0x7f01_0000_0000, index_db, size: 256, rss: 1) + ring(0),
+    own + with_kinds(0x7f01_0000_0000, index_db, size: 256, rss: 101) + ring(0) + ring(1) + ring(2),
+  ]
+  expect_diff(
+    copies,
+    """
+      A plain copy of smaps doesn't name its process, so that wasn't checked.
+      Counting only: Own, Shared.
+      It grew by 4.0 MiB.
+
+      KiB       Before   After  Change
+      Resident  22,528  26,624  +4,096
+      In swap        0       0       0
+      Total     22,528  26,624  +4,096
+
+      Kind          Before    After    Change
+      Own           20,480   20,480         0
+      Shared         2,048    6,144    +4,096
+      File pages     1,024  103,424  +102,400
+      Lazily freed       0        0         0
+      Total         23,552  130,048  +106,496
+
+      Cause          Growth  Resident  In swap  Back from swap
+      Shared memory  +4,096    +4,096        0               0
+      Total          +4,096    +4,096        0               0
+
+      Growth    Growing families
+      +4,096    1. Shared memory: anon_inode:[io_uring]
+                     +2,048 at 7f0200200000-7f0200400000, new
+                     +2,048 at 7f0200400000-7f0200600000, new
+      +4,096    Total
+
+      Regions: 3 in place, 2 new.
+
+      """,
+    options: "--only own,shared",
+  )
+}
