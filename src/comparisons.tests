@@ -7,7 +7,14 @@ import ./regions { KindCounts }
 import ./report
 import ./samples { anonymous, file, named }
 
-type Sort = plain | heap | private_file | shared_file | shared_memory
+type Sort =
+  | plain
+  | heap
+  | private_file
+  | shared_file
+  | shared_memory
+  | shared_object  // One of the kernel's, such as an io_uring ring.
+  | private_object
 
 // A page is only what it says if its region can have such pages, and otherwise it's written.
 type Page = absent | clean | written | lazily_freed | huge | swapped
@@ -16,6 +23,8 @@ data Mapping { sort: Sort, gap: Few, pages: [Page; 4], is_split: Bool }
 
 table kind_of(sort: Sort, page: Page) -> Kind {
   :shared_memory  | _             => :shared
+  :shared_object  | _             => :shared
+  :private_object | :clean        => :shared
   :shared_file    | _             => :files
   :private_file   | :clean        => :files
   :plain or :heap | :lazily_freed => :lazy
@@ -30,6 +39,8 @@ fn Sort.empty_region(self, start: Int, end: Int, offset: Int) -> Region {
     :private_file => of_file
     :shared_file => Region { ..of_file, permissions: "rw-s" }
     :shared_memory => Region { ..of_file, permissions: "rw-s", name: "/dev/shm/queue" }
+    :shared_object => Region { ..of_file, permissions: "rw-s", name: "anon_inode:[io_uring]" }
+    :private_object => Region { ..of_file, name: "anon_inode:bpf-map" }
   }
 }
 

@@ -271,3 +271,19 @@ test "a file's swap could only have gone elsewhere in that file, unless it was f
   expect maybe_moved(before, others) == [100]
   expect maybe_moved(before, others + [file(1, 500 * mib, 504 * mib, 4 * mib)]) == []
 }
+
+test "any of the kernel's objects is shared memory, and is only followed by a guess" (
+  rest_of_name: Text,
+  is_private: Bool,
+  has_inode: Bool,
+) {
+  freed = Region {
+    ..named("anon_inode:{rest_of_name}", 100, 200, 100),
+    permissions: if is_private { "rw-p" } else { "rw-s" },
+    backing: if has_inode { :file("00:0e", 13) } else { :anonymous },
+  }
+
+  made = Region { ..freed, start: 900 * 1024, end: 1000 * 1024 }
+  expect verdicts([freed], [made])
+    == [(:shared_memory, :moved_away, [:guessed_move]), (:shared_memory, :moved, [:guessed_move])]
+}
