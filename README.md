@@ -154,8 +154,9 @@ cover all the memory.
 - With `--only`, what's back from swap goes by the chosen kinds' swap counts. If a file in memory is
   remapped from shared to private at the same address, its swap becomes own. `--only files` or
   `--only shared` may then say that pages came back, though the kernel's count didn't fall.
-- Shared memory is known by its name. A file on a tmpfs other than /dev/shm, such as /run, has File
-  pages, though the kernel can't drop them.
+- Shared memory is known by its name. It includes every region whose name begins with `anon_inode:`,
+  such as an io_uring ring. A file on a tmpfs other than /dev/shm, such as /run, has File pages,
+  though the kernel can't drop them. So do a device's mapping, a socket's ring and an aio ring.
 - A snapshot has kinds if its regions have both an Anonymous and a LazyFree line. `snap` saves them,
   and older builds can't read such a file. Snapshots that they saved still open, and have no kinds.
   `--only` refuses a snapshot with none, with exit code 1, and a series when it reaches one.

@@ -17,7 +17,7 @@ pub fn Role.is_pinned(self) -> Bool { self is :heap | :arena | :main_stack | :ke
 // Whether unrelated memory has the same inode, as all that comes from /dev/zero does, and the
 // kernel's objects, such as BPF maps.
 pub fn Role.shares_its_inode(self) -> Bool {
-  self is :anonymous(_) or (self is :file(path) and path.starts_with("anon_inode:"))
+  self is :anonymous(_) or (self is :shared(name) and is_kernel_object(name))
 }
 
 // The path or the label, for the roles that have one.
@@ -31,7 +31,11 @@ pub fn Role.given_name(self) -> Text? {
 // `map` is the whole snapshot that the region is in.
 pub fn role_of(region: Region, map: [Region]) -> Role {
   name = plain_name(region)
-  if region.backing is not :anonymous { return role_of_file(region, name) }
+  if is_shared_memory(region) { return :shared(name) }
+  if region.backing is not :anonymous {
+    return if is_stand_in(name) { :anonymous(name) } else { :file(name) }
+  }
+
   if name == "[heap]" { return :heap }
   if name == "[stack]" { return :main_stack }
   if name.strip_prefix("[anon:") is some(label) { return :anonymous(label.trim_suffix("]")) }
@@ -43,18 +47,17 @@ pub fn role_of(region: Region, map: [Region]) -> Role {
   :anonymous("")
 }
 
-fn role_of_file(region: Region, name: Str) -> Role {
-  if is_shared_memory(region) { return :shared(name) }
-  if is_stand_in(name) { :anonymous(name) } else { :file(name) }
-}
-
 // Whether its role is `shared`, which doesn't depend on its neighbors.
 pub fn is_shared_memory(region: Region) -> Bool {
-  if region.backing is :anonymous { return false }
   name = plain_name(region)
+  if is_kernel_object(name) { return true }
+  if region.backing is :anonymous { return false }
   if is_stand_in(name) { return region.permissions.ends_with("s") }
   ["/dev/shm/", "/memfd:", "/SYSV", "[anon_shmem:"].any(prefix => name.starts_with(prefix))
 }
+
+// Such as an io_uring ring or a BPF map. The kernel can't drop their pages.
+fn is_kernel_object(name: Str) -> Bool { name.starts_with("anon_inode:") }
 
 // The kernel gives some memory a file that isn't on any disk.
 fn is_stand_in(name: Str) -> Bool { name == "/dev/zero" or name == "/anon_hugepage" }
