@@ -1843,3 +1843,46 @@ test "--only own,shared shows a leak of io_uring rings" with scenarios {
     options: "--only own,shared",
   )
 }
+
+// Three shards and another file, which hold these amounts in MiB.
+fn databases(held: [Int; 4]) -> Text {
+  with_kinds(0x7f01_0000_0000, "r--s 00000000 08:01 20 /srv/shard0/index.db", 16, held[0])
+    + with_kinds(0x7f02_0000_0000, "r--s 00000000 08:01 21 /srv/shard1/index.db", 16, held[1])
+    + with_kinds(0x7f03_0000_0000, "r--s 00000000 08:01 22 /srv/shard29/index.db", 16, held[2])
+    + with_kinds(0x7f05_0000_0000, "r--s 00000000 08:01 30 /srv/v2/users.db", 16, held[3])
+}
+
+test "a leak over many shards is ranked above a small buffer" with scenarios {
+  copies = [
+    without_kinds(databases([1, 1, 1, 1])),
+    without_kinds(databases([5, 6, 4, 3])) + mapping(0x7f06_0000_0000, 8, 8),
+  ]
+  expect_diff(copies, """
+    A plain copy of smaps doesn't name its process, so that wasn't checked.
+    It grew by 22.0 MiB.
+
+    KiB       Before   After   Change
+    Resident   4,096  26,624  +22,528
+    In swap        0       0        0
+    Total      4,096  26,624  +22,528
+
+    Cause                   Growth  Resident  In swap  Back from swap
+    New anonymous regions   +8,192    +8,192        0               0
+    Mapped files           +14,336   +14,336        0               0
+    Total                  +22,528   +22,528        0               0
+
+     Growth    Growing families
+    +12,288    1. Mapped files: /srv/shard#/index.db
+                    +5,120 at 7f0200000000-7f0201000000, in place, /srv/shard1/index.db
+                    +4,096 at 7f0100000000-7f0101000000, in place, /srv/shard0/index.db
+                    +3,072 at 7f0300000000-7f0301000000, in place, /srv/shard29/index.db
+     +8,192    2. New anonymous regions: rw-p, 1 to 16 MiB each
+                    +8,192 at 7f0600000000-7f0600800000, new
+     +2,048    3. Mapped files: /srv/v2/users.db
+                    +2,048 at 7f0500000000-7f0501000000, in place
+    +22,528    Total
+
+    Regions: 4 in place, 1 new.
+
+    """)
+}
