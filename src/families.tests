@@ -51,3 +51,36 @@ test "stacks, arenas and the kernel's pages each have a family" {
     (:heap, "malloc arenas", 10),
   ]
 }
+
+// One name in a path. There are few of them, so that paths often differ only in numbers.
+data Part { is_shard: Bool, number: Number? }
+type Number = Int where 8 <= it <= 11
+type Root = srv | shm
+
+fn path_of(root: Root, parts: [Part], shows_numbers: Bool) -> Text {
+  names = parts.map(part => {
+    number = part.number.map(n => if shows_numbers { "{n}" } else { "#" }) else ""
+    if part.is_shard { "shard{number}" } else { "{number}.db" }
+  })
+
+  "{if root is :srv { "/srv" } else { "/dev/shm" }}/{names.join("/")}"
+}
+
+test "files are one family just if their whole paths differ only in numbers" (
+  root: Root,
+  files: List<[Part; 3]>,
+) {
+  after = List.filled_by(files.size, at => Region {
+    ..file(u64(at + 1), at * 8, at * 8 + 4, 4),
+    name: path_of(root, files[at], shows_numbers: true),
+  })
+
+  var expected = List<(Text, Int)>()
+  for pattern, alike in files.group_by(parts => path_of(root, parts, shows_numbers: false)) {
+    has_one_path = alike.all(parts => parts == alike[0])
+    name = if has_one_path { path_of(root, alike[0], shows_numbers: true) } else { pattern }
+    expected.push((name, 4 * alike.size))
+  }
+
+  expect ranking([], after).map(((_, name, growth)) => (name, growth)).sorted() == expected.sorted()
+}
