@@ -68,8 +68,9 @@ None.
 - A umask that takes away the user's own rights, such as 0277, still narrows a snapshot's mode.
 - A copy of smaps has to end in a newline, as the kernel's text does, or it's taken as cut short.
   Blanks at the end of a line, such as a CR, are ignored, even in a file's name.
-- Files whose names differ only in numbers are one family. Unlabeled anonymous regions form families
-  by cause, permissions and size.
+- Files whose whole paths differ only in numbers are one family, and so are labels that do. If a
+  family has several, its name has "#" for each number, even one that they share. A "#" in a path
+  passes for a number. Unlabeled anonymous regions form families by cause, permissions and size.
 - Families that grew in part by the same amount keep the JSON's order.
 - Smaps is read again if its regions overlap, or if their total size is 1 MiB or more outside the
   process's sizes just before and after. After 10 reads, the nearest one with no overlap is used,

@@ -160,12 +160,11 @@ table size_class(kib: Int) -> Str {
   else          => "256 MiB or more each"
 }
 
-// Replaces each number in the last part of a path with #, since a store's segments or a set of logs
-// usually differ only in that.
-fn without_numbers(path: Str) -> Text {
-  name_start = if path.find_last('/') is some(slash) { slash + 1 } else { 0 }
-  var pattern = copy path[..name_start], is_in_number = false
-  for char in path[name_start..].chars {
+// Replaces each number with #, since a store's shards and segments, or a set of logs, usually
+// differ only in that.
+fn without_numbers(name: Str) -> Text {
+  var pattern = "", is_in_number = false
+  for char in name.chars {
     if not char.is_digit() {
       pattern.push_char(char)
     } else if not is_in_number {

@@ -21,12 +21,14 @@ test "files whose names differ only in numbers are one family" {
   expect ranking([], [file(7, 0, 100, 40)]) == [(:mapped_files, "/data/part-7.db", 40)]
   expect ranking([file(6, 200, 300, 12)], [file(7, 0, 100, 40), file(18, 100, 200, 8)])
     == [(:mapped_files, "/data/part-#.db", 36)]
-  expect without_numbers("/v2/é01-2") == "/v2/é#-#"
+  expect without_numbers("/v2/é01-2") == "/v#/é#-#"
 }
 
 test "a process's own labels make families" {
   expect ranking([], [named("[anon:pool 1]", 0, 100, 40), named("[anon:pool 2]", 100, 200, 8)])
     == [(:new_anonymous, "pool #", 48)]
+  expect ranking([], [named("[anon:db1/rows]", 0, 100, 40), named("[anon:db2/rows]", 100, 200, 8)])
+    == [(:new_anonymous, "db#/rows", 48)]
 }
 
 test "a family's members are ranked too" {

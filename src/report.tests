@@ -187,6 +187,9 @@ fn summed_row(ranking_text: Str, words: Str) -> (Int, Int) {
   (number(line.words().list()[0]), number(line.words().list()[1]))
 }
 
+// It has no digits, so that no two folders' files are one family.
+fn folder_name(number: Int) -> Text { "x".repeat(number + 1) }
+
 // Each folder's files are a family. What should be shown is taken from the counts alone.
 test "a region that grew is never hidden by what the rest of its family did" (
   folders: List<List<Held>>,
@@ -196,7 +199,11 @@ test "a region that grew is never hidden by what the rest of its family did" (
   for folder, files in folders {
     for held in files {
       at = before.size
-      region = Region { ..file(u64(at + 1), at * 8, at * 8 + 4), name: "/{folder}/part-{at}" }
+      region = Region {
+        ..file(u64(at + 1), at * 8, at * 8 + 4),
+        name: "/{folder_name(folder)}/part-{at}",
+      }
+
       before.push(Region { ..region, resident: held.before })
       after.push(Region { ..region, resident: held.after })
     }
@@ -207,7 +214,7 @@ test "a region that grew is never hidden by what the rest of its family did" (
   for folder, files in folders {
     growth = files.sum(held => held.after - held.before)
     most = files.map(held => held.after - held.before).max() else 0
-    if shown.cut_text("Mapped files: /{folder}/").1 is some(listing) {
+    if shown.cut_text("Mapped files: /{folder_name(folder)}/").1 is some(listing) {
       expect most > 0 and listing.lines()[1].trim().starts_with("+{most} at ")
     } else if most > 0 {
       unlisted = (unlisted.0 + growth, unlisted.1 + 1)
