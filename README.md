@@ -196,7 +196,8 @@ comparison. Regions that are compared together count as one, which is called a *
 `--only`, their counts are those of the chosen kinds.
 
 It isn't proved that a move is found, or that it's followed to the right region. So memory that only
-moved, even pages that came back from swap, can be shown as new with no "?". The totals still hold.
+moved, even pages that came back from swap, can be shown as growth. That has a "?", within the limits
+above, and the totals still hold.
 
 **It adds up.**
 - Each region of either snapshot is in exactly one change, and each change is in one family.
@@ -231,6 +232,8 @@ and never among those that shrank. Those three parts of the ranking add up to it
   regions with different uses.
 - An anonymous change with no mark has only its own regions' figures. If it's in both snapshots, it
   has kept its start or its end.
+- If a change that grew has no mark, neither sort of memory that could have moved there comes to both
+  over a tenth of its growth and 1 MiB. That the two sorts are added together is only tested.
 
 **The kinds add up, and `--only` counts just the chosen ones.**
 - A comparison has figures for the kinds just if both of its snapshots have kinds. They follow the
@@ -276,8 +279,10 @@ The proofs start from the regions that were read, and stop at the figures and do
 - Working out which addresses a change gained or gave up, and whether its regions have different
   names or uses. The proofs about guesses and arenas take those as given too.
 - That a move takes no more than its addresses can hold.
-- Finding moves, and finding all the rivals that make a file's move a guess. REVIEWS.md has two cases
-  in which a move is missed or misplaced.
+- Finding moves, and finding all the rivals that make a file's move a guess. That regions which hold
+  too little make no difference to a move is tried on drawn maps.
+- Telling which regions have the same permissions and label, and that unmarked growth was really
+  acquired. That's tried on drawn buffers that merge, move, leak and come back from swap.
 - The doubt about whether growth is in a new region or an old one, and that there are no needless
   doubts. Every change's doubts are compared with a plain model's, on drawn maps.
 - That the counts tell what really happened to swapped pages whose region has *moved*, apart from

@@ -54,6 +54,10 @@ pub type Change {
   // It's never said to have lost more swapped pages to others than its swap count fell by.
   claim swap_moved(@moved_out) <= @lineage.swap_fall()
 
+  // Nor more than moves have explained of the fall in its total.
+  claim every move in @moved_out { move.amount.swap >= 0 }
+  claim swap_moved(@moved_out) <= max(@exact_growth() - @lineage.difference(), 0)
+
   // If it shrank, the fall that's left is what hasn't gone to others already.
   claim if @lineage.difference() < 0 {
     @swap_fall() + swap_moved(@moved_out) == @lineage.swap_fall()
@@ -201,7 +205,15 @@ pub fn Change.stray_swap(self) -> Int {
 }
 
 // The swapped pages that it lost, and that aren't known for certain to have gone anywhere.
+pub spec fn Change.exact_unaccounted_swap(self) -> Int {
+  max(min(-@exact_growth(), @swap_fall()), 0)
+    + @moved_out.sum(move => if move.is_guess() { move.amount.swap } else { 0 })
+}
+
 pub fn Change.unaccounted_swap(self) -> Int {
+  claim result == @exact_unaccounted_swap()
+  claim 0 <= result <= max(-@lineage.difference(), 0)
+
   @stray_swap() + @moved_out.sum(move => if move.is_guess() { move.amount.swap } else { 0 })
 }
 

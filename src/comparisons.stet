@@ -4,6 +4,7 @@ import ./families { Family }
 import ./kinds { Choice, Tally }
 import ./lineages { parts_of }
 import ./matching
+import ./possible_moves
 import ./regions { Region, Usage, total_held, total_resident, total_swap }
 import ./snapshots { Origin, Snapshot }
 import ./stray_swap
@@ -24,6 +25,9 @@ pub type Comparison {
 
   // Swapped pages that vanished aren't shown as growth anywhere that they could have gone.
   claim stray_swap.is_all_traced(@changes())
+
+  // Growth is judged against all the memory that could have moved there.
+  claim possible_moves.is_all_allowed_for(@changes())
 
   // A guess puts both of its ends in doubt, and the list of guesses finds it where it ended.
   claim changes.lists_both_ends(@changes())

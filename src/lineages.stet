@@ -198,7 +198,7 @@ pub fn match_in_place(before: [Region], after: [Region]) -> List<Lineage> {
 pub data Extent {
   start: u64,
   end: u64,
-  size: Int,
+  size: Size,
   most_held: Int,  // The most memory that can be there, since only whole regions have counts.
 }
 

@@ -17,6 +17,7 @@ pub fn between(before: [Region], after: [Region]) -> List<Change> {
   }
 
   claim stray_swap.is_all_traced(result)
+  claim possible_moves.is_all_allowed_for(result)
 
   // Moves only share out the fall in the swap counts, and never add to it. So no more than that is
   // back from swap, and nothing is if no count fell.

@@ -9,21 +9,81 @@ import ./stray_swap
 // What anonymous memory keeps when it moves.
 data Sort { backing: Backing, permissions: Text, label: Text }
 
+// Whether each change that grew allows for all the memory, of either sort, that could have moved to
+// it.
+pub spec fn is_all_allowed_for(found: [Change]) -> Bool {
+  every target in found {
+    if target.exact_growth() > 0 { allows_for(target.possible_arrivals, target, found) }
+  }
+}
+
+spec fn allows_for(kib: Int, target: Change, found: [Change]) -> Bool {
+  (if stray_swap.is_suspect(target) { kib >= swap_from(found, target.lineage.placement.backing) })
+    and if moves_anonymously(target) {
+      kib >= min(left_by(found, sort_of(target)), target.gained?.size else 0)
+    }
+}
+
+spec fn swap_from(found: [Change], backing: Backing) -> Int {
+  found.sum(source => {
+    could_move = stray_swap.is_suspect(source) and source.lineage.placement.backing == backing
+    if could_move { source.exact_unaccounted_swap() } else { 0 }
+  })
+}
+
+spec fn left_by(found: [Change], sort: Sort) -> Int {
+  found.sum(source => {
+    is_alike = moves_anonymously(source) and sort_of(source) == sort
+    if is_alike {
+      min(max(-source.lineage.difference(), 0), source.vacated?.size else 0)
+    } else {
+      0
+    }
+  })
+}
+
 pub fn measure(edit found: List<Change>) {
   claim changes.only_moves_memory(old found, found)
+  claim is_all_allowed_for(found)
 
   departures = departures_in(found)
-  for edit change in found {
+  for at, edit change in found {
+    invariant changes.only_moves_memory(old found, found) and departures.covers(found)
+    invariant every done in 0..at {
+      if found[done].exact_growth() > 0 {
+        found[done].possible_arrivals == departures.could_reach(found[done])
+      }
+    }
+
     if change.growth() > 0 { change.set_possible_arrivals(departures.could_reach(change)) }
+  }
+
+  prove every target in found {
+    if target.exact_growth() > 0 { allows_for(target.possible_arrivals, target, found) }
+  } by {
+    covered_departures_are_allowed_for(departures, target, found)
   }
 }
 
 // The memory that may have moved. Swap that's of both sorts is only in the first.
 data Departures { swap: Map<Backing, Int> = Map(), anonymous: Map<Sort, Int> = Map() }
 
+spec fn Departures.covers(self, found: [Change]) -> Bool {
+  (every backing: Backing { (@swap.get(backing) else 0) == swap_from(found, backing) })
+    and (every backing: Backing { swap_from(found, backing) >= 0 })
+    and (every sort: Sort { (@anonymous.get(sort) else 0) >= 0 })
+    and every sort: Sort {
+      (@anonymous.get(sort) else 0) + swap_from(found, sort.backing) >= left_by(found, sort)
+    }
+}
+
 fn departures_in(found: [Change]) -> Departures {
+  claim result.covers(found)
+
   var departures = Departures {}
-  for change in found {
+  for done, change in found {
+    invariant departures.covers(found[..done])
+
     if change.loss() == 0 or not stray_swap.is_suspect(change) { continue }
 
     swap = change.unaccounted_swap()
@@ -46,7 +106,11 @@ fn Departures.could_reach(self, change: Change) -> Int {
   swap + min(@anonymous.get(sort_of(change)) else 0, change.gained?.size else 0)
 }
 
-fn moves_anonymously(change: Change) -> Bool { change.can_move() and not change.is_known_by_file() }
+fn moves_anonymously(change: Change) -> Bool {
+  claim result or change.is_known_by_file() or change.role is :heap | :arena | :main_stack | :kernel
+
+  change.can_move() and not change.is_known_by_file()
+}
 
 fn sort_of(change: Change) -> Sort {
   Sort {
@@ -54,4 +118,14 @@ fn sort_of(change: Change) -> Sort {
     permissions: change.main.permissions,
     label: change.main.name,
   }
+}
+
+proof fn covered_departures_are_allowed_for(
+  departures: Departures,
+  target: Change,
+  found: [Change],
+) {
+  require departures.covers(found)
+
+  claim allows_for(departures.could_reach(target), target, found)
 }

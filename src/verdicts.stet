@@ -107,11 +107,13 @@ pub spec fn rests_on_no_guess(change: Change) -> Bool {
     or before[0].start == after[0].start
     or before[before.size - 1].end == after[after.size - 1].end
   is_measured = moves.is_empty() and change.exact_growth() == change.lineage.difference()
+  in_doubt = min(change.possible_arrivals, change.exact_growth())
 
   (every move in moves { move.evidence is :same_file and not move.has_rivals })
     and (change.is_known_by_file() or (is_anchored and is_measured))
     and (change.exact_growth() == 0 or not change.has_mixed_roles)
     and not (change.is_known_by_file() and change.has_mixed_roles)
+    and (in_doubt < 1024 or in_doubt * 10 <= change.exact_growth())
 }
 
 // A file with two names was either renamed, or deleted and its inode given to another.
