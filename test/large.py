@@ -41,6 +41,11 @@ SHAPES = {
         row(1, 4, 0, HALF * 8, 0) + row(HALF, FAR, 16, 8, 0, 8),
         row(HALF, 4, 8, 8, 8),
     ),
+    "half of the new regions hold too little": (
+        row(HALF, 4, 16, 8, 8),
+        row(HALF, FAR, 16, 8, 4) + row(HALF, 2 * FAR, 16, 12, 8),
+    ),
+    "every region may have moved": (row(COUNT, 4, 2048, 1024, 1024), row(COUNT, FAR, 16384, 10240, 1024)),
     "every family grows in part": (seesaws(0), seesaws(1)),
     "random": (scattered(4), scattered(132)),
 }
@@ -70,6 +75,10 @@ for title, (before, after) in SHAPES.items():
     assert sum(member["growth"] for member in members) == growth, title
     if title == "every family grows in part":
         assert text.count("Grew in part:") == 10 and "that shrank" not in text, text
+    elif title == "half of the new regions hold too little":
+        assert sum(member["story"] == "moved" for member in members) == HALF, title
+    elif title == "every region may have moved":
+        assert sum(member["doubts"] == ["may_have_moved"] for member in members) == COUNT, title
     elif growth == 0:
         assert all(member["growth"] == 0 for member in members), title
 

@@ -164,6 +164,26 @@ def a_free_and_an_allocation_are_never_a_certain_move():
             assert verdict(report, place(1)) == ("old_anonymous", "moved", 0, ["guessed_move"]), verb
 
 
+def a_buffer_that_only_moved_is_never_sure_growth():
+    with Subject() as subject:
+        subject.fill("map", place(0), 65 * MIB)
+        first = subject.snap()
+        subject.do("move", place(0), 64 * MIB, place(1), 128 * MIB)
+        subject.do("unmap", place(0) + 64 * MIB, MIB)
+        report = json.loads(run("since", first, "--json"))
+        assert verdict(report, place(1)) == ("new_anonymous", "new", 64, ["may_have_moved"])
+
+
+def starting_a_thread_loses_no_move():
+    with Subject() as subject:
+        subject.fill("map", place(0), 6 * MIB)
+        first = subject.snap()
+        subject.do("move", place(0), 6 * MIB, place(1), 12 * MIB)
+        subject.do("thread")
+        report = json.loads(run("since", first, "--json"))
+        assert verdict(report, place(1)) == ("old_anonymous", "moved", 0, ["guessed_move"])
+
+
 def regions_that_split_and_merge_while_they_are_read():
     with Subject() as subject:
         subject.fill("map", BASE, 4 * MIB)
@@ -313,6 +333,8 @@ subprocess.run(["cc", "-pthread", "-o", "subject", os.path.join(os.path.dirname(
 each_kind_of_change()
 each_kind_of_memory()
 a_free_and_an_allocation_are_never_a_certain_move()
+a_buffer_that_only_moved_is_never_sure_growth()
+starting_a_thread_loses_no_move()
 regions_that_split_and_merge_while_they_are_read()
 processes_that_end_or_exec()
 a_process_that_outlives_its_main_thread()
