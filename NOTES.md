@@ -1,7 +1,13 @@
 # Notes
 
 ## Open questions
-None.
+- Should rule 17 cover a region that takes the buffer's old addresses? For now that isn't "new", since
+  smaps shows it as the old region, still there. So if a thread starts just after a full buffer of
+  8 to 10 MiB has doubled, and its stack fills the hole, the move isn't followed. At 8 MiB the buffer
+  has no "?" either. Following it would mean doubting every region that only dropped its pages.
+- Should it cover a small region that's taken for the end of another move? That can free a larger
+  one, which then fits the buffer too. If neither has the buffer's neighbors, the move isn't followed,
+  as with any two that fit, and rule 16 marks both.
 
 ## Rules that must always hold
 1. The changes that I'm shown add up exactly to the change between the snapshots' totals.
@@ -56,7 +62,8 @@ None.
   But a file's pages can be dropped, so one that holds less is still a rival.
 - A region's move takes no more than the addresses that it left, and those that it took, can hold.
 - Private mappings of /dev/zero, private anonymous huge pages and the kernel's anon_inode objects are
-  followed as anonymous memory is, though smaps gives them a file.
+  followed as anonymous memory is, though smaps gives them a file. They keep its inode when they
+  move, so what one lost is never thought to be in a region with another inode.
 - A file is followed by its inode. If its name has changed, the match is a guess, since a deleted
   file's inode goes to a new one. A new file with the old one's inode and name is taken to be it.
 - A file's move is a guess if the addresses at either end are in pieces, or if another mapping of any

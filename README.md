@@ -57,7 +57,7 @@ another thread's id then. Such a snapshot can't be compared with an earlier one 
     +2,103,296     Total
 
     At stake     Uncertain matches
-      65,536  ?  7e0000000000 to 7e0008000000: its size fits, and it has the same neighbors
+       8,192  ?  7e0000000000 to 7e0008000000: its size fits, and it has the same neighbors
 
     Regions: 23 in place, 1 extended, 1 split, 1 moved, 13 new.
 
@@ -71,6 +71,10 @@ another thread's id then. Such a snapshot can't be compared with an earlier one 
 - **?** marks a guess. Every anonymous move is one, since it looks just like a free and an
   allocation. An interval's line has one if the family that grew most is uncertain, or else has
   "(? a move is a guess)" if any move in the interval is.
+- A new region that holds too little to be where a buffer went, such as a thread's stack, doesn't
+  stop that buffer's move from being followed. But one that takes the buffer's old addresses looks
+  like what's left of it, so only the rest can be followed. And if it's taken for the end of another
+  move, the region that it displaces may become a rival.
 - Swapped pages have *vanished* from a region as far as its swap count and its total both fell, less
   any that were followed to another region. They were freed, or they moved, and smaps doesn't say
   which. So they're set against growth wherever they could have moved to, and marked as a guess. If
@@ -111,9 +115,9 @@ move, as under "Reading a report". And resident memory can in these cases:
 - Its permissions or its label changed. Regions that are compared together go by those of the one
   that holds the most.
 - It left or joined the heap, the main stack or an arena, which aren't taken to move.
-- It's in a file or in shared memory that's followed by its inode, and the move wasn't found. That
-  happens if the new mapping is smaller, is over eight times as large or starts elsewhere in the
-  file, or if several came from one. Both ends are in one family then, so its figure is right.
+- It's in a file, or in shared memory other than `anon_inode:`, and wasn't followed there. That
+  happens if the new mapping is smaller, is over eight times as large, starts elsewhere in the file
+  or is one of several. Both ends are then in the file's family, so that figure is right.
 
 ## Telling a leak from a cache
 
