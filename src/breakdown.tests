@@ -1,6 +1,6 @@
 import ./drawn { compared }
 import ./regions { Region }
-import ./samples { anonymous, file, guard, named }
+import ./samples { anonymous, arena, file, guard, named }
 
 fn listed(before: [Region], after: [Region]) -> List<(Cause, Int, Int, Int, Int)> {
   by_cause(compared(before, after)).rows.map(row => {
@@ -26,7 +26,7 @@ test "each kind of memory is under its own cause" {
     anonymous(1024, 2048, 7),
     named("[stack]", 3000, 3100, 70),
     named("[vdso]", 3100, 3108, 8),
-    Region { ..anonymous(65_536, 131_072, 100), is_unreserved: true },
+    arena(1, 100),
   ]
 
   expect listed(before, after) == [

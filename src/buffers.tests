@@ -1,7 +1,7 @@
 // Buffers for generated tests, each drawn with what really happens to it. The kernel merges those
 // that are side by side, so the code under test only sees their sum.
 import ./regions { Region }
-import ./samples { anonymous, file, named }
+import ./samples { anonymous, dev_zero, named, read_only }
 
 const unit_kib = 256
 const far_kib = 1 << 20  // No region here is as large.
@@ -100,12 +100,8 @@ fn Sort.region(self, base: Int, units: Int, offset: Int = 0) -> Region {
   (start, end) = (base + offset, base + offset + units * unit_kib)
   match self {
     :plain => anonymous(start, end)
-    :read_only => Region { ..anonymous(start, end), permissions: "r--p" }
+    :read_only => read_only(start, end)
     :labeled => named("[anon:pool]", start, end)
-    :from_dev_zero => Region {
-      ..file(4, start, end, offset: offset),
-      permissions: "rw-p",
-      name: "/dev/zero",
-    }
+    :from_dev_zero => dev_zero(start, end, offset: offset)
   }
 }

@@ -1,11 +1,11 @@
 // Maps that are drawn page by page. Each page knows its own kind, which the code under test has to
 // work out from the counts that the kernel would give.
-import ./drawn { Few, page_kib }
+import ./drawn { Few }
 import ./export
 import ./kinds { Kind }
 import ./regions { KindCounts }
 import ./report
-import ./samples { anonymous, file, named }
+import ./samples { anonymous, file, named, page_kib }
 
 type Sort =
   | plain

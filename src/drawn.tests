@@ -1,13 +1,11 @@
-// Maps for generated tests, with each kind of region that matching treats differently. They have
+// Maps for generated tests, with each sort of region that matching treats differently. They have
 // few sizes and offsets, so that two maps often have regions that overlap or look alike.
 import ./comparisons { Comparison }
 import ./regions { Region }
-import ./samples { anonymous, file, named }
+import ./samples { anonymous, dev_zero, file, kernel_object, named, page_kib, read_only }
 import ./snapshots { Snapshot }
 
-pub const page_kib = 4
-
-pub type Kind =
+pub type Sort =
   | plain
   | read_only
   | labeled
@@ -21,7 +19,7 @@ pub type Kind =
 pub type Few = Int where 0 <= it <= 3
 
 // Every number is of pages.
-pub data Piece { kind: Kind, gap: Few, resident: Few, swap: Few, unused: Few, is_at_offset: Bool }
+pub data Piece { sort: Sort, gap: Few, resident: Few, swap: Few, unused: Few, is_at_offset: Bool }
 
 // Lays the pieces out in address order.
 pub fn map_of(pieces: [Piece]) -> List<Region> {
@@ -51,16 +49,16 @@ pub fn enlarged(map: [Region], factor: Size) -> List<Region> {
 
 fn Piece.region(self, start: Int, end: Int) -> Region {
   offset = if @is_at_offset { page_kib } else { 0 }
-  match @kind {
+  match @sort {
     :plain => anonymous(start, end)
-    :read_only => Region { ..anonymous(start, end), permissions: "r--p" }
+    :read_only => read_only(start, end)
     :labeled => named("[anon:pool]", start, end)
     :heap => named("[heap]", start, end)
-    :from_dev_zero => Region { ..file(4, start, end), permissions: "rw-p", name: "/dev/zero" }
+    :from_dev_zero => dev_zero(start, end)
     :first_file => file(1, start, end, offset: offset)
     :second_file => file(2, start, end, offset: offset)
     :reused_inode => Region { ..file(1, start, end, offset: offset), name: "/data/index" }
-    :kernel_object => Region { ..file(13, start, end), name: "anon_inode:bpf-map" }
+    :kernel_object => kernel_object(start, end)
   }
 }
 

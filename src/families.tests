@@ -1,6 +1,6 @@
 import ./matching
 import ./regions { Region }
-import ./samples { anonymous, file, guard, named }
+import ./samples { anonymous, arena, file, guard, named }
 
 fn ranking(before: [Region], after: [Region]) -> List<(Cause, Text, Int)> {
   rank(matching.between(before, after)).map(family => (family.cause, family.name, family.growth()))
@@ -43,7 +43,7 @@ test "stacks, arenas and the kernel's pages each have a family" {
     anonymous(4, 1028, 40),
     named("[stack]", 2000, 2100, 30),
     named("[vdso]", 2100, 2120, 20),
-    Region { ..anonymous(65_536, 131_072, 10), is_unreserved: true },
+    arena(1, 10),
   ]
 
   expect ranking([], after) == [

@@ -1,4 +1,4 @@
-import ./samples { anonymous, file, guard, named }
+import ./samples { anonymous, arena, block_kib, file, guard, named, unreserved }
 import ./simulated { Range, Space, Step }
 
 // The changes that are found after the steps, and the space that knows the truth.
@@ -143,16 +143,16 @@ test "vanished swap is first taken from a region that left, and given to one tha
 }
 
 test "swapped pages aren't growth when their region moves to where it looks like an arena" {
-  before = Region { ..anonymous(4, 65_540, 0, swap: 600), is_unreserved: true }
-  after = Region { ..anonymous(131_072, 196_608, 600), is_unreserved: true }
+  before = unreserved(4, block_kib + 4, swap: 600)
+  after = arena(2, 600)
   changes = between([before], [after])
   expect changes[1].role == :arena and reported_as_new(changes) == 0
 }
 
 test "nor when they leave or join a region that looks like an arena" {
-  half = Region { ..anonymous(65_536, 131_072), is_unreserved: true }
-  whole = Region { ..half, end: 196_608 * 1024 }
-  elsewhere = Region { ..anonymous(400_000, 465_536), is_unreserved: true }
+  half = arena(1)
+  whole = unreserved(block_kib, 3 * block_kib)
+  elsewhere = unreserved(400_000, 400_000 + block_kib)
   left = between([Region { ..whole, swap: 600 }], [half, Region { ..elsewhere, resident: 600 }])
   joined = between([half, Region { ..elsewhere, swap: 600 }], [Region { ..whole, resident: 600 }])
   expect (reported_as_new(left), reported_as_new(joined)) == (0, 0)
@@ -161,10 +161,10 @@ test "nor when they leave or join a region that looks like an arena" {
 test "an arena that grows into its own reserve isn't where vanished swap went" {
   before = [
     anonymous(100, 200, 0, swap: 60),
-    Region { ..anonymous(65_536, 65_668, 100), is_unreserved: true },
-    guard(65_668, 131_072),
+    unreserved(block_kib, block_kib + 132, 100),
+    guard(block_kib + 132, 2 * block_kib),
   ]
-  after = [Region { ..before[1], end: 66_000 * 1024, resident: 400 }, guard(66_000, 131_072)]
+  after = [unreserved(block_kib, block_kib + 464, 400), guard(block_kib + 464, 2 * block_kib)]
   expect between(before, after).map(change => change.growth()) == [-60, 300]
 }
 

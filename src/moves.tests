@@ -1,8 +1,7 @@
 import ./changes { Move }
-import ./drawn { page_kib }
 import ./matching
 import ./regions { Region }
-import ./samples { anonymous, file, guard, named }
+import ./samples { anonymous, arena, dev_zero, file, guard, named, page_kib }
 
 // For each move: where it came from and went to, in KiB, why, and the growth that's left there.
 fn moves(before: [Region], after: [Region]) -> List<(Int, Int, Evidence, Int)> {
@@ -76,16 +75,11 @@ test "unlike regions aren't paired" {
   expect moves([anonymous(100, 200, 40)], [other]) == []
 }
 
-// Every private mapping of /dev/zero has the same inode, and starts at the same offset.
-fn zero_pages(start: Int, end: Int, resident: Int) -> Region {
-  Region { ..file(4, start, end, resident), permissions: "rw-p", name: "/dev/zero" }
-}
-
 test "anonymous memory that has a file's name is still only followed by a guess" {
-  before = [zero_pages(100, 200, 40)]
-  expect guesses(before, [zero_pages(700, 900, 48)]) == [true]
-  expect moves(before, [zero_pages(700, 900, 48)]) == [(100, 700, :neighbors, 8)]
-  expect moves(before, [zero_pages(700, 900, 20)]) == []  // It doesn't have the pages.
+  before = [dev_zero(100, 200, 40)]
+  expect guesses(before, [dev_zero(700, 900, 48)]) == [true]
+  expect moves(before, [dev_zero(700, 900, 48)]) == [(100, 700, :neighbors, 8)]
+  expect moves(before, [dev_zero(700, 900, 20)]) == []  // It doesn't have the pages.
 }
 
 test "a region may move to eight times its size" {
@@ -111,9 +105,7 @@ test "a region that has been followed isn't followed again" {
 
 test "the heap, the main stack, arenas and the kernel's pages aren't taken to move" {
   name = each("[heap]", "[stack]", "[vdso]", "")
-  before = Region { ..named(name, 65_536, 131_072, 40), is_unreserved: true }
-  after = Region { ..named(name, 262_144, 327_680, 40), is_unreserved: true }
-  expect moves([before], [after]) == []
+  expect moves([Region { ..arena(1, 40), name }], [Region { ..arena(4, 40), name }]) == []
 }
 
 test "a move takes no more than fits at the addresses that were left" {

@@ -1,12 +1,6 @@
-import ./samples { anonymous, file, guard, named }
-
-const block = 65536
+import ./samples { anonymous, block_kib, file, guard, named, unreserved }
 
 fn roles(map: [Region]) -> List<Role> { map.map(region => role_of(region, map)) }
-
-fn unreserved(start: Int, end: Int) -> Region {
-  Region { ..anonymous(start, end), is_unreserved: true }
-}
 
 fn file_role(name: Str, permissions: Str) -> Role {
   roles([Region { ..file(1, 0, 4), name, permissions }])[0]
@@ -30,13 +24,15 @@ test "files, and memory that only looks like one" {
 }
 
 test "an arena is known by its alignment and its reserve" {
-  expect roles([unreserved(block, block + 132), guard(block + 132, 2 * block)]) == [:arena, :arena]
-  expect roles([unreserved(block, 3 * block)]) == [:arena]
+  expect roles([unreserved(block_kib, block_kib + 132), guard(block_kib + 132, 2 * block_kib)])
+    == [:arena, :arena]
+  expect roles([unreserved(block_kib, 3 * block_kib)]) == [:arena]
 
   plain = Role.anonymous("")
-  expect roles([anonymous(block, 2 * block)]) == [plain]
-  expect roles([unreserved(block, block + 132)]) == [plain]
-  expect roles([unreserved(block, block + 132), guard(block + 132, 9 * block)]) == [plain, plain]
+  expect roles([anonymous(block_kib, 2 * block_kib)]) == [plain]
+  expect roles([unreserved(block_kib, block_kib + 132)]) == [plain]
+  expect roles([unreserved(block_kib, block_kib + 132), guard(block_kib + 132, 9 * block_kib)])
+    == [plain, plain]
 }
 
 test "a thread's stack is known by its guard" {
@@ -50,9 +46,9 @@ test "a thread's stack is known by its guard" {
 
 test "the end of an arena isn't a guard for what comes next" {
   map = [
-    unreserved(block, 2 * block - 28),
-    guard(2 * block - 28, 2 * block),
-    anonymous(2 * block, 2 * block + 8192),
+    unreserved(block_kib, 2 * block_kib - 28),
+    guard(2 * block_kib - 28, 2 * block_kib),
+    anonymous(2 * block_kib, 2 * block_kib + 8192),
   ]
 
   expect roles(map) == [:arena, :arena, :anonymous("")]

@@ -1,9 +1,9 @@
 // A small address space that is simulated page by page. It knows what really happened to each page,
 // which the code under test has to work out from the regions' counts.
 import ./regions { Region }
+import ./samples { page_kib }
 
 const page_count = 32
-pub const page_kib = 4
 
 pub type Place = Int where 0 <= it < page_count
 pub type Length = Int where 1 <= it <= 12

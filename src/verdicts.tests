@@ -2,7 +2,7 @@ import ./buffers { Area }
 import ./drawn { Piece, enlarged, map_of }
 import ./matching
 import ./regions { Region }
-import ./samples { anonymous, file, guard, named }
+import ./samples { anonymous, arena, file, guard, kernel_object, mib, named }
 
 fn verdicts(before: [Region], after: [Region]) -> List<(Cause, Story, List<Doubt>)> {
   matching.between(before, after)
@@ -139,7 +139,7 @@ test "a change has just the doubts that a plain model gives it" (
   for factor in [1, 128] {
     found = matching.between(enlarged(map_of(before), factor), enlarged(map_of(after), factor))
     for change in found {
-      expected = expected_doubts(change, found, drawn.page_kib * factor)
+      expected = expected_doubts(change, found, samples.page_kib * factor)
       expect doubts_about(change) == expected
       expect is_uncertain(change) == not expected.is_empty()
     }
@@ -165,9 +165,7 @@ test "a file that has another's inode isn't taken for it without a mark" {
 }
 
 test "nor is one of the kernel's objects, which share an inode" {
-  name = "anon_inode:bpf-map"
-  (freed, made) =
-    (Region { ..file(13, 100, 200, 100), name }, Region { ..file(13, 900, 1000, 100), name })
+  (freed, made) = (kernel_object(100, 200, 100), kernel_object(900, 1000, 100))
   expect matching.between([freed], [made]).all(change => is_uncertain(change))
 }
 
@@ -197,8 +195,6 @@ test "growth with no mark was really acquired, but for a tenth of it or under 1 
   }
 }
 
-const mib = 1024
-
 // Where the regions that may be memory that moved start, in MiB.
 fn maybe_moved(before: [Region], after: [Region]) -> List<Int> {
   matching.between(before, after)
@@ -223,13 +219,6 @@ test "memory that a guess put in one region may still be in another" {
   after = [anonymous(100 * mib, 108 * mib, 9 * mib / 2), anonymous(200 * mib, 300 * mib, 4 * mib)]
   expect verdicts([anonymous(0, 4 * mib, 4 * mib)], after).map(verdict => verdict.2)
     == [[:guessed_move], [:guessed_move], [:may_have_moved]]
-}
-
-fn arena(block: Int, resident: Int, swap: Int = 0) -> Region {
-  Region {
-    ..anonymous(block * 64 * mib, (block + 1) * 64 * mib, resident, swap),
-    is_unreserved: true,
-  }
 }
 
 test "nothing is taken to have moved out of or into an arena" {
