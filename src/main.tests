@@ -2,23 +2,26 @@
 import file_details
 import sim
 import server/scenarios { CommandResult, read_file_bytes, run_command, write_file }
-
-fn stat(start_ticks: Int = 500, stack_address: Int = 9000) -> Text {
-  "42 (api) S{" 0".repeat(18)} {start_ticks} {128 << 20} 0 0 4096 8192 {stack_address} 0 0\n"
+import ./end_to_end/inputs {
+  Mapping, file, guard, heap, index_db, model_bin, named, region, shm_queue, smaps, stat,
+  zombie_stat,
 }
-
-fn heap(resident: Int, swap: Int = 0) -> Text {
-  "1000000-9000000 rw-p 0 00:00 0  [heap]\nRss: {resident} kB\nSwap: {swap} kB\nVmFlags: rd wr\n"
-}
+import ./regions { Region }
+import ./samples { mib }
 
 // Runs a scene on a machine where process 42 has 100 KiB of heap.
 fn with_service(scene: fn()) {
   scenarios.run(main, autostart: false, () => {
     write_file("/proc/sys/kernel/random/boot_id", "first-boot\n")
     write_file("/proc/42/stat", stat())
-    write_file("/proc/42/smaps", heap(100))
+    set_regions([heap(100)])
     scene()
   })
+}
+
+// Gives process 42 these regions.
+fn set_regions(listed: [Region], has_kinds: Bool = false) {
+  write_file("/proc/42/smaps", smaps(listed, has_kinds))
 }
 
 fn saved(file: Str) -> snapshots.Snapshot {
@@ -32,7 +35,7 @@ fn refusal(reason: Str) -> CommandResult {
 test "snap saves a process's regions, and never replaces a file" with scenarios {
   with_service(() => {
     expect run_command("snap 42 a") == CommandResult {}
-    write_file("/proc/42/smaps", heap(200))
+    set_regions([heap(200)])
     expect run_command("snap 42 a") == refusal(`"a": it already exists`)
     expect saved("a").origin?.name == "api"
     expect saved("a").regions.map(region => region.held()) == [100]
@@ -71,7 +74,7 @@ test "snap says why a process can't be read, and saves nothing" with scenarios {
 
 test "a process whose main thread has ended isn't said to have exited" with scenarios {
   with_service(() => {
-    write_file("/proc/42/stat", "42 (api) Z{" 0".repeat(16)} 2 0 500 0 0 0 0 0 0 0 0\n")
+    write_file("/proc/42/stat", zombie_stat)
     write_file("/proc/42/smaps", "")
     expect run_command("snap 42 a") == refusal(
       "process 42 is exiting, or else only its main thread has ended: "
@@ -83,7 +86,7 @@ test "a process whose main thread has ended isn't said to have exited" with scen
 // Its main thread is a zombie, while another is still releasing the memory.
 test "nor is a process that was just killed said to be still running" with scenarios {
   with_service(() => {
-    write_file("/proc/42/stat", "42 (api) Z{" 0".repeat(16)} 2 0 500 0 0 0 0 0 0 0 0\n")
+    write_file("/proc/42/stat", zombie_stat)
     write_file("/proc/42/smaps", "")
     expect run_command("snap 42 a").stderr.contains("process 42 is exiting")
   })
@@ -105,9 +108,9 @@ test "diff compares snapshots, and plain copies of smaps" with scenarios {
   with_service(() => {
     _ = run_command("snap 42 a")
     scenarios.wait(1m)
-    write_file("/proc/42/smaps", heap(3000, swap: 172))
+    set_regions([heap(3000, swap: 172)])
     _ = run_command("snap 42 b")
-    write_file("copy", heap(60))
+    write_file("copy", smaps([heap(60)]))
 
     report = run_command("diff a b").stdout
     expect report.starts_with("api (pid 42), from ") and report.contains("It grew by 3.0 MiB.\n")
@@ -121,8 +124,8 @@ test "diff compares snapshots, and plain copies of smaps" with scenarios {
 // That's what `ssh -t` and `docker exec -t` make of it.
 test "the heap is still the heap in a copy whose lines end in CR LF" with scenarios {
   with_service(() => {
-    write_file("a", heap(100).replace("\n", "\r\n"))
-    write_file("b", heap(400).replace("\n", "\r\n"))
+    write_file("a", smaps([heap(100)]).replace("\n", "\r\n"))
+    write_file("b", smaps([heap(400)]).replace("\n", "\r\n"))
     expect run_command("diff a b").stdout.contains("1. Heap: main heap\n")
   })
 }
@@ -153,7 +156,7 @@ test "a plain copy in a series doesn't hide that the snapshots around it are of 
     _ = run_command("snap 42 a")
     write_file("/proc/42/stat", stat(start_ticks: 501))
     _ = run_command("snap 42 b")
-    write_file("copy", heap(100))
+    write_file("copy", smaps([heap(100)]))
     expect run_command("diff copy a copy a copy").exit_code == 0
 
     result = run_command(each("diff a copy b copy", "diff copy a copy b"))
@@ -169,7 +172,7 @@ fn save_series() {
     scenarios.wait(1m)
   }
 
-  write_file("plain_copy", heap(100))
+  write_file("plain_copy", smaps([heap(100)]))
 }
 
 test "a series says if it's out of order, or has a plain copy in the middle" with scenarios {
@@ -201,7 +204,7 @@ test "a report warns just if any two snapshots are out of order, or any is a pla
 test "diff refuses a file that's missing or damaged" with scenarios {
   with_service(() => {
     _ = run_command("snap 42 a")
-    write_file("cut", heap(100).first_bytes(50))
+    write_file("cut", smaps([heap(100)]).first_bytes(50))
     expect run_command("diff a b") == refusal(`"b": no such file or folder`)
     expect run_command("diff cut a") == refusal(
       "cut isn't a whole snapshot: line 1: this region's Rss, Swap or VmFlags line is missing"
@@ -211,9 +214,9 @@ test "diff refuses a file that's missing or damaged" with scenarios {
 
 test "diff shows each interval of a series, and then the whole" with scenarios {
   with_service(() => {
-    write_file("a", heap(100, swap: 50))
-    write_file("b", heap(1300, swap: 50))
-    write_file("c", heap(1330))
+    write_file("a", smaps([heap(100, swap: 50)]))
+    write_file("b", smaps([heap(1300, swap: 50)]))
+    write_file("c", smaps([heap(1330)]))
     lines = run_command("diff a b c").stdout.lines().map(line => copy line)
     expect lines[..4] == [
       "Until                 Growth in KiB  Back from swap  Grew most",
@@ -232,13 +235,13 @@ test "diff shows each interval of a series, and then the whole" with scenarios {
 test "since compares a snapshot with its own process, and no other" with scenarios {
   with_service(() => {
     _ = run_command("snap 42 a")
-    write_file("/proc/42/smaps", heap(164))
+    set_regions([heap(164)])
     expect run_command("since a").stdout.contains("It grew by 64 KiB.")
 
     write_file("/proc/42/stat", stat(start_ticks: 900))
     expect run_command("since a") == refusal("the snapshots are of different processes")
 
-    write_file("copy", heap(100))
+    write_file("copy", smaps([heap(100)]))
     expect run_command("since copy") == refusal("copy is a plain copy of smaps, which has no pid")
   })
 }
@@ -260,9 +263,9 @@ test "watch stops after its count" with scenarios {
 fn watch_growing_heap() -> scenarios.HostProcess {
   process = scenarios.start_command("watch 42")
   scenarios.wait(5s)
-  write_file("/proc/42/smaps", heap(120))
+  set_regions([heap(120)])
   scenarios.wait(10s)
-  write_file("/proc/42/smaps", heap(420))
+  set_regions([heap(420)])
   process
 }
 
@@ -292,20 +295,13 @@ test "if the process ends or is replaced, watch reports on what it saw" with sce
   })
 }
 
-// An anonymous region, as smaps lists it. Its size and counts are in MiB.
-fn mapping(start: u64, size: Int, resident: Int, swap: Int = 0) -> Text {
-  "{start.hex(8)}-{(start + u64(size << 20)).hex(8)} rw-p 00000000 00:00 0 \n"
-    + "Size: {size * 1024} kB\nRss: {resident * 1024} kB\nAnonymous: {resident * 1024} kB\n"
-    + "Swap: {swap * 1024} kB\nVmFlags: rd wr \n"
+fn cache(rss: Int, swap: Int, size: Int = 2048 * mib) -> Region {
+  region(0x7f00_0000_0000, size, rss, swap)
 }
 
-fn cache(resident: Int, swap: Int, size: Int = 2048) -> Text {
-  mapping(0x7f00_0000_0000, size, resident, swap)
-}
+fn old_leak(rss: Int) -> Region { region(0x7f01_0000_0000, 200 * mib, rss) }
 
-fn old_leak(resident: Int) -> Text { mapping(0x7f01_0000_0000, 200, resident) }
-
-fn new_leak(resident: Int) -> Text { mapping(0x7f02_0000_0000, 1024, resident) }
+fn new_leak(rss: Int) -> Region { region(0x7f02_0000_0000, 1024 * mib, rss) }
 
 // Checks all that diff prints for these copies of smaps.
 fn expect_diff(copies: [Text], printed: Str, options: Str = "") {
@@ -322,7 +318,10 @@ fn expect_diff(copies: [Text], printed: Str, options: Str = "") {
 
 test "a leak is shown when another region releases resident pages and keeps its swap"
     with scenarios {
-  copies = [cache(1000, swap: 600), cache(500, swap: 600) + new_leak(500)]
+  copies = [
+    smaps([cache(1000 * mib, swap: 600 * mib)]),
+    smaps([cache(500 * mib, swap: 600 * mib), new_leak(500 * mib)]),
+  ]
   expect_diff(copies, """
     A plain copy of smaps doesn't name its process, so that wasn't checked.
     Its total didn't change.
@@ -349,7 +348,10 @@ test "a leak is shown when another region releases resident pages and keeps its 
 }
 
 test "a leak is shown when another region shrinks and its swap rises" with scenarios {
-  copies = [cache(1000, swap: 600) + old_leak(20), cache(400, swap: 700) + old_leak(170)]
+  copies = [
+    smaps([cache(1000 * mib, swap: 600 * mib), old_leak(20 * mib)]),
+    smaps([cache(400 * mib, swap: 700 * mib), old_leak(170 * mib)]),
+  ]
   expect_diff(copies, """
     A plain copy of smaps doesn't name its process, so that wasn't checked.
     It shrank by 350.0 MiB. 100.0 MiB went out to swap, and is still held.
@@ -375,7 +377,10 @@ test "a leak is shown when another region shrinks and its swap rises" with scena
 }
 
 test "only the fall in a shrinking region's swap is set against a leak" with scenarios {
-  copies = [cache(1000, swap: 600), cache(800, swap: 500) + new_leak(500)]
+  copies = [
+    smaps([cache(1000 * mib, swap: 600 * mib)]),
+    smaps([cache(800 * mib, swap: 500 * mib), new_leak(500 * mib)]),
+  ]
   expect_diff(copies, """
     A plain copy of smaps doesn't name its process, so that wasn't checked.
     It grew by 200.0 MiB. 100.0 MiB came back from swap, which isn't growth.
@@ -406,8 +411,8 @@ test "only the fall in a shrinking region's swap is set against a leak" with sce
 
 test "a leak is shown when another region is trimmed and keeps its swap" with scenarios {
   copies = [
-    cache(1000, swap: 600) + old_leak(20),
-    cache(300, swap: 600, size: 1024) + old_leak(170),
+    smaps([cache(1000 * mib, swap: 600 * mib), old_leak(20 * mib)]),
+    smaps([cache(300 * mib, swap: 600 * mib, size: 1024 * mib), old_leak(170 * mib)]),
   ]
   expect_diff(copies, """
     A plain copy of smaps doesn't name its process, so that wasn't checked.
@@ -434,7 +439,7 @@ test "a leak is shown when another region is trimmed and keeps its swap" with sc
 }
 
 test "the swap of a region that's gone is set against growth, as a guess" with scenarios {
-  copies = [cache(0, swap: 600), new_leak(700)]
+  copies = [smaps([cache(0, swap: 600 * mib)]), smaps([new_leak(700 * mib)])]
   expect_diff(copies, """
     A plain copy of smaps doesn't name its process, so that wasn't checked.
     It grew by 100.0 MiB. 600.0 MiB came back from swap, which isn't growth.
@@ -464,9 +469,9 @@ test "the swap of a region that's gone is set against growth, as a guess" with s
 test "in each interval of a series, swap vanishes only as far as its count and the total both fell"
     with scenarios {
   copies = [
-    cache(1000, swap: 600) + old_leak(20),
-    cache(900, swap: 600) + old_leak(120),
-    cache(940, swap: 500) + old_leak(200),
+    smaps([cache(1000 * mib, swap: 600 * mib), old_leak(20 * mib)]),
+    smaps([cache(900 * mib, swap: 600 * mib), old_leak(120 * mib)]),
+    smaps([cache(940 * mib, swap: 500 * mib), old_leak(200 * mib)]),
   ]
   expect_diff(copies, """
     Until                 Growth in KiB  Back from swap  Grew most
@@ -500,12 +505,13 @@ test "in each interval of a series, swap vanishes only as far as its count and t
 }
 
 // Two regions of 1 GiB, which are one family.
-fn twins(first: Int, second: Int) -> Text {
-  mapping(0x7f00_0000_0000, 1024, first) + mapping(0x7f00_8000_0000, 1024, second)
+fn twins(first: Int, second: Int) -> List<Region> {
+  [region(0x7f00_0000_0000, 1024 * mib, first), region(0x7f00_8000_0000, 1024 * mib, second)]
 }
 
 test "a leak is shown when a region of its family releases as much" with scenarios {
-  expect_diff([twins(100, 600), twins(600, 100)], """
+  copies = [smaps(twins(100 * mib, 600 * mib)), smaps(twins(600 * mib, 100 * mib))]
+  expect_diff(copies, """
     A plain copy of smaps doesn't name its process, so that wasn't checked.
     Its total didn't change.
 
@@ -528,27 +534,24 @@ test "a leak is shown when a region of its family releases as much" with scenari
     """)
 }
 
-// A region of 1 GiB, with the rest of its first line as given.
-fn mapping_of(start: u64, rest: Str, resident: Int) -> Text {
-  mapping(start, 1024, resident).replace("rw-p 00000000 00:00 0 ", rest)
-}
-
 // The heap grows, three families grow in part, and index.db shrinks.
 fn mixed_day() -> List<Text> {
-  [
-    mapping_of(0x5500_0000_0000, "rw-p 00000000 00:00 0 [heap]", 100)
-      + twins(100, 700)
-      + mapping_of(0x7f01_0000_0000, "r--s 00000000 08:01 11 /srv/seg-1.db", 40)
-      + mapping_of(0x7f02_0000_0000, "r--s 00000000 08:01 13 /srv/index.db", 80)
-      + mapping_of(0x7f02_8000_0000, "r--s 00000000 08:01 14 /srv/log-1", 9)
-      + mapping_of(0x7f03_0000_0000, "r--s 00000000 08:01 15 /srv/log-2", 1),
-    mapping_of(0x5500_0000_0000, "rw-p 00000000 00:00 0 [heap]", 101)
-      + twins(600, 100)
-      + mapping_of(0x7f01_8000_0000, "r--s 00000000 08:01 12 /srv/seg-2.db", 40)
-      + mapping_of(0x7f02_0000_0000, "r--s 00000000 08:01 13 /srv/index.db", 50)
-      + mapping_of(0x7f02_8000_0000, "r--s 00000000 08:01 14 /srv/log-1", 1)
-      + mapping_of(0x7f03_0000_0000, "r--s 00000000 08:01 15 /srv/log-2", 3),
+  size = 1024 * mib
+  morning = [heap(100 * mib, size: size)] + twins(100 * mib, 700 * mib) + [
+    region(0x7f01_0000_0000, size, 40 * mib, of: file(11, "/srv/seg-1.db")),
+    region(0x7f02_0000_0000, size, 80 * mib, of: file(13, "/srv/index.db")),
+    region(0x7f02_8000_0000, size, 9 * mib, of: file(14, "/srv/log-1")),
+    region(0x7f03_0000_0000, size, mib, of: file(15, "/srv/log-2")),
   ]
+
+  evening = [heap(101 * mib, size: size)] + twins(600 * mib, 100 * mib) + [
+    region(0x7f01_8000_0000, size, 40 * mib, of: file(12, "/srv/seg-2.db")),
+    region(0x7f02_0000_0000, size, 50 * mib, of: file(13, "/srv/index.db")),
+    region(0x7f02_8000_0000, size, mib, of: file(14, "/srv/log-1")),
+    region(0x7f03_0000_0000, size, 3 * mib, of: file(15, "/srv/log-2")),
+  ]
+
+  [smaps(morning), smaps(evening)]
 }
 
 test "families that grew in part are in order of what their regions gained" with scenarios {
@@ -624,8 +627,14 @@ test "--top allows as many that grew in part as that grew, and sums the rest" wi
 
 test "a family that grew in part has its marks" with scenarios {
   copies = [
-    mapping(0x7f00_0000_0000, 512, 100) + mapping(0x7f00_8000_0000, 1024, 600),
-    mapping(0x7f00_0000_0000, 600, 300) + mapping(0x7f00_8000_0000, 1024, 300),
+    smaps([
+      region(0x7f00_0000_0000, 512 * mib, 100 * mib),
+      region(0x7f00_8000_0000, 1024 * mib, 600 * mib),
+    ]),
+    smaps([
+      region(0x7f00_0000_0000, 600 * mib, 300 * mib),
+      region(0x7f00_8000_0000, 1024 * mib, 300 * mib),
+    ]),
   ]
   expect_diff(copies, """
     A plain copy of smaps doesn't name its process, so that wasn't checked.
@@ -658,11 +667,11 @@ const careful = "Careful: regions kept changing while a snapshot was read, "
   + "so one may be missing or counted twice.\n"
 
 // Process 42 has a size of 128 MiB, so each read of this lists 100 MiB too much.
-fn counted_twice() -> Text { heap(100) + mapping(0x7f00_0000_0000, 100, 100) }
+fn counted_twice() -> List<Region> { [heap(100), region(0x7f00_0000_0000, 100 * mib, 100 * mib)] }
 
 test "if every read is off, snap saves the nearest and says so" with scenarios {
   with_service(() => {
-    write_file("/proc/42/smaps", counted_twice())
+    set_regions(counted_twice())
     expect run_command("snap 42 a") == CommandResult { stderr: careful }
     expect scenarios.holds(scenarios.read_file("a"), `,"is_unsettled":true},"regions":`)
     expect saved("a").regions.size == 2
@@ -807,9 +816,9 @@ test "a comparison of files says that it's unsettled just if one of its own two 
 ) with scenarios {
   given = [first, second] + rest.filter_map(source => source)
   with_service(() => {
-    write_file("plain", heap(100))
+    write_file("plain", smaps([heap(100)]))
     _ = run_command("snap 42 settled")
-    write_file("/proc/42/smaps", counted_twice())
+    set_regions(counted_twice())
     _ = run_command("snap 42 unsettled")
 
     files = given.map(source => source.name).join(" ")
@@ -819,7 +828,7 @@ test "a comparison of files says that it's unsettled just if one of its own two 
 }
 
 fn set_reads(are_off: Bool) {
-  write_file("/proc/42/smaps", if are_off { counted_twice() } else { heap(100) })
+  set_regions(if are_off { counted_twice() } else { [heap(100)] })
 }
 
 test "so does each comparison with a live process" (are_off: [Bool; 4], is_json: Bool)
@@ -843,44 +852,25 @@ test "so does each comparison with a live process" (are_off: [Bool; 4], is_json:
   })
 }
 
-// A region with kinds, and with the rest of its first line as given. Its size and counts are in
-// MiB.
-fn with_kinds(
-  start: u64,
-  rest: Str,
-  size: Int,
-  rss: Int,
-  anonymous: Int = 0,
-  lazy: Int = 0,
-  swap: Int = 0,
-  hugetlb: Int = 0,
-) -> Text {
-  "{start.hex(8)}-{(start + u64(size << 20)).hex(8)} {rest}\n"
-    + "Size: {size * 1024} kB\nRss: {rss * 1024} kB\nAnonymous: {anonymous * 1024} kB\n"
-    + "LazyFree: {lazy * 1024} kB\nPrivate_Hugetlb: {hugetlb * 1024} kB\n"
-    + "Swap: {swap * 1024} kB\nVmFlags: rd wr \n"
-}
-
-const main_heap = "rw-p 00000000 00:00 0 [heap]"
-const unnamed = "rw-p 00000000 00:00 0 "
-const index_db = "r--s 00000000 08:01 11 /srv/index.db"
-const model_bin = "rw-p 00000000 08:01 12 /srv/model.bin"
-const shm_queue = "rw-s 00000000 08:01 13 /dev/shm/queue"
-
 // Each kind grows, and private copies take the place of most of model.bin's pages.
 fn day_of_each_kind() -> List<Text> {
-  [
-    with_kinds(0x5500_0000_0000, main_heap, 100, 100, anonymous: 100)
-      + with_kinds(0x7f00_0000_0000, unnamed, 512, 50, anonymous: 50)
-      + with_kinds(0x7f01_0000_0000, index_db, 1024, 100)
-      + with_kinds(0x7f02_0000_0000, model_bin, 128, 100)
-      + with_kinds(0x7f03_0000_0000, shm_queue, 64, 10),
-    with_kinds(0x5500_0000_0000, main_heap, 160, 150, anonymous: 150, swap: 10)
-      + with_kinds(0x7f00_0000_0000, unnamed, 512, 250, anonymous: 250, lazy: 200)
-      + with_kinds(0x7f01_0000_0000, index_db, 1024, 400)
-      + with_kinds(0x7f02_0000_0000, model_bin, 128, 100, anonymous: 80)
-      + with_kinds(0x7f03_0000_0000, shm_queue, 64, 30),
+  morning = [
+    heap(100 * mib, size: 100 * mib),
+    region(0x7f00_0000_0000, 512 * mib, 50 * mib),
+    region(0x7f01_0000_0000, 1024 * mib, 100 * mib, of: index_db),
+    region(0x7f02_0000_0000, 128 * mib, 100 * mib, of: model_bin),
+    region(0x7f03_0000_0000, 64 * mib, 10 * mib, of: shm_queue),
   ]
+
+  evening = [
+    heap(150 * mib, swap: 10 * mib, size: 160 * mib),
+    region(0x7f00_0000_0000, 512 * mib, 250 * mib, lazy_free: 200 * mib),
+    region(0x7f01_0000_0000, 1024 * mib, 400 * mib, of: index_db),
+    region(0x7f02_0000_0000, 128 * mib, 100 * mib, of: model_bin, anonymous: 80 * mib),
+    region(0x7f03_0000_0000, 64 * mib, 30 * mib, of: shm_queue),
+  ]
+
+  [smaps(morning, has_kinds: true), smaps(evening, has_kinds: true)]
 }
 
 test "a report has a table of kinds" with scenarios {
@@ -923,14 +913,13 @@ test "a report has a table of kinds" with scenarios {
     """)
 }
 
-fn heap_with_kinds(mib: Int, lazy: Int = 0) -> Text {
-  with_kinds(0x5500_0000_0000, main_heap, 100, mib, anonymous: mib, lazy: lazy)
-}
-
-fn without_kinds(listed: Str) -> Text { listed.replace("LazyFree: 0 kB\n", "") }
-
 test "a comparison's JSON has kinds just if both of its own snapshots do" with scenarios {
-  copies = [without_kinds(heap_with_kinds(20)), heap_with_kinds(50), heap_with_kinds(90, lazy: 30)]
+  copies = [
+    smaps([heap(20 * mib, size: 100 * mib)]),
+    smaps([heap(50 * mib, size: 100 * mib)], has_kinds: true),
+    smaps([heap(90 * mib, lazy_free: 30 * mib, size: 100 * mib)], has_kinds: true),
+  ]
+
   first = `{"scope":"interval","before":{"resident":20480,"swap":0},"after":{"resident":51200,`
     + `"swap":0},"growth":30720,"families":[{"cause":"heap","name":"main heap","growth":30720,`
     + `"members":[{"story":"in_place","growth":30720,"resident_change":30720,"swap_change":0,`
@@ -958,9 +947,10 @@ test "a comparison's JSON has kinds just if both of its own snapshots do" with s
 }
 
 test "diff refuses a copy in which only some regions have kinds" with scenarios {
+  buffer = region(0x7f00_0000_0000, 512 * mib, 50 * mib)
   with_service(() => {
-    write_file("morning", heap_with_kinds(20) + with_kinds(0x7f00_0000_0000, unnamed, 512, 50, 50))
-    write_file("evening", heap_with_kinds(90) + mapping(0x7f00_0000_0000, 512, 250))
+    write_file("morning", smaps([heap(20 * mib), buffer], has_kinds: true))
+    write_file("evening", smaps([heap(90 * mib)], has_kinds: true) + smaps([buffer]))
     expect run_command("diff morning evening") == refusal(
       "evening isn't a whole snapshot: "
         + "line 9: only some regions have both an Anonymous and a LazyFree line"
@@ -1005,18 +995,31 @@ test "--only ranks just the kinds that were chosen" with scenarios {
 }
 
 test "with --only, splits and returns from swap still aren't growth" with scenarios {
-  run_table = "rw-s 00000000 08:01 14 /run/api/table"
-  copies = [
-    with_kinds(0x7f00_0000_0000, unnamed, 512, 100, anonymous: 100, lazy: 40, swap: 200)
-      + with_kinds(0x7f02_0000_0000, model_bin, 128, 50, anonymous: 10, swap: 30)
-      + with_kinds(0x7f03_0000_0000, shm_queue, 64, 10, swap: 20)
-      + with_kinds(0x7f04_0000_0000, run_table, 64, 4, swap: 16),
-    with_kinds(0x7f00_0000_0000, unnamed, 256, 200, anonymous: 200)
-      + with_kinds(0x7f00_1000_0000, "r--p 00000000 00:00 0 ", 256, 100, anonymous: 100, lazy: 40)
-      + with_kinds(0x7f02_0000_0000, model_bin, 128, 80, anonymous: 40)
-      + with_kinds(0x7f03_0000_0000, shm_queue, 64, 30)
-      + with_kinds(0x7f04_0000_0000, run_table, 64, 20),
+  run_table = file(14, "/run/api/table", "rw-s")
+  read_only = Mapping { permissions: "r--p" }
+  morning = [
+    region(0x7f00_0000_0000, 512 * mib, 100 * mib, swap: 200 * mib, lazy_free: 40 * mib),
+    region(
+      0x7f02_0000_0000,
+      128 * mib,
+      50 * mib,
+      swap: 30 * mib,
+      of: model_bin,
+      anonymous: 10 * mib,
+    ),
+    region(0x7f03_0000_0000, 64 * mib, 10 * mib, swap: 20 * mib, of: shm_queue),
+    region(0x7f04_0000_0000, 64 * mib, 4 * mib, swap: 16 * mib, of: run_table),
   ]
+
+  evening = [
+    region(0x7f00_0000_0000, 256 * mib, 200 * mib),
+    region(0x7f00_1000_0000, 256 * mib, 100 * mib, of: read_only, lazy_free: 40 * mib),
+    region(0x7f02_0000_0000, 128 * mib, 80 * mib, of: model_bin, anonymous: 40 * mib),
+    region(0x7f03_0000_0000, 64 * mib, 30 * mib, of: shm_queue),
+    region(0x7f04_0000_0000, 64 * mib, 20 * mib, of: run_table),
+  ]
+
+  copies = [smaps(morning, has_kinds: true), smaps(evening, has_kinds: true)]
   printed = """
     A plain copy of smaps doesn't name its process, so that wasn't checked.
     Counting only: Own, File pages.
@@ -1050,8 +1053,12 @@ test "with --only, splits and returns from swap still aren't growth" with scenar
 
 test "lazily freed pages that are written again are own growth, in each interval" with scenarios {
   copies = [(300, 100), (200, 600), (50, 100)].map(((lazy, cached)) => {
-    with_kinds(0x7f00_0000_0000, unnamed, 512, 400, anonymous: 400, lazy: lazy)
-      + with_kinds(0x7f01_0000_0000, index_db, 1024, cached)
+    listed = [
+      region(0x7f00_0000_0000, 512 * mib, 400 * mib, lazy_free: lazy * mib),
+      region(0x7f01_0000_0000, 1024 * mib, cached * mib, of: index_db),
+    ]
+
+    smaps(listed, has_kinds: true)
   })
 
   printed = """
@@ -1093,12 +1100,16 @@ test "lazily freed pages that are written again are own growth, in each interval
 
 test "the JSON names each chosen kind once, and keeps regions that hold none of them"
     with scenarios {
-  private_huge = "rw-p 00000000 08:01 21 /anon_hugepage (deleted)"
-  shared_huge = "rw-s 00000000 08:01 22 /anon_hugepage (deleted)"
+  private_huge = file(21, "/anon_hugepage (deleted)", "rw-p")
+  shared_huge = file(22, "/anon_hugepage (deleted)", "rw-s")
   copies = [(2, 4, 100), (10, 20, 400)].map(((in_private, in_shared, cached)) => {
-    with_kinds(0x7f00_0000_0000, private_huge, 64, 0, hugetlb: in_private)
-      + with_kinds(0x7f01_0000_0000, shared_huge, 64, 0, hugetlb: in_shared)
-      + with_kinds(0x7f02_0000_0000, index_db, 1024, cached)
+    listed = [
+      region(0x7f00_0000_0000, 64 * mib, of: private_huge, hugetlb: in_private * mib),
+      region(0x7f01_0000_0000, 64 * mib, of: shared_huge, hugetlb: in_shared * mib),
+      region(0x7f02_0000_0000, 1024 * mib, cached * mib, of: index_db),
+    ]
+
+    smaps(listed, has_kinds: true)
   })
 
   printed = `{"scope":"whole","before":{"resident":6144,"swap":0},"after":{"resident":30720,`
@@ -1141,7 +1152,7 @@ fn no_kinds(source: Str) -> CommandResult { refusal("{source} has no kinds, whic
 test "a snapshot that an older build saved still opens, but has no kinds" with scenarios {
   with_service(() => {
     write_file("morning.json", saved_at(6, 20, 0))
-    write_file("evening", heap_with_kinds(90))
+    write_file("evening", smaps([heap(90 * mib)], has_kinds: true))
     command = each("diff morning.json evening", "diff evening morning.json")
     result = run_command(command)
     expect result.exit_code == 0 and not result.stdout.contains("Kind")
@@ -1152,9 +1163,9 @@ test "a snapshot that an older build saved still opens, but has no kinds" with s
 
 test "with --only, a series is refused when it reaches a snapshot with no kinds" with scenarios {
   with_service(() => {
-    write_file("a", heap_with_kinds(20))
-    write_file("b", heap_with_kinds(30, lazy: 9))
-    write_file("c", heap(100))
+    write_file("a", smaps([heap(20 * mib)], has_kinds: true))
+    write_file("b", smaps([heap(30 * mib, lazy_free: 9 * mib)], has_kinds: true))
+    write_file("c", smaps([heap(100)]))
     printed = """
       Counting only: Own.
       Until                 Growth in KiB  Back from swap  Grew most
@@ -1169,18 +1180,13 @@ test "with --only, a series is refused when it reaches a snapshot with no kinds"
   })
 }
 
-// Gives process 42 a heap with kinds, in MiB.
-fn set_heap(mib: Int, lazy: Int) {
-  write_file("/proc/42/smaps", with_kinds(0x100_0000, main_heap, 128, mib, mib, lazy))
-}
-
 test "snap saves the kinds, and since and watch count the chosen ones" with scenarios {
   with_service(() => {
-    set_heap(10, lazy: 2)
+    set_regions([heap(10 * mib, lazy_free: 2 * mib)], has_kinds: true)
     expect run_command("snap 42 a") == CommandResult {}
     process = scenarios.start_command("watch 42 --count 1 --only lazy")
     scenarios.wait(5s)
-    set_heap(30, lazy: 5)
+    set_regions([heap(30 * mib, lazy_free: 5 * mib)], has_kinds: true)
 
     headline = "\nCounting only: Lazily freed.\nIt grew by 3.0 MiB.\n"
     expect process.wait_for_exit(1m) == 0
@@ -1196,13 +1202,13 @@ test "since and watch name the file or the process that has no kinds" with scena
     _ = run_command("snap 42 without")
     expect run_command("watch 42 --only own") == no_kinds("process 42")
 
-    set_heap(10, lazy: 0)
+    set_regions([heap(10 * mib)], has_kinds: true)
     _ = run_command("snap 42 with")
     expect run_command("since without --only own") == no_kinds("without")
 
     process = scenarios.start_command("watch 42 --only own")
     scenarios.wait(15s)
-    write_file("/proc/42/smaps", heap(100))
+    set_regions([heap(100)])
     expect process.wait_for_exit(1m) == 1 and process.stderr() == no_kinds("process 42").stderr
     expect process.stdout().contains("\nCounting only: Own.\nIts total didn't change.\n")
     expect run_command("since with --only own") == no_kinds("process 42")
@@ -1212,7 +1218,7 @@ test "since and watch name the file or the process that has no kinds" with scena
 test "with --only, unsettled snapshots are still flagged, and other processes refused"
     with scenarios {
   with_service(() => {
-    write_file("/proc/42/smaps", heap_with_kinds(20))  // This lists 28 MiB too little.
+    set_regions([heap(20 * mib, size: 100 * mib)], has_kinds: true)  // That's 28 MiB too little.
     expect run_command("snap 42 a") == CommandResult { stderr: careful }
     expect run_command("since a --only files").stdout
       .contains("{careful}Counting only: File pages.\n")
@@ -1287,7 +1293,7 @@ test "--save with no folder, or with another command, is a wrong command line" w
 test "watch saves what snap would, whatever --only says, under the times that it reports"
     with scenarios {
   with_night(() => {
-    set_heap(10, lazy: 2)
+    set_regions([heap(10 * mib, lazy_free: 2 * mib)], has_kinds: true)
     _ = run_command("snap 42 a")
     result = run_command("watch 42 --count 2 --only lazy --save night")
     expect result.exit_code == 0 and result.stderr == ""
@@ -1307,14 +1313,14 @@ test "a snapshot that watch refuses isn't saved" with scenarios {
   (path, contents) = each(
     ("/proc/42/stat", stat(start_ticks: 900)),
     ("/proc/42/stat", stat(stack_address: 7000)),
-    ("/proc/42/smaps", heap(100)),
+    ("/proc/42/smaps", smaps([heap(100)])),
   )
 
   with_night(() => {
     expect run_command("watch 42 --only own --save night") == no_kinds("process 42")
     expect night_files() == []
 
-    set_heap(1, lazy: 0)
+    set_regions([heap(mib)], has_kinds: true)
     process = scenarios.start_command("watch 42 --only own --save night")
     scenarios.wait(15s)
     write_file(path, contents)
@@ -1328,7 +1334,7 @@ test "on a full disk, watch reports up to the last snapshot that it saved" with 
   with_night(() => {
     process = scenarios.start_command("watch 42 --save night")
     scenarios.wait(10s * saved_count - 5s)
-    write_file("/proc/42/smaps", heap(900))
+    set_regions([heap(900)])
     scenarios.main_host().edit_disk(disk => { disk.free_bytes = 0 })
 
     expect process.wait_for_exit(1m) == 1 and night_totals() == List.filled(saved_count, 100)
@@ -1409,7 +1415,7 @@ test "Ctrl-C just after a snapshot still saves one more, and reports" with scena
     process = scenarios.start_command("watch 42 --every {every} --save night")
     scenarios.wait(10.1s)
     earlier = night_totals()
-    write_file("/proc/42/smaps", heap(420))
+    set_regions([heap(420)])
     process.signal(each(:int, :term))
     expect process.wait_for_exit(1s) == 0 and night_totals() == earlier + [420]
     expect_replay(process.stdout())
@@ -1443,7 +1449,7 @@ test "of two watches that want one name, one stops, and the other's files are in
     with scenarios {
   with_night(() => {
     write_file("/proc/43/stat", stat())
-    write_file("/proc/43/smaps", heap(700))
+    write_file("/proc/43/smaps", smaps([heap(700)]))
     runs = [42, 43].map(pid => scenarios.start_command("watch {pid} --count 2 --save night"))
     expect runs.map(process => process.wait_for_exit(1m) else -1).sorted() == [0, 1]
     for process in runs {
@@ -1462,7 +1468,7 @@ test "whichever write fails, the report ends at the last snapshot that's in the 
   with_night(() => {
     process = scenarios.start_command("watch 42 --count 3 --save night")
     scenarios.wait(15s)
-    write_file("/proc/42/smaps", heap(900))
+    set_regions([heap(900)])
     scenarios.main_host().edit_disk(disk => { disk.failing_changes = [passing] })
 
     expect process.wait_for_exit(1m) == 1 and process.stderr().starts_with(`memwent: "night/`)
@@ -1527,38 +1533,42 @@ test "whatever fails, each snapshot that watch reported on is in the folder" wit
 }
 
 type Amount = Int where 0 <= it <= 3
-type Mapping = heap | unnamed | file | copied_file | shared_file | odd_name
+type Sort = heap | unnamed | file | copied_file | shared_file | odd_name
 
-data Drawn { mapping: Mapping, other: Amount, own: Amount, lazy: Amount, swap: Amount }
+data Drawn { sort: Sort, other: Amount, own: Amount, lazy: Amount, swap: Amount }
+
+fn Sort.mapping(self) -> Mapping {
+  match self {
+    :heap => named("[heap]")
+    :unnamed => Mapping {}
+    :file => index_db
+    :copied_file => model_bin
+    :shared_file => shm_queue
+    :odd_name => file(14, "/srv/\"é\"\t\\012 (deleted)", "rw-p", offset: 0x1000)
+  }
+}
 
 // Each region has a place of its own, so one that's left out has gone, or moved to another.
-fn drawn_smaps(places: [Drawn?]) -> Text {
-  var text = ""
+fn drawn_regions(places: [Drawn?]) -> List<Region> {
+  var listed = List<Region>()
   for index, place in places {
-    region = place else continue
-    rest = match region.mapping {
-      :heap => main_heap
-      :unnamed => unnamed
-      :file => index_db
-      :copied_file => model_bin
-      :shared_file => shm_queue
-      :odd_name => "rw-p 00001000 08:01 14 /srv/\"é\"\t\\012 (deleted)"
-    }
-
-    anonymous = region.own + region.lazy
-    text += with_kinds(
-      u64(index + 1) << 24,
-      rest,
-      16,
-      anonymous + region.other,
-      anonymous,
-      region.lazy,
-      region.swap,
+    drawn = place else continue
+    anonymous = (drawn.own + drawn.lazy) * mib
+    listed.push(
+      region(
+        start: u64(index + 1) << 24,
+        size: 16 * mib,
+        rss: anonymous + drawn.other * mib,
+        swap: drawn.swap * mib,
+        of: drawn.sort.mapping(),
+        anonymous: anonymous,
+        lazy_free: drawn.lazy * mib,
+      )
     )
   }
 
   // With every place taken, the sizes match the process's, so its snapshot is settled.
-  text + with_kinds(0x7fff_0000_0000, "rw-p 00000000 00:00 0 [stack]", 64, 1, 1)
+  listed + [region(0x7fff_0000_0000, 64 * mib, mib, of: named("[stack]"))]
 }
 
 // Two watches' times differ in the fractions of a second that JSON gives.
@@ -1577,12 +1587,12 @@ test "--save changes nothing that watch prints, and diff prints it again from th
   options = "--top {top + 1}{if is_json { " --json" } else { "" }}"
     + (only.map(kind => " --only {kind.name}") else "")
   with_night(() => {
-    write_file("/proc/42/smaps", drawn_smaps(maps[0]))
+    set_regions(drawn_regions(maps[0]), has_kinds: true)
     plain = scenarios.start_command("watch 42 --count 2 {options}")
     saving = scenarios.start_command("watch 42 --count 2 {options} --save night")
     scenarios.wait(5s)
     for places in maps[1..] {
-      write_file("/proc/42/smaps", drawn_smaps(places))
+      set_regions(drawn_regions(places), has_kinds: true)
       scenarios.wait(10s)
     }
 
@@ -1593,7 +1603,10 @@ test "--save changes nothing that watch prints, and diff prints it again from th
 }
 
 test "a buffer that moved while its neighbor was freed isn't sure growth" with scenarios {
-  copies = [mapping(0x7f00_0000_0000, 65, 65), mapping(0x7f01_0000_0000, 128, 64)]
+  copies = [
+    smaps([region(0x7f00_0000_0000, 65 * mib, 65 * mib)]),
+    smaps([region(0x7f01_0000_0000, 128 * mib, 64 * mib)]),
+  ]
   expect_diff(copies, """
     A plain copy of smaps doesn't name its process, so that wasn't checked.
     It shrank by 1.0 MiB.
@@ -1624,18 +1637,22 @@ test "a buffer that moved while its neighbor was freed isn't sure growth" with s
 
 test "growth is marked if over a tenth of it, and 1 MiB or more, could have moved there"
     with scenarios {
-  copies = [
-    mapping(0x7f00_0000_0000, 128, 128) + mapping(0x7f07_0000_0000, 512, 100),
-    mapping(0x7f01_0000_0000, 96, 48)
-      + mapping(0x7f02_0000_0000, 160, 80)
-      + mapping(0x7f03_0000_0000, 1280, 1280)
-      + mapping(0x7f04_0000_0000, 1, 1)
-      + mapping(0x7f05_0000_0000, 1, 1)
-        .replace("7f0500100000", "7f05000ff000")
-        .replace("1024", "1020")
-      + mapping(0x7f06_0000_0000, 32, 32).replace("00:00 0 ", "00:00 0 [anon:queue]")
-      + mapping(0x7f07_0000_0000, 512, 140),
+  morning = [
+    region(0x7f00_0000_0000, 128 * mib, 128 * mib),
+    region(0x7f07_0000_0000, 512 * mib, 100 * mib),
   ]
+
+  evening = [
+    region(0x7f01_0000_0000, 96 * mib, 48 * mib),
+    region(0x7f02_0000_0000, 160 * mib, 80 * mib),
+    region(0x7f03_0000_0000, 1280 * mib, 1280 * mib),
+    region(0x7f04_0000_0000, mib, mib),
+    region(0x7f05_0000_0000, 1020, 1020),
+    region(0x7f06_0000_0000, 32 * mib, 32 * mib, of: named("[anon:queue]")),
+    region(0x7f07_0000_0000, 512 * mib, 140 * mib),
+  ]
+
+  copies = [smaps(morning), smaps(evening)]
   expect_diff(copies, """
     A plain copy of smaps doesn't name its process, so that wasn't checked.
     It grew by 1.32 GiB.
@@ -1681,9 +1698,11 @@ test "growth is marked if over a tenth of it, and 1 MiB or more, could have move
 test "a buffer that came back from swap isn't sure growth if a leak is taken for its pages"
     with scenarios {
   copies = [
-    mapping(0x7f00_0000_0000, 64, 0, swap: 64),
-    mapping(0x7f01_0000_0000, 640, 68)
-      + mapping(0x7f02_0000_0000, 80, 80).replace("00:00 0 ", "00:00 0 [anon:leak]"),
+    smaps([region(0x7f00_0000_0000, 64 * mib, 0, swap: 64 * mib)]),
+    smaps([
+      region(0x7f01_0000_0000, 640 * mib, 68 * mib),
+      region(0x7f02_0000_0000, 80 * mib, 80 * mib, of: named("[anon:leak]")),
+    ]),
   ]
   expect_diff(copies, """
     A plain copy of smaps doesn't name its process, so that wasn't checked.
@@ -1716,8 +1735,11 @@ test "a buffer that came back from swap isn't sure growth if a leak is taken for
 
 test "the JSON says that a region may have moved, unless it has a guessed move" with scenarios {
   copies = [
-    mapping(0x7f00_0000_0000, 64, 0, swap: 64),
-    mapping(0x7f01_0000_0000, 128, 64) + mapping(0x7f02_0000_0000, 100, 64),
+    smaps([region(0x7f00_0000_0000, 64 * mib, 0, swap: 64 * mib)]),
+    smaps([
+      region(0x7f01_0000_0000, 128 * mib, 64 * mib),
+      region(0x7f02_0000_0000, 100 * mib, 64 * mib),
+    ]),
   ]
   printed = `{"scope":"whole","before":{"resident":0,"swap":65536},"after":{"resident":131072,`
     + `"swap":0},"growth":65536,"families":[{"cause":"new_anonymous","name":"rw-p,`
@@ -1747,30 +1769,22 @@ test "the JSON says that a region may have moved, unless it has a guessed move" 
 test "pages back from swap aren't sure growth in an interval, whatever their region has become"
     with scenarios {
   with_service(() => {
-    write_file("a", mapping(0x7f00_0000_0000, 64, 0, swap: 64))
-    write_file(
-      "b",
-      mapping(0x7f01_0000_0000, 64, 64).replace("rw-p", "r--p")
-        + mapping(0x7f02_0000_0000, 80, 80).replace("rw-p", "rwxp"),
-    )
+    write_file("a", smaps([region(0x7f00_0000_0000, 64 * mib, 0, swap: 64 * mib)]))
+    write_file("b", smaps([
+      region(0x7f01_0000_0000, 64 * mib, 64 * mib, of: Mapping { permissions: "r--p" }),
+      region(0x7f02_0000_0000, 80 * mib, 80 * mib, of: Mapping { permissions: "rwxp" }),
+    ]))
     expect run_command("diff a b b").stdout
       .contains("  +65,536 New anonymous regions: r--p, 16 to 256 MiB each ?\n")
   })
 }
 
 test "starting a thread doesn't lose a buffer's move" with scenarios {
-  thread = """
-    7f0200000000-7f0200001000 ---p 00000000 00:00 0
-    Rss: 0 kB
-    Swap: 0 kB
-    VmFlags: rd wr
-    7f0200001000-7f0200801000 rw-p 00000000 00:00 0
-    Rss: 8 kB
-    Swap: 0 kB
-    VmFlags: rd wr
-
-    """
-  copies = [mapping(0x7f00_0000_0000, 6, 6), mapping(0x7f01_0000_0000, 12, 6) + thread]
+  thread = [region(0x7f02_0000_0000, 4, of: guard), region(0x7f02_0000_1000, 8 * mib, 8)]
+  copies = [
+    smaps([region(0x7f00_0000_0000, 6 * mib, 6 * mib)]),
+    smaps([region(0x7f01_0000_0000, 12 * mib, 6 * mib)] + thread),
+  ]
   expect_diff(copies, """
     A plain copy of smaps doesn't name its process, so that wasn't checked.
     It grew by 8 KiB.
@@ -1797,17 +1811,21 @@ test "starting a thread doesn't lose a buffer's move" with scenarios {
     """)
 }
 
-fn ring(number: Int) -> Text {
-  start = 0x7f02_0000_0000 + u64(number << 21)
-  with_kinds(start, "rw-s 10000000 08:01 77 anon_inode:[io_uring]", size: 2, rss: 2)
+fn ring(number: Int) -> Region {
+  io_uring = file(77, "anon_inode:[io_uring]", "rw-s", offset: 0x1000_0000)
+  region(0x7f02_0000_0000 + u64(number << 21), 2 * mib, 2 * mib, of: io_uring)
 }
 
 test "--only own,shared shows a leak of io_uring rings" with scenarios {
-  own = with_kinds(0x7f00_0000_0000, unnamed, size: 64, rss: 20, anonymous: 20)
-  copies = [
-    own + with_kinds(0x7f01_0000_0000, index_db, size: 256, rss: 1) + ring(0),
-    own + with_kinds(0x7f01_0000_0000, index_db, size: 256, rss: 101) + ring(0) + ring(1) + ring(2),
-  ]
+  copies = [(1, 1), (101, 3)].map(((cached, ring_count)) => {
+    others = [
+      region(0x7f00_0000_0000, 64 * mib, 20 * mib),
+      region(0x7f01_0000_0000, 256 * mib, cached * mib, of: index_db),
+    ]
+
+    smaps(others + List.filled_by(ring_count, ring), has_kinds: true)
+  })
+
   expect_diff(
     copies,
     """
@@ -1844,18 +1862,21 @@ test "--only own,shared shows a leak of io_uring rings" with scenarios {
   )
 }
 
-// Three shards and another file, which hold these amounts in MiB.
-fn databases(held: [Int; 4]) -> Text {
-  with_kinds(0x7f01_0000_0000, "r--s 00000000 08:01 20 /srv/shard0/index.db", 16, held[0])
-    + with_kinds(0x7f02_0000_0000, "r--s 00000000 08:01 21 /srv/shard1/index.db", 16, held[1])
-    + with_kinds(0x7f03_0000_0000, "r--s 00000000 08:01 22 /srv/shard29/index.db", 16, held[2])
-    + with_kinds(0x7f05_0000_0000, "r--s 00000000 08:01 30 /srv/v2/users.db", 16, held[3])
+// Three shards and another file, which hold these amounts.
+fn databases(held: [Int; 4]) -> List<Region> {
+  [
+    region(0x7f01_0000_0000, 16 * mib, held[0], of: file(20, "/srv/shard0/index.db")),
+    region(0x7f02_0000_0000, 16 * mib, held[1], of: file(21, "/srv/shard1/index.db")),
+    region(0x7f03_0000_0000, 16 * mib, held[2], of: file(22, "/srv/shard29/index.db")),
+    region(0x7f05_0000_0000, 16 * mib, held[3], of: file(30, "/srv/v2/users.db")),
+  ]
 }
 
 test "a leak over many shards is ranked above a small buffer" with scenarios {
+  buffer = region(0x7f06_0000_0000, 8 * mib, 8 * mib)
   copies = [
-    without_kinds(databases([1, 1, 1, 1])),
-    without_kinds(databases([5, 6, 4, 3])) + mapping(0x7f06_0000_0000, 8, 8),
+    smaps(databases([mib, mib, mib, mib])),
+    smaps(databases([5 * mib, 6 * mib, 4 * mib, 3 * mib]) + [buffer]),
   ]
   expect_diff(copies, """
     A plain copy of smaps doesn't name its process, so that wasn't checked.
