@@ -3,8 +3,8 @@ import file_details
 import sim
 import server/scenarios { CommandResult, read_file_bytes, run_command, write_file }
 import ./end_to_end/inputs {
-  Mapping, file, guard, heap, index_db, model_bin, named, region, shm_queue, smaps, stat,
-  zombie_stat,
+  Mapping, file, guard, heap, index_db, model_bin, named, region, shm_queue, smaps, snapshot_file,
+  stat, zombie_stat,
 }
 import ./regions { Region }
 import ./samples { mib }
@@ -679,28 +679,19 @@ test "if every read is off, snap saves the nearest and says so" with scenarios {
   })
 }
 
-// A saved snapshot with a heap that holds this many MiB, and some full regions of 100 MiB.
-fn saved_at(hour: Int, heap_mib: Int, full_regions: Int, is_unsettled: Bool? = none) -> Text {
-  listed = [saved_region("[heap]", 0x5500_0000_0000, 1024, heap_mib)]
-    + List.filled_by(full_regions, at => saved_region("", 0x7f00_0000_0000 + (at << 30), 100, 100))
-  `{"origin":{"identity":{"pid":5883,"boot_id":"b","start_ticks":1,"code_address":4096,`
-    + `"stack_address":8192},"name":"api","taken":"2027-01-06T`
-    + hour.zero_pad(2)
-    + `:00:00Z"`
-    + (is_unsettled.map(flag => ",\"is_unsettled\":{flag}") else "")
-    + `},"regions":[`
-    + listed.join(",")
-    + "]}\n"
-}
-
-fn saved_region(name: Str, start: Int, size: Int, resident: Int) -> Text {
-  "\{\"start\":{start},\"end\":{start + (size << 20)},\"permissions\":\"rw-p\","
-    + "\"backing\":\"anonymous\",\"offset\":0,\"name\":\"{name}\",\"is_unreserved\":false,"
-    + "\"resident\":{resident * 1024},\"swap\":0}"
+// A heap that holds this much, and some full regions of 100 MiB.
+fn heap_and_buffers(in_heap: Int, buffer_count: Int) -> List<Region> {
+  [heap(in_heap, size: 1024 * mib)] + List.filled_by(
+    buffer_count,
+    at => region(0x7f00_0000_0000 + u64(at << 30), 100 * mib, 100 * mib),
+  )
 }
 
 test "a report says that one of its snapshots is unsettled" with scenarios {
-  files = [saved_at(6, 100, 1), saved_at(10, 100, 2, is_unsettled: true)]
+  files = [
+    snapshot_file(6, heap_and_buffers(100 * mib, 1)),
+    snapshot_file(10, heap_and_buffers(100 * mib, 2), is_unsettled: true),
+  ]
   expect_diff(files, """
     api (pid 5883), from 2027-01-06T06:00:00Z to 2027-01-06T10:00:00Z
     Careful: regions kept changing while a snapshot was read, so one may be missing or counted twice.
@@ -727,10 +718,10 @@ test "a report says that one of its snapshots is unsettled" with scenarios {
 
 test "an unsettled snapshot marks its own two intervals, and not the whole series" with scenarios {
   files = [
-    saved_at(6, 100, 1),
-    saved_at(10, 100, 2, is_unsettled: true),
-    saved_at(12, 100, 1, is_unsettled: false),
-    saved_at(14, 150, 1),
+    snapshot_file(6, heap_and_buffers(100 * mib, 1)),
+    snapshot_file(10, heap_and_buffers(100 * mib, 2), is_unsettled: true),
+    snapshot_file(12, heap_and_buffers(100 * mib, 1), is_unsettled: false),
+    snapshot_file(14, heap_and_buffers(150 * mib, 1)),
   ]
   expect_diff(files, """
     Until                 Growth in KiB  Back from swap  Grew most
@@ -777,9 +768,9 @@ fn heap_json(scope: Str, hours: (Str, Str), before: Int, after: Int, flag: Str) 
 
 test "only an unsettled comparison's JSON has is_unsettled" with scenarios {
   files = [
-    saved_at(6, 100, 0, is_unsettled: true),
-    saved_at(10, 120, 0),
-    saved_at(14, 150, 0, is_unsettled: false),
+    snapshot_file(6, heap_and_buffers(100 * mib, 0), is_unsettled: true),
+    snapshot_file(10, heap_and_buffers(120 * mib, 0)),
+    snapshot_file(14, heap_and_buffers(150 * mib, 0), is_unsettled: false),
   ]
   printed = heap_json("interval", ("06", "10"), 102_400, 122_880, `"is_unsettled":true,`)
     + heap_json("interval", ("10", "14"), 122_880, 153_600, "")
@@ -1151,7 +1142,7 @@ fn no_kinds(source: Str) -> CommandResult { refusal("{source} has no kinds, whic
 
 test "a snapshot that an older build saved still opens, but has no kinds" with scenarios {
   with_service(() => {
-    write_file("morning.json", saved_at(6, 20, 0))
+    write_file("morning.json", snapshot_file(6, [heap(20 * mib)]))
     write_file("evening", smaps([heap(90 * mib)], has_kinds: true))
     command = each("diff morning.json evening", "diff evening morning.json")
     result = run_command(command)
@@ -1346,22 +1337,16 @@ test "on a full disk, watch reports up to the last snapshot that it saved" with 
   })
 }
 
-// A file from a night's watch, with a heap and an index that hold this many MiB.
-fn saved_at_night(hour: Int, heap_mib: Int, index_mib: Int) -> Text {
-  `{"origin":{"identity":{"pid":5883,"boot_id":"b","start_ticks":1,"code_address":4096,`
-    + "\"stack_address\":8192},\"name\":\"api\",\"taken\":\"2027-01-06T0{hour}:00:00Z\"},"
-    + `"regions":[{"start":94489280512000,"end":94489817382912,"permissions":"rw-p",`
-    + `"backing":"anonymous","offset":0,"name":"[heap]","is_unreserved":false,`
-    + "\"resident\":{heap_mib * 1024},\"swap\":0,"
-    + "\"kinds\":\{\"anonymous\":{heap_mib * 1024},\"lazy_free\":0,\"hugetlb\":0}},"
-    + `{"start":138542760067072,"end":138543028502528,"permissions":"r--s",`
-    + `"backing":{"file":["08:01",7]},"offset":0,"name":"/srv/api/index.db","is_unreserved":false,`
-    + "\"resident\":{index_mib * 1024},\"swap\":0,"
-    + "\"kinds\":\{\"anonymous\":0,\"lazy_free\":0,\"hugetlb\":0}}]}\n"
-}
-
 test "a night's files can be gone over again with --only" with scenarios {
-  files = [saved_at_night(1, 100, 10), saved_at_night(2, 101, 90), saved_at_night(3, 401, 90)]
+  files = [(1, 100, 10), (2, 101, 90), (3, 401, 90)].map(((hour, in_heap, cached)) => {
+    listed = [
+      region(0x55f0_0000_0000, 512 * mib, in_heap * mib, of: named("[heap]")),
+      region(0x7e01_0000_0000, 256 * mib, cached * mib, of: file(7, "/srv/api/index.db")),
+    ]
+
+    snapshot_file(hour, listed, has_kinds: true)
+  })
+
   printed = """
     Counting only: Own.
     Until                 Growth in KiB  Back from swap  Grew most

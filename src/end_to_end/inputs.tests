@@ -82,6 +82,40 @@ fn smaps_entry(listed: Region, has_kinds: Bool) -> Text {
   text + "Swap: {listed.swap} kB\nVmFlags: rd wr {if listed.is_unreserved { "nr" } else { "" }}\n"
 }
 
+// The file that `snap` saved at this hour of a day. With no kinds, it's that of an older build.
+pub fn snapshot_file(
+  hour: Int,
+  listed: [Region],
+  has_kinds: Bool = false,
+  is_unsettled: Bool? = none,
+  start_ticks: Int = 1,
+) -> Text {
+  var text = `{"origin":{"identity":{"pid":5883,"boot_id":"b",`
+    + "\"start_ticks\":{start_ticks},\"code_address\":4096,\"stack_address\":8192},"
+    + "\"name\":\"api\",\"taken\":\"2027-01-06T{hour.zero_pad(2)}:00:00Z\""
+  if is_unsettled is some(flag) { text.add(",\"is_unsettled\":{flag}") }
+  text + `},"regions":[` + listed.map(one => saved_entry(one, has_kinds)).join(",") + "]}\n"
+}
+
+fn saved_entry(listed: Region, has_kinds: Bool) -> Text {
+  backing: Text = match listed.backing {
+    :anonymous => `"anonymous"`
+    :file(device, inode) => "\{\"file\":[\"{device}\",{inode}]}"
+  }
+
+  var text = "\{\"start\":{listed.start},\"end\":{listed.end},"
+    + "\"permissions\":\"{listed.permissions}\",\"backing\":{backing},\"offset\":{listed.offset},"
+    + "\"name\":\"{listed.name}\",\"is_unreserved\":{listed.is_unreserved},"
+    + "\"resident\":{listed.resident},\"swap\":{listed.swap}"
+  if has_kinds {
+    counts = counts_of(listed)
+    text.add(",\"kinds\":\{\"anonymous\":{counts.anonymous},")
+    text.add("\"lazy_free\":{counts.lazy_free},\"hugetlb\":{counts.hugetlb}}")
+  }
+
+  text + "}"
+}
+
 fn counts_of(listed: Region) -> KindCounts { listed.kinds else panic("`region` gives the counts") }
 
 // The text of /proc/42/stat.
