@@ -72,7 +72,9 @@ test "snap says why a process can't be read, and saves nothing" with scenarios {
   })
 }
 
-test "a process whose main thread has ended isn't said to have exited" with scenarios {
+// One that was just killed looks the same, while another thread is still releasing the memory.
+test "a process whose main thread has ended is said neither to have exited nor to be running"
+    with scenarios {
   with_service(() => {
     write_file("/proc/42/stat", zombie_stat)
     write_file("/proc/42/smaps", "")
@@ -80,15 +82,6 @@ test "a process whose main thread has ended isn't said to have exited" with scen
       "process 42 is exiting, or else only its main thread has ended: "
         + "if it goes on running, give another thread's id, from /proc/42/task"
     )
-  })
-}
-
-// Its main thread is a zombie, while another is still releasing the memory.
-test "nor is a process that was just killed said to be still running" with scenarios {
-  with_service(() => {
-    write_file("/proc/42/stat", zombie_stat)
-    write_file("/proc/42/smaps", "")
-    expect run_command("snap 42 a").stderr.contains("process 42 is exiting")
   })
 }
 
