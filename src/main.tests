@@ -4,13 +4,13 @@ import sim
 import server/scenarios { CommandResult, read_file_bytes, run_command, write_file }
 import ./end_to_end/inputs {
   Mapping, file, guard, heap, index_db, model_bin, named, region, shm_queue, smaps, snapshot_file,
-  stat, zombie_stat,
+  stat,
 }
 import ./regions { Region }
 import ./samples { mib }
 
 // Runs a scene on a machine where process 42 has 100 KiB of heap.
-fn with_service(scene: fn()) {
+pub fn with_service(scene: fn()) {
   scenarios.run(main, autostart: false, () => {
     write_file("/proc/sys/kernel/random/boot_id", "first-boot\n")
     write_file("/proc/42/stat", stat())
@@ -20,272 +20,30 @@ fn with_service(scene: fn()) {
 }
 
 // Gives process 42 these regions.
-fn set_regions(listed: [Region], has_kinds: Bool = false) {
+pub fn set_regions(listed: [Region], has_kinds: Bool = false) {
   write_file("/proc/42/smaps", smaps(listed, has_kinds))
 }
 
-fn saved(file: Str) -> snapshots.Snapshot {
+pub fn saved(file: Str) -> snapshots.Snapshot {
   snapshots.decode(read_file_bytes(file) else panic("{file} is missing"))
 }
 
-fn refusal(reason: Str) -> CommandResult {
+pub fn refusal(reason: Str) -> CommandResult {
   CommandResult { exit_code: 1, stderr: "memwent: {reason}\n" }
 }
 
-test "snap saves a process's regions, and never replaces a file" with scenarios {
-  with_service(() => {
-    expect run_command("snap 42 a") == CommandResult {}
-    set_regions([heap(200)])
-    expect run_command("snap 42 a") == refusal(`"a": it already exists`)
-    expect saved("a").origin?.name == "api"
-    expect saved("a").regions.map(region => region.held()) == [100]
-  })
-}
-
-fn mode_of(file: Path) -> Int? {
+pub fn mode_of(file: Path) -> Int? {
   scenarios.main_host().run_function(() => file_details.metadata(file, follow: false)?.mode)
 }
 
-test "a saved snapshot is private whatever the umask, and one that isn't still opens"
-    with scenarios {
-  umask = each(0, 0o022, 0o077)
-  with_service(() => {
-    scenarios.main_host().edit_disk(disk => { disk.default_umask = umask })
-    expect run_command("snap 42 a") == CommandResult {}
-    expect mode_of("a") == 0o600
-
-    scenarios.main_host().run_function(() => file_details.chmod("a", 0o644))
-    expect run_command("since a").exit_code == 0
-    expect run_command("snap 42 a").exit_code == 1 and mode_of("a") == 0o644
-  })
-}
-
-test "snap says why a process can't be read, and saves nothing" with scenarios {
-  with_service(() => {
-    expect run_command("snap 43 a") == refusal("there's no process 43")
-    expect run_command("snap 0 a").exit_code == 2
-
-    write_file("/proc/42/smaps", "")
-    expect run_command("snap 42 a")
-      == refusal("process 42 has no memory: it has exited, or is a kernel thread")
-    expect read_file_bytes("a") is none
-  })
-}
-
-// One that was just killed looks the same, while another thread is still releasing the memory.
-test "a process whose main thread has ended is said neither to have exited nor to be running"
-    with scenarios {
-  with_service(() => {
-    write_file("/proc/42/stat", zombie_stat)
-    write_file("/proc/42/smaps", "")
-    expect run_command("snap 42 a") == refusal(
-      "process 42 is exiting, or else only its main thread has ended: "
-        + "if it goes on running, give another thread's id, from /proc/42/task"
-    )
-  })
-}
-
-test "of two snaps to one file at once, one is refused" with scenarios {
-  with_service(() => {
-    runs = [scenarios.start_command("snap 42 a"), scenarios.start_command("snap 42 a")]
-    expect runs.map(process => process.wait_for_exit(1m) else -1).sorted() == [0, 1]
-    expect saved("a").regions.size == 1
-  })
-}
-
-test "whatever fails, snap leaves a whole snapshot or none" with scenarios {
-  with_service(() => scenarios.check_all_or_nothing("snap 42 a", reads: ["diff a a -n 1"]))
-}
-
-test "diff compares snapshots, and plain copies of smaps" with scenarios {
-  with_service(() => {
-    _ = run_command("snap 42 a")
-    scenarios.wait(1m)
-    set_regions([heap(3000, swap: 172)])
-    _ = run_command("snap 42 b")
-    write_file("copy", smaps([heap(60)]))
-
-    report = run_command("diff a b").stdout
-    expect report.starts_with("api (pid 42), from ") and report.contains("It grew by 3.0 MiB.\n")
-    expect run_command("diff b a").stdout.contains("the later snapshot was given first")
-    expect run_command("diff a copy").stdout.contains("wasn't checked.\nIt shrank by 40 KiB.\n")
-    expect run_command("diff a b --json").stdout.contains(`"growth":3072,`)
-    expect run_command("diff a b --top 0").exit_code == 2
-  })
-}
-
-// That's what `ssh -t` and `docker exec -t` make of it.
-test "the heap is still the heap in a copy whose lines end in CR LF" with scenarios {
-  with_service(() => {
-    write_file("a", smaps([heap(100)]).replace("\n", "\r\n"))
-    write_file("b", smaps([heap(400)]).replace("\n", "\r\n"))
-    expect run_command("diff a b").stdout.contains("1. Heap: main heap\n")
-  })
-}
-
-test "diff refuses snapshots of different address spaces" with scenarios {
-  other_process = "the snapshots are of different processes"
-  (path, contents, reason) = each(
-    ("/proc/42/stat", stat(start_ticks: 501), other_process),
-    ("/proc/sys/kernel/random/boot_id", copy "second-boot\n", other_process),
-    (
-      "/proc/42/stat",
-      stat(stack_address: 7000),
-      "the process started another program between the snapshots",
-    ),
-  )
-
-  with_service(() => {
-    _ = run_command("snap 42 a")
-    write_file(path, contents)
-    _ = run_command("snap 42 b")
-    expect run_command("diff a b") == refusal(reason)
-  })
-}
-
-test "a plain copy in a series doesn't hide that the snapshots around it are of two processes"
-    with scenarios {
-  with_service(() => {
-    _ = run_command("snap 42 a")
-    write_file("/proc/42/stat", stat(start_ticks: 501))
-    _ = run_command("snap 42 b")
-    write_file("copy", smaps([heap(100)]))
-    expect run_command("diff copy a copy a copy").exit_code == 0
-
-    result = run_command(each("diff a copy b copy", "diff copy a copy b"))
-    expect result.exit_code == 1 and not result.stdout.contains("Total")
-    expect result.stderr == "memwent: the snapshots are of different processes\n"
-  })
-}
-
 // Saves the snapshots a, b and c, in that order, and a plain copy.
-fn save_series() {
+pub fn save_series() {
   for name in ["a", "b", "c"] {
     _ = run_command("snap 42 {name}")
     scenarios.wait(1m)
   }
 
   write_file("plain_copy", smaps([heap(100)]))
-}
-
-test "a series says if it's out of order, or has a plain copy in the middle" with scenarios {
-  with_service(() => {
-    save_series()
-    expect run_command("diff a c b").stdout
-      .contains("\nCareful: the snapshots weren't given oldest first.\n")
-    expect run_command("diff a plain_copy b").stdout.contains("so that wasn't checked.\n")
-  })
-}
-
-type Saved = a | b | c | plain_copy
-
-test "a report warns just if any two snapshots are out of order, or any is a plain copy" (
-  first: Saved,
-  second: Saved,
-  rest: [Saved?; 3],
-) with scenarios {
-  given = [first, second] + rest.filter_map(file => file)
-  with_service(() => {
-    save_series()
-    report = run_command("diff {given.map(file => file.name).join(" ")}").stdout
-    dated = given.filter(file => file != :plain_copy).map(file => Int(file))
-    expect report.count("Careful: ") == if dated.is_sorted() { 0 } else { 1 }
-    expect report.count("wasn't checked") == if given.has(:plain_copy) { 1 } else { 0 }
-  })
-}
-
-test "diff refuses a file that's missing or damaged" with scenarios {
-  with_service(() => {
-    _ = run_command("snap 42 a")
-    write_file("cut", smaps([heap(100)]).first_bytes(50))
-    expect run_command("diff a b") == refusal(`"b": no such file or folder`)
-    expect run_command("diff cut a") == refusal(
-      "cut isn't a whole snapshot: line 1: this region's Rss, Swap or VmFlags line is missing"
-    )
-  })
-}
-
-test "diff shows each interval of a series, and then the whole" with scenarios {
-  with_service(() => {
-    write_file("a", smaps([heap(100, swap: 50)]))
-    write_file("b", smaps([heap(1300, swap: 50)]))
-    write_file("c", smaps([heap(1330)]))
-    lines = run_command("diff a b c").stdout.lines().map(line => copy line)
-    expect lines[..4] == [
-      "Until                 Growth in KiB  Back from swap  Grew most",
-      "unknown                      +1,200               0  +1,200 Heap: main heap",
-      "unknown                         -20              30",
-      "",
-    ]
-    expect lines[5].starts_with("It grew by 1.2 MiB.")
-
-    expect run_command("diff a b c --json").stdout.lines().map(line => copy line.cut(',').0)
-      == [`{"scope":"interval"`, `{"scope":"interval"`, `{"scope":"whole"`]
-    expect run_command("diff a").exit_code == 2
-  })
-}
-
-test "since compares a snapshot with its own process, and no other" with scenarios {
-  with_service(() => {
-    _ = run_command("snap 42 a")
-    set_regions([heap(164)])
-    expect run_command("since a").stdout.contains("It grew by 64 KiB.")
-
-    write_file("/proc/42/stat", stat(start_ticks: 900))
-    expect run_command("since a") == refusal("the snapshots are of different processes")
-
-    write_file("copy", smaps([heap(100)]))
-    expect run_command("since copy") == refusal("copy is a plain copy of smaps, which has no pid")
-  })
-}
-
-// The growth in each interval that a watch printed.
-fn intervals(output: Str) -> List<Text> {
-  output.cut_text("\n\n").0.lines()[1..].map(line => copy line.words().list()[1])
-}
-
-test "watch stops after its count" with scenarios {
-  with_service(() => {
-    result = run_command("watch 42 --every 1s --count 3")
-    expect result.exit_code == 0 and intervals(result.stdout) == ["0", "0", "0"]
-    expect run_command("watch 42 --every 0s").exit_code == 2
-  })
-}
-
-// Starts a watch, and has the heap grow by 20 KiB in its first interval and 300 in its second.
-fn watch_growing_heap() -> scenarios.HostProcess {
-  process = scenarios.start_command("watch 42")
-  scenarios.wait(5s)
-  set_regions([heap(120)])
-  scenarios.wait(10s)
-  set_regions([heap(420)])
-  process
-}
-
-test "at Ctrl-C, watch takes a last snapshot and reports" with scenarios {
-  with_service(() => {
-    process = watch_growing_heap()
-    process.signal(each(:int, :term))
-    expect process.wait_for_exit(1s) == 0
-    expect intervals(process.stdout()) == ["+20", "+300"]
-    expect process.stdout().contains("It grew by 320 KiB.")
-  })
-}
-
-test "if the process ends or is replaced, watch reports on what it saw" with scenarios {
-  is_replaced = each(false, true)
-  with_service(() => {
-    process = watch_growing_heap()
-    if is_replaced {
-      write_file("/proc/42/stat", stat(start_ticks: 900))
-    } else {
-      scenarios.remove_file("/proc/42/stat")
-    }
-
-    expect process.wait_for_exit(1m) == 1
-    expect intervals(process.stdout()) == ["+20"]
-    expect process.stdout().contains("It grew by 20 KiB.")
-  })
 }
 
 fn cache(rss: Int, swap: Int, size: Int = 2048 * mib) -> Region {
