@@ -46,16 +46,8 @@ pub fn save_series() {
   write_file("plain_copy", smaps([heap(100)]))
 }
 
-fn cache(rss: Int, swap: Int, size: Int = 2048 * mib) -> Region {
-  region(0x7f00_0000_0000, size, rss, swap)
-}
-
-fn old_leak(rss: Int) -> Region { region(0x7f01_0000_0000, 200 * mib, rss) }
-
-fn new_leak(rss: Int) -> Region { region(0x7f02_0000_0000, 1024 * mib, rss) }
-
 // Checks all that diff prints for these copies of smaps.
-fn expect_diff(copies: [Text], printed: Str, options: Str = "") {
+pub fn expect_diff(copies: [Text], printed: Str, options: Str = "") {
   with_service(() => {
     var command = "diff {options}"
     for at, contents in copies {
@@ -65,353 +57,6 @@ fn expect_diff(copies: [Text], printed: Str, options: Str = "") {
 
     expect run_command(command) == CommandResult { stdout: printed }
   })
-}
-
-test "a leak is shown when another region releases resident pages and keeps its swap"
-    with scenarios {
-  copies = [
-    smaps([cache(1000 * mib, swap: 600 * mib)]),
-    smaps([cache(500 * mib, swap: 600 * mib), new_leak(500 * mib)]),
-  ]
-  expect_diff(copies, """
-    A plain copy of smaps doesn't name its process, so that wasn't checked.
-    Its total didn't change.
-
-    KiB          Before      After  Change
-    Resident  1,024,000  1,024,000       0
-    In swap     614,400    614,400       0
-    Total     1,638,400  1,638,400       0
-
-    Cause                         Growth  Resident  In swap  Back from swap
-    New anonymous regions       +512,000  +512,000        0               0
-    Existing anonymous regions  -512,000  -512,000        0               0
-    Total                              0         0        0               0
-
-      Growth    Growing families
-    +512,000    1. New anonymous regions: rw-p, 256 MiB or more each
-                     +512,000 at 7f0200000000-7f0240000000, new
-    -512,000    1 that shrank
-           0    Total
-
-    Regions: 1 in place, 1 new.
-
-    """)
-}
-
-test "a leak is shown when another region shrinks and its swap rises" with scenarios {
-  copies = [
-    smaps([cache(1000 * mib, swap: 600 * mib), old_leak(20 * mib)]),
-    smaps([cache(400 * mib, swap: 700 * mib), old_leak(170 * mib)]),
-  ]
-  expect_diff(copies, """
-    A plain copy of smaps doesn't name its process, so that wasn't checked.
-    It shrank by 350.0 MiB. 100.0 MiB went out to swap, and is still held.
-
-    KiB          Before      After    Change
-    Resident  1,044,480    583,680  -460,800
-    In swap     614,400    716,800  +102,400
-    Total     1,658,880  1,300,480  -358,400
-
-    Cause                         Growth  Resident   In swap  Back from swap
-    Existing anonymous regions  -358,400  -460,800  +102,400               0
-    Total                       -358,400  -460,800  +102,400               0
-
-      Growth    Growing families
-    +153,600    1. Existing anonymous regions: rw-p, 16 to 256 MiB each
-                     +153,600 at 7f0100000000-7f010c800000, in place
-    -512,000    1 that shrank
-    -358,400    Total
-
-    Regions: 2 in place.
-
-    """)
-}
-
-test "only the fall in a shrinking region's swap is set against a leak" with scenarios {
-  copies = [
-    smaps([cache(1000 * mib, swap: 600 * mib)]),
-    smaps([cache(800 * mib, swap: 500 * mib), new_leak(500 * mib)]),
-  ]
-  expect_diff(copies, """
-    A plain copy of smaps doesn't name its process, so that wasn't checked.
-    It grew by 200.0 MiB. 100.0 MiB came back from swap, which isn't growth.
-
-    KiB          Before      After    Change
-    Resident  1,024,000  1,331,200  +307,200
-    In swap     614,400    512,000  -102,400
-    Total     1,638,400  1,843,200  +204,800
-
-    Cause                         Growth  Resident   In swap  Back from swap
-    New anonymous regions       +409,600  +512,000  -102,400         102,400
-    Existing anonymous regions  -204,800  -204,800         0               0
-    Total                       +204,800  +307,200  -102,400         102,400
-
-      Growth     Growing families
-    +409,600  ?  1. New anonymous regions: rw-p, 256 MiB or more each
-              ?       +409,600 at 7f0200000000-7f0240000000, new
-    -204,800  ?  1 that shrank
-    +204,800     Total
-
-    At stake     Uncertain matches
-     102,400  ?  7f0000000000 to 7f0200000000: swapped pages vanished there, and may have come back here
-
-    Regions: 1 in place, 1 new.
-
-    """)
-}
-
-test "a leak is shown when another region is trimmed and keeps its swap" with scenarios {
-  copies = [
-    smaps([cache(1000 * mib, swap: 600 * mib), old_leak(20 * mib)]),
-    smaps([cache(300 * mib, swap: 600 * mib, size: 1024 * mib), old_leak(170 * mib)]),
-  ]
-  expect_diff(copies, """
-    A plain copy of smaps doesn't name its process, so that wasn't checked.
-    It shrank by 550.0 MiB.
-
-    KiB          Before      After    Change
-    Resident  1,044,480    481,280  -563,200
-    In swap     614,400    614,400         0
-    Total     1,658,880  1,095,680  -563,200
-
-    Cause                         Growth  Resident  In swap  Back from swap
-    Existing anonymous regions  -563,200  -563,200        0               0
-    Total                       -563,200  -563,200        0               0
-
-      Growth    Growing families
-    +153,600    1. Existing anonymous regions: rw-p, 16 to 256 MiB each
-                     +153,600 at 7f0100000000-7f010c800000, in place
-    -716,800    1 that shrank
-    -563,200    Total
-
-    Regions: 1 in place, 1 trimmed.
-
-    """)
-}
-
-test "the swap of a region that's gone is set against growth, as a guess" with scenarios {
-  copies = [smaps([cache(0, swap: 600 * mib)]), smaps([new_leak(700 * mib)])]
-  expect_diff(copies, """
-    A plain copy of smaps doesn't name its process, so that wasn't checked.
-    It grew by 100.0 MiB. 600.0 MiB came back from swap, which isn't growth.
-
-    KiB        Before    After    Change
-    Resident        0  716,800  +716,800
-    In swap   614,400        0  -614,400
-    Total     614,400  716,800  +102,400
-
-    Cause                    Growth  Resident   In swap  Back from swap
-    New anonymous regions  +102,400  +716,800  -614,400         614,400
-    Total                  +102,400  +716,800  -614,400         614,400
-
-      Growth     Growing families
-    +102,400  ?  1. New anonymous regions: rw-p, 256 MiB or more each
-              ?       +102,400 at 7f0200000000-7f0240000000, new
-    +102,400     Total
-
-    At stake     Uncertain matches
-     614,400  ?  7f0000000000 to 7f0200000000: swapped pages vanished there, and may have come back here
-
-    Regions: 1 new, 1 gone.
-
-    """)
-}
-
-test "in each interval of a series, swap vanishes only as far as its count and the total both fell"
-    with scenarios {
-  copies = [
-    smaps([cache(1000 * mib, swap: 600 * mib), old_leak(20 * mib)]),
-    smaps([cache(900 * mib, swap: 600 * mib), old_leak(120 * mib)]),
-    smaps([cache(940 * mib, swap: 500 * mib), old_leak(200 * mib)]),
-  ]
-  expect_diff(copies, """
-    Until                 Growth in KiB  Back from swap  Grew most
-    unknown                           0               0  +102,400 Existing anonymous regions: rw-p, 16 to 256 MiB each
-    unknown                     +20,480         102,400  +20,480 Existing anonymous regions: rw-p, 16 to 256 MiB each ?
-
-    A plain copy of smaps doesn't name its process, so that wasn't checked.
-    It grew by 20.0 MiB. 100.0 MiB came back from swap, which isn't growth.
-
-    KiB          Before      After    Change
-    Resident  1,044,480  1,167,360  +122,880
-    In swap     614,400    512,000  -102,400
-    Total     1,658,880  1,679,360   +20,480
-
-    Cause                        Growth  Resident   In swap  Back from swap
-    Existing anonymous regions  +20,480  +122,880  -102,400         102,400
-    Total                       +20,480  +122,880  -102,400         102,400
-
-     Growth     Growing families
-    +81,920  ?  1. Existing anonymous regions: rw-p, 16 to 256 MiB each
-             ?       +81,920 at 7f0100000000-7f010c800000, in place
-    -61,440  ?  1 that shrank
-    +20,480     Total
-
-    At stake     Uncertain matches
-     102,400  ?  7f0000000000 to 7f0100000000: swapped pages vanished there, and may have come back here
-
-    Regions: 2 in place.
-
-    """)
-}
-
-// Two regions of 1 GiB, which are one family.
-fn twins(first: Int, second: Int) -> List<Region> {
-  [region(0x7f00_0000_0000, 1024 * mib, first), region(0x7f00_8000_0000, 1024 * mib, second)]
-}
-
-test "a leak is shown when a region of its family releases as much" with scenarios {
-  copies = [smaps(twins(100 * mib, 600 * mib)), smaps(twins(600 * mib, 100 * mib))]
-  expect_diff(copies, """
-    A plain copy of smaps doesn't name its process, so that wasn't checked.
-    Its total didn't change.
-
-    KiB        Before    After  Change
-    Resident  716,800  716,800       0
-    In swap         0        0       0
-    Total     716,800  716,800       0
-
-    Cause  Growth  Resident  In swap  Back from swap
-    Total       0         0        0               0
-
-    Growth    Growing families
-         0    Grew in part: Existing anonymous regions: rw-p, 256 MiB or more each
-                   +512,000 at 7f0000000000-7f0040000000, in place
-                   -512,000 at 7f0080000000-7f00c0000000, in place
-         0    Total
-
-    Regions: 2 in place.
-
-    """)
-}
-
-// The heap grows, three families grow in part, and index.db shrinks.
-fn mixed_day() -> List<Text> {
-  size = 1024 * mib
-  morning = [heap(100 * mib, size: size)] + twins(100 * mib, 700 * mib) + [
-    region(0x7f01_0000_0000, size, 40 * mib, of: file(11, "/srv/seg-1.db")),
-    region(0x7f02_0000_0000, size, 80 * mib, of: file(13, "/srv/index.db")),
-    region(0x7f02_8000_0000, size, 9 * mib, of: file(14, "/srv/log-1")),
-    region(0x7f03_0000_0000, size, mib, of: file(15, "/srv/log-2")),
-  ]
-
-  evening = [heap(101 * mib, size: size)] + twins(600 * mib, 100 * mib) + [
-    region(0x7f01_8000_0000, size, 40 * mib, of: file(12, "/srv/seg-2.db")),
-    region(0x7f02_0000_0000, size, 50 * mib, of: file(13, "/srv/index.db")),
-    region(0x7f02_8000_0000, size, mib, of: file(14, "/srv/log-1")),
-    region(0x7f03_0000_0000, size, 3 * mib, of: file(15, "/srv/log-2")),
-  ]
-
-  [smaps(morning), smaps(evening)]
-}
-
-test "families that grew in part are in order of what their regions gained" with scenarios {
-  expect_diff(mixed_day(), """
-    A plain copy of smaps doesn't name its process, so that wasn't checked.
-    It shrank by 135.0 MiB.
-
-    KiB          Before    After    Change
-    Resident  1,054,720  916,480  -138,240
-    In swap           0        0         0
-    Total     1,054,720  916,480  -138,240
-
-    Cause                         Growth  Resident  In swap  Back from swap
-    Heap                          +1,024    +1,024        0               0
-    Existing anonymous regions  -102,400  -102,400        0               0
-    Mapped files                 -36,864   -36,864        0               0
-    Total                       -138,240  -138,240        0               0
-
-      Growth    Growing families
-      +1,024    1. Heap: main heap
-                     +1,024 at 550000000000-550040000000, in place
-    -102,400    Grew in part: Existing anonymous regions: rw-p, 256 MiB or more each
-                     +512,000 at 7f0000000000-7f0040000000, in place
-                     -614,400 at 7f0080000000-7f00c0000000, in place
-           0    Grew in part: Mapped files: /srv/seg-#.db
-                     +40,960 at 7f0180000000-7f01c0000000, new, /srv/seg-2.db
-                     -40,960 at 7f0100000000-7f0140000000, gone, /srv/seg-1.db
-      -6,144    Grew in part: Mapped files: /srv/log-#
-                     +2,048 at 7f0300000000-7f0340000000, in place, /srv/log-2
-                     -8,192 at 7f0280000000-7f02c0000000, in place, /srv/log-1
-     -30,720    1 that shrank
-    -138,240    Total
-
-    Regions: 6 in place, 1 new, 1 gone.
-
-    """)
-}
-
-test "--top allows as many that grew in part as that grew, and sums the rest" with scenarios {
-  expect_diff(
-    mixed_day(),
-    printed: """
-      A plain copy of smaps doesn't name its process, so that wasn't checked.
-      It shrank by 135.0 MiB.
-
-      KiB          Before    After    Change
-      Resident  1,054,720  916,480  -138,240
-      In swap           0        0         0
-      Total     1,054,720  916,480  -138,240
-
-      Cause                         Growth  Resident  In swap  Back from swap
-      Heap                          +1,024    +1,024        0               0
-      Existing anonymous regions  -102,400  -102,400        0               0
-      Mapped files                 -36,864   -36,864        0               0
-      Total                       -138,240  -138,240        0               0
-
-        Growth    Growing families
-        +1,024    1. Heap: main heap
-                       +1,024 at 550000000000-550040000000, in place
-      -102,400    Grew in part: Existing anonymous regions: rw-p, 256 MiB or more each
-                       +512,000 at 7f0000000000-7f0040000000, in place
-                       -614,400 at 7f0080000000-7f00c0000000, in place
-        -6,144    2 more that grew in part
-       -30,720    1 that shrank
-      -138,240    Total
-
-      Regions: 6 in place, 1 new, 1 gone.
-
-      """,
-    options: "--top 1",
-  )
-}
-
-test "a family that grew in part has its marks" with scenarios {
-  copies = [
-    smaps([
-      region(0x7f00_0000_0000, 512 * mib, 100 * mib),
-      region(0x7f00_8000_0000, 1024 * mib, 600 * mib),
-    ]),
-    smaps([
-      region(0x7f00_0000_0000, 600 * mib, 300 * mib),
-      region(0x7f00_8000_0000, 1024 * mib, 300 * mib),
-    ]),
-  ]
-  expect_diff(copies, """
-    A plain copy of smaps doesn't name its process, so that wasn't checked.
-    It shrank by 100.0 MiB.
-
-    KiB        Before    After    Change
-    Resident  716,800  614,400  -102,400
-    In swap         0        0         0
-    Total     716,800  614,400  -102,400
-
-    Cause                         Growth  Resident  In swap  Back from swap
-    Existing anonymous regions  -102,400  -102,400        0               0
-    Total                       -102,400  -102,400        0               0
-
-      Growth     Growing families
-    -102,400  ?  Grew in part: Existing anonymous regions: rw-p, 256 MiB or more each
-              ?       +204,800 at 7f0000000000-7f0025800000, extended
-                      -307,200 at 7f0080000000-7f00c0000000, in place
-    -102,400     Total
-
-    At stake     Uncertain matches
-     204,800  ?  7f0000000000-7f0025800000: the growth may be in a new region or in the old one that it merged with
-
-    Regions: 1 in place, 1 extended.
-
-    """)
 }
 
 const careful = "Careful: regions kept changing while a snapshot was read, "
@@ -1596,50 +1241,4 @@ test "--only own,shared shows a leak of io_uring rings" with scenarios {
       """,
     options: "--only own,shared",
   )
-}
-
-// Three shards and another file, which hold these amounts.
-fn databases(held: [Int; 4]) -> List<Region> {
-  [
-    region(0x7f01_0000_0000, 16 * mib, held[0], of: file(20, "/srv/shard0/index.db")),
-    region(0x7f02_0000_0000, 16 * mib, held[1], of: file(21, "/srv/shard1/index.db")),
-    region(0x7f03_0000_0000, 16 * mib, held[2], of: file(22, "/srv/shard29/index.db")),
-    region(0x7f05_0000_0000, 16 * mib, held[3], of: file(30, "/srv/v2/users.db")),
-  ]
-}
-
-test "a leak over many shards is ranked above a small buffer" with scenarios {
-  buffer = region(0x7f06_0000_0000, 8 * mib, 8 * mib)
-  copies = [
-    smaps(databases([mib, mib, mib, mib])),
-    smaps(databases([5 * mib, 6 * mib, 4 * mib, 3 * mib]) + [buffer]),
-  ]
-  expect_diff(copies, """
-    A plain copy of smaps doesn't name its process, so that wasn't checked.
-    It grew by 22.0 MiB.
-
-    KiB       Before   After   Change
-    Resident   4,096  26,624  +22,528
-    In swap        0       0        0
-    Total      4,096  26,624  +22,528
-
-    Cause                   Growth  Resident  In swap  Back from swap
-    New anonymous regions   +8,192    +8,192        0               0
-    Mapped files           +14,336   +14,336        0               0
-    Total                  +22,528   +22,528        0               0
-
-     Growth    Growing families
-    +12,288    1. Mapped files: /srv/shard#/index.db
-                    +5,120 at 7f0200000000-7f0201000000, in place, /srv/shard1/index.db
-                    +4,096 at 7f0100000000-7f0101000000, in place, /srv/shard0/index.db
-                    +3,072 at 7f0300000000-7f0301000000, in place, /srv/shard29/index.db
-     +8,192    2. New anonymous regions: rw-p, 1 to 16 MiB each
-                    +8,192 at 7f0600000000-7f0600800000, new
-     +2,048    3. Mapped files: /srv/v2/users.db
-                    +2,048 at 7f0500000000-7f0501000000, in place
-    +22,528    Total
-
-    Regions: 4 in place, 1 new.
-
-    """)
 }
