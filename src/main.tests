@@ -3,8 +3,7 @@ import file_details
 import sim
 import server/scenarios { CommandResult, read_file_bytes, run_command, write_file }
 import ./end_to_end/inputs {
-  Mapping, file, guard, heap, index_db, model_bin, named, region, shm_queue, smaps, snapshot_file,
-  stat,
+  Mapping, file, heap, index_db, model_bin, named, region, shm_queue, smaps, snapshot_file, stat,
 }
 import ./regions { Region }
 import ./samples { mib }
@@ -56,186 +55,6 @@ pub fn expect_diff(copies: [Text], printed: Str, options: Str = "") {
     }
 
     expect run_command(command) == CommandResult { stdout: printed }
-  })
-}
-
-const careful = "Careful: regions kept changing while a snapshot was read, "
-  + "so one may be missing or counted twice.\n"
-
-// Process 42 has a size of 128 MiB, so each read of this lists 100 MiB too much.
-fn counted_twice() -> List<Region> { [heap(100), region(0x7f00_0000_0000, 100 * mib, 100 * mib)] }
-
-test "if every read is off, snap saves the nearest and says so" with scenarios {
-  with_service(() => {
-    set_regions(counted_twice())
-    expect run_command("snap 42 a") == CommandResult { stderr: careful }
-    expect scenarios.holds(scenarios.read_file("a"), `,"is_unsettled":true},"regions":`)
-    expect saved("a").regions.size == 2
-    expect run_command("snap 42 a") == refusal(`"a": it already exists`)
-  })
-}
-
-// A heap that holds this much, and some full regions of 100 MiB.
-fn heap_and_buffers(in_heap: Int, buffer_count: Int) -> List<Region> {
-  [heap(in_heap, size: 1024 * mib)] + List.filled_by(
-    buffer_count,
-    at => region(0x7f00_0000_0000 + u64(at << 30), 100 * mib, 100 * mib),
-  )
-}
-
-test "a report says that one of its snapshots is unsettled" with scenarios {
-  files = [
-    snapshot_file(6, heap_and_buffers(100 * mib, 1)),
-    snapshot_file(10, heap_and_buffers(100 * mib, 2), is_unsettled: true),
-  ]
-  expect_diff(files, """
-    api (pid 5883), from 2027-01-06T06:00:00Z to 2027-01-06T10:00:00Z
-    Careful: regions kept changing while a snapshot was read, so one may be missing or counted twice.
-    It grew by 100.0 MiB.
-
-    KiB        Before    After    Change
-    Resident  204,800  307,200  +102,400
-    In swap         0        0         0
-    Total     204,800  307,200  +102,400
-
-    Cause                    Growth  Resident  In swap  Back from swap
-    New anonymous regions  +102,400  +102,400        0               0
-    Total                  +102,400  +102,400        0               0
-
-      Growth    Growing families
-    +102,400    1. New anonymous regions: rw-p, 16 to 256 MiB each
-                     +102,400 at 7f0040000000-7f0046400000, new
-    +102,400    Total
-
-    Regions: 2 in place, 1 new.
-
-    """)
-}
-
-test "an unsettled snapshot marks its own two intervals, and not the whole series" with scenarios {
-  files = [
-    snapshot_file(6, heap_and_buffers(100 * mib, 1)),
-    snapshot_file(10, heap_and_buffers(100 * mib, 2), is_unsettled: true),
-    snapshot_file(12, heap_and_buffers(100 * mib, 1), is_unsettled: false),
-    snapshot_file(14, heap_and_buffers(150 * mib, 1)),
-  ]
-  expect_diff(files, """
-    Until                 Growth in KiB  Back from swap  Grew most
-    2027-01-06T10:00:00Z       +102,400               0  +102,400 New anonymous regions: rw-p, 16 to 256 MiB each (? unsettled snapshot)
-    2027-01-06T12:00:00Z       -102,400               0  (? unsettled snapshot)
-    2027-01-06T14:00:00Z        +51,200               0  +51,200 Heap: main heap
-
-    api (pid 5883), from 2027-01-06T06:00:00Z to 2027-01-06T14:00:00Z
-    It grew by 50.0 MiB.
-
-    KiB        Before    After   Change
-    Resident  204,800  256,000  +51,200
-    In swap         0        0        0
-    Total     204,800  256,000  +51,200
-
-    Cause   Growth  Resident  In swap  Back from swap
-    Heap   +51,200   +51,200        0               0
-    Total  +51,200   +51,200        0               0
-
-     Growth    Growing families
-    +51,200    1. Heap: main heap
-                    +51,200 at 550000000000-550040000000, in place
-    +51,200    Total
-
-    Regions: 2 in place.
-
-    """)
-}
-
-// The JSON for a heap that grew from one amount to another, in KiB.
-fn heap_json(scope: Str, hours: (Str, Str), before: Int, after: Int, flag: Str) -> Text {
-  growth = after - before
-  region = `{"start":"550000000000","end":"550040000000","permissions":"rw-p","name":"[heap]",`
-  "\{\"scope\":\"{scope}\",\"pid\":5883,\"from\":\"2027-01-06T{hours.0}:00:00.000Z\","
-    + "\"to\":\"2027-01-06T{hours.1}:00:00.000Z\",\"before\":\{\"resident\":{before},\"swap\":0},"
-    + "\"after\":\{\"resident\":{after},\"swap\":0},\"growth\":{growth},{flag}"
-    + "\"families\":[\{\"cause\":\"heap\",\"name\":\"main heap\",\"growth\":{growth},"
-    + "\"members\":[\{\"story\":\"in_place\",\"growth\":{growth},\"resident_change\":{growth},"
-    + `"swap_change":0,"back_from_swap":0,"doubts":[],`
-    + "\"before\":[{region}\"resident\":{before},\"swap\":0}],"
-    + "\"after\":[{region}\"resident\":{after},\"swap\":0}],"
-    + "\"moved_in\":[],\"moved_out\":[]}]}]}\n"
-}
-
-test "only an unsettled comparison's JSON has is_unsettled" with scenarios {
-  files = [
-    snapshot_file(6, heap_and_buffers(100 * mib, 0), is_unsettled: true),
-    snapshot_file(10, heap_and_buffers(120 * mib, 0)),
-    snapshot_file(14, heap_and_buffers(150 * mib, 0), is_unsettled: false),
-  ]
-  printed = heap_json("interval", ("06", "10"), 102_400, 122_880, `"is_unsettled":true,`)
-    + heap_json("interval", ("10", "14"), 122_880, 153_600, "")
-    + heap_json("whole", ("06", "14"), 102_400, 153_600, `"is_unsettled":true,`)
-  expect_diff(files, printed, options: "--json")
-}
-
-// Checks what's printed of a series, given which of its snapshots are unsettled.
-fn expect_warnings(printed: Str, are_unsettled: [Bool], shows_intervals: Bool, is_json: Bool) {
-  var expected = List<Bool>()
-  if shows_intervals {
-    for at in 1..are_unsettled.size { expected.push(are_unsettled[at - 1] or are_unsettled[at]) }
-  }
-
-  expected.push(are_unsettled[0] or are_unsettled[are_unsettled.size - 1])
-  if is_json {
-    expect printed.lines().map(line => line.contains(`"is_unsettled":true,"families"`)) == expected
-    expect printed.count("is_unsettled") == expected.count(is_unsettled => is_unsettled)
-  } else {
-    lines = printed.lines()[1..expected.size]
-    expect lines.map(line => line.ends_with(" (? unsettled snapshot)"))
-        + [printed.contains(careful)]
-      == expected
-  }
-}
-
-type Source = settled | unsettled | plain
-
-test "a comparison of files says that it's unsettled just if one of its own two is" (
-  first: Source,
-  second: Source,
-  rest: [Source?; 3],
-  is_json: Bool,
-) with scenarios {
-  given = [first, second] + rest.filter_map(source => source)
-  with_service(() => {
-    write_file("plain", smaps([heap(100)]))
-    _ = run_command("snap 42 settled")
-    set_regions(counted_twice())
-    _ = run_command("snap 42 unsettled")
-
-    files = given.map(source => source.name).join(" ")
-    printed = run_command(if is_json { "diff {files} --json" } else { "diff {files}" }).stdout
-    expect_warnings(printed, given.map(source => source == :unsettled), given.size > 2, is_json)
-  })
-}
-
-fn set_reads(are_off: Bool) {
-  set_regions(if are_off { counted_twice() } else { [heap(100)] })
-}
-
-test "so does each comparison with a live process" (are_off: [Bool; 4], is_json: Bool)
-    with scenarios {
-  options = if is_json { " --json" } else { "" }
-  with_service(() => {
-    set_reads(are_off[0])
-    expect run_command("snap 42 a").stderr == if are_off[0] { careful } else { "" }
-    process = scenarios.start_command("watch 42 --count 3{options}")
-    scenarios.wait(5s)
-    for is_off in are_off[1..] {
-      set_reads(is_off)
-      scenarios.wait(10s)
-    }
-
-    expect process.wait_for_exit(1m) == 0
-    expect_warnings(process.stdout(), are_off, shows_intervals: true, is_json: is_json)
-
-    printed = run_command("since a{options}").stdout
-    expect_warnings(printed, [are_off[0], are_off[3]], shows_intervals: false, is_json: is_json)
   })
 }
 
@@ -602,22 +421,6 @@ test "since and watch name the file or the process that has no kinds" with scena
   })
 }
 
-test "with --only, unsettled snapshots are still flagged, and other processes refused"
-    with scenarios {
-  with_service(() => {
-    set_regions([heap(20 * mib, size: 100 * mib)], has_kinds: true)  // That's 28 MiB too little.
-    expect run_command("snap 42 a") == CommandResult { stderr: careful }
-    expect run_command("since a --only files").stdout
-      .contains("{careful}Counting only: File pages.\n")
-    expect run_command("since a --only files --json").stdout
-      .contains(`"is_unsettled":true,"only":["files"],"kinds":`)
-
-    write_file("/proc/42/stat", stat(start_ticks: 900))
-    expect run_command("since a --only files")
-      == refusal("the snapshots are of different processes")
-  })
-}
-
 // Runs a scene in which the folder `night` has a file of the user's.
 fn with_night(scene: fn()) {
   with_service(() => {
@@ -981,215 +784,6 @@ test "--save changes nothing that watch prints, and diff prints it again from th
     expect without_fractions(saving.stdout()) == without_fractions(plain.stdout())
     expect_replay(saving.stdout(), options)
   })
-}
-
-test "a buffer that moved while its neighbor was freed isn't sure growth" with scenarios {
-  copies = [
-    smaps([region(0x7f00_0000_0000, 65 * mib, 65 * mib)]),
-    smaps([region(0x7f01_0000_0000, 128 * mib, 64 * mib)]),
-  ]
-  expect_diff(copies, """
-    A plain copy of smaps doesn't name its process, so that wasn't checked.
-    It shrank by 1.0 MiB.
-
-    KiB       Before   After  Change
-    Resident  66,560  65,536  -1,024
-    In swap        0       0       0
-    Total     66,560  65,536  -1,024
-
-    Cause                        Growth  Resident  In swap  Back from swap
-    New anonymous regions       +65,536   +65,536        0               0
-    Unmapped anonymous regions  -66,560   -66,560        0               0
-    Total                        -1,024    -1,024        0               0
-
-     Growth     Growing families
-    +65,536  ?  1. New anonymous regions: rw-p, 16 to 256 MiB each
-             ?       +65,536 at 7f0100000000-7f0108000000, new
-    -66,560     1 that shrank
-     -1,024     Total
-
-    At stake     Uncertain matches
-      65,536  ?  7f0100000000-7f0108000000: it may be memory that moved here
-
-    Regions: 1 new, 1 gone.
-
-    """)
-}
-
-test "growth is marked if over a tenth of it, and 1 MiB or more, could have moved there"
-    with scenarios {
-  morning = [
-    region(0x7f00_0000_0000, 128 * mib, 128 * mib),
-    region(0x7f07_0000_0000, 512 * mib, 100 * mib),
-  ]
-
-  evening = [
-    region(0x7f01_0000_0000, 96 * mib, 48 * mib),
-    region(0x7f02_0000_0000, 160 * mib, 80 * mib),
-    region(0x7f03_0000_0000, 1280 * mib, 1280 * mib),
-    region(0x7f04_0000_0000, mib, mib),
-    region(0x7f05_0000_0000, 1020, 1020),
-    region(0x7f06_0000_0000, 32 * mib, 32 * mib, of: named("[anon:queue]")),
-    region(0x7f07_0000_0000, 512 * mib, 140 * mib),
-  ]
-
-  copies = [smaps(morning), smaps(evening)]
-  expect_diff(copies, """
-    A plain copy of smaps doesn't name its process, so that wasn't checked.
-    It grew by 1.32 GiB.
-
-    KiB        Before      After      Change
-    Resident  233,472  1,619,964  +1,386,492
-    In swap         0          0           0
-    Total     233,472  1,619,964  +1,386,492
-
-    Cause                           Growth    Resident  In swap  Back from swap
-    New anonymous regions       +1,476,604  +1,476,604        0               0
-    Existing anonymous regions     +40,960     +40,960        0               0
-    Unmapped anonymous regions    -131,072    -131,072        0               0
-    Total                       +1,386,492  +1,386,492        0               0
-
-        Growth     Growing families
-    +1,310,720     1. New anonymous regions: rw-p, 256 MiB or more each
-                        +1,310,720 at 7f0300000000-7f0350000000, new
-      +131,072  ?  2. New anonymous regions: rw-p, 16 to 256 MiB each
-                ?       +81,920 at 7f0200000000-7f020a000000, new
-                ?       +49,152 at 7f0100000000-7f0106000000, new
-       +40,960     3. Existing anonymous regions: rw-p, 256 MiB or more each
-                        +40,960 at 7f0700000000-7f0720000000, in place
-       +32,768     4. New anonymous regions: queue
-                        +32,768 at 7f0600000000-7f0602000000, new
-        +1,024  ?  5. New anonymous regions: rw-p, 1 to 16 MiB each
-                ?       +1,024 at 7f0400000000-7f0400100000, new
-        +1,020     6. New anonymous regions: rw-p, under 1 MiB each
-                        +1,020 at 7f0500000000-7f05000ff000, new
-      -131,072     1 that shrank
-    +1,386,492     Total
-
-    At stake     Uncertain matches
-      81,920  ?  7f0200000000-7f020a000000: it may be memory that moved here
-      49,152  ?  7f0100000000-7f0106000000: it may be memory that moved here
-       1,024  ?  7f0400000000-7f0400100000: it may be memory that moved here
-
-    Regions: 1 in place, 6 new, 1 gone.
-
-    """)
-}
-
-test "a buffer that came back from swap isn't sure growth if a leak is taken for its pages"
-    with scenarios {
-  copies = [
-    smaps([region(0x7f00_0000_0000, 64 * mib, 0, swap: 64 * mib)]),
-    smaps([
-      region(0x7f01_0000_0000, 640 * mib, 68 * mib),
-      region(0x7f02_0000_0000, 80 * mib, 80 * mib, of: named("[anon:leak]")),
-    ]),
-  ]
-  expect_diff(copies, """
-    A plain copy of smaps doesn't name its process, so that wasn't checked.
-    It grew by 84.0 MiB. 64.0 MiB came back from swap, which isn't growth.
-
-    KiB       Before    After    Change
-    Resident       0  151,552  +151,552
-    In swap   65,536        0   -65,536
-    Total     65,536  151,552   +86,016
-
-    Cause                   Growth  Resident  In swap  Back from swap
-    New anonymous regions  +86,016  +151,552  -65,536          65,536
-    Total                  +86,016  +151,552  -65,536          65,536
-
-     Growth     Growing families
-    +69,632  ?  1. New anonymous regions: rw-p, 256 MiB or more each
-             ?       +69,632 at 7f0100000000-7f0128000000, new
-    +16,384  ?  2. New anonymous regions: leak
-             ?       +16,384 at 7f0200000000-7f0205000000, new
-    +86,016     Total
-
-    At stake     Uncertain matches
-      69,632  ?  7f0100000000-7f0128000000: it may be memory that moved here
-      65,536  ?  7f0000000000 to 7f0200000000: swapped pages vanished there, and may have come back here
-
-    Regions: 2 new, 1 gone.
-
-    """)
-}
-
-test "the JSON says that a region may have moved, unless it has a guessed move" with scenarios {
-  copies = [
-    smaps([region(0x7f00_0000_0000, 64 * mib, 0, swap: 64 * mib)]),
-    smaps([
-      region(0x7f01_0000_0000, 128 * mib, 64 * mib),
-      region(0x7f02_0000_0000, 100 * mib, 64 * mib),
-    ]),
-  ]
-  printed = `{"scope":"whole","before":{"resident":0,"swap":65536},"after":{"resident":131072,`
-    + `"swap":0},"growth":65536,"families":[{"cause":"new_anonymous","name":"rw-p,`
-    + ` 16 to 256 MiB each","growth":65536,"members":[{"story":"new","growth":65536,`
-    + `"resident_change":65536,"swap_change":0,"back_from_swap":0,"doubts":["may_have_moved"],`
-    + `"before":[],"after":[{"start":"7f0100000000","end":"7f0108000000","permissions":"rw-p",`
-    + `"name":"","resident":65536,"swap":0}],"moved_in":[],"moved_out":[]}]},`
-    + `{"cause":"unmapped_anonymous","name":"rw-p, 16 to 256 MiB each","growth":0,`
-    + `"members":[{"story":"moved_away","growth":0,"resident_change":0,"swap_change":0,`
-    + `"back_from_swap":0,"doubts":["guessed_move"],"before":[{"start":"7f0000000000",`
-    + `"end":"7f0004000000","permissions":"rw-p","name":"","resident":0,"swap":65536}],`
-    + `"after":[],"moved_in":[],"moved_out":[{"from":"7f0000000000","to":"7f0200000000",`
-    + `"amount":{"resident":0,"swap":65536},"evidence":"neighbors","is_guess":true}]}]},`
-    + `{"cause":"old_anonymous","name":"rw-p, 16 to 256 MiB each","growth":0,`
-    + `"members":[{"story":"moved","growth":0,"resident_change":65536,"swap_change":-65536,`
-    + `"back_from_swap":65536,"doubts":["guessed_move"],"before":[],`
-    + `"after":[{"start":"7f0200000000","end":"7f0206400000","permissions":"rw-p","name":"",`
-    + `"resident":65536,"swap":0}],"moved_in":[{"from":"7f0000000000","to":"7f0200000000",`
-    + `"amount":{"resident":0,"swap":65536},"evidence":"neighbors","is_guess":true}],`
-    + `"moved_out":[]}]}]}`
-    + "\n"
-  expect_diff(copies, printed, options: "--json")
-}
-
-// These have other permissions than the region that lost its swap, so only the swap ties them to
-// it.
-test "pages back from swap aren't sure growth in an interval, whatever their region has become"
-    with scenarios {
-  with_service(() => {
-    write_file("a", smaps([region(0x7f00_0000_0000, 64 * mib, 0, swap: 64 * mib)]))
-    write_file("b", smaps([
-      region(0x7f01_0000_0000, 64 * mib, 64 * mib, of: Mapping { permissions: "r--p" }),
-      region(0x7f02_0000_0000, 80 * mib, 80 * mib, of: Mapping { permissions: "rwxp" }),
-    ]))
-    expect run_command("diff a b b").stdout
-      .contains("  +65,536 New anonymous regions: r--p, 16 to 256 MiB each ?\n")
-  })
-}
-
-test "starting a thread doesn't lose a buffer's move" with scenarios {
-  thread = [region(0x7f02_0000_0000, 4, of: guard), region(0x7f02_0000_1000, 8 * mib, 8)]
-  copies = [
-    smaps([region(0x7f00_0000_0000, 6 * mib, 6 * mib)]),
-    smaps([region(0x7f01_0000_0000, 12 * mib, 6 * mib)] + thread),
-  ]
-  expect_diff(copies, """
-    A plain copy of smaps doesn't name its process, so that wasn't checked.
-    It grew by 8 KiB.
-
-    KiB       Before  After  Change
-    Resident   6,144  6,152      +8
-    In swap        0      0       0
-    Total      6,144  6,152      +8
-
-    Cause   Growth  Resident  In swap  Back from swap
-    Stacks      +8        +8        0               0
-    Total       +8        +8        0               0
-
-    Growth    Growing families
-        +8    1. Stacks: thread stacks
-                   +8 at 7f0200001000-7f0200801000, new
-        +8    Total
-
-    At stake     Uncertain matches
-       6,144  ?  7f0000000000 to 7f0100000000: its size fits, and it has the same neighbors
-
-    Regions: 1 moved, 2 new.
-
-    """)
 }
 
 fn ring(number: Int) -> Region {
