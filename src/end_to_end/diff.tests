@@ -1,7 +1,8 @@
 // Comparing snapshots with `diff` and `since`, and refusing those that can't be compared.
-import server/scenarios { run_command, write_file }
-import ../main { refusal, save_series, set_regions, with_service }
-import ./inputs { heap, smaps, stat }
+import server/scenarios { CommandResult, run_command, write_file }
+import ../main { expect_diff, refusal, save_series, set_regions, with_service }
+import ../samples { mib }
+import ./inputs { heap, region, smaps, snapshot_file, stat }
 
 test "diff compares snapshots, and plain copies of smaps" with scenarios {
   with_service(() => {
@@ -64,6 +65,26 @@ test "a plain copy in a series doesn't hide that the snapshots around it are of 
   })
 }
 
+test "the intervals before a snapshot of another process are still printed" with scenarios {
+  size = 1024 * mib
+  files = [
+    snapshot_file(6, [heap(100 * mib, size: size)]),
+    smaps([heap(110 * mib, size: size)]),
+    snapshot_file(10, [heap(120 * mib, size: size)], start_ticks: 2),
+  ]
+
+  printed = """
+    Until                 Growth in KiB  Back from swap  Grew most
+    unknown                     +10,240               0  +10,240 Heap: main heap
+
+    """
+  with_service(() => {
+    for at, name in ["a.json", "b.smaps", "c.json"] { write_file(name, files[at]) }
+    expect run_command("diff a.json b.smaps c.json")
+      == CommandResult { ..refusal("the snapshots are of different processes"), stdout: printed }
+  })
+}
+
 test "a series says if it's out of order, or has a plain copy in the middle" with scenarios {
   with_service(() => {
     save_series()
@@ -71,6 +92,46 @@ test "a series says if it's out of order, or has a plain copy in the middle" wit
       .contains("\nCareful: the snapshots weren't given oldest first.\n")
     expect run_command("diff a plain_copy b").stdout.contains("so that wasn't checked.\n")
   })
+}
+
+test "a series that's out of order is compared as given, with a mark on a guess's interval"
+    with scenarios {
+  (size, buffer) = (1024 * mib, 10 * mib)
+  files = [
+    snapshot_file(6, [heap(100 * mib, size: size), region(0x7f00_0000_0000, buffer, buffer)]),
+    snapshot_file(14, [heap(150 * mib, size: size), region(0x7f01_0000_0000, buffer, buffer)]),
+    snapshot_file(10, [heap(120 * mib, size: size), region(0x7f01_0000_0000, buffer, buffer)]),
+  ]
+
+  expect_diff(files, """
+    Until                 Growth in KiB  Back from swap  Grew most
+    2027-01-06T14:00:00Z        +51,200               0  +51,200 Heap: main heap (? a move is a guess)
+    2027-01-06T10:00:00Z        -30,720               0
+
+    api (pid 5883), from 2027-01-06T06:00:00Z to 2027-01-06T10:00:00Z
+    Careful: the snapshots weren't given oldest first.
+    It grew by 20.0 MiB.
+
+    KiB        Before    After   Change
+    Resident  112,640  133,120  +20,480
+    In swap         0        0        0
+    Total     112,640  133,120  +20,480
+
+    Cause   Growth  Resident  In swap  Back from swap
+    Heap   +20,480   +20,480        0               0
+    Total  +20,480   +20,480        0               0
+
+     Growth    Growing families
+    +20,480    1. Heap: main heap
+                    +20,480 at 550000000000-550040000000, in place
+    +20,480    Total
+
+    At stake     Uncertain matches
+      10,240  ?  7f0000000000 to 7f0100000000: it has the same size, amount held and neighbors
+
+    Regions: 1 in place, 1 moved.
+
+    """)
 }
 
 type Saved = a | b | c | plain_copy

@@ -2,7 +2,7 @@
 import server/scenarios { run_command, write_file }
 import ../main { expect_diff, with_service }
 import ../samples { mib }
-import ./inputs { Mapping, guard, named, region, smaps }
+import ./inputs { Mapping, file, guard, index_db, named, region, smaps }
 
 test "a buffer that moved while its neighbor was freed isn't sure growth" with scenarios {
   copies = [
@@ -93,6 +93,51 @@ test "growth is marked if over a tenth of it, and 1 MiB or more, could have move
        1,024  ?  7f0400000000-7f0400100000: it may be memory that moved here
 
     Regions: 1 in place, 6 new, 1 gone.
+
+    """)
+}
+
+test "swap and resident memory that could have moved are added together" with scenarios {
+  morning = [
+    region(0x7f00_0000_0000, 600, swap: 600, of: Mapping { permissions: "r--p" }),
+    region(0x7f01_0000_0000, 600, 600),
+  ]
+
+  evening = [
+    region(0x7f02_0000_0000, 8 * mib, 8 * mib),
+    region(0x7f03_0000_0000, 64 * mib, 64 * mib, of: named("[anon:leak]")),
+    region(0x7f04_0000_0000, 8 * mib, 4 * mib, of: named("[anon:queue]")),
+  ]
+
+  expect_diff([smaps(morning), smaps(evening)], """
+    A plain copy of smaps doesn't name its process, so that wasn't checked.
+    It grew by 74.8 MiB. 600 KiB came back from swap, which isn't growth.
+
+    KiB       Before   After   Change
+    Resident     600  77,824  +77,224
+    In swap      600       0     -600
+    Total      1,200  77,824  +76,624
+
+    Cause                        Growth  Resident  In swap  Back from swap
+    New anonymous regions       +77,224   +77,824     -600             600
+    Unmapped anonymous regions     -600      -600        0               0
+    Total                       +76,624   +77,224     -600             600
+
+     Growth     Growing families
+    +64,936  ?  1. New anonymous regions: leak
+             ?       +64,936 at 7f0300000000-7f0304000000, new
+     +8,192  ?  2. New anonymous regions: rw-p, 1 to 16 MiB each
+             ?       +8,192 at 7f0200000000-7f0200800000, new
+     +4,096     3. New anonymous regions: queue
+                     +4,096 at 7f0400000000-7f0400800000, new
+       -600     1 that shrank
+    +76,624     Total
+
+    At stake     Uncertain matches
+       8,192  ?  7f0200000000-7f0200800000: it may be memory that moved here
+         600  ?  7f0000000000 to 7f0300000000: swapped pages vanished there, and may have come back here
+
+    Regions: 3 new, 2 gone.
 
     """)
 }
@@ -209,6 +254,114 @@ test "starting a thread doesn't lose a buffer's move" with scenarios {
        6,144  ?  7f0000000000 to 7f0100000000: its size fits, and it has the same neighbors
 
     Regions: 1 moved, 2 new.
+
+    """)
+}
+
+test "a file's move is a guess if it has another name, is in pieces or has a rival" with scenarios {
+  (twice, window) = (file(13, "/srv/twice.db"), file(14, "/srv/window.db"))
+  morning = [
+    region(0x7f00_0000_0000, 64 * mib, 20 * mib, of: index_db),
+    region(0x7f01_0000_0000, 16 * mib, 7 * mib, of: file(12, "/var/old.log")),
+    region(0x7f02_0000_0000, 32 * mib, 6 * mib, of: twice),
+    region(0x7f03_0000_0000, 12 * mib, 12 * mib, of: window),
+  ]
+
+  evening = [
+    region(0x7f03_0040_0000, 4 * mib, 4 * mib, of: Mapping { ..window, offset: 0x40_0000 }),
+    region(0x7f10_0000_0000, 128 * mib, 30 * mib, of: index_db),
+    region(0x7f11_0000_0000, 16 * mib, 11 * mib, of: file(12, "/srv/cache.bin")),
+    region(0x7f12_0000_0000, 32 * mib, mib, of: twice),
+    region(0x7f13_0000_0000, 64 * mib, 6 * mib, of: twice),
+    region(0x7f14_0000_0000, 12 * mib, 10 * mib, of: window),
+  ]
+
+  expect_diff([smaps(morning), smaps(evening)], """
+    A plain copy of smaps doesn't name its process, so that wasn't checked.
+    It grew by 17.0 MiB.
+
+    KiB       Before   After   Change
+    Resident  46,080  63,488  +17,408
+    In swap        0       0        0
+    Total     46,080  63,488  +17,408
+
+    Cause          Growth  Resident  In swap  Back from swap
+    Mapped files  +17,408   +17,408        0               0
+    Total         +17,408   +17,408        0               0
+
+     Growth     Growing families
+    +10,240     1. Mapped files: /srv/index.db
+                     +10,240 at 7f1000000000-7f1008000000, moved
+     +4,096  ?  2. Mapped files: /srv/cache.bin
+             ?       +4,096 at 7f1100000000-7f1101000000, moved
+     +2,048  ?  3. Mapped files: /srv/window.db
+             ?       +2,048 at 7f1400000000-7f1400c00000, moved
+     +1,024  ?  4. Mapped files: /srv/twice.db
+                     +1,024 at 7f1200000000-7f1202000000, new
+    +17,408     Total
+
+    At stake     Uncertain matches
+       8,192  ?  7f0300000000 to 7f1400000000: it starts at the same place in the same file, but is in pieces
+       7,168  ?  7f0100000000 to 7f1100000000: it has the same inode by another name, so it may be another file
+       6,144  ?  7f0200000000 to 7f1300000000: it's the same part of the same file, but others fit too
+
+    Regions: 1 trimmed, 4 moved, 1 new.
+
+    """)
+}
+
+test "an anonymous move says what it rests on, and isn't followed if two regions merely fit"
+    with scenarios {
+  library = region(0x7f08_0000_0000, mib, mib, of: file(9, "/lib/libc.so"))
+  morning = [
+    region(0x7f00_0000_0000, 40 * mib, 40 * mib, of: named("[anon:near]")),
+    region(0x7f01_0000_0000, 30 * mib, 30 * mib, of: named("[anon:far]")),
+    region(0x7f02_0000_0000, 20 * mib, 20 * mib, of: named("[anon:grown]")),
+    region(0x7f03_0000_0000, 10 * mib, 10 * mib, of: named("[anon:lost]")),
+    library,
+  ]
+
+  evening = [
+    region(0x7f04_0000_0000, 40 * mib, 40 * mib, of: named("[anon:near]")),
+    library,
+    region(0x7f09_0000_0000, 30 * mib, 30 * mib, of: named("[anon:far]")),
+    region(0x7f0a_0000_0000, 60 * mib, 25 * mib, of: named("[anon:grown]")),
+    region(0x7f0b_0000_0000, 20 * mib, 12 * mib, of: named("[anon:lost]")),
+    region(0x7f0c_0000_0000, 30 * mib, 11 * mib, of: named("[anon:lost]")),
+  ]
+
+  expect_diff([smaps(morning), smaps(evening)], """
+    A plain copy of smaps doesn't name its process, so that wasn't checked.
+    It grew by 18.0 MiB.
+
+    KiB        Before    After   Change
+    Resident  103,424  121,856  +18,432
+    In swap         0        0        0
+    Total     103,424  121,856  +18,432
+
+    Cause                        Growth  Resident  In swap  Back from swap
+    New anonymous regions       +23,552   +23,552        0               0
+    Existing anonymous regions   +5,120    +5,120        0               0
+    Unmapped anonymous regions  -10,240   -10,240        0               0
+    Total                       +18,432   +18,432        0               0
+
+     Growth     Growing families
+    +23,552  ?  1. New anonymous regions: lost
+             ?       +12,288 at 7f0b00000000-7f0b01400000, new
+             ?       +11,264 at 7f0c00000000-7f0c01e00000, new
+     +5,120  ?  2. Existing anonymous regions: grown
+             ?       +5,120 at 7f0a00000000-7f0a03c00000, moved
+    -10,240     1 that shrank
+    +18,432     Total
+
+    At stake     Uncertain matches
+      40,960  ?  7f0000000000 to 7f0400000000: it has the same size, amount held and neighbors
+      30,720  ?  7f0100000000 to 7f0900000000: it has the same size and amount held
+      20,480  ?  7f0200000000 to 7f0a00000000: it's the only region whose size fits
+      12,288  ?  7f0b00000000-7f0b01400000: it may be memory that moved here
+      11,264  ?  7f0c00000000-7f0c01e00000: it may be memory that moved here
+
+    Regions: 1 in place, 3 moved, 2 new, 1 gone.
 
     """)
 }

@@ -3,7 +3,7 @@ import server/scenarios
 import ../main { expect_diff }
 import ../regions { Region }
 import ../samples { mib }
-import ./inputs { file, heap, region, smaps }
+import ./inputs { Mapping, file, guard, heap, named, region, smaps }
 
 // Two regions of 1 GiB, which are one family.
 fn twins(first: Int, second: Int) -> List<Region> {
@@ -126,6 +126,50 @@ test "--top allows as many that grew in part as that grew, and sums the rest" wi
   )
 }
 
+test "what --top leaves out keeps its marks, in the ranking and among the uncertain matches"
+    with scenarios {
+  morning = [
+    region(0x7f00_0000_0000, 100 * mib, 100 * mib),
+    region(0x7f01_0000_0000, 16 * mib, 2 * mib),
+    region(0x7f02_0000_0000, 4 * mib, mib, of: named("[anon:pool]")),
+  ]
+
+  evening = [
+    region(0x7f00_0280_0000, 120 * mib, 120 * mib),
+    region(0x7f01_0000_0000, 16 * mib, 10 * mib, of: named("[anon:cache]")),
+    region(0x7f02_0000_0000, 4 * mib, 2 * mib, of: named("[anon:pool]")),
+  ]
+
+  printed = """
+    A plain copy of smaps doesn't name its process, so that wasn't checked.
+    It grew by 29.0 MiB.
+
+    KiB        Before    After   Change
+    Resident  105,472  135,168  +29,696
+    In swap         0        0        0
+    Total     105,472  135,168  +29,696
+
+    Cause                        Growth  Resident  In swap  Back from swap
+    New anonymous regions       +20,480   +20,480        0               0
+    Existing anonymous regions   +9,216    +9,216        0               0
+    Total                       +29,696   +29,696        0               0
+
+     Growth     Growing families
+    +20,480  ?  1. New anonymous regions: rw-p, 16 to 256 MiB each
+             ?       +20,480 at 7f0000000000-7f000a000000, rearranged
+     +9,216  ?  2 more that grew
+    +29,696     Total
+
+    At stake     Uncertain matches
+      20,480  ?  7f0000000000-7f000a000000: it shares neither end with the old region, so it may be another in its place
+       8,192  ?  1 more
+
+    Regions: 2 in place, 1 rearranged.
+
+    """
+  expect_diff([smaps(morning), smaps(evening)], printed, options: "--top 1")
+}
+
 test "a family that grew in part has its marks" with scenarios {
   copies = [
     smaps([
@@ -206,6 +250,59 @@ test "a leak over many shards is ranked above a small buffer" with scenarios {
     +22,528    Total
 
     Regions: 4 in place, 1 new.
+
+    """)
+}
+
+test "arenas, stacks and the kernel's pages are ranked under their own names" with scenarios {
+  arena = Mapping { is_unreserved: true }
+  reserve = Mapping { ..guard, is_unreserved: true }
+  vdso = Mapping { permissions: "r-xp", name: "[vdso]" }
+  morning = [
+    region(0x7f00_0000_0000, mib, mib, of: arena),
+    region(0x7f00_0010_0000, 63 * mib, of: reserve),
+    region(0x7f01_0000_0000, 4, of: guard),
+    region(0x7f01_0000_1000, 8 * mib, 8),
+    region(0x7f02_0000_0000, 8 * mib, 100, of: named("[stack]")),
+    region(0x7f03_0000_0000, 8, 4, of: vdso),
+  ]
+
+  evening = [
+    region(0x7f00_0000_0000, 21 * mib, 21 * mib, of: arena),
+    region(0x7f00_0150_0000, 43 * mib, of: reserve),
+    region(0x7f01_0000_0000, 4, of: guard),
+    region(0x7f01_0000_1000, 8 * mib, 2 * mib + 8),
+    region(0x7f02_0000_0000, 8 * mib, 400, of: named("[stack]")),
+    region(0x7f03_0000_0000, 8, 8, of: vdso),
+  ]
+
+  expect_diff([smaps(morning), smaps(evening)], """
+    A plain copy of smaps doesn't name its process, so that wasn't checked.
+    It grew by 22.3 MiB.
+
+    KiB       Before   After   Change
+    Resident   1,136  23,968  +22,832
+    In swap        0       0        0
+    Total      1,136  23,968  +22,832
+
+    Cause                Growth  Resident  In swap  Back from swap
+    Heap                +20,480   +20,480        0               0
+    Stacks               +2,348    +2,348        0               0
+    The kernel's pages       +4        +4        0               0
+    Total               +22,832   +22,832        0               0
+
+     Growth    Growing families
+    +20,480    1. Heap: malloc arenas
+                    +20,480 at 7f0000000000-7f0004000000, rearranged
+     +2,048    2. Stacks: thread stacks
+                    +2,048 at 7f0100001000-7f0100801000, in place
+       +300    3. Stacks: main stack
+                    +300 at 7f0200000000-7f0200800000, in place
+         +4    4. The kernel's pages: vdso and the like
+                    +4 at 7f0300000000-7f0300002000, in place
+    +22,832    Total
+
+    Regions: 4 in place, 1 rearranged.
 
     """)
 }

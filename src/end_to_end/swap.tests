@@ -3,7 +3,7 @@ import server/scenarios
 import ../main { expect_diff }
 import ../regions { Region }
 import ../samples { mib }
-import ./inputs { region, smaps }
+import ./inputs { index_db, named, region, smaps }
 
 fn cache(rss: Int, swap: Int, size: Int = 2048 * mib) -> Region {
   region(0x7f00_0000_0000, size, rss, swap)
@@ -199,4 +199,46 @@ test "in each interval of a series, swap vanishes only as far as its count and t
     Regions: 2 in place.
 
     """)
+}
+
+test "in JSON, vanished swap is a guess called stray_swap, and a file's move is certain"
+    with scenarios {
+  morning = [
+    region(0x7f00_0000_0000, 8 * mib, swap: 4 * mib),
+    region(0x7f01_0000_0000, 4 * mib, 2 * mib, of: index_db),
+  ]
+
+  evening = [
+    region(0x7f00_0000_0000, 8 * mib),
+    region(0x7f02_0000_0000, 64 * mib, 6 * mib, of: named("[anon:leak]")),
+    region(0x7f03_0000_0000, 4 * mib, 2 * mib, of: index_db),
+  ]
+
+  printed = `{"scope":"whole","before":{"resident":2048,"swap":4096},"after":{"resident":8192,`
+    + `"swap":0},"growth":2048,"families":[{"cause":"new_anonymous","name":"leak","growth":2048,`
+    + `"members":[{"story":"new","growth":2048,"resident_change":6144,"swap_change":-4096,`
+    + `"back_from_swap":4096,"doubts":["guessed_move"],"before":[],`
+    + `"after":[{"start":"7f0200000000","end":"7f0204000000","permissions":"rw-p",`
+    + `"name":"[anon:leak]","resident":6144,"swap":0}],"moved_in":[{"from":"7f0000000000",`
+    + `"to":"7f0200000000","amount":{"resident":0,"swap":4096},"evidence":"stray_swap",`
+    + `"is_guess":true}],"moved_out":[]}]},{"cause":"old_anonymous","name":"rw-p,`
+    + ` 1 to 16 MiB each","growth":0,"members":[{"story":"in_place","growth":0,`
+    + `"resident_change":0,"swap_change":0,"back_from_swap":0,"doubts":["guessed_move"],`
+    + `"before":[{"start":"7f0000000000","end":"7f0000800000","permissions":"rw-p","name":"",`
+    + `"resident":0,"swap":4096}],"after":[{"start":"7f0000000000","end":"7f0000800000",`
+    + `"permissions":"rw-p","name":"","resident":0,"swap":0}],"moved_in":[],`
+    + `"moved_out":[{"from":"7f0000000000","to":"7f0200000000","amount":{"resident":0,`
+    + `"swap":4096},"evidence":"stray_swap","is_guess":true}]}]},{"cause":"mapped_files",`
+    + `"name":"/srv/index.db","growth":0,"members":[{"story":"moved_away","growth":0,`
+    + `"resident_change":0,"swap_change":0,"back_from_swap":0,"doubts":[],`
+    + `"before":[{"start":"7f0100000000","end":"7f0100400000","permissions":"r--s",`
+    + `"name":"/srv/index.db","resident":2048,"swap":0}],"after":[],"moved_in":[],`
+    + `"moved_out":[{"from":"7f0100000000","to":"7f0300000000","amount":{"resident":2048,`
+    + `"swap":0},"evidence":"same_file","is_guess":false}]},{"story":"moved","growth":0,`
+    + `"resident_change":0,"swap_change":0,"back_from_swap":0,"doubts":[],"before":[],`
+    + `"after":[{"start":"7f0300000000","end":"7f0300400000","permissions":"r--s",`
+    + `"name":"/srv/index.db","resident":2048,"swap":0}],"moved_in":[{"from":"7f0100000000",`
+    + `"to":"7f0300000000","amount":{"resident":2048,"swap":0},"evidence":"same_file",`
+    + `"is_guess":false}],"moved_out":[]}]}]}`
+  expect_diff([smaps(morning), smaps(evening)], "{printed}\n", options: "--json")
 }
