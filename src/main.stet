@@ -4,10 +4,10 @@ import io
 import system
 import ./archives { Archive }
 import ./comparisons
-import ./kinds { Choice }
 import ./procfs
-import ./report { Top }
-import ./series { Series, Style }
+import ./report
+import ./report_options { ReportOptions }
+import ./series { Series }
 import ./snapshots { Pid, Snapshot }
 import ./watch
 
@@ -21,24 +21,20 @@ data Options { command: Command }
 
 type Command =
   | snap(pid: Pid, file: cli.File)  // save a snapshot of a running process in a new file
-  | diff(files: Files, Output)  // compare snapshots or plain copies of smaps, oldest first
-  | since(file: cli.File, Output)  // compare a snapshot with its process as it is now
-  | watch(pid: Pid, Watch)  // take snapshots until Ctrl-C or the process's end, and compare them
+  | diff(files: Files, ReportOptions)  // compare snapshots or plain copies of smaps, oldest first
+  | since(file: cli.File, ReportOptions)  // compare a snapshot with its process as it is now
+  // take snapshots until Ctrl-C or the process's end, and compare them
+  | watch(pid: Pid, Timing, ReportOptions, Saving)
 
 type Files = List<cli.File> where it.size >= 2, "needs at least two snapshots"
 
-data Output {
-  top: Top = 10,       // list this many families and uncertain matches
-  json: Bool,          // print everything, as JSON
-  only: List<Choice>,  // count just these of own, shared, files and lazy, with commas between them
+// `watch` has its options in three records, in the order of its help.
+data Timing {
+  every: Interval = 10s,  // wait this long between snapshots
+  count: Count?,          // stop after this many intervals
 }
 
-data Watch {
-  every: Interval = 10s,  // wait this long between snapshots
-  count: Count?,  // stop after this many intervals
-  top: Top = 10,  // list this many families and uncertain matches
-  json: Bool,  // print everything, as JSON
-  only: List<Choice>,  // count just these of own, shared, files and lazy, with commas between them
+data Saving {
   save: cli.File?,  // keep each snapshot in this folder
 }
 
@@ -46,11 +42,7 @@ type Count = Int where it >= 1
 type Interval = Duration where it > 0s, "must be more than 0"
 
 Options is cli.Cli { command as "COMMAND" }
-Output is cli.Cli { top as "-n --top N", only as "--only KINDS" }
-
-Watch is cli.Cli {
-  top as "-n --top N", only as "--only KINDS", save as "--save DIR"
-}
+Saving is cli.Cli { save as "--save DIR" }
 
 data BadFile { path: Text, reason: Text }
 
@@ -60,27 +52,18 @@ fn load(file: Path) -> Snapshot {
   }
 }
 
-fn style_of(top: Top, json: Bool) -> Style {
-  if json { :json } else { :text(top) }
-}
-
-// Order doesn't matter, so each use of --only adds to the others.
-fn chosen(given: [Choice]) -> Choice? {
-  if given.is_empty() { none } else { Choice(given.flat_map(choice => copy choice.listed)) }
-}
-
-fn diff(files: Files, style: Style, only: Choice?) {
+fn diff(files: Files, options: ReportOptions) {
   first = files[0]
-  var shown = Series(load(first.path()), first.text(), style, only, shows_intervals: files.size > 2)
+  var shown = Series(load(first.path()), first.text(), options, shows_intervals: files.size > 2)
   for file in files[1..] { shown.add(load(file.path()), file.text()) }
   shown.finish()
 }
 
-fn since(file: Path, style: Style, only: Choice?) {
+fn since(file: Path, options: ReportOptions) {
   earlier = load(file)
   pid = earlier.origin?.identity.pid
     else fail BadFile { path: "{file}", reason: "is a plain copy of smaps, which has no pid" }
-  var shown = Series(earlier, "{file}", style, only, shows_intervals: false)
+  var shown = Series(earlier, "{file}", options, shows_intervals: false)
   shown.add(procfs.take_snapshot(pid), "process {pid}")
   shown.finish()
 }
@@ -97,12 +80,11 @@ fn snap(pid: Pid, file: Path) {
 fn run(command: Command) {
   match command {
     :snap(pid, file) => snap(pid, file.path())
-    :diff(files, output) => diff(files, style_of(output.top, output.json), chosen(output.only))
-    :since(file, output) =>
-      since(file.path(), style_of(output.top, output.json), chosen(output.only))
-    :watch(pid, how) => {
-      archive = if how.save is some(folder) { Archive.open(folder.path()) } else { none }
-      watch.watch(pid, how.every, how.count, style_of(how.top, how.json), chosen(how.only), archive)
+    :diff(files, options) => diff(files, options)
+    :since(file, options) => since(file.path(), options)
+    :watch(pid, timing, options, saving) => {
+      archive = if saving.save is some(folder) { Archive.open(folder.path()) } else { none }
+      watch.watch(pid, timing.every, timing.count, options, archive)
     }
   }
 }

@@ -3,10 +3,9 @@ import io
 import ./comparisons { Comparison }
 import ./export
 import ./kinds { Choice }
-import ./report { Caveats, Top }
+import ./report { Caveats }
+import ./report_options { ReportOptions, Style }
 import ./snapshots { Origin, Snapshot }
-
-pub type Style = text(top: Top) | json
 
 // `source` says where the snapshot came from.
 pub data NoKinds { source: Text }
@@ -44,14 +43,14 @@ fn refuse_unknown_kinds(snapshot: Snapshot, source: Str, only: Choice?) {
 pub fn Series.new(
   take first: Snapshot,
   source: Str,
-  style: Style,
-  only: Choice?,
+  options: ReportOptions,
   shows_intervals: Bool,
 ) -> Series {
+  only = options.chosen_kinds()
   refuse_unknown_kinds(first, source, only)
   caveats = Caveats { has_plain_copy: first.origin is none }
   Series {
-    style,
+    style: options.style(),
     only,
     shows_intervals,
     owner: first.origin,

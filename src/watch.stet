@@ -2,9 +2,9 @@
 import sockets
 import tasks
 import ./archives { Archive }
-import ./kinds { Choice }
 import ./procfs
-import ./series { Series, Style }
+import ./report_options { ReportOptions }
+import ./series { Series }
 import ./snapshots { Pid, Snapshot }
 
 // Runs for `intervals`, or else until a signal comes, which ends the interval that it's in.
@@ -12,14 +12,13 @@ pub fn watch(
   pid: Pid,
   every: Duration,
   intervals: Int?,
-  style: Style,
-  only: Choice?,
+  options: ReportOptions,
   take archive: Archive?,
 ) {
   source = "process {pid}"
   sockets.receive_signals([:int, :term], signals => {
     if archive is some(kept) { kept.wait_for_new_name() }
-    var shown = Series(procfs.take_snapshot(pid), source, style, only, shows_intervals: true)
+    var shown = Series(procfs.take_snapshot(pid), source, options, shows_intervals: true)
     if edit archive is some(kept) { kept.save(shown.first) }
     var done = 0
     loop {
