@@ -1,4 +1,5 @@
 // Works out what happened to the memory of each lineage.
+import json { Json }
 import ./lineages { Extent, Lineage }
 import ./regions { Region, Usage, total_resident, total_swap }
 import ./roles { Role }
@@ -12,8 +13,11 @@ pub table Evidence | description: Str {
   twin             | "it has the same size and amount held"
   neighbors        | "its size fits, and it has the same neighbors"
   only_fit         | "it's the only region whose size fits"
-  stray_swap       | "swapped pages vanished there, and may have come back here"
+  vanished_swap    | "swapped pages vanished there, and may have come back here"
 }
+
+// Readers of `--json` rely on the older word.
+pub Evidence is Json { vanished_swap as "stray_swap" }
 
 pub data Move { from: u64, to: u64, amount: Usage, evidence: Evidence, has_rivals: Bool }
 
@@ -21,7 +25,7 @@ pub data Move { from: u64, to: u64, amount: Usage, evidence: Evidence, has_rival
 pub fn Move.is_guess(self) -> Bool { @has_rivals or @evidence is not :same_file }
 
 // Whether a region was traced from one end to the other, and not just an amount of swap.
-pub fn Move.is_followed(self) -> Bool { @evidence is not :stray_swap }
+pub fn Move.is_followed(self) -> Bool { @evidence is not :vanished_swap }
 
 pub type Change {
   pub readonly lineage: Lineage,
@@ -198,7 +202,7 @@ pub fn Change.out_to_swap(self) -> Int { max(min(-@resident_change(), @swap_chan
 
 // Swapped pages have vanished as far as the swap count and the total both fell. What has moved out
 // is in neither figure, so it doesn't count again.
-pub fn Change.stray_swap(self) -> Int {
+pub fn Change.vanished_swap(self) -> Int {
   claim (result > 0) == @has_vanished_swap()
 
   max(min(-@growth(), -@swap_change()), 0)
@@ -214,7 +218,7 @@ pub fn Change.unaccounted_swap(self) -> Int {
   claim result == @exact_unaccounted_swap()
   claim 0 <= result <= max(-@lineage.difference(), 0)
 
-  @stray_swap() + @moved_out.sum(move => if move.is_guess() { move.amount.swap } else { 0 })
+  @vanished_swap() + @moved_out.sum(move => if move.is_guess() { move.amount.swap } else { 0 })
 }
 
 pub spec fn Change.has_vanished_swap(self) -> Bool { @swap_fall() > 0 and @exact_growth() < 0 }
@@ -271,8 +275,8 @@ pub fn transfer(
 }
 
 fn movable(source: Change, target: Change, evidence: Evidence) -> Usage {
-  if evidence is :stray_swap {
-    return Usage { swap: max(min(source.stray_swap(), target.growth()), 0) }
+  if evidence is :vanished_swap {
+    return Usage { swap: max(min(source.vanished_swap(), target.growth()), 0) }
   }
 
   // Either lineage may also have changed at addresses that it kept, which is no part of a move.

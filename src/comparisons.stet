@@ -7,7 +7,7 @@ import ./matching
 import ./possible_moves
 import ./regions { Region, Usage, total_held, total_resident, total_swap }
 import ./snapshots { Origin, Snapshot }
-import ./stray_swap
+import ./vanished_swap
 import ./verdicts
 
 pub type Comparison {
@@ -24,7 +24,7 @@ pub type Comparison {
   claim changes.total_swap_change(@changes()) == @after.swap - @before.swap
 
   // Swapped pages that vanished aren't shown as growth anywhere that they could have gone.
-  claim stray_swap.is_all_traced(@changes())
+  claim vanished_swap.is_all_traced(@changes())
 
   // Growth is judged against all the memory that could have moved there.
   claim possible_moves.is_all_allowed_for(@changes())

@@ -4,7 +4,7 @@ import ./lineages
 import ./moves
 import ./possible_moves
 import ./regions { Region }
-import ./stray_swap
+import ./vanished_swap
 
 // Accounts for every region of both snapshots.
 pub fn between(before: [Region], after: [Region]) -> List<Change> {
@@ -16,7 +16,7 @@ pub fn between(before: [Region], after: [Region]) -> List<Change> {
     every i in 0..j { lineages.are_apart(result[i].lineage, result[j].lineage) }
   }
 
-  claim stray_swap.is_all_traced(result)
+  claim vanished_swap.is_all_traced(result)
   claim possible_moves.is_all_allowed_for(result)
 
   // Moves only share out the fall in the swap counts, and never add to it. So no more than that is
@@ -25,7 +25,7 @@ pub fn between(before: [Region], after: [Region]) -> List<Change> {
 
   var found = before_any_move(before, after)
   moves.follow(edit found)
-  stray_swap.trace(edit found)
+  vanished_swap.trace(edit found)
   possible_moves.measure(edit found)
   found
 }

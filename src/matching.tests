@@ -107,7 +107,7 @@ test "swap that was followed to another region doesn't vanish again" {
 
   [source, _, leak] = between([mapped], after) else panic("expected three lineages")
   expect source.moved_out.map(move => (move.evidence, move.amount.swap))
-    == [(:same_file, 60), (:stray_swap, 20)]
+    == [(:same_file, 60), (:vanished_swap, 20)]
   expect (source.growth(), leak.growth()) == (-160, 380)
 }
 
@@ -131,7 +131,7 @@ test "swap that vanishes is set against growth in other anonymous memory, but no
   [heap, gone, new] = between(before, after) else panic("expected three lineages")
   expect (heap.growth(), gone.growth(), new.growth()) == (60, 0, 4940)
   expect new.back_from_swap() == 60
-  expect new.moved_in.map(move => (move.evidence, move.is_guess())) == [(:stray_swap, true)]
+  expect new.moved_in.map(move => (move.evidence, move.is_guess())) == [(:vanished_swap, true)]
 }
 
 test "vanished swap is first taken from a region that left, and given to one that came" {

@@ -4,7 +4,7 @@
 // the same memory is counted for every region that it could have gone to. This changes no figure.
 import ./changes { Change }
 import ./regions { Backing }
-import ./stray_swap
+import ./vanished_swap
 
 // What anonymous memory keeps when it moves.
 data Sort { backing: Backing, permissions: Text, label: Text }
@@ -18,7 +18,9 @@ pub spec fn is_all_allowed_for(found: [Change]) -> Bool {
 }
 
 spec fn allows_for(kib: Int, target: Change, found: [Change]) -> Bool {
-  (if stray_swap.is_suspect(target) { kib >= swap_from(found, target.lineage.placement.backing) })
+  (if vanished_swap.can_swap_move(target) {
+    kib >= swap_from(found, target.lineage.placement.backing)
+  })
     and if moves_anonymously(target) {
       kib >= min(left_by(found, sort_of(target)), target.gained?.size else 0)
     }
@@ -26,7 +28,7 @@ spec fn allows_for(kib: Int, target: Change, found: [Change]) -> Bool {
 
 spec fn swap_from(found: [Change], backing: Backing) -> Int {
   found.sum(source => {
-    could_move = stray_swap.is_suspect(source) and source.lineage.placement.backing == backing
+    could_move = vanished_swap.can_swap_move(source) and source.lineage.placement.backing == backing
     if could_move { source.exact_unaccounted_swap() } else { 0 }
   })
 }
@@ -84,7 +86,7 @@ fn departures_in(found: [Change]) -> Departures {
   for done, change in found {
     invariant departures.covers(found[..done])
 
-    if change.loss() == 0 or not stray_swap.is_suspect(change) { continue }
+    if change.loss() == 0 or not vanished_swap.can_swap_move(change) { continue }
 
     swap = change.unaccounted_swap()
     departures.swap.get_or_insert(change.lineage.placement.backing, 0) += swap
@@ -100,7 +102,7 @@ fn departures_in(found: [Change]) -> Departures {
 }
 
 fn Departures.could_reach(self, change: Change) -> Int {
-  if not stray_swap.is_suspect(change) { return 0 }
+  if not vanished_swap.can_swap_move(change) { return 0 }
   swap = @swap.get(change.lineage.placement.backing) else 0
   if not moves_anonymously(change) { return swap }
   swap + min(@anonymous.get(sort_of(change)) else 0, change.gained?.size else 0)

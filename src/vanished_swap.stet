@@ -9,25 +9,26 @@ import ./regions { Backing }
 pub spec fn is_all_traced(found: [Change]) -> Bool {
   every source in found {
     every target in found {
-      not (could_move_between(source, target) and is_unsettled(source, target))
+      not (could_move_between(source, target) and is_left_to_trace(source, target))
     }
   }
 }
 
 spec fn could_move_between(source: Change, target: Change) -> Bool {
-  is_suspect(source)
-    and is_suspect(target)
+  can_swap_move(source)
+    and can_swap_move(target)
     and source.lineage.placement.backing == target.lineage.placement.backing
 }
 
-spec fn is_unsettled(source: Change, target: Change) -> Bool {
+// Whether one still has vanished swap, and the other has growth that it could explain.
+spec fn is_left_to_trace(source: Change, target: Change) -> Bool {
   source.has_vanished_swap() and target.exact_growth() > 0
 }
 
-spec fn is_settled(found: [Change], group: [Size]) -> Bool {
+spec fn is_traced_within(found: [Change], group: [Size]) -> Bool {
   every from in group {
     every to in group {
-      from < found.size and to < found.size and not is_unsettled(found[from], found[to])
+      from < found.size and to < found.size and not is_left_to_trace(found[from], found[to])
     }
   }
 }
@@ -36,23 +37,23 @@ pub fn trace(edit found: List<Change>) {
   claim changes.only_moves_memory(old found, found)
   claim is_all_traced(found)
 
-  groups = suspects_by_backing(found)
+  groups = group_by_backing(found)
   for _, group in groups {
     invariant changes.only_moves_memory(old found, found)
-    invariant every backing, done in groups { _rest.has(backing) or is_settled(found, done) }
+    invariant every backing, done in groups { _rest.has(backing) or is_traced_within(found, done) }
 
-    settle(edit found, group)
+    set_against_growth(edit found, group)
   }
 }
 
-// Pages can't move from one file to another.
-fn suspects_by_backing(found: [Change]) -> Map<Backing, List<Size>> {
+// Groups the changes that swap can move between. Pages can't move from one file to another.
+fn group_by_backing(found: [Change]) -> Map<Backing, List<Size>> {
   claim every _, group in result {
     every at in group { at < found.size }
   }
 
   claim every at, change in found {
-    if is_suspect(change) {
+    if can_swap_move(change) {
       result.get(change.lineage.placement.backing) is some(group) and group.has(at)
     }
   }
@@ -60,12 +61,12 @@ fn suspects_by_backing(found: [Change]) -> Map<Backing, List<Size>> {
   var groups = Map<Backing, List<Size>>()
   for at, change in found {
     invariant every done in 0..at {
-      if is_suspect(found[done]) {
+      if can_swap_move(found[done]) {
         groups.get(found[done].lineage.placement.backing) is some(group) and group.has(done)
       }
     }
 
-    if is_suspect(change) {
+    if can_swap_move(change) {
       groups.get_or_insert(change.lineage.placement.backing, []).push(at)
     }
   }
@@ -74,15 +75,15 @@ fn suspects_by_backing(found: [Change]) -> Map<Backing, List<Size>> {
 }
 
 // Sets a group's vanished swap against its growth, until one of them runs out.
-fn settle(edit found: List<Change>, group: [Size]) {
+fn set_against_growth(edit found: List<Change>, group: [Size]) {
   proved require every at in group { at < found.size }
 
   claim changes.only_moves_memory(old found, found)
-  claim is_settled(found, group)
+  claim is_traced_within(found, group)
 
   // A move can land on old addresses, but it's likelier where address space came or went.
   sources =
-    group.filter(at => found[at].stray_swap() > 0).sorted_by(at => found[at].vacated is none)
+    group.filter(at => found[at].vanished_swap() > 0).sorted_by(at => found[at].vacated is none)
   var targets = group
     .filter(at => found[at].growth() > 0)
     .sorted_by(at => (found[at].gained is not none, found[at].growth()))
@@ -94,14 +95,14 @@ fn settle(edit found: List<Change>, group: [Size]) {
       not found[at].has_vanished_swap() or targets.is_empty() or sources[done..].has(at)
     }
 
-    while found[source].stray_swap() > 0 and targets.last() is some(target) {
+    while found[source].vanished_swap() > 0 and targets.last() is some(target) {
       invariant changes.only_moves_memory(old found, found)
       invariant every at in group { found[at].exact_growth() <= 0 or targets.has(at) }
       invariant every at in group {
         not found[at].has_vanished_swap() or targets.is_empty() or sources[done..].has(at)
       }
 
-      changes.transfer(edit found, source, target, :stray_swap, has_rivals: true)
+      changes.transfer(edit found, source, target, :vanished_swap, has_rivals: true)
       if found[target].growth() == 0 { _ = targets.pop() }
     }
   }
@@ -109,7 +110,7 @@ fn settle(edit found: List<Change>, group: [Size]) {
 
 // Whether swapped pages could have left or joined it. An arena is only known by its shape, so a
 // part that came or went may be a region that moved.
-pub fn is_suspect(change: Change) -> Bool {
+pub fn can_swap_move(change: Change) -> Bool {
   claim result
     or change.role is :heap | :main_stack | :kernel
     or (change.role is :arena and change.gained is none and change.vacated is none)
