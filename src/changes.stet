@@ -1,7 +1,7 @@
 // Works out what happened to the memory of each lineage.
 import json { Json }
 import ./lineages { Extent, Lineage }
-import ./regions { Region, Usage, total_resident, total_swap }
+import ./regions { Backing, Region, Usage, total_resident, total_swap }
 import ./roles { Role }
 
 // Why memory is thought to have moved.
@@ -229,6 +229,20 @@ pub fn Change.is_known_by_file(self) -> Bool {
 }
 
 pub fn Change.can_move(self) -> Bool { @has_mixed_roles or not @role.is_pinned() }
+
+// Whether it can move, and would have no file to be known by where it arrived.
+pub fn Change.moves_anonymously(self) -> Bool {
+  claim result or @is_known_by_file() or @role is :heap | :arena | :main_stack | :kernel
+
+  @can_move() and not @is_known_by_file()
+}
+
+// What anonymous memory keeps when it moves.
+pub data Traits { backing: Backing, permissions: Text, label: Text }
+
+pub fn Change.traits(self) -> Traits {
+  Traits { backing: @lineage.placement.backing, permissions: @main.permissions, label: @main.name }
+}
 
 pub fn Change.has_moved(self) -> Bool { not (@moved_in.is_empty() and @moved_out.is_empty()) }
 

@@ -1,7 +1,8 @@
 // Follows every region from one snapshot to the next.
+import ./anonymous_moves
 import ./changes { Change }
+import ./file_moves
 import ./lineages
-import ./moves
 import ./possible_moves
 import ./regions { Region }
 import ./vanished_swap
@@ -24,7 +25,8 @@ pub fn between(before: [Region], after: [Region]) -> List<Change> {
   claim changes.total_swap_fall(result) <= result.sum(change => change.lineage.swap_fall())
 
   var found = before_any_move(before, after)
-  moves.follow(edit found)
+  file_moves.follow(edit found)
+  anonymous_moves.follow(edit found)
   vanished_swap.trace(edit found)
   possible_moves.measure(edit found)
   found

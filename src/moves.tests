@@ -1,4 +1,4 @@
-import ./changes { Move }
+import ./changes { Evidence, Move }
 import ./matching
 import ./regions { Region }
 import ./samples { anonymous, arena, dev_zero, file, guard, named, page_kib }

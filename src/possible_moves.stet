@@ -2,12 +2,9 @@
 //
 // The counts often can't show where memory went, and a guess may have put it in the wrong place. So
 // the same memory is counted for every region that it could have gone to. This changes no figure.
-import ./changes { Change }
+import ./changes { Change, Traits }
 import ./regions { Backing }
 import ./vanished_swap
-
-// What anonymous memory keeps when it moves.
-data Sort { backing: Backing, permissions: Text, label: Text }
 
 // Whether each change that grew allows for all the memory, of either sort, that could have moved to
 // it.
@@ -21,8 +18,8 @@ spec fn allows_for(kib: Int, target: Change, found: [Change]) -> Bool {
   (if vanished_swap.can_swap_move(target) {
     kib >= swap_from(found, target.lineage.placement.backing)
   })
-    and if moves_anonymously(target) {
-      kib >= min(left_by(found, sort_of(target)), target.gained?.size else 0)
+    and if target.moves_anonymously() {
+      kib >= min(left_by(found, target.traits()), target.gained?.size else 0)
     }
 }
 
@@ -33,9 +30,9 @@ spec fn swap_from(found: [Change], backing: Backing) -> Int {
   })
 }
 
-spec fn left_by(found: [Change], sort: Sort) -> Int {
+spec fn left_by(found: [Change], traits: Traits) -> Int {
   found.sum(source => {
-    is_alike = moves_anonymously(source) and sort_of(source) == sort
+    is_alike = source.moves_anonymously() and source.traits() == traits
     if is_alike {
       min(max(-source.lineage.difference(), 0), source.vacated?.size else 0)
     } else {
@@ -68,14 +65,14 @@ pub fn measure(edit found: List<Change>) {
 }
 
 // The memory that may have moved. Swap that's of both sorts is only in the first.
-data Departures { swap: Map<Backing, Int> = Map(), anonymous: Map<Sort, Int> = Map() }
+data Departures { swap: Map<Backing, Int> = Map(), anonymous: Map<Traits, Int> = Map() }
 
 spec fn Departures.covers(self, found: [Change]) -> Bool {
   (every backing: Backing { (@swap.get(backing) else 0) == swap_from(found, backing) })
     and (every backing: Backing { swap_from(found, backing) >= 0 })
-    and (every sort: Sort { (@anonymous.get(sort) else 0) >= 0 })
-    and every sort: Sort {
-      (@anonymous.get(sort) else 0) + swap_from(found, sort.backing) >= left_by(found, sort)
+    and (every traits: Traits { (@anonymous.get(traits) else 0) >= 0 })
+    and every traits: Traits {
+      (@anonymous.get(traits) else 0) + swap_from(found, traits.backing) >= left_by(found, traits)
     }
 }
 
@@ -90,8 +87,8 @@ fn departures_in(found: [Change]) -> Departures {
 
     swap = change.unaccounted_swap()
     departures.swap.get_or_insert(change.lineage.placement.backing, 0) += swap
-    if moves_anonymously(change) {
-      departures.anonymous.get_or_insert(sort_of(change), 0) += min(
+    if change.moves_anonymously() {
+      departures.anonymous.get_or_insert(change.traits(), 0) += min(
         change.loss() - swap,
         change.vacated?.size else 0,
       )
@@ -104,22 +101,8 @@ fn departures_in(found: [Change]) -> Departures {
 fn Departures.could_reach(self, change: Change) -> Int {
   if not vanished_swap.can_swap_move(change) { return 0 }
   swap = @swap.get(change.lineage.placement.backing) else 0
-  if not moves_anonymously(change) { return swap }
-  swap + min(@anonymous.get(sort_of(change)) else 0, change.gained?.size else 0)
-}
-
-fn moves_anonymously(change: Change) -> Bool {
-  claim result or change.is_known_by_file() or change.role is :heap | :arena | :main_stack | :kernel
-
-  change.can_move() and not change.is_known_by_file()
-}
-
-fn sort_of(change: Change) -> Sort {
-  Sort {
-    backing: change.lineage.placement.backing,
-    permissions: change.main.permissions,
-    label: change.main.name,
-  }
+  if not change.moves_anonymously() { return swap }
+  swap + min(@anonymous.get(change.traits()) else 0, change.gained?.size else 0)
 }
 
 proof fn covered_departures_are_allowed_for(
