@@ -228,7 +228,19 @@ pub fn Change.is_known_by_file(self) -> Bool {
   @lineage.placement.backing is not :anonymous and not @role.shares_its_inode()
 }
 
+// Whether its regions can move, with their pages.
 pub fn Change.can_move(self) -> Bool { @has_mixed_roles or not @role.is_pinned() }
+
+// Whether swapped pages could have left or joined it. An arena is only known by its shape, so a
+// part that came or went may be a region that moved.
+pub fn Change.can_swap_move(self) -> Bool {
+  claim result
+    or @role is :heap | :main_stack | :kernel
+    or (@role is :arena and @gained is none and @vacated is none)
+
+  came_or_went = @gained is not none or @vacated is not none
+  @can_move() or (@role is :arena and came_or_went)
+}
 
 // Whether it can move, and would have no file to be known by where it arrived.
 pub fn Change.moves_anonymously(self) -> Bool {

@@ -4,7 +4,6 @@
 // the same memory is counted for every region that it could have gone to. This changes no figure.
 import ./changes { Change, Traits }
 import ./regions { Backing }
-import ./vanished_swap
 
 // Whether each change that grew allows for all the memory, of either sort, that could have moved to
 // it.
@@ -15,9 +14,7 @@ pub spec fn is_all_allowed_for(found: [Change]) -> Bool {
 }
 
 spec fn allows_for(kib: Int, target: Change, found: [Change]) -> Bool {
-  (if vanished_swap.can_swap_move(target) {
-    kib >= swap_from(found, target.lineage.placement.backing)
-  })
+  (if target.can_swap_move() { kib >= swap_from(found, target.lineage.placement.backing) })
     and if target.moves_anonymously() {
       kib >= min(left_by(found, target.traits()), target.gained?.size else 0)
     }
@@ -25,7 +22,7 @@ spec fn allows_for(kib: Int, target: Change, found: [Change]) -> Bool {
 
 spec fn swap_from(found: [Change], backing: Backing) -> Int {
   found.sum(source => {
-    could_move = vanished_swap.can_swap_move(source) and source.lineage.placement.backing == backing
+    could_move = source.can_swap_move() and source.lineage.placement.backing == backing
     if could_move { source.exact_unaccounted_swap() } else { 0 }
   })
 }
@@ -83,10 +80,13 @@ fn departures_in(found: [Change]) -> Departures {
   for done, change in found {
     invariant departures.covers(found[..done])
 
-    if change.loss() == 0 or not vanished_swap.can_swap_move(change) { continue }
+    if change.loss() == 0 { continue }
 
     swap = change.unaccounted_swap()
-    departures.swap.get_or_insert(change.lineage.placement.backing, 0) += swap
+    if change.can_swap_move() {
+      departures.swap.get_or_insert(change.lineage.placement.backing, 0) += swap
+    }
+
     if change.moves_anonymously() {
       departures.anonymous.get_or_insert(change.traits(), 0) += min(
         change.loss() - swap,
@@ -98,11 +98,18 @@ fn departures_in(found: [Change]) -> Departures {
   departures
 }
 
-fn Departures.could_reach(self, change: Change) -> Int {
-  if not vanished_swap.can_swap_move(change) { return 0 }
-  swap = @swap.get(change.lineage.placement.backing) else 0
-  if not change.moves_anonymously() { return swap }
-  swap + min(@anonymous.get(change.traits()) else 0, change.gained?.size else 0)
+fn Departures.could_reach(self, target: Change) -> Int {
+  @swap_that_could_reach(target) + @anonymous_that_could_reach(target)
+}
+
+fn Departures.swap_that_could_reach(self, target: Change) -> Int {
+  if not target.can_swap_move() { return 0 }
+  @swap.get(target.lineage.placement.backing) else 0
+}
+
+fn Departures.anonymous_that_could_reach(self, target: Change) -> Int {
+  if not target.moves_anonymously() { return 0 }
+  min(@anonymous.get(target.traits()) else 0, target.gained?.size else 0)
 }
 
 proof fn covered_departures_are_allowed_for(

@@ -15,8 +15,8 @@ pub spec fn is_all_traced(found: [Change]) -> Bool {
 }
 
 spec fn could_move_between(source: Change, target: Change) -> Bool {
-  can_swap_move(source)
-    and can_swap_move(target)
+  source.can_swap_move()
+    and target.can_swap_move()
     and source.lineage.placement.backing == target.lineage.placement.backing
 }
 
@@ -53,7 +53,7 @@ fn group_by_backing(found: [Change]) -> Map<Backing, List<Size>> {
   }
 
   claim every at, change in found {
-    if can_swap_move(change) {
+    if change.can_swap_move() {
       result.get(change.lineage.placement.backing) is some(group) and group.has(at)
     }
   }
@@ -61,12 +61,12 @@ fn group_by_backing(found: [Change]) -> Map<Backing, List<Size>> {
   var groups = Map<Backing, List<Size>>()
   for at, change in found {
     invariant every done in 0..at {
-      if can_swap_move(found[done]) {
+      if found[done].can_swap_move() {
         groups.get(found[done].lineage.placement.backing) is some(group) and group.has(done)
       }
     }
 
-    if can_swap_move(change) {
+    if change.can_swap_move() {
       groups.get_or_insert(change.lineage.placement.backing, []).push(at)
     }
   }
@@ -106,15 +106,4 @@ fn set_against_growth(edit found: List<Change>, group: [Size]) {
       if found[target].growth() == 0 { _ = targets.pop() }
     }
   }
-}
-
-// Whether swapped pages could have left or joined it. An arena is only known by its shape, so a
-// part that came or went may be a region that moved.
-pub fn can_swap_move(change: Change) -> Bool {
-  claim result
-    or change.role is :heap | :main_stack | :kernel
-    or (change.role is :arena and change.gained is none and change.vacated is none)
-
-  came_or_went = change.gained is not none or change.vacated is not none
-  change.can_move() or (change.role is :arena and came_or_went)
 }
