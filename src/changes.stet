@@ -1,6 +1,12 @@
 // Works out what happened to the memory of each lineage.
+//
+// `matching.between` makes each change in three stages:
+// 1. `Change.new` has just the lineage's own figures.
+// 2. `transfer` is called for each move that's found, and adjusts both of its ends.
+// 3. Once there are no more moves, `possible_moves.measure` calls `Change.allow_for`.
 import json { Json }
 import ./lineages { Extent, Lineage }
+import ./possible_moves { Departures }
 import ./regions { Backing, Region, Usage, total_resident, total_swap }
 import ./roles { Role }
 
@@ -39,8 +45,9 @@ pub type Change {
   pub readonly now: Usage,
   pub readonly moved_in: List<Move> = [],
   pub readonly moved_out: List<Move> = [],
-  // If it grew, the most memory that could have moved to it, wherever that's thought to have gone.
-  pub readonly possible_arrivals: Int = 0,
+  // The most memory that could have moved to it, wherever that's thought to have gone, or 0 if it
+  // didn't grow. It's unknown until `allow_for`, and every change in a Comparison has it.
+  pub readonly possible_arrivals: Int? = none,
 }
   // Its figures are those of its own regions, apart from the moves that it lists.
   claim @now.resident == total_resident(@lineage.after) and @now.swap == total_swap(@lineage.after)
@@ -262,7 +269,10 @@ pub fn Change.has_guessed_move(self) -> Bool {
   @moved_in.any(move => move.is_guess()) or @moved_out.any(move => move.is_guess())
 }
 
-pub fn Change.set_possible_arrivals(edit self, kib: Int) { @possible_arrivals = kib }
+// Records how much of the memory that left anywhere could have come here.
+pub fn Change.allow_for(edit self, departures: Departures) {
+  @possible_arrivals = if @growth() > 0 { departures.could_reach(self) } else { 0 }
+}
 
 // Treats what one lineage lost as having moved to another, as far as that one has grown.
 pub fn transfer(

@@ -5,11 +5,12 @@
 import ./changes { Change, Traits }
 import ./regions { Backing }
 
-// Whether each change that grew allows for all the memory, of either sort, that could have moved to
-// it.
+// Whether every change has been measured, and each that grew allows for all the memory, of either
+// sort, that could have moved to it.
 pub spec fn is_all_allowed_for(found: [Change]) -> Bool {
   every target in found {
-    if target.exact_growth() > 0 { allows_for(target.possible_arrivals, target, found) }
+    target.possible_arrivals is some(kib)
+      and if target.exact_growth() > 0 { allows_for(kib, target, found) }
   }
 }
 
@@ -38,6 +39,7 @@ spec fn left_by(found: [Change], traits: Traits) -> Int {
   })
 }
 
+// This comes after the last move, since a move changes both what left and what grew.
 pub fn measure(edit found: List<Change>) {
   claim changes.only_moves_memory(old found, found)
   claim is_all_allowed_for(found)
@@ -46,23 +48,24 @@ pub fn measure(edit found: List<Change>) {
   for at, edit change in found {
     invariant changes.only_moves_memory(old found, found) and departures.covers(found)
     invariant every done in 0..at {
-      if found[done].exact_growth() > 0 {
-        found[done].possible_arrivals == departures.could_reach(found[done])
-      }
+      found[done].possible_arrivals is some(kib)
+        and if found[done].exact_growth() > 0 { kib == departures.could_reach(found[done]) }
     }
 
-    if change.growth() > 0 { change.set_possible_arrivals(departures.could_reach(change)) }
+    change.allow_for(departures)
   }
 
   prove every target in found {
-    if target.exact_growth() > 0 { allows_for(target.possible_arrivals, target, found) }
+    if target.exact_growth() > 0 and target.possible_arrivals is some(kib) {
+      allows_for(kib, target, found)
+    }
   } by {
     covered_departures_are_allowed_for(departures, target, found)
   }
 }
 
 // The memory that may have moved. Swap that's of both sorts is only in the first.
-data Departures { swap: Map<Backing, Int> = Map(), anonymous: Map<Traits, Int> = Map() }
+pub type Departures { swap: Map<Backing, Int> = Map(), anonymous: Map<Traits, Int> = Map() }
 
 spec fn Departures.covers(self, found: [Change]) -> Bool {
   (every backing: Backing { (@swap.get(backing) else 0) == swap_from(found, backing) })
@@ -98,7 +101,7 @@ fn departures_in(found: [Change]) -> Departures {
   departures
 }
 
-fn Departures.could_reach(self, target: Change) -> Int {
+pub fn Departures.could_reach(self, target: Change) -> Int {
   @swap_that_could_reach(target) + @anonymous_that_could_reach(target)
 }
 

@@ -107,7 +107,8 @@ pub spec fn rests_on_no_guess(change: Change) -> Bool {
     or before[0].start == after[0].start
     or before[before.size - 1].end == after[after.size - 1].end
   is_measured = moves.is_empty() and change.exact_growth() == change.lineage.difference()
-  in_doubt = min(change.possible_arrivals, change.exact_growth())
+  possible_arrivals = change.possible_arrivals else return false
+  in_doubt = min(possible_arrivals, change.exact_growth())
 
   (every move in moves { move.evidence is :same_file and not move.has_rivals })
     and (change.is_known_by_file() or (is_anchored and is_measured))
@@ -142,6 +143,8 @@ const least_moved_kib = 1024
 
 // It's only worth a mark if over a tenth of the growth, and 1 MiB or more, could have moved there.
 fn may_have_moved(change: Change) -> Bool {
-  in_doubt = min(change.possible_arrivals, change.growth())
+  possible_arrivals =
+    change.possible_arrivals else panic("`matching.between` measures every change")
+  in_doubt = min(possible_arrivals, change.growth())
   in_doubt >= least_moved_kib and in_doubt > change.growth() / 10 and not change.has_guessed_move()
 }
