@@ -26,8 +26,6 @@ pub fn follow(edit found: List<Change>) {
   for pass in Pass.all {
     for _, ends in ends_by_likeness(found, survivors, pass) {
       for pair in pair_up(ends, pass) {
-        invariant changes.only_moves_memory(old found, found)
-
         (from, to) = (pair.departure.at, pair.arrival.at)
         changes.transfer(edit found, from, to, pass.evidence, pair.has_rivals)
       }

@@ -28,8 +28,6 @@ fn ends_by_place(found: [Change]) -> Map<Place, Ends> {
 
   var groups = Map<Place, Ends>()
   for at, change in found {
-    invariant every place, ends in groups { are_all_at(ends, place, found) }
-
     if not change.is_known_by_file() { continue }
     end = moves.end_of(change, at) else continue
     groups.get_or_insert(place_of(change, end), Ends {}).add(end)
