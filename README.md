@@ -1,10 +1,44 @@
 # Where the Memory Went
 
-`memwent` compares a Linux process's memory maps over time. It follows regions that split, merge and
-move, and shows where the growth happened. It only reads /proc, so it needs no profiler and no
-restart. Run it as the process's own user, or as root.
+`memwent` shows where a Linux process's memory grew. It's for when a service is much bigger than it
+was this morning, and has no profiler attached. It takes snapshots of the process's memory map,
+follows the regions that split, merge and move between them, and ranks the ones that grew. It only
+reads /proc, so the service is neither restarted nor disturbed.
 
-Build it with `stet release -o out/memwent`. With the service's pid in `$PID`:
+## Try it
+
+Build it from the top of this project:
+
+    stet release -o out/memwent
+
+Then start a Python process that leaks 10 MiB a second, take a snapshot of it, and ask what has
+changed five seconds later:
+
+    python3 -c '
+    import time
+    kept = []
+    for _ in range(20):
+        kept.append(b"x" * 10 * 2**20)
+        time.sleep(1)
+    ' &
+    PID=$!
+    sleep 1.5
+    out/memwent snap $PID before.json
+    sleep 5
+    out/memwent since before.json
+    kill $PID; rm before.json
+
+The report says that it grew by about 50 MiB, and ranks the leak first. Its addresses will differ
+from these:
+
+     Growth    Growing families
+    +51,220    1. New anonymous regions: rw-p, 16 to 256 MiB each
+                    +51,220 at 7f29ceb91000-7f29d32cb000, extended
+    +51,220    Total
+
+## Using it on a service
+
+Run it as the service's own user, or as root. These are its four commands, with the pid in `$PID`:
 
     out/memwent snap $PID morning.json          # save a snapshot in a new file
     out/memwent since morning.json              # compare it with the process as it is now
@@ -13,17 +47,14 @@ Build it with `stet release -o out/memwent`. With the service's pid in `$PID`:
     out/memwent watch $PID --every 2s --count 3 # with no count, until Ctrl-C or the process's end
 
 `diff` also takes plain copies of /proc/PID/smaps. With more than two files, it prints a line for
-each interval, as `watch` does, and then compares the first with the last. `--top N` lists more
-families. `--json` prints every region, with one line for each report. `--only KINDS` counts just
-some kinds of memory. `watch --save DIR` keeps its snapshots. The exit code is 1 for a failure, and
-2 for a wrong command line.
+each interval, as `watch` does, and then compares the first with the last.
+
+Every report takes the same three options. `--top N` lists more families. `--json` prints every
+region, with one line for each report. `--only KINDS` counts just some kinds of memory. The exit
+code is 1 for a failure, and 2 for a wrong command line.
 
 A snapshot gives away the service's addresses, so `snap` saves it with mode 0600, and others can't
-read it while it's being written either. Files with any mode can be read. On a disk that ignores
-modes, such as FAT, the file has the mount's mode, and `snap` warns if others can read it.
-
-It doesn't read /proc/PID/task, so it can't follow a process once its main thread has ended. Give it
-another thread's id then. Such a snapshot can't be compared with an earlier one by the pid.
+read it while it's being written either. Files with any mode can be read.
 
 ## Reading a report
 
@@ -65,59 +96,15 @@ another thread's id then. Such a snapshot can't be compared with an earlier one 
   page that comes back from swap adds nothing to it.
 - Regions that overlap from one snapshot to the next, with the same thing behind them, are compared
   together, and are listed and counted as one.
+- A **family** is a group of like regions, such as the threads' stacks, or anonymous regions of
+  about one size. The Heap cause has both the main heap and the arenas of glibc's malloc.
 - A family **grew in part** if its growth is zero or less, but one of its regions grew. These come
   after the growing families, in order of what just their growing regions gained. `--top N` allows N
   of each kind. An interval's line only names a family that grew as a whole.
-- **?** marks a guess. Every anonymous move is one, since it looks just like a free and an
-  allocation. An interval's line has one if the family that grew most is uncertain, or else has
+- **?** marks a guess, and the list of uncertain matches gives the reason. Every anonymous move is
+  one, since it looks just like a free and an allocation. Growth that may only have moved there is
+  marked too. An interval's line has a "?" if the family that grew most is uncertain, or else has
   "(? a move is a guess)" if any move in the interval is.
-- A new region that holds too little to be where a buffer went, such as a thread's stack, doesn't
-  stop that buffer's move from being followed. But one that takes the buffer's old addresses looks
-  like what's left of it, so only the rest can be followed. And if it's taken for the end of another
-  move, the region that it displaces may become a rival.
-- Swapped pages have *vanished* from a region as far as its swap count and its total both fell, less
-  any that were followed to another region. They were freed, or they moved, and smaps doesn't say
-  which. So they're set against growth wherever they could have moved to, and marked as a guess. If
-  they were really freed, that understates the other region's growth, but not the total.
-- Counts can't show swapped pages leaving a region while others in it go out to swap between the
-  same two snapshots. Only the net fall in its swap count is seen, so the rest of the pages that
-  left may be shown as growth where they arrive. Snapshots that are closer together make that rarer.
-- Swapped pages that move may also be shown as growth if the region that they left acquired as many
-  new ones, or if they left or joined the heap, the main stack or an arena that kept its addresses.
-- glibc's arenas (under Heap) and threads' stacks are known by their shape and neighbors.
-- The kernel gives counts for each region, and not for each page. So if one region frees swapped
-  pages and acquires as many new ones, that looks like a return from swap. Pages of files and shared
-  memory count in full, even if other processes use them too.
-
-## Growth that may only have moved
-
-The counts can't always show where memory went, and a guess can be wrong. So **a region's growth gets
-"?" if over a tenth of it, and 1 MiB or more, could be memory that moved there.** That's memory of
-either sort, even if a guess has placed it elsewhere. What's of both sorts counts once.
-- Swap that vanished, or that a guess moved, if it could have gone to this region. That's from the
-  same file, or for memory with no file, from other such memory. It leaves out the heap, the main
-  stack, the kernel's pages, and arenas that have kept the same addresses.
-- If the region is anonymous, what others with its permissions and label lost, each up to the size
-  of the addresses that it gave up. This counts only up to the size of the region's own new addresses.
-
-The mark changes no figure. Among the uncertain matches, the region has a line that says "it may be
-memory that moved here", with its growth at stake. In JSON the doubt is `"may_have_moved"`. A region
-that's already marked for a guessed move gets nothing more. A real leak gets the mark too, if enough
-like memory was unmapped between the same two snapshots.
-
-Memory that only moved can still be shown as growth with no "?" if it's a tenth or less of the
-region's growth, or under 1 MiB. Each region is judged alone, so many small ones can add up to more
-in their family. Swapped pages also can where the counts hide that they left, or they aren't taken to
-move, as under "Reading a report". And resident memory can in these cases:
-- It moved onto old addresses, where the earlier snapshot had anonymous memory too.
-- It left its own addresses mapped, as MREMAP_DONTUNMAP does, or other anonymous memory took them.
-- The region that it left gained other memory. Only the net fall in that region's total counts.
-- Its permissions or its label changed. Regions that are compared together go by those of the one
-  that holds the most.
-- It left or joined the heap, the main stack or an arena, which aren't taken to move.
-- It's in a file, or in shared memory other than `anon_inode:`, and wasn't followed there. That
-  happens if the new mapping is smaller, is over eight times as large, starts elsewhere in the file
-  or is one of several. Both ends are then in the file's family, so that figure is right.
 
 ## Telling a leak from a cache
 
@@ -149,21 +136,12 @@ Shared. So rank just those, and see whether they keep growing:
 
 The report is then the one you'd get if every region held only those kinds. It says "Counting only:
 Own, Shared.", and its JSON has `"only":["own","shared"]`. The table of kinds and `"kinds"` still
-cover all the memory.
+cover all the memory. A page that changes kind, as when a lazily freed one is written again, is
+growth in one kind and loss in the other.
 
-- A page that changes kind, as when a lazily freed one is written again, is growth in one kind and
-  loss in the other.
-- In a private mapping of a file that lives in memory, smaps can't say which kind was swapped. It
-  counts as own, so its return may look like a change of kind.
-- With `--only`, what's back from swap goes by the chosen kinds' swap counts. If a file in memory is
-  remapped from shared to private at the same address, its swap becomes own. `--only files` or
-  `--only shared` may then say that pages came back, though the kernel's count didn't fall.
-- Shared memory is known by its name. It includes every region whose name begins with `anon_inode:`,
-  such as an io_uring ring. A file on a tmpfs other than /dev/shm, such as /run, has File pages,
-  though the kernel can't drop them. So do a device's mapping, a socket's ring and an aio ring.
-- A snapshot has kinds if its regions have both an Anonymous and a LazyFree line. `snap` saves them,
-  and older builds can't read such a file. Snapshots that they saved still open, and have no kinds.
-  `--only` refuses a snapshot with none, with exit code 1, and a series when it reaches one.
+A snapshot has kinds if its regions have both an Anonymous and a LazyFree line in smaps, and `snap`
+saves them. `--only` refuses a snapshot with none, with exit code 1, and a series when it reaches
+one.
 
 ## Going back over a night's watch
 
@@ -183,25 +161,127 @@ Given one watch's files in order of name, and the same `--top`, `--json` and `--
 with the report that the watch did. The folder may hold other files, but `night/*.json` takes in an
 earlier watch's too, so it's easiest to give each watch its own.
 
-- The folder must exist already. Nothing in it is replaced or removed, and each file has mode 0600.
-  A file takes about 250 bytes for each region.
-- Names go by the second, so a snapshot waits until the last one's second is over. That slows an
-  `--every` below 1s, and can delay the report after Ctrl-C by up to a second.
-- If a snapshot can't be saved, `watch` prints the report up to the last one that was, says why it
-  stopped, and exits with 1. That happens if the disk is full, if the name is taken, as by another
-  watch in the same folder, or if the clock is set back past the last snapshot.
+The folder must exist already. Nothing in it is replaced or removed, and each file has mode 0600. A
+file takes about 250 bytes for each region. If a snapshot can't be saved, as on a full disk, `watch`
+prints the report up to the last one that was, says why it stopped, and exits with 1.
+
+## How it guesses
+
+The kernel gives counts for each region, and not for each page, so they can't always show where
+memory went.
+
+Swapped pages have *vanished* from a region as far as its swap count and its total both fell, less
+any that were followed to another region. They were freed, or they moved, and smaps doesn't say
+which. So they're set against growth wherever they could have moved to, and marked as a guess.
+That's in the same file, or for memory with no file, in other such memory. In JSON the evidence is
+`"stray_swap"`.
+
+A guess can be wrong. So **a region's growth gets "?" if over a tenth of it, and 1 MiB or more,
+could be memory that moved there.** That's memory of either of these sorts, even if a guess has
+placed it elsewhere. What's of both sorts counts once.
+- The first is swap that vanished, or that a guess moved, if it could have gone to this region.
+- The second only counts for an anonymous region, and only up to the size of its new addresses. It's
+  what others with its permissions and label lost, each up to the size of the addresses that it gave
+  up.
+
+The mark changes no figure. Among the uncertain matches, the region has a line that says "it may be
+memory that moved here", with its growth at stake. In JSON the doubt is `"may_have_moved"`. A region
+that's already marked for a guessed move gets nothing more.
+
+## Limits
+
+### Memory that moved
+
+- The heap, the main stack, the kernel's pages and arenas aren't taken to move. Memory that left or
+  joined one may be shown as growth with no "?". The one exception is that vanished swap may go to
+  or from an arena that gained or gave up addresses.
+- A new region that holds too little to be where a buffer went, such as a thread's stack, can stop
+  that buffer's move from being followed in two ways. If it takes the buffer's old addresses, it
+  looks like what's left of the buffer, so only the rest can be followed. And if it's taken for the
+  end of another move, the region that it displaces may become a rival.
+- A real leak gets a "?" too, if enough like memory was unmapped between the same two snapshots.
+- Memory that only moved may have no "?" if it's a tenth or less of the region's growth, or under 1
+  MiB. Each region is judged alone, so many small ones can add up to more in their family.
+- Resident memory that only moved can also be shown as growth with no "?" in these cases:
+  - It moved onto old addresses, where the earlier snapshot had anonymous memory too.
+  - It left its own addresses mapped, as MREMAP_DONTUNMAP does, or other anonymous memory took them.
+  - The region that it left gained other memory. Only the net fall in that region's total counts.
+  - Its permissions or its label changed. Regions that are compared together go by those of the one
+    that holds the most.
+  - It's in a file, or in shared memory other than `anon_inode:`, and wasn't followed there. That
+    happens if the new mapping is smaller, is over eight times as large, starts elsewhere in the
+    file or is one of several. Both ends are then in the file's family, so that figure is right.
+
+### Swap
+
+- If vanished swap was really freed, the growth that it's set against is understated, though the
+  total isn't.
+- If one region frees swapped pages and acquires as many new ones, that looks like a return from
+  swap. If those pages moved instead, they may be shown as growth where they arrive, with no "?".
+- Counts can't show swapped pages leaving a region while others in it go out to swap between the
+  same two snapshots. Only the net fall in its swap count is seen, so the rest of the pages that
+  left may be shown as growth where they arrive, with no "?". Snapshots that are closer together
+  make that rarer.
+- If a private mapping of a file loses its swapped pages and the file is read again, that may be
+  shown as back from swap, with no mark.
+- In a private mapping of a file that lives in memory, smaps can't say which kind was swapped. It
+  counts as own, so its return may look like a change of kind.
+- With `--only`, what's back from swap goes by the chosen kinds' swap counts. If a file in memory is
+  remapped from shared to private at the same address, its swap becomes own. `--only files` or
+  `--only shared` may then say that pages came back, though the kernel's count didn't fall.
+
+### Uses and kinds
+
+- Arenas and threads' stacks are known by their shape and neighbors. A use that's told by shape has
+  no mark, so buffers with a guard page may be listed as threads' stacks.
+- Shared memory is known by its name. It includes every region whose name begins with `anon_inode:`,
+  such as an io_uring ring. A file on a tmpfs other than /dev/shm, such as /run, has File pages,
+  though the kernel can't drop them. So do a device's mapping, a socket's ring and an aio ring.
+- Pages of files and shared memory count in full, even if other processes use them too.
+
+### Snapshots
+
+- It doesn't read /proc/PID/task, so it can't follow a process once its main thread has ended. Give
+  it another thread's id then. Such a snapshot can't be compared with an earlier one by the pid.
+- A bad read can pass the check that's described under "What's checked as it runs", since the
+  process's own size can be wrong too. For a process with 2,000 regions that moved 100 MiB every
+  millisecond, it was 100 MiB high in about 1% of readings, and about 2% of snapshots had the region
+  twice with no warning.
+- A plain copy of smaps doesn't get that check, and counts as settled. So does a saved snapshot with
+  no `is_unsettled`, even if an older build saved it from a bad read.
+- A plain copy of smaps that was cut exactly between two regions isn't refused. Nor is damage that
+  leaves possible regions, such as a changed digit, a missing region or the loss of every region's
+  kinds, since there's no checksum.
+- An exec isn't noticed if it leaves the code and the stack at the addresses that they had, which
+  can happen if address randomization is off. The program's own file isn't checked.
+- On a disk that ignores modes, such as FAT, a snapshot has the mount's mode, and `snap` warns if
+  others can read it.
+- Older builds can't read a snapshot that has kinds. Those that they saved still open, and have
+  none.
+
+### Watching
+
+- A hangup ends `watch` with no report, as when an ssh session drops. `nohup` avoids that.
+- With `--save`, names go by the second, so a snapshot waits until the last one's second is over.
+  That slows an `--every` below 1s, and can delay the report after Ctrl-C by up to a second.
+- A snapshot can't be saved if its name is taken, as by another watch in the same folder, or if the
+  clock is set back past the last one. Either stops the watch.
+- If DIR is renamed and made again, `watch --save` goes on in the new one, so its files end up in
+  two folders.
 - A failing disk may leave the whole file there, though its save failed. The report then includes it
   if it can be read back, but a power cut may still lose it.
 
 ## What's proved
 
-Every report is printed from a comparison of two snapshots, and these rules hold for any such
+In short, it's proved that a comparison adds up, that splits, merges and pages that come back from
+swap to the same region aren't growth, and that a match that's a guess is marked. It isn't proved
+that a move is found, or that it's followed to the right region. So memory that only moved, even
+pages that came back from swap, can be shown as growth. That has a "?", within the limits above, and
+the totals still hold.
+
+Every report is printed from a comparison of two snapshots, and the rules below hold for any such
 comparison. Regions that are compared together count as one, which is called a *change* here. With
 `--only`, their counts are those of the chosen kinds.
-
-It isn't proved that a move is found, or that it's followed to the right region. So memory that only
-moved, even pages that came back from swap, can be shown as growth. That has a "?", within the limits
-above, and the totals still hold.
 
 **It adds up.**
 - Each region of either snapshot is in exactly one change, and each change is in one family.
@@ -236,8 +316,8 @@ and never among those that shrank. Those three parts of the ranking add up to it
   regions with different uses.
 - An anonymous change with no mark has only its own regions' figures. If it's in both snapshots, it
   has kept its start or its end.
-- If a change that grew has no mark, neither sort of memory that could have moved there comes to both
-  over a tenth of its growth and 1 MiB. That the two sorts are added together is only tested.
+- If a change that grew has no mark, neither sort of memory that could have moved there comes to
+  both over a tenth of its growth and 1 MiB. That the two sorts are added together is only tested.
 
 **The kinds add up, and `--only` counts just the chosen ones.**
 - A comparison has figures for the kinds just if both of its snapshots have kinds. They follow the
@@ -245,8 +325,8 @@ and never among those that shrank. Those three parts of the ranking add up to it
 - With `--only`, each region holds just what it has of the chosen kinds, and growth is exactly those
   kinds' change. A comparison's totals are those of all the memory, or else of the kinds that it
   says it counts.
-- Pages that come back from swap change no kind's total, if they come back as Anonymous just when the
-  mapping is private.
+- Pages that come back from swap change no kind's total, if they come back as Anonymous just when
+  the mapping is private.
 
 **A comparison is unsettled** exactly when one of its own two snapshots is.
 
@@ -268,60 +348,64 @@ name, it can only read a process's smaps and stat, and the boot's id.
 
 The proofs start from the regions that were read, and stop at the figures and doubts to be printed.
 
-- Reading /proc and snapshots, including from a process that exits, execs or moves a region in the
-  middle, and telling that a snapshot is unsettled.
-- That the right snapshots are compared: each with the next, and then the first with the last.
-- Printing, as text and as JSON: that the printed tables add up, that each line has its "?", and
-  that a comparison says so if it's unsettled or counts only some kinds.
-- Reading the words after `--only`, how much of each kind is resident and how much in swap, and that
-  a split or a merge changes no page's kind. The last two are compared with maps that are drawn page
-  by page.
-- Whether a family with a region that grew is shown as growing or as grown in part, and the order of
+- **Reading** /proc and snapshots is only tested. That includes a process that exits, execs or moves
+  a region in the middle of a read, and telling that a snapshot is unsettled.
+- **The order of a series** is only tested: each snapshot is compared with the next, and then the
+  first with the last.
+- **Printing** is only tested, as text and as JSON. The tests check that the printed tables add up,
+  that each line has its "?", and that a comparison says so if it's unsettled or counts only some
+  kinds. They also check whether a family is shown as growing or as grown in part, and the order of
   those that grew in part.
-- Telling a region's use, and so whether it's anonymous or shared memory, and which cause and family
-  it's in. The proofs take those as given.
-- Working out which addresses a change gained or gave up, and whether its regions have different
-  names or uses. The proofs about guesses and arenas take those as given too.
-- That a move takes no more than its addresses can hold.
-- Finding moves, and finding all the rivals that make a file's move a guess. That regions which hold
-  too little make no difference to a move is tried on drawn maps.
-- Telling which regions have the same permissions and label, and that unmarked growth was really
-  acquired. That's tried on drawn buffers that merge, move, leak and come back from swap.
-- The doubt about whether growth is in a new region or an old one, and that there are no needless
-  doubts. Every change's doubts are compared with a plain model's, on drawn maps.
-- That the counts tell what really happened to swapped pages whose region has *moved*, apart from
-  those that a net fall hides, as above. This is tested against an address space that's simulated
-  page by page. **No test uses real swap.**
-- The rest of `--save`: that the first snapshot is saved, that every later one goes through the
-  proved step, each file's name and contents, finding a file after a failed save, and that `diff`
-  repeats the watch's report. These are tried on drawn maps, and with simulated kills, power cuts
-  and disk errors. No test fills a real disk.
-- That a saved snapshot has mode 0600. No test uses a disk that ignores modes.
-- test/live.py changes a real process in known ways, and checks the report against those and the
-  kernel's own total. test/large.py compares maps of 65,530 regions, which take under a second each.
-  A million take 7 to 11 seconds and 4.5 GB, or nearly 5 GB with `--only`. test/live.py also
-  saves a watch of 65,000 regions, and compares 4,321 files, which is twelve hours at the usual 10s.
+- **A region's use** is taken as given by the proofs, and so are its cause, its family and whether
+  it's anonymous or shared memory. So are the addresses that a change gained or gave up, and whether
+  its regions have different names or uses. Working those out is only tested.
+- **Finding moves** is only tested, and so is finding all the rivals that make a file's move a
+  guess. Tests on drawn maps check that a move takes no more than its addresses can hold, and that
+  regions which hold too little make no difference to it.
+- **Whether unmarked growth was really acquired** is tried on drawn buffers that merge, move, leak
+  and come back from swap. So is telling which regions have the same permissions and label.
+- **The doubts** of every change are compared with a plain model's, on drawn maps. That's the only
+  check that there are no needless ones, and on the doubt about whether growth is in a new region or
+  an old one.
+- **Swapped pages whose region has moved** are tested against an address space that's simulated page
+  by page. It checks that the counts tell what really happened to them, apart from those that a net
+  fall hides. **No test uses real swap.**
+- **Some of the work on kinds** is only tested: reading the words after `--only`, how much of each
+  kind is resident and how much in swap, and that a split or a merge changes no page's kind. The
+  last two are compared with maps that are drawn page by page.
+- **The rest of `--save`** is tried on drawn maps, and with simulated kills, power cuts and disk
+  errors. The tests check that the first snapshot is saved, that every later one goes through the
+  proved step, each file's name and contents, that a file is found after a failed save, and that
+  `diff` repeats the watch's report. No test fills a real disk.
+- **A saved snapshot's mode** is tested to be 0600. No test uses a disk that ignores modes.
+
+Two scripts try the built program. test/live.py changes a real process in known ways, and checks the
+report against those and the kernel's own total. It also saves a watch of 65,000 regions, and
+compares 4,321 files, which is twelve hours at the usual 10s. test/large.py compares maps of 65,530
+regions, which take under a second each. A million take 7 to 11 seconds and 4.5 GB, or nearly 5 GB
+with `--only`.
 
 ## What's checked as it runs
 
 A snapshot is refused if it's cut short, has lost a field other than `is_unsettled`, has no regions,
 or has any that are impossible or overlap. So is one whose kinds are malformed, repeated, impossible
-or only in some regions. These can't be noticed:
-- A plain copy of smaps that was cut exactly between two regions.
-- Damage that leaves possible regions, such as a changed digit, a missing region or the loss of
-  every region's kinds. There's no checksum.
-- An exec that leaves the code and the stack at the addresses that they had, which can happen if
-  address randomization is off. The program's own file isn't checked.
+or only in some regions.
 
 The process runs while it's read, so a region that moves just then can be listed twice, or not at
-all. Each read is checked against the process's own size, and made again if it's off by 1 MiB or
-more. If ten reads are all off, the nearest is used, and the snapshot is *unsettled*:
-- `snap` saves it with `"is_unsettled":true`, warns on standard error, and exits with 0.
+all. Each read is checked against the process's own sizes just before and after it, and made again
+if it's 1 MiB or more outside them. If ten reads are all off, the nearest is used, and the snapshot
+is *unsettled*:
+- `snap` saves it with `"is_unsettled":true`, warns on standard error, and exits with 0. A settled
+  snapshot is saved without that field.
 - A comparison is unsettled if either of its own two snapshots is. Its report has the same warning,
   its line in a series ends in "(? unsettled snapshot)", and its JSON has `"is_unsettled":true`.
 
-**A bad read can still pass the check,** since the process's own size can be wrong too. For a
-process with 2,000 regions that moved 100 MiB every millisecond, it was 100 MiB high in about 1% of
-readings, and about 2% of snapshots had the region twice with no warning. A plain copy of smaps isn't
-checked in this way, and counts as settled. So does a saved snapshot with no `is_unsettled`, even if
-an older build saved it from a bad read.
+## Working on it
+
+`stet prove` checks the proofs, and `stet test --scripts` runs the tests. NOTES.md has the rules
+that any change has to keep.
+
+To learn the code, start at `between` in src/matching.stet, which calls each stage of a comparison
+in turn. A module's tests are beside it, and build their regions with src/samples.tests. The tests
+that run whole commands are in src/end_to_end, with a file for each subject, and write their inputs
+with src/end_to_end/inputs.tests.
