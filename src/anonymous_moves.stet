@@ -4,12 +4,12 @@ import ./changes { Change, Evidence, Traits }
 import ./moves { Arrivals, End, Ends, Pair }
 
 // Each pass pairs some of the ends that the stronger ones above it left. Twins have the same size
-// and amount held.
-table Pass    | evidence: Evidence | needs_twins: Bool | needs_neighbors: Bool | allows_rivals: Bool {
-  twin_nearby | :twin_nearby       | true              | true                  | true
-  twin        | :twin              | true              | false                 | true
-  neighbors   | :neighbors         | false             | true                  | true
-  only_fit    | :only_fit          | false             | false                 | false
+// and amount held, and ends that are nearby have the same neighbors.
+table Pass    | evidence: Evidence | twins_only: Bool | nearby_only: Bool | allows_rivals: Bool {
+  twin_nearby | :twin_nearby       | true             | true              | true
+  twin        | :twin              | true             | false             | true
+  neighbors   | :neighbors         | false            | true              | true
+  only_fit    | :only_fit          | false            | false             | false
 }
 
 // What a pass needs the two ends of a move to have in common.
@@ -55,8 +55,8 @@ fn ends_by_likeness(found: [Change], survivors: [u64], pass: Pass) -> Map<Likene
 
 fn likeness(change: Change, end: End, survivors: [u64], pass: Pass) -> Likeness {
   var needed = Likeness { traits: change.traits() }
-  if pass.needs_twins { needed.size_and_amount = (end.extent.size, end.amount) }
-  if pass.needs_neighbors {
+  if pass.twins_only { needed.size_and_amount = (end.extent.size, end.amount) }
+  if pass.nearby_only {
     needed.gap = survivors.partition_point(address => address < end.extent.start)
   }
 

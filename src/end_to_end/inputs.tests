@@ -120,7 +120,8 @@ fn counts_of(listed: Region) -> KindCounts { listed.kinds else panic("`region` g
 
 // The text of /proc/42/stat.
 pub fn stat(start_ticks: Int = 500, stack_address: Int = 9000) -> Text {
-  "42 (api) S{" 0".repeat(18)} {start_ticks} {process_size * 1024} 0 0 4096 8192 {stack_address} 0 0\n"
+  bytes = process_size * 1024
+  "42 (api) S{" 0".repeat(18)} {start_ticks} {bytes} 0 0 4096 8192 {stack_address} 0 0\n"
 }
 
 // The same once the main thread has ended, while another is still there.
