@@ -73,11 +73,13 @@ fn pair_up(ends: Ends, pass: Pass) -> List<Pair> {
   departures = moves.smallest_first(ends.departures)
   var pairs = List<Pair>(), arrivals = Arrivals(ends.arrivals)
   for departure in departures {
+    need = arrivals.need_of(departure)
+
     // Anonymous pages go with their region, so it can't have gone to one that holds less.
-    at = arrivals.smallest_that_fits(departure) else continue
+    at = arrivals.smallest_that_fits(need) else continue
     arrival = arrivals.by_size[at]
     has_rivals =
-      moves.count_with_room_in(arrival, departures) > 1 or arrivals.has_another_fit(departure, at)
+      moves.count_with_room_in(arrival, departures) > 1 or arrivals.has_another_fit(need, at)
     if has_rivals and not pass.allows_rivals { continue }
 
     pairs.push(Pair { departure, arrival, has_rivals })

@@ -76,10 +76,10 @@ fn pair_up(place: Place, ends: Ends, parts: PartsByFile) -> List<Pair> {
 
   var pairs = List<Pair>(), arrivals = Arrivals(ends.arrivals)
   for departure in moves.smallest_first(ends.departures) {
+    need = arrivals.need_of(departure)
+
     // A file's pages can be dropped, so it may have gone to a mapping that holds less.
-    at = arrivals.smallest_that_fits(departure)
-      else arrivals.smallest_with_room(departure)
-      else continue
+    at = arrivals.smallest_that_fits(need) else arrivals.smallest_with_room(need) else continue
     arrivals.mark_taken(at)
     pairs.push(Pair {
       departure,

@@ -64,32 +64,33 @@ pub fn Arrivals.new(ends: [End]) -> Arrivals {
   Arrivals { by_size, amounts, untaken: amounts }
 }
 
-// The smallest that's left of those that fit: it has room for the departure, and has grown by all
-// that the departure lost.
-pub fn Arrivals.smallest_that_fits(self, departure: End) -> Int? {
-  (start, end) = @with_room_for(departure)
-  @untaken.find(start, end, least: departure.amount)
+// The arrivals in `start..end` have room for a departure. Those of them fit that have also grown by
+// all that it `lost`.
+pub type Need { start: Int, end: Int, lost: Int }
+
+pub fn Arrivals.need_of(self, departure: End) -> Need {
+  size = departure.extent.size
+  (start, end) = range_sized(@by_size, size, size * max_growth_factor)
+  Need { start, end, lost: departure.amount }
 }
 
-// The smallest that's left of those that have room for it, however little it has grown.
-pub fn Arrivals.smallest_with_room(self, departure: End) -> Int? {
-  (start, end) = @with_room_for(departure)
-  @untaken.find(start, end, least: 1)  // Every arrival has grown, so only a taken one has less.
+// The smallest that's left of those that fit.
+pub fn Arrivals.smallest_that_fits(self, need: Need) -> Int? {
+  @untaken.find(need.start, need.end, least: need.lost)
+}
+
+// The smallest that's left of those that have room, however little it has grown.
+pub fn Arrivals.smallest_with_room(self, need: Need) -> Int? {
+  @untaken.find(need.start, need.end, least: 1)  // Each has grown, so only a taken one has less.
 }
 
 // Whether any but the chosen one fits, even if it's taken.
-pub fn Arrivals.has_another_fit(self, departure: End, chosen: Int) -> Bool {
-  (start, end) = @with_room_for(departure)
-  @amounts.find(start, chosen, least: departure.amount) is not none
-    or @amounts.find(chosen + 1, end, least: departure.amount) is not none
+pub fn Arrivals.has_another_fit(self, need: Need, chosen: Int) -> Bool {
+  @amounts.find(need.start, chosen, least: need.lost) is not none
+    or @amounts.find(chosen + 1, need.end, least: need.lost) is not none
 }
 
 pub fn Arrivals.mark_taken(edit self, at: Int) { @untaken.set_to_zero(at) }
-
-// Those that are at least its size, and at most `max_growth_factor` times it.
-fn Arrivals.with_room_for(self, departure: End) -> (Int, Int) {
-  range_sized(@by_size, departure.extent.size, departure.extent.size * max_growth_factor)
-}
 
 // How many of the departures the arrival has room for. They have to be smallest first.
 pub fn count_with_room_in(arrival: End, departures: [End]) -> Int {
